@@ -1,0 +1,70 @@
+// Compares an average of counts with a limit. The comparison is exact, so a farm that is right on
+// the limit is never warned by a rounding error.
+import big { Integer, power }
+import json { Json }
+import sql { Row }
+
+// Cells or bacteria in a milliliter. It can't be 0, which would hold a geometric mean at 0 however
+// bad the other samples were.
+pub type Count = Int where 1 <= it <= 1_000_000_000
+
+pub type Mean = geometric | arithmetic
+pub Mean is Json
+pub Mean is Row
+
+pub spec fn product(counts: [Count]) -> Int {
+  claim result >= 1
+
+  last = counts.last() else return 1
+  product(counts[..counts.size - 1]) * last
+}
+
+pub fn Mean.exceeds(self, counts: [Count], limit: Count) -> Bool {
+  claim if self == :arithmetic { result == (counts.sum() > limit * counts.size) }
+  claim if self == :geometric { result == (product(counts) > power(limit, counts.size)) }
+
+  match self {
+    :arithmetic => counts.sum() > limit * counts.size
+    :geometric => multiply(counts).compare(Integer.from_int(limit).pow(counts.size)) > 0
+  }
+}
+
+fn multiply(counts: [Count]) -> Integer {
+  claim result.value() == product(counts)
+
+  var total = Integer.from_int(1)
+  for at, count in counts {
+    invariant total.value() == product(counts[..at])
+
+    total = total.mul_int(count)
+  }
+
+  total
+}
+
+// Counts that are all within a limit never average over it, and counts that are all over it do.
+pub proof fn mean_is_between_its_counts(mean: Mean, counts: [Count], limit: Count) {
+  require counts.size <= 1 << 32
+  claim if counts.all(count => count <= limit) { not mean.exceeds(counts, limit) }
+  claim if counts.size > 0 and counts.all(count => count > limit) { mean.exceeds(counts, limit) }
+
+  product_is_bounded(counts, limit)
+}
+
+proof fn product_is_bounded(counts: [Count], limit: Count) {
+  claim if counts.all(count => count <= limit) { product(counts) <= power(limit, counts.size) }
+  claim if counts.size > 0 and counts.all(count => count > limit) {
+    product(counts) > power(limit, counts.size)
+  }
+
+  if counts.size > 0 { product_is_bounded(counts[..counts.size - 1], limit) }
+}
+
+expect not each(Mean.all).exceeds(List.filled(each(1..=40), 400_000), 400_000)
+expect each(Mean.all).exceeds(List.filled(each(0..=40), 400_000) + [400_001], 400_000)
+
+// These have a geometric mean of exactly 400,000, and an arithmetic one of 500,000.
+expect not Mean.geometric.exceeds([200_000, 800_000], 400_000)
+expect Mean.geometric.exceeds([200_000, 800_000], 399_999)
+expect not Mean.arithmetic.exceeds([200_000, 800_000], 500_000)
+expect Mean.arithmetic.exceeds([200_000, 800_000], 499_999)
