@@ -1,0 +1,45 @@
+// The dairy's quality policy, and what it makes of one day at one farm.
+import json { Json }
+import sql { Row }
+import ./averages { Count, Mean }
+
+pub type Positive = Int where it >= 1
+pub type NonNegative = Int where it >= 0
+
+// Every number of days here counts supplying days, so a dry winter is left out.
+pub data Policy is Json, Row {
+  mean: Mean,
+  cell_limit: Count,
+  cell_window_days: Positive,
+  bacteria_limit: Count,
+  bacteria_window_days: Positive,
+  warning_days: NonNegative,   // How long a warning lasts before it becomes a suspension.
+  recovery_samples: Positive,  // The run of passing samples that ends a suspension.
+  max_gap_days: NonNegative,   // The most days in a row that a farm may go without a sample.
+}
+
+pub data Sample { cells: Count, bacteria: Count }
+
+// All that's known of one day at one farm.
+pub data Day { policy: Policy, is_dry: Bool = false, samples: List<Sample> = [] }
+
+pub type Outcome = dry | untested | passed | failed
+
+// A sample shows that there was milk, so its day counts even if it was declared dry.
+pub fn Day.outcome(self) -> Outcome {
+  claim (result == :dry) == (@samples.size == 0 and @is_dry)
+  claim (result == :untested) == (@samples.size == 0 and not @is_dry)
+  claim (result == :failed) == any sample in @samples {
+    sample.cells > @policy.cell_limit or sample.bacteria > @policy.bacteria_limit
+  }
+
+  if @samples.is_empty() {
+    return if @is_dry { :dry } else { :untested }
+  }
+
+  if @samples.all(sample => @policy.passes(sample)) { :passed } else { :failed }
+}
+
+fn Policy.passes(self, sample: Sample) -> Bool {
+  sample.cells <= @cell_limit and sample.bacteria <= @bacteria_limit
+}
