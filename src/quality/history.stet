@@ -1,0 +1,73 @@
+// Lays a farm's records out on the calendar, and derives its history from them.
+import json { Json }
+import sql { Row }
+import time { Date }
+import ./corrections { LabResult }
+import ./policy { Day, Policy, Sample }
+import ./replay
+import ./standing { Cause, Standing, Status }
+
+pub data PolicyChange is Json, Row { first_day: Date, policy: Policy }
+
+// Days on which a farm supplies nothing. Both ends are included, and the last may not be known yet.
+pub data DryPeriod is Row { first_day: Date, last_day: Date? }
+pub DryPeriod is Json { writes_null = true }
+
+fn DryPeriod.covers(self, date: Date) -> Bool {
+  @first_day <= date and date <= (@last_day else date)
+}
+
+pub data FarmRecords {
+  farm_id: Int,
+  joined_on: Date,
+  policies: List<PolicyChange>,  // In order of their first days.
+  dry_periods: List<DryPeriod>,
+  results: List<LabResult>,  // Every revision of each sample that has ever named this farm.
+}
+
+pub fn FarmRecords.is_dry(self, date: Date) -> Bool {
+  claim result == any period in @dry_periods {
+    period.first_day <= date and (if period.last_day is some(last) { date <= last })
+  }
+
+  @dry_periods.any(period => period.covers(date))
+}
+
+// A farm has no standing before it joins.
+pub fn FarmRecords.status_on(self, date: Date) -> Status? {
+  replay.replay(@days_through(date)).last()
+}
+
+// Days in a row with one standing. Both ends are included, and `cause` is why the period began.
+pub data Period is Json { standing: Standing, cause: Cause, first_day: Date, last_day: Date }
+
+pub fn FarmRecords.periods_through(self, last: Date) -> List<Period> {
+  statuses = replay.replay(@days_through(last))
+  var periods = List<Period>()
+  for at, date in @joined_on.through(last) {
+    Status { standing, cause, .. } = statuses[at]
+    if edit periods.last() is some(open) and open.standing == standing {
+      open.last_day = date
+    } else {
+      periods.push(Period { standing, cause, first_day: date, last_day: date })
+    }
+  }
+
+  periods
+}
+
+fn FarmRecords.days_through(self, last: Date) -> List<Day> {
+  by_date = corrections.counted_for(@farm_id, @results).group_by(entry => entry.sampled_on)
+  @joined_on.through(last).map(date => Day {
+    policy: @policy_on(date),
+    is_dry: @is_dry(date),
+    samples: if by_date.get(date) is some(entries) { entries.map(sample_of) } else { [] },
+  })
+}
+
+fn sample_of(entry: LabResult) -> Sample { Sample { cells: entry.cells, bacteria: entry.bacteria } }
+
+fn FarmRecords.policy_on(self, date: Date) -> Policy {
+  @policies.last_where(change => change.first_day <= date)?.policy
+    else panic("the first policy starts before any farm can join")
+}
