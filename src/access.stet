@@ -1,12 +1,15 @@
 // Who is calling, and which rows they may reach. A statement takes each table from one of these
 // functions, and those that allow a write ask for a caller in the right role.
 
+import error
 import json { Json }
 import keys
 import sql { Row }
 import server/auth
 import server/http { MaybeStaff, SignedIn, Staff }
+import server/row_ids
 import server/tables
+import server/verbs { NoDatabase }
 
 // ## Callers
 
@@ -36,6 +39,24 @@ pub fn sign_in(request: http.SignInRequest, admin_token: keys.Key) -> auth.SignI
   })
 }
 
+fn require_role(caller: SignedIn<Text>, allowed: [Role]) {
+  if not allowed.any(role => Int(role) == caller.role) { fail error.forbidden() }
+}
+
+fn roles_other_than(allowed: [Role]) -> List<Str> {
+  Role.all.filter(role => not allowed.has(role)).map(role => role.name)
+}
+
+pub check Manager {}
+
+pub Manager is verbs.Caller<Text> {
+  checks = roles_other_than([:manager])
+  fn admit(take by: SignedIn<Text>, _given: (), edit _tx: NoDatabase) -> Manager {
+    require_role(by, [:manager])
+    Manager {}
+  }
+}
+
 // ## Tables
 
 pub type Accounts {}
@@ -48,3 +69,14 @@ Accounts is tables.OfMember {
 pub fn accounts(admin: Staff<Text>) -> sql.Writable<Accounts, sql.Everyone> {
   Accounts.whole().for_staff(admin)
 }
+
+pub type Farms {}
+Farms is tables.Shared { name = "farm" }
+
+pub Farms is row_ids.Table {
+  Key = Int
+  fn column() -> row_ids.Column { Farms.whole().ids_in("id") }
+}
+
+pub fn farms() -> sql.Rows<Farms> { Farms.rows().read_only() }
+pub fn writable_farms(_: Manager) -> sql.Writable<Farms, sql.Everyone> { Farms.rows() }

@@ -23,5 +23,15 @@ pub Migrations is db.Schema {
         insert into account (name, role) values ('admin', 'staff')
         """,
     ),
+    db.step(
+      "create_farm",
+      """
+        create table farm (
+          id bigserial primary key,
+          supplier_number text not null unique,
+          name text not null,
+          joined_on date not null)
+        """,
+    ),
   ]
 }

@@ -29,3 +29,20 @@ pub fn hire(role: Role) -> TestClient {
   id = admin().post("/accounts", body).int_at("id")
   with_token("{role} {id}", admin().post("/accounts/{id}/token", "").text_at("token"))
 }
+
+// One person in each role.
+pub data Dairy { manager: TestClient, laboratory: TestClient, driver: TestClient }
+
+pub fn with_dairy(scene: fn(Dairy)) {
+  with_server(() => {
+    scene(Dairy { manager: hire(:manager), laboratory: hire(:laboratory), driver: hire(:driver) })
+  })
+}
+
+pub fn farm_body(name: Str, joined_on: Str) -> Text {
+  json.object().put("supplier_number", name).put("name", name).put("joined_on", joined_on).finish()
+}
+
+pub fn Dairy.add_farm(self, name: Str, joined_on: Str = "2027-02-01") -> Int {
+  @manager.post("/farms", farm_body(name, joined_on)).int_at("id")
+}

@@ -1,0 +1,41 @@
+// Managers keep the list of farms that supply the dairy.
+import error
+import json { Json }
+import sql { Row }
+import time { Date }
+import server/db { Page, Tx }
+import server/http { Created, SignedIn }
+import server/row_ids { Id }
+import server/verbs { Verbs }
+import ./access { Farms, Manager }
+import ./inputs { DairyDate, Name, Paging }
+
+pub fn add_routes(edit router: http.Router<Text>) {
+  router.read("GET /farms", list_farms)
+  router.change("POST /farms", add_farm)
+  router.change("PUT /farms/:id", change_farm)
+}
+
+pub data Farm is Json, Row { id: Id<Farms>, supplier_number: Text, name: Text, joined_on: Date }
+data FarmDetails is Json { supplier_number: Name, name: Name, joined_on: DairyDate }
+
+fn list_farms(_: SignedIn<Text>, paging: Paging) -> Page<Farm> {
+  db.page<Farm>(access.farms(), "id", paging.page())
+}
+
+fn add_farm(manager: Manager, edit tx: Tx, new: FarmDetails) -> Created<Farm> {
+  added = tx.execute_one<Farm>("""
+    insert into {access.writable_farms(manager)} (supplier_number, name, joined_on)
+    values ({new.supplier_number}, {new.name}, {new.joined_on})
+    on conflict (supplier_number) do nothing returning *
+    """)
+  Created(added else fail error.conflict("Another farm has that supplier number."))
+}
+
+fn change_farm(manager: Manager, edit tx: Tx, id: Int, new: FarmDetails) -> Farm {
+  error.found(tx.execute_one<Farm>("""
+    update {access.writable_farms(manager)}
+    set supplier_number = {new.supplier_number}, name = {new.name}, joined_on = {new.joined_on}
+    where id = {id} returning *
+    """))
+}

@@ -1,0 +1,36 @@
+import keys
+import server/scenarios
+import ./scene { farm_body, with_dairy }
+
+with scenarios
+with Keys, keys.KeyChecks = scene.test_keys()
+
+test "a manager adds a farm and corrects its details" {
+  with_dairy(dairy => {
+    id = dairy.add_farm("Ardmore")
+    corrected = farm_body("Ardmór", "2027-01-05")
+    expect dairy.manager.put("/farms/{id}", corrected).status() == 200
+    expect dairy.manager.put("/farms/99", corrected).status() == 404
+
+    listed = dairy.driver.get("/farms")
+    expect listed.int_at("items.size") == 1 and listed.text_at("items.0.name") == "Ardmór"
+    expect listed.text_at("items.0.joined_on") == "2027-01-05"
+  })
+}
+
+test "two farms can't have one supplier number" {
+  with_dairy(dairy => {
+    (_, other) = (dairy.add_farm("Ardmore"), dairy.add_farm("Bandon"))
+    twin = farm_body("Ardmore", "2027-01-05")
+    expect dairy.manager.post("/farms", twin).status() == 409
+    expect dairy.manager.put("/farms/{other}", twin).status() == 409
+  })
+}
+
+test "a mistyped date is refused" {
+  with_dairy(dairy => {
+    for date in ["1999-12-31", "2100-01-01", "2027-02-29", "1/2/2027"] {
+      expect dairy.manager.post("/farms", farm_body("Ardmore", date)).status() == 400
+    }
+  })
+}
