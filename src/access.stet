@@ -80,3 +80,9 @@ pub Farms is row_ids.Table {
 
 pub fn farms() -> sql.Rows<Farms> { Farms.rows().read_only() }
 pub fn writable_farms(_: Manager) -> sql.Writable<Farms, sql.Everyone> { Farms.rows() }
+
+pub type Policies {}
+Policies is tables.Shared { name = "policy" }
+
+pub fn policies() -> sql.Rows<Policies> { Policies.rows().read_only() }
+pub fn writable_policies(_: Manager) -> sql.Writable<Policies, sql.Everyone> { Policies.rows() }

@@ -1,5 +1,6 @@
 // The tables.
 import server/db
+import server/db_rules
 import server/idempotency_sql
 
 pub type Migrations {}
@@ -32,6 +33,30 @@ pub Migrations is db.Schema {
           name text not null,
           joined_on date not null)
         """,
+    ),
+    // The first policy has the EU's limits for raw cow's milk, from the earliest date that's
+    // accepted.
+    db.step(
+      "create_policy",
+      """
+        create table policy (
+          first_day date primary key,
+          mean text not null,
+          cell_limit bigint not null,
+          cell_window_days bigint not null,
+          bacteria_limit bigint not null,
+          bacteria_window_days bigint not null,
+          warning_days bigint not null,
+          recovery_samples bigint not null,
+          max_gap_days bigint not null);
+        insert into policy values ('2000-01-01', 'geometric', 400000, 90, 100000, 60, 30, 3, 31)
+        """,
+    ),
+    db_rules.on_delete(
+      "every_day_has_a_policy",
+      "policy",
+      "old.first_day > '2000-01-01'",
+      message: "The first policy can be changed, but not removed.",
     ),
   ]
 }

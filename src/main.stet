@@ -13,10 +13,12 @@ import ./access { Role }
 import ./accounts
 import ./database
 import ./farms
+import ./policies
 
 fn add_routes(edit router: http.Router<Text>) {
   accounts.add_routes(edit router)
   farms.add_routes(edit router)
+  policies.add_routes(edit router)
   router.health("/healthz", () => true)
 }
 

@@ -7,7 +7,8 @@ import ./policy { Day, Policy, Sample }
 import ./replay
 import ./standing { Cause, Standing, Status }
 
-pub data PolicyChange is Json, Row { first_day: Date, policy: Policy }
+pub data PolicyChange is Json { first_day: Date, policy: Policy }
+pub PolicyChange is Row { keyed_by = ["first_day"] }
 
 // Days on which a farm supplies nothing. Both ends are included, and the last may not be known yet.
 pub data DryPeriod is Row { first_day: Date, last_day: Date? }
