@@ -86,3 +86,12 @@ Policies is tables.Shared { name = "policy" }
 
 pub fn policies() -> sql.Rows<Policies> { Policies.rows().read_only() }
 pub fn writable_policies(_: Manager) -> sql.Writable<Policies, sql.Everyone> { Policies.rows() }
+
+pub type DryPeriods {}
+DryPeriods is tables.Shared { name = "dry_period" }
+
+pub fn dry_periods() -> sql.Rows<DryPeriods> { DryPeriods.rows().read_only() }
+
+pub fn writable_dry_periods(_: Manager) -> sql.Writable<DryPeriods, sql.Everyone> {
+  DryPeriods.rows()
+}

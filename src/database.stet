@@ -58,5 +58,15 @@ pub Migrations is db.Schema {
       "old.first_day > '2000-01-01'",
       message: "The first policy can be changed, but not removed.",
     ),
+    db.step(
+      "create_dry_period",
+      """
+        create table dry_period (
+          farm_id bigint not null references farm,
+          first_day date not null,
+          last_day date check (last_day >= first_day),
+          primary key (farm_id, first_day))
+        """,
+    ),
   ]
 }

@@ -19,6 +19,11 @@ pub fn add_routes(edit router: http.Router<Text>) {
 pub data Farm is Json, Row { id: Id<Farms>, supplier_number: Text, name: Text, joined_on: Date }
 data FarmDetails is Json { supplier_number: Name, name: Name, joined_on: DairyDate }
 
+// Fails with 404 if there's no such farm.
+pub fn find(edit tx: Tx, id: Int) -> Farm {
+  tx.find<Farm>(access.farms(), id) else fail error.not_found("There's no such farm.")
+}
+
 fn list_farms(_: SignedIn<Text>, paging: Paging) -> Page<Farm> {
   db.page<Farm>(access.farms(), "id", paging.page())
 }

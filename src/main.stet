@@ -12,6 +12,7 @@ import server/http
 import ./access { Role }
 import ./accounts
 import ./database
+import ./dry_periods
 import ./farms
 import ./policies
 
@@ -19,6 +20,7 @@ fn add_routes(edit router: http.Router<Text>) {
   accounts.add_routes(edit router)
   farms.add_routes(edit router)
   policies.add_routes(edit router)
+  dry_periods.add_routes(edit router)
   router.health("/healthz", () => true)
 }
 

@@ -3,7 +3,7 @@
 import json
 import keys { FakeKeys }
 import server/db { Schema }
-import server/scenarios { TestClient, as_user }
+import server/scenarios { Reply, TestClient, as_user }
 import server/test_db
 import ./access { Role }
 import ./database
@@ -45,4 +45,11 @@ pub fn farm_body(name: Str, joined_on: Str) -> Text {
 
 pub fn Dairy.add_farm(self, name: Str, joined_on: Str = "2027-02-01") -> Int {
   @manager.post("/farms", farm_body(name, joined_on)).int_at("id")
+}
+
+pub fn Dairy.set_dry(self, farm_id: Int, first_day: Str, last_day: Str) -> Reply {
+  @manager.put(
+    "/farms/{farm_id}/dry-periods/{first_day}",
+    json.object().put("last_day", last_day).finish(),
+  )
 }

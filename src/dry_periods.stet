@@ -1,0 +1,50 @@
+// Managers record when a farm supplies nothing, as most spring-calving herds do in the winter.
+import error
+import json { Json }
+import server/db { Tx }
+import server/http { SignedIn }
+import server/verbs { Verbs }
+import ./access { Manager }
+import ./farms
+import ./inputs { DairyDate }
+import ./quality/history { DryPeriod }
+
+pub fn add_routes(edit router: http.Router<Text>) {
+  router.query("GET /farms/:id/dry-periods", list_dry_periods)
+  router.change("PUT /farms/:id/dry-periods/:first_day", set_dry_period)
+  router.change("DELETE /farms/:id/dry-periods/:first_day", remove_dry_period)
+}
+
+pub fn load(edit tx: Tx, farm_id: Int) -> List<DryPeriod> {
+  tx.all<DryPeriod>("""
+    select first_day, last_day from {access.dry_periods()}
+    where farm_id = {farm_id} order by first_day
+    """)
+}
+
+fn list_dry_periods(_: SignedIn<Text>, edit tx: Tx, id: Int) -> List<DryPeriod> {
+  farm = farms.find(edit tx, id)
+  load(edit tx, farm.id.value)
+}
+
+data DryUntil is Json { last_day: DairyDate? = none }
+
+fn set_dry_period(manager: Manager, edit tx: Tx, id: Int, first_day: DairyDate, until: DryUntil) {
+  farm = farms.find(edit tx, id)
+  if until.last_day is some(last_day) and last_day < first_day {
+    fail error.bad_request("A dry period can't end before it starts.")
+  }
+
+  tx.execute("""
+    insert into {access.writable_dry_periods(manager)} (farm_id, first_day, last_day)
+    values ({farm.id}, {first_day}, {until.last_day})
+    on conflict (farm_id, first_day) do update set last_day = excluded.last_day
+    """)
+}
+
+fn remove_dry_period(manager: Manager, edit tx: Tx, id: Int, first_day: DairyDate) {
+  tx.must_change("""
+    delete from {access.writable_dry_periods(manager)}
+    where farm_id = {id} and first_day = {first_day}
+    """)
+}
