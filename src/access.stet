@@ -47,6 +47,10 @@ fn roles_other_than(allowed: [Role]) -> List<Str> {
   Role.all.filter(role => not allowed.has(role)).map(role => role.name)
 }
 
+fn account_id(caller: SignedIn<Text>) -> Int {
+  caller.id.to_int() else panic("sign_in gives an account's number")
+}
+
 pub check Manager {}
 
 pub Manager is verbs.Caller<Text> {
@@ -54,6 +58,27 @@ pub Manager is verbs.Caller<Text> {
   fn admit(take by: SignedIn<Text>, _given: (), edit _tx: NoDatabase) -> Manager {
     require_role(by, [:manager])
     Manager {}
+  }
+}
+
+pub check Analyst { pub id: Int }
+
+pub Analyst is verbs.Caller<Text> {
+  checks = roles_other_than([:laboratory])
+  fn admit(take by: SignedIn<Text>, _given: (), edit _tx: NoDatabase) -> Analyst {
+    require_role(by, [:laboratory])
+    Analyst { id: account_id(by) }
+  }
+}
+
+// Someone who may see test results and what follows from them.
+pub check QualityStaff {}
+
+pub QualityStaff is verbs.Caller<Text> {
+  checks = roles_other_than([:laboratory, :manager])
+  fn admit(take by: SignedIn<Text>, _given: (), edit _tx: NoDatabase) -> QualityStaff {
+    require_role(by, [:laboratory, :manager])
+    QualityStaff {}
   }
 }
 
@@ -95,3 +120,14 @@ pub fn dry_periods() -> sql.Rows<DryPeriods> { DryPeriods.rows().read_only() }
 pub fn writable_dry_periods(_: Manager) -> sql.Writable<DryPeriods, sql.Everyone> {
   DryPeriods.rows()
 }
+
+pub type Results {}
+Results is tables.Shared { name = "lab_result" }
+
+pub Results is row_ids.Table {
+  Key = Int
+  fn column() -> row_ids.Column { Results.whole().ids_in("id") }
+}
+
+pub fn results() -> sql.Rows<Results> { Results.rows().read_only() }
+pub fn writable_results(_: Analyst) -> sql.Writable<Results, sql.Everyone> { Results.rows() }

@@ -68,5 +68,30 @@ pub Migrations is db.Schema {
           primary key (farm_id, first_day))
         """,
     ),
+    // Rows are only ever added. A correction is another row, with a higher revision.
+    db.step(
+      "create_lab_result",
+      """
+        create table lab_result (
+          id bigserial primary key,
+          reference text not null,
+          revision bigint not null,
+          farm_id bigint not null references farm,
+          sampled_on date not null,
+          cells bigint not null,
+          bacteria bigint not null,
+          is_withdrawn boolean not null,
+          entered_by bigint not null references account,
+          received_at timestamptz not null default now(),
+          unique (reference, revision));
+        create index lab_result_by_farm on lab_result (farm_id, sampled_on, id)
+        """,
+    ),
+    db_rules.always(
+      "sampled_after_joining",
+      "lab_result",
+      "sampled_on >= (select joined_on from farm where id = lab_result.farm_id)",
+      message: "A farm can't have a sample from before it joined.",
+    ),
   ]
 }

@@ -15,12 +15,14 @@ import ./database
 import ./dry_periods
 import ./farms
 import ./policies
+import ./results
 
 fn add_routes(edit router: http.Router<Text>) {
   accounts.add_routes(edit router)
   farms.add_routes(edit router)
   policies.add_routes(edit router)
   dry_periods.add_routes(edit router)
+  results.add_routes(edit router)
   router.health("/healthz", () => true)
 }
 

@@ -53,3 +53,24 @@ pub fn Dairy.set_dry(self, farm_id: Int, first_day: Str, last_day: Str) -> Reply
     json.object().put("last_day", last_day).finish(),
   )
 }
+
+pub fn result_body(
+  reference: Str,
+  farm_id: Int,
+  sampled_on: Str,
+  cells: Int,
+  revision: Int = 1,
+  is_withdrawn: Bool = false,
+) -> Text {
+  json.object()
+    .put("reference", reference)
+    .put("revision", revision)
+    .put("farm_id", farm_id)
+    .put("sampled_on", sampled_on)
+    .put("cells", cells)
+    .put("bacteria", 20)
+    .put("is_withdrawn", is_withdrawn)
+    .finish()
+}
+
+pub fn Dairy.enter(self, body: Str) -> Reply { @laboratory.post("/results", body) }

@@ -1,0 +1,83 @@
+// The laboratory enters results and corrections. None is ever changed or deleted.
+import error
+import json { Json }
+import sql { Row }
+import server/db { Page, Tx }
+import server/http { Created }
+import server/row
+import server/row_ids { Id }
+import server/verbs { Verbs }
+import ./access { Analyst, QualityStaff, Results }
+import ./farms
+import ./inputs { DairyDate, Paging }
+import ./irish_time
+import ./quality/averages { Count }
+import ./quality/corrections { LabResult }
+import ./quality/policy { Positive }
+
+pub fn add_routes(edit router: http.Router<Text>) {
+  router.change("POST /results", enter_result)
+  router.query("GET /farms/:id/results", list_results)
+}
+
+data Entry is Json, Row { id: Id<Results>, result: LabResult, entered_by: Int, received_at: Moment }
+Entry is row_ids.Searchable { skip result }
+
+// It has one spelling, so that a correction can't miss its sample by a space or a lower-case
+// letter.
+type Reference = Text
+  where 1 <= it.size <= 100
+      and it.bytes.all(byte => byte is 'A'..='Z' | '0'..='9' | '-' | '/' | '.' | '_'),
+    "must be 1 to 100 capital letters, digits or -/._"
+
+data NewResult is Json {
+  reference: Reference,
+  revision: Positive = 1,
+  farm_id: Int,
+  sampled_on: DairyDate,
+  cells: Count,
+  bacteria: Count,
+  is_withdrawn: Bool = false,
+}
+
+// A result that's sent twice is stored once.
+fn enter_result(analyst: Analyst, edit tx: Tx, new: NewResult) -> Created<Entry> {
+  NewResult { reference, revision, farm_id, sampled_on, cells, bacteria, is_withdrawn } = new
+  _ = farms.find(edit tx, farm_id)
+  if sampled_on > irish_time.today() {
+    fail error.bad_request("A sample can't be dated in the future.")
+  }
+
+  added = tx.execute_one<Entry>("""
+    insert into {access.writable_results(analyst)}
+      (reference, revision, farm_id, sampled_on, cells, bacteria, is_withdrawn, entered_by)
+    values ({reference}, {revision}, {farm_id}, {sampled_on}, {cells}, {bacteria}, {is_withdrawn},
+      {analyst.id})
+    on conflict (reference, revision) do nothing returning *
+    """)
+  entry = added else row.required(
+    tx.one<Entry>(
+      "select * from {access.results()} where reference = {reference} and revision = {revision}"
+    )
+  )
+
+  sent = LabResult { reference, revision, farm_id, sampled_on, cells, bacteria, is_withdrawn }
+  if entry.result != sent {
+    fail error.conflict("That revision has other values. Send a correction as a higher revision.")
+  }
+
+  Created(entry)
+}
+
+// Every revision of each sample that has ever named this farm, since a correction may move one
+// away.
+fn concerning(farm_id: Int) -> sql.Rows<Results> {
+  access.results().where(
+    "reference in (select named.reference from {access.results()} named where named.farm_id = {farm_id})"
+  )
+}
+
+fn list_results(_: QualityStaff, edit tx: Tx, id: Int, paging: Paging) -> Page<Entry> {
+  farm = farms.find(edit tx, id)
+  tx.page<Entry>(concerning(farm.id.value), "sampled_on, id", paging.page())
+}

@@ -1,0 +1,59 @@
+import keys
+import tasks
+import server/scenarios
+import ./scene { farm_body, result_body, with_dairy }
+
+with scenarios
+with Keys, keys.KeyChecks = scene.test_keys()
+
+test "a correction is kept beside the result that it corrects, even at another farm" {
+  with_dairy(dairy => {
+    (farm, neighbor) = (dairy.add_farm("Ardmore"), dairy.add_farm("Bandon"))
+    expect dairy.enter(result_body("A1", farm, "2027-02-03", 900)).status() == 201
+    expect dairy.enter(result_body("A1", neighbor, "2027-02-03", 900, revision: 2)).status() == 201
+    expect dairy.enter(result_body("B1", neighbor, "2027-02-04", 200)).status() == 201
+
+    listed = dairy.manager.get("/farms/{farm}/results")
+    expect listed.int_at("items.size") == 2 and listed.int_at("items.1.result.farm_id") == neighbor
+  })
+}
+
+test "a result that's sent again is stored once, even if a reply was lost" {
+  with_dairy(dairy => {
+    farm = dairy.add_farm("Ardmore")
+    body = result_body("A1", farm, "2027-02-03", 200)
+    _ = simulate(only: [:lost_reply], () => dairy.enter(body))
+    expect dairy.enter(body).status() == 201
+    expect dairy.manager.get("/farms/{farm}/results").int_at("items.size") == 1
+  })
+}
+
+test "of two different results for one revision, sent at once, one is refused" {
+  with_dairy(dairy => {
+    farm = dairy.add_farm("Ardmore")
+    statuses =
+      tasks.map_index(2, i => dairy.enter(result_body("A1", farm, "2027-02-03", 200 + i)).status())
+    expect statuses.sorted() == [201, 409]
+  })
+}
+
+test "a result that can't be right is refused" {
+  with_dairy(dairy => {
+    farm = dairy.add_farm("Ardmore")
+    expect dairy.enter(result_body("A1", 99, "2027-02-03", 200)).status() == 404
+    expect dairy.enter(result_body("A1", farm, "2027-03-02", 200)).status() == 400
+    expect dairy.enter(result_body("A1", farm, "2027-02-03", 0)).status() == 400
+    expect dairy.enter(result_body("a1", farm, "2027-02-03", 200)).status() == 400
+    expect dairy.enter(result_body("A1 ", farm, "2027-02-03", 200)).status() == 400
+    expect dairy.enter(result_body("A1", farm, "2027-03-01", 200)).status() == 201
+  })
+}
+
+test "no sample is left outside its farm's history" {
+  with_dairy(dairy => {
+    farm = dairy.add_farm("Ardmore", "2027-02-01")
+    expect dairy.enter(result_body("A1", farm, "2027-01-31", 200)).status() == 409
+    expect dairy.enter(result_body("A1", farm, "2027-02-01", 200)).status() == 201
+    expect dairy.manager.put("/farms/{farm}", farm_body("Ardmore", "2027-02-02")).status() == 409
+  })
+}
