@@ -14,6 +14,7 @@ import ./accounts
 import ./database
 import ./dry_periods
 import ./farms
+import ./histories
 import ./policies
 import ./results
 
@@ -23,6 +24,7 @@ fn add_routes(edit router: http.Router<Text>) {
   policies.add_routes(edit router)
   dry_periods.add_routes(edit router)
   results.add_routes(edit router)
+  histories.add_routes(edit router)
   router.health("/healthz", () => true)
 }
 

@@ -77,6 +77,10 @@ fn concerning(farm_id: Int) -> sql.Rows<Results> {
   )
 }
 
+pub fn load(edit tx: Tx, farm_id: Int) -> List<LabResult> {
+  tx.all<LabResult>("select * from {concerning(farm_id)}")
+}
+
 fn list_results(_: QualityStaff, edit tx: Tx, id: Int, paging: Paging) -> Page<Entry> {
   farm = farms.find(edit tx, id)
   tx.page<Entry>(concerning(farm.id.value), "sampled_on, id", paging.page())

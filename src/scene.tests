@@ -8,6 +8,7 @@ import server/test_db
 import ./access { Role }
 import ./database
 import ./main
+import ./quality/examples { short_policy }
 
 const admin_token: Str = "the admin's token for tests"
 
@@ -74,3 +75,17 @@ pub fn result_body(
 }
 
 pub fn Dairy.enter(self, body: Str) -> Reply { @laboratory.post("/results", body) }
+
+// The sample's reference is its farm and its day, as in 1/4.
+pub fn Dairy.sample_in_february(self, farm_id: Int, day: Int, cells: Int) {
+  body = result_body("{farm_id}/{day}", farm_id, "2027-02-{day.zero_pad(2)}", cells)
+  expect @enter(body).status() == 201
+}
+
+// Under this policy, a sample with 900 cells is followed by two days of warning and then a
+// suspension, which three with 200 will end. No sample is overdue within a month.
+pub fn Dairy.use_short_policy(self) {
+  var policy = short_policy
+  policy.max_gap_days = 31
+  expect @manager.put("/policies/2027-01-01", json.encode(policy)).status() == 204
+}

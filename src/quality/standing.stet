@@ -26,7 +26,7 @@ pub Cause is Json
 pub data Breaches { cells: Bool = false, bacteria: Bool = false }
 
 // Where a farm stands on a day. The defaults are those of a farm that's about to join.
-pub data Status {
+pub data Status is Json {
   standing: Standing = :warning,
   cause: Cause = :not_yet_tested,
   days_untested: Size = 0,  // Supplying days since the last sample.

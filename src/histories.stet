@@ -1,0 +1,39 @@
+// Reads what has been entered about a farm, and reports the history that follows from it. No
+// history is stored, so none can be left stale by a late result.
+import json { Json }
+import server/db { Tx }
+import server/http
+import server/verbs { Verbs }
+import ./access { QualityStaff }
+import ./dry_periods
+import ./farms { Farm }
+import ./irish_time
+import ./policies
+import ./quality/history { FarmRecords, Period }
+import ./quality/standing { Status }
+import ./results
+
+pub fn add_routes(edit router: http.Router<Text>) {
+  router.query("GET /farms/:id/history", show_history)
+}
+
+pub fn load_records(edit tx: Tx, farm: Farm) -> FarmRecords {
+  farm_id = farm.id.value
+  FarmRecords {
+    farm_id,
+    joined_on: farm.joined_on,
+    policies: policies.load(edit tx),
+    dry_periods: dry_periods.load(edit tx, farm_id),
+    results: results.load(edit tx, farm_id),
+  }
+}
+
+data History { today: Status?, periods: List<Period> }
+History is Json { writes_null = true }
+
+fn show_history(_: QualityStaff, edit tx: Tx, id: Int) -> History {
+  farm = farms.find(edit tx, id)
+  records = load_records(edit tx, farm)
+  today = irish_time.today()
+  History { today: records.status_on(today), periods: records.periods_through(today) }
+}

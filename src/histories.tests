@@ -1,0 +1,89 @@
+import keys
+import random
+import tasks
+import server/scenarios { day, kill, start, wait }
+import ./scene { Dairy, result_body, with_dairy }
+
+with scenarios
+with Keys, keys.KeyChecks = scene.test_keys()
+
+fn outline(dairy: Dairy, farm_id: Int) -> List<Text> {
+  shown = json.decode<History>(dairy.manager.get("/farms/{farm_id}/history").body)
+  shown.periods.map(period => "{period.first_day} {period.standing} {period.cause}")
+}
+
+// Farm 1's failure is a corrected count, its next sample was first put down to farm 2, and the one
+// that would have broken its run was withdrawn.
+fn tangled_results() -> List<Text> {
+  [
+    result_body("A", 1, "2027-02-01", 200),
+    result_body("B", 1, "2027-02-05", 90),
+    result_body("B", 1, "2027-02-04", 900, revision: 2),
+    result_body("C", 2, "2027-02-08", 200),
+    result_body("C", 1, "2027-02-08", 200, revision: 2),
+    result_body("D", 1, "2027-02-09", 900),
+    result_body("D", 1, "2027-02-09", 900, revision: 2, is_withdrawn: true),
+    result_body("E", 1, "2027-02-10", 200),
+    result_body("F", 1, "2027-02-12", 200),
+  ]
+}
+
+fn expect_untangled(send: fn(Dairy)) {
+  with_dairy(dairy => {
+    dairy.use_short_policy()
+    (farm, neighbor) = (dairy.add_farm("Ardmore"), dairy.add_farm("Bandon"))
+    send(dairy)
+
+    expect outline(dairy, farm) == [
+      "2027-02-01 good within_limits",
+      "2027-02-04 warning high_cell_average",
+      "2027-02-06 suspended warning_ran_out",
+      "2027-02-12 good reinstated",
+    ]
+    expect outline(dairy, neighbor)
+      == ["2027-02-01 warning not_yet_tested", "2027-02-03 suspended warning_ran_out"]
+  })
+}
+
+test "results give the same history in any order" {
+  var bodies = tangled_results(), rng = random.new(each(0..8))
+  rng.shuffle(edit bodies)
+  expect_untangled(dairy => {
+    for body in bodies { expect dairy.enter(body).status() == 201 }
+  })
+}
+
+test "results give the same history when they all arrive at once" {
+  bodies = tangled_results()
+  expect_untangled(dairy => {
+    statuses = tasks.map_index(bodies.size, i => dairy.enter(bodies[i]).status())
+    expect statuses.all(status => status == 201)
+  })
+}
+
+test "unsampled months lead to a suspension, unless the farm was dry" {
+  with_dairy(dairy => {
+    dairy.use_short_policy()
+    (silent, dry) = (dairy.add_farm("Ardmore"), dairy.add_farm("Bandon"))
+    for farm in [silent, dry] { dairy.sample_in_february(farm, 1, 200) }
+    expect dairy.set_dry(dry, "2027-02-10", "2027-05-20").status() == 204
+
+    kill()
+    wait(day * 90)
+    start([])
+
+    expect outline(dairy, dry) == ["2027-02-01 good within_limits"]
+    expect outline(dairy, silent) == [
+      "2027-02-01 good within_limits",
+      "2027-03-05 warning no_recent_sample",
+      "2027-03-07 suspended warning_ran_out",
+    ]
+  })
+}
+
+test "a farm that hasn't joined yet has no history" {
+  with_dairy(dairy => {
+    farm = dairy.add_farm("Ardmore", "2027-03-02")
+    expect dairy.manager.get("/farms/{farm}/history").body == `{"today":null,"periods":[]}`
+  })
+}
