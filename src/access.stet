@@ -131,3 +131,17 @@ pub Results is row_ids.Table {
 
 pub fn results() -> sql.Rows<Results> { Results.rows().read_only() }
 pub fn writable_results(_: Analyst) -> sql.Writable<Results, sql.Everyone> { Results.rows() }
+
+pub type TankerRoutes {}
+TankerRoutes is tables.Shared { name = "tanker_route" }
+
+pub TankerRoutes is row_ids.Table {
+  Key = Int
+  fn column() -> row_ids.Column { TankerRoutes.whole().ids_in("id") }
+}
+
+pub fn tanker_routes() -> sql.Rows<TankerRoutes> { TankerRoutes.rows().read_only() }
+
+pub fn writable_tanker_routes(_: Manager) -> sql.Writable<TankerRoutes, sql.Everyone> {
+  TankerRoutes.rows()
+}

@@ -93,5 +93,16 @@ pub Migrations is db.Schema {
       "sampled_on >= (select joined_on from farm where id = lab_result.farm_id)",
       message: "A farm can't have a sample from before it joined.",
     ),
+    // A farm is never deleted, so an id in `farm_ids` only has to be checked when it's written.
+    db.step(
+      "create_tanker_route",
+      """
+        create table tanker_route (
+          id bigserial primary key,
+          name text not null unique,
+          weekdays bigint[] not null,
+          farm_ids bigint[] not null)
+        """,
+    ),
   ]
 }

@@ -17,6 +17,7 @@ import ./farms
 import ./histories
 import ./policies
 import ./results
+import ./tanker_routes
 
 fn add_routes(edit router: http.Router<Text>) {
   accounts.add_routes(edit router)
@@ -25,6 +26,7 @@ fn add_routes(edit router: http.Router<Text>) {
   dry_periods.add_routes(edit router)
   results.add_routes(edit router)
   histories.add_routes(edit router)
+  tanker_routes.add_routes(edit router)
   router.health("/healthz", () => true)
 }
 
