@@ -11,6 +11,7 @@ import server/db { Db, Tx }
 import server/http
 import ./access { Role }
 import ./accounts
+import ./collection_lists
 import ./database
 import ./dry_periods
 import ./farms
@@ -27,6 +28,7 @@ fn add_routes(edit router: http.Router<Text>) {
   results.add_routes(edit router)
   histories.add_routes(edit router)
   tanker_routes.add_routes(edit router)
+  collection_lists.add_routes(edit router)
   router.health("/healthz", () => true)
 }
 

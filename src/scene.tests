@@ -89,3 +89,13 @@ pub fn Dairy.use_short_policy(self) {
   policy.max_gap_days = 31
   expect @manager.put("/policies/2027-01-01", json.encode(policy)).status() == 204
 }
+
+pub fn Dairy.add_route(
+  self,
+  name: Str,
+  farm_ids: [Int],
+  weekdays: [Int] = [1, 2, 3, 4, 5, 6, 7],
+) -> Int {
+  plan = json.object().put("name", name).put("weekdays", weekdays).put("farm_ids", farm_ids)
+  @manager.post("/routes", plan.finish()).int_at("id")
+}

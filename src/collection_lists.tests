@@ -1,0 +1,65 @@
+import keys
+import server/scenarios
+import ./scene { Dairy, with_dairy }
+
+with scenarios
+with Keys, keys.KeyChecks = scene.test_keys()
+
+fn lists_on(dairy: Dairy, day: Str) -> List<CollectionList> {
+  json.decode<List<CollectionList>>(dairy.driver.get("/collection-lists/{day}").body)
+}
+
+fn visited_on(dairy: Dairy, day: Str) -> List<Text> {
+  lists_on(dairy, day).flat_map(list => list.visit.map(stop => stop.name))
+}
+
+test "the tanker skips farms that are suspended, dry or yet to join, and keeps its order" {
+  with_dairy(dairy => {
+    dairy.use_short_policy()
+    (good, warned) = (dairy.add_farm("Good"), dairy.add_farm("Warned"))
+    (suspended, dry) = (dairy.add_farm("Suspended"), dairy.add_farm("Dry"))
+    _ = dairy.add_route("Coast", [
+      dry,
+      warned,
+      suspended,
+      good,
+      dairy.add_farm("New", "2027-03-02"),
+    ])
+    for farm in [good, warned, suspended, dry] { dairy.sample_in_february(farm, 1, 200) }
+    dairy.sample_in_february(suspended, 27, 900)
+    dairy.sample_in_february(warned, 28, 900)
+    expect dairy.set_dry(dry, "2027-02-10", "2027-03-01").status() == 204
+
+    expect visited_on(dairy, "2027-03-01") == ["Warned", "Good"]
+    expect lists_on(dairy, "2027-03-01")[0].skip.map(stop => stop.name)
+      == ["Dry", "Suspended", "New"]
+
+    // Tomorrow's list allows for the warning that runs out tonight.
+    expect visited_on(dairy, "2027-03-02") == ["Dry", "Good", "New"]
+  })
+}
+
+test "a farm is back on the list on the day that it completes its run" {
+  with_dairy(dairy => {
+    dairy.use_short_policy()
+    farm = dairy.add_farm("Ardmore")
+    _ = dairy.add_route("Coast", [farm])
+    dairy.sample_in_february(farm, 1, 900)
+    for day in [10, 15] { dairy.sample_in_february(farm, day, 200) }
+    for day in ["2027-02-20", "2099-12-31"] { expect visited_on(dairy, day).is_empty() }
+
+    dairy.sample_in_february(farm, 20, 200)
+    expect visited_on(dairy, "2027-02-19").is_empty()
+    expect visited_on(dairy, "2027-02-20") == ["Ardmore"]
+  })
+}
+
+test "a route has a list only on its own days of the week" {
+  with_dairy(dairy => {
+    (coast, hills) = (dairy.add_route("Coast", [], [1, 4]), dairy.add_route("Hills", [], [7]))
+    expect lists_on(dairy, "2027-03-01").map(list => list.route_id) == [coast]
+    expect dairy.driver.get("/routes/{hills}/collection-lists/2027-03-01").status() == 404
+    expect dairy.driver.get("/routes/{hills}/collection-lists/2027-03-07").text_at("name")
+      == "Hills"
+  })
+}
