@@ -71,6 +71,16 @@ pub Analyst is verbs.Caller<Text> {
   }
 }
 
+pub check Driver { pub id: Int }
+
+pub Driver is verbs.Caller<Text> {
+  checks = roles_other_than([:driver])
+  fn admit(take by: SignedIn<Text>, _given: (), edit _tx: NoDatabase) -> Driver {
+    require_role(by, [:driver])
+    Driver { id: account_id(by) }
+  }
+}
+
 // Someone who may see test results and what follows from them.
 pub check QualityStaff {}
 
@@ -144,4 +154,15 @@ pub fn tanker_routes() -> sql.Rows<TankerRoutes> { TankerRoutes.rows().read_only
 
 pub fn writable_tanker_routes(_: Manager) -> sql.Writable<TankerRoutes, sql.Everyone> {
   TankerRoutes.rows()
+}
+
+pub type Pickups {}
+Pickups is tables.Shared { name = "pickup" }
+
+// A canceled pickup stays in the table, but nothing reports it.
+pub fn pickups() -> sql.Rows<Pickups> { Pickups.rows().where("canceled_at is null").read_only() }
+pub fn pickups_to_record(_: Driver) -> sql.Writable<Pickups, sql.Everyone> { Pickups.rows() }
+
+pub fn pickups_to_cancel(_: Manager) -> sql.Writable<Pickups, sql.Everyone> {
+  Pickups.rows().where("canceled_at is null")
 }

@@ -104,5 +104,28 @@ pub Migrations is db.Schema {
           farm_ids bigint[] not null)
         """,
     ),
+    db.step(
+      "create_pickup",
+      """
+        create table pickup (
+          id bigserial primary key,
+          farm_id bigint not null references farm,
+          collected_at timestamptz not null,
+          day date not null,
+          liters bigint not null check (liters > 0),
+          driver_id bigint not null references account,
+          standing_at_the_time text not null,
+          canceled_at timestamptz);
+        create unique index recorded_once on pickup (farm_id, collected_at)
+          where canceled_at is null;
+        create index pickup_by_farm on pickup (farm_id, day, id)
+        """,
+    ),
+    db_rules.always(
+      "collected_after_joining",
+      "pickup",
+      "canceled_at is not null or day >= (select joined_on from farm where id = pickup.farm_id)",
+      message: "A farm can't have a pickup from before it joined.",
+    ),
   ]
 }

@@ -17,14 +17,15 @@ pub fn add_routes(edit router: http.Router<Text>) {
   router.query("GET /farms/:id/history", show_history)
 }
 
-pub fn load_records(edit tx: Tx, farm: Farm) -> FarmRecords {
+// With `received_by`, it leaves out the results that arrived after that.
+pub fn load_records(edit tx: Tx, farm: Farm, received_by: Moment? = none) -> FarmRecords {
   farm_id = farm.id.value
   FarmRecords {
     farm_id,
     joined_on: farm.joined_on,
     policies: policies.load(edit tx),
     dry_periods: dry_periods.load(edit tx, farm_id),
-    results: results.load(edit tx, farm_id),
+    results: results.load(edit tx, farm_id, received_by),
   }
 }
 

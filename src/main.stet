@@ -16,6 +16,7 @@ import ./database
 import ./dry_periods
 import ./farms
 import ./histories
+import ./pickups
 import ./policies
 import ./results
 import ./tanker_routes
@@ -29,6 +30,7 @@ fn add_routes(edit router: http.Router<Text>) {
   histories.add_routes(edit router)
   tanker_routes.add_routes(edit router)
   collection_lists.add_routes(edit router)
+  pickups.add_routes(edit router)
   router.health("/healthz", () => true)
 }
 

@@ -77,8 +77,10 @@ fn concerning(farm_id: Int) -> sql.Rows<Results> {
   )
 }
 
-pub fn load(edit tx: Tx, farm_id: Int) -> List<LabResult> {
-  tx.all<LabResult>("select * from {concerning(farm_id)}")
+pub fn load(edit tx: Tx, farm_id: Int, received_by: Moment?) -> List<LabResult> {
+  var rows = concerning(farm_id)
+  if received_by is some(moment) { rows = rows.where("received_at <= {moment}") }
+  tx.all<LabResult>("select * from {rows}")
 }
 
 fn list_results(_: QualityStaff, edit tx: Tx, id: Int, paging: Paging) -> Page<Entry> {

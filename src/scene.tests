@@ -99,3 +99,8 @@ pub fn Dairy.add_route(
   plan = json.object().put("name", name).put("weekdays", weekdays).put("farm_ids", farm_ids)
   @manager.post("/routes", plan.finish()).int_at("id")
 }
+
+pub fn Dairy.collect(self, farm_id: Int, collected_at: Str, liters: Int) -> Reply {
+  pickup = json.object().put("farm_id", farm_id).put("collected_at", collected_at)
+  @driver.post("/pickups", pickup.put("liters", liters).finish())
+}

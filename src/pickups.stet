@@ -1,0 +1,83 @@
+// Drivers record the milk that they collect.
+import error
+import json { Json }
+import sql { Row }
+import time { Date }
+import server/db { Page, Tx }
+import server/http { Created }
+import server/row
+import server/verbs { Verbs }
+import ./access { Driver, Manager, QualityStaff }
+import ./farms
+import ./histories
+import ./inputs { Paging }
+import ./irish_time
+import ./quality/standing { Standing }
+
+pub fn add_routes(edit router: http.Router<Text>) {
+  router.change("POST /pickups", record_pickup)
+  router.change("DELETE /pickups/:id", cancel_pickup)
+  router.query("GET /farms/:id/pickups", list_pickups)
+}
+
+// How far ahead of the server's a tanker's clock may be.
+const clock_drift = 5m
+
+type Liters = Int where 1 <= it <= 1_000_000
+
+pub data Pickup is Json, Row {
+  id: Int,
+  farm_id: Int,
+  collected_at: Moment,
+  day: Date,
+  liters: Liters,
+  driver_id: Int,
+  standing_at_the_time: Standing,  // By the results that had arrived when the tanker called.
+}
+
+data NewPickup is Json { farm_id: Int, collected_at: Moment, liters: Liters }
+
+// The milk is in the tanker by now, so it's recorded even if the farm is suspended or dry. A pickup
+// that's sent twice is stored once.
+fn record_pickup(driver: Driver, edit tx: Tx, new: NewPickup) -> Created<Pickup> {
+  NewPickup { farm_id, collected_at, liters } = new
+  farm = farms.find(edit tx, farm_id)
+  if collected_at > Clock.now() + clock_drift {
+    fail error.bad_request("A pickup can't be in the future.")
+  }
+
+  day = irish_time.date_of(collected_at)
+  if day < farm.joined_on {
+    fail error.conflict("A farm can't have a pickup from before it joined.")
+  }
+
+  known = histories.load_records(edit tx, farm, received_by: collected_at)
+  status = known.status_on(day) else panic("the farm had joined")
+  added = tx.execute_one<Pickup>("""
+    insert into {access.pickups_to_record(driver)}
+      (farm_id, collected_at, day, liters, driver_id, standing_at_the_time)
+    values ({farm_id}, {collected_at}, {day}, {liters}, {driver.id}, {status.standing})
+    on conflict (farm_id, collected_at) where canceled_at is null do nothing returning *
+    """)
+  pickup = added else row.required(tx.one<Pickup>("""
+    select * from {access.pickups()} where farm_id = {farm_id} and collected_at = {collected_at}
+    """))
+
+  if pickup.liters != liters or pickup.driver_id != driver.id {
+    fail error.conflict("That farm has a different pickup at that time.")
+  }
+
+  Created(pickup)
+}
+
+// For a pickup that was entered wrongly. Its driver can then record it again.
+fn cancel_pickup(manager: Manager, edit tx: Tx, id: Int) {
+  tx.must_change(
+    "update {access.pickups_to_cancel(manager)} set canceled_at = now() where id = {id}"
+  )
+}
+
+fn list_pickups(_: QualityStaff, edit tx: Tx, id: Int, paging: Paging) -> Page<Pickup> {
+  farm = farms.find(edit tx, id)
+  tx.page<Pickup>(access.pickups().where("farm_id = {farm.id}"), "day, id", paging.page())
+}

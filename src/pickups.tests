@@ -1,0 +1,70 @@
+import keys
+import tasks
+import server/scenarios { wait }
+import ./scene { Dairy, farm_body, with_dairy }
+
+with scenarios
+with Keys, keys.KeyChecks = scene.test_keys()
+
+const morning: Str = "2027-02-10T07:30:00Z"
+
+fn liters_from(dairy: Dairy, farm_id: Int) -> List<Int> {
+  listed = dairy.manager.get("/farms/{farm_id}/pickups").json_at("items")
+  json.decode<List<Pickup>>(listed).map(pickup => Int(pickup.liters))
+}
+
+test "a pickup that's sent again is stored once, whatever fails" {
+  with_dairy(dairy => {
+    farm = dairy.add_farm("Ardmore")
+    _ = simulate(() => dairy.collect(farm, morning, 2400))
+    expect dairy.collect(farm, morning, 2400).status() == 201
+    expect liters_from(dairy, farm) == [2400]
+  })
+}
+
+test "a pickup that's sent three times at once is stored once" {
+  with_dairy(dairy => {
+    farm = dairy.add_farm("Ardmore")
+    expect tasks.map_index(3, _ => dairy.collect(farm, morning, 2400).status()) == [201, 201, 201]
+    expect liters_from(dairy, farm) == [2400]
+  })
+}
+
+test "a wrong amount has to be canceled by a manager before it's recorded again" {
+  with_dairy(dairy => {
+    farm = dairy.add_farm("Ardmore")
+    id = dairy.collect(farm, morning, 24_000).int_at("id")
+    expect dairy.collect(farm, morning, 2400).status() == 409
+    expect dairy.driver.delete("/pickups/{id}").status() == 403
+    expect dairy.manager.delete("/pickups/{id}").status() == 204
+    expect dairy.collect(farm, morning, 2400).status() == 201
+    expect liters_from(dairy, farm) == [2400]
+  })
+}
+
+test "a pickup keeps the standing that was known when the tanker called, even if it's entered later" {
+  with_dairy(dairy => {
+    dairy.use_short_policy()
+    farm = dairy.add_farm("Ardmore")
+    dairy.sample_in_february(farm, 1, 200)
+    wait(20m)
+    dairy.sample_in_february(farm, 20, 900)
+    wait(20m)
+
+    known = ["09:10", "09:30"].map(
+      at => dairy.collect(farm, "2027-03-01T{at}:00Z", 900).text_at("standing_at_the_time")
+    )
+    expect known == ["good", "suspended"]
+  })
+}
+
+test "no pickup is left outside its farm's history" {
+  with_dairy(dairy => {
+    farm = dairy.add_farm("Ardmore", "2027-02-01")
+    expect dairy.collect(farm, "0000-01-01T00:00:00Z", 900).status() == 409
+    expect dairy.collect(farm, "2027-01-31T23:59:59Z", 900).status() == 409
+    expect dairy.collect(farm, "2027-03-01T10:00:00Z", 900).status() == 400
+    expect dairy.collect(farm, "2027-02-01T00:00:00Z", 900).status() == 201
+    expect dairy.manager.put("/farms/{farm}", farm_body("Ardmore", "2027-02-02")).status() == 409
+  })
+}
