@@ -18,6 +18,7 @@ import ./farms
 import ./histories
 import ./pickups
 import ./policies
+import ./reports
 import ./results
 import ./tanker_routes
 
@@ -31,6 +32,7 @@ fn add_routes(edit router: http.Router<Text>) {
   tanker_routes.add_routes(edit router)
   collection_lists.add_routes(edit router)
   pickups.add_routes(edit router)
+  reports.add_routes(edit router)
   router.health("/healthz", () => true)
 }
 

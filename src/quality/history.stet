@@ -39,6 +39,14 @@ pub fn FarmRecords.status_on(self, date: Date) -> Status? {
   replay.replay(@days_through(date)).last()
 }
 
+// Returns the standing on each date, from one replay.
+pub fn FarmRecords.standings_on(self, dates: [Date]) -> List<Standing> {
+  require dates.all(date => date >= @joined_on)
+
+  statuses = replay.replay(@days_through(dates.max() else return []))
+  dates.map(date => statuses[time.days_between(@joined_on, date)].standing)
+}
+
 // Days in a row with one standing. Both ends are included, and `cause` is why the period began.
 pub data Period is Json { standing: Standing, cause: Cause, first_day: Date, last_day: Date }
 

@@ -79,5 +79,6 @@ test "each day is in one period, and later samples don't change it" (passes: Map
   for date in march(1).through(march(31)) {
     covering = periods.filter(period => period.first_day <= date <= period.last_day)
     expect covering.size == 1 and farm.status_on(date)?.standing == covering[0].standing
+    expect farm.standings_on([march(20), date])[1] == covering[0].standing
   }
 }
