@@ -15,6 +15,7 @@ import ./quality/totals { Load, Totals }
 
 pub fn add_routes(edit router: http.Router<Text>) {
   router.query("GET /reports/liters", report_liters)
+  router.query("GET /reports/stopped-pickups", report_stopped_pickups)
 }
 
 // Both days are included.
@@ -61,4 +62,35 @@ fn report_liters(_: QualityStaff, edit tx: Tx, scope: Scope) -> LitersReport {
   }
 
   LitersReport { liters: Totals.of(all_loads), farms: by_farm }
+}
+
+// Pickups on days when their farm is now known to have been suspended.
+data StoppedPickups is Json {
+  found_late: List<Pickup>,         // A late result would have stopped these.
+  already_suspended: List<Pickup>,  // The suspension was known when the tanker called.
+}
+
+fn StoppedPickups.add(edit self, judged: [JudgedPickup]) {
+  spec stopped = judged.filter(each => each.standing == :suspended).map(each => each.pickup)
+  claim @found_late
+    == old @found_late + stopped.filter(pickup => pickup.standing_at_the_time != :suspended)
+  claim @already_suspended
+    == old @already_suspended + stopped.filter(pickup => pickup.standing_at_the_time == :suspended)
+
+  // No milk from a suspended farm goes unreported.
+  claim every each in judged {
+    if each.standing == :suspended {
+      @found_late.has(each.pickup) or @already_suspended.has(each.pickup)
+    }
+  }
+
+  suspended = judged.filter(each => each.standing == :suspended).map(each => each.pickup)
+  @found_late.append(suspended.filter(pickup => pickup.standing_at_the_time != :suspended))
+  @already_suspended.append(suspended.filter(pickup => pickup.standing_at_the_time == :suspended))
+}
+
+fn report_stopped_pickups(_: QualityStaff, edit tx: Tx, scope: Scope) -> StoppedPickups {
+  var report = StoppedPickups { found_late: [], already_suspended: [] }
+  for farm in farms_in(edit tx, scope) { report.add(judge_pickups(edit tx, farm, scope)) }
+  report
 }

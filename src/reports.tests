@@ -1,5 +1,6 @@
 import keys
-import server/scenarios
+import time
+import server/scenarios { kill, start, wait }
 import ./scene { Dairy, result_body, with_dairy }
 
 with scenarios
@@ -46,5 +47,46 @@ test "a mistaken question isn't answered with an empty report" {
     expect dairy.manager.get("/reports/liters?from=2027-02-02&to=2027-02-01").status() == 400
     expect dairy.manager.get("/reports/liters?{this_year}&farm_id=99").status() == 404
     expect liters(dairy, "{this_year}&farm_id={dairy.add_farm("Ardmore")}").liters.total == 0
+  })
+}
+
+// Returns the liters of the pickups that were found late, and of those that were already suspended.
+fn stopped(dairy: Dairy) -> (List<Int>, List<Int>) {
+  report =
+    json.decode<StoppedPickups>(dairy.manager.get("/reports/stopped-pickups?{this_year}").body)
+  (
+    report.found_late.map(pickup => Int(pickup.liters)),
+    report.already_suspended.map(pickup => Int(pickup.liters)),
+  )
+}
+
+fn collect_tomorrow(dairy: Dairy, farm_id: Int, amount: Int) {
+  kill()
+  wait(24h)
+  start([])
+  expect dairy.collect(farm_id, time.format(Clock.now()), amount).status() == 201
+}
+
+test "a late result shows the pickups that it would have stopped, until it's withdrawn" {
+  with_dairy(dairy => {
+    dairy.use_short_policy()
+    farm = dairy.add_farm("Ardmore")
+    dairy.sample_in_february(farm, 1, 200)
+    dairy.sample_in_february(farm, 20, 200)
+
+    // Each pickup's liters are its day in March.
+    for day in 2..=4 { collect_tomorrow(dairy, farm, day) }
+    expect stopped(dairy) == ([], [])
+
+    // This suspends the farm from March 3.
+    expect dairy.enter(result_body("LATE", farm, "2027-03-01", 900)).status() == 201
+    expect stopped(dairy) == ([3, 4], [])
+
+    collect_tomorrow(dairy, farm, 5)
+    expect stopped(dairy) == ([3, 4], [5])
+
+    withdrawal = result_body("LATE", farm, "2027-03-01", 900, revision: 2, is_withdrawn: true)
+    expect dairy.enter(withdrawal).status() == 201
+    expect stopped(dairy) == ([], [])
   })
 }
