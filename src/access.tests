@@ -1,0 +1,86 @@
+import json
+import keys
+import server/access_test { Customer }
+import server/request_search
+import server/scenarios { anonymous }
+import ./quality/examples { short_policy }
+import ./scene { Dairy, admin, farm_body, hire, result_body, with_dairy, with_server }
+
+with scenarios
+with Keys, keys.KeyChecks = scene.test_keys()
+
+// Gives every table a row.
+fn stock(dairy: Dairy, name: Str) {
+  dairy.use_short_policy()
+  farm = dairy.add_farm(name)
+  _ = dairy.add_route(name, [farm])
+  dairy.sample_in_february(farm, 1, 900)
+  expect dairy.set_dry(farm, "2027-02-20", "2027-02-25").status() == 204
+  expect dairy.collect(farm, "2027-02-10T07:00:00Z", 2400).status() == 201
+}
+
+table Audience  | roles: List<Role> {
+  everyone      | [:driver, :laboratory, :manager, :admin]
+  quality_staff | [:laboratory, :manager]
+  managers      | [:manager]
+  analysts      | [:laboratory]
+  drivers       | [:driver]
+}
+
+fn requests() -> List<(Audience, Text, Text, Text)> {
+  [
+    (:everyone, "GET", "/farms", ""),
+    (:everyone, "GET", "/farms/1/dry-periods", ""),
+    (:everyone, "GET", "/policies", ""),
+    (:everyone, "GET", "/routes", ""),
+    (:everyone, "GET", "/collection-lists/2027-03-01", ""),
+    (:everyone, "GET", "/routes/1/collection-lists/2027-03-01", ""),
+    (:quality_staff, "GET", "/farms/1/results", ""),
+    (:quality_staff, "GET", "/farms/1/history", ""),
+    (:quality_staff, "GET", "/farms/1/pickups", ""),
+    (:quality_staff, "GET", "/reports/liters?from=2027-02-01&to=2027-02-28", ""),
+    (:quality_staff, "GET", "/reports/stopped-pickups?from=2027-02-01&to=2027-02-28", ""),
+    (:analysts, "POST", "/results", result_body("A1", 1, "2027-02-03", 200)),
+    (
+      :drivers,
+      "POST",
+      "/pickups",
+      `{"farm_id":1,"collected_at":"2027-02-02T07:00:00Z","liters":9}`,
+    ),
+    (:managers, "POST", "/farms", farm_body("Bandon", "2027-01-01")),
+    (:managers, "PUT", "/farms/1", farm_body("Ardmore", "2027-01-01")),
+    (:managers, "PUT", "/farms/1/dry-periods/2027-12-01", `{}`),
+    (:managers, "DELETE", "/farms/1/dry-periods/2027-12-01", ""),
+    (:managers, "PUT", "/policies/2027-04-01", json.encode(short_policy)),
+    (:managers, "DELETE", "/policies/2027-04-01", ""),
+    (:managers, "POST", "/routes", `{"name":"Hills","weekdays":[1],"farm_ids":[1]}`),
+    (:managers, "PUT", "/routes/1", `{"name":"Coast","weekdays":[1],"farm_ids":[1]}`),
+    (:managers, "DELETE", "/routes/1", ""),
+    (:managers, "DELETE", "/pickups/1", ""),
+  ]
+}
+
+test "each route serves its own roles, and refuses the others" {
+  with_dairy(dairy => {
+    stock(dairy, "Ardmore")
+    clients = [dairy.driver, dairy.laboratory, dairy.manager, admin()]
+    for (audience, method, path, body) in requests() {
+      expect anonymous().call(method, path, body).status() == 401
+      for role in Role.all {
+        status = clients[Int(role)].call(method, path, body).status()
+        expect if audience.roles.has(role) { 200 <= status <= 204 } else { status == 403 }
+      }
+    }
+  })
+}
+
+fn set_up_staff(name: Str) -> Customer {
+  dairy = Dairy { manager: hire(:manager), laboratory: hire(:laboratory), driver: hire(:driver) }
+  stock(dairy, name)
+  Customer { people: [dairy.manager, dairy.laboratory, dairy.driver, admin()] }
+}
+
+test "no generated request panics or gets a 500" (seed: request_search.Seed) {
+  set_time_limit(5m)
+  request_search.run(with_server, seed, set_up_staff, requests: 250)
+}
