@@ -28,11 +28,16 @@ fn add_routes(edit router: http.Router<Text>) {
   policies.add_routes(edit router)
   dry_periods.add_routes(edit router)
   results.add_routes(edit router)
-  histories.add_routes(edit router)
   tanker_routes.add_routes(edit router)
-  collection_lists.add_routes(edit router)
-  pickups.add_routes(edit router)
-  reports.add_routes(edit router)
+
+  // These replay farms' whole histories, which can take longer than a request's usual 250 ms.
+  router.with(http.Options { cpu: 5s }, group => {
+    histories.add_routes(edit group)
+    collection_lists.add_routes(edit group)
+    pickups.add_routes(edit group)
+    reports.add_routes(edit group)
+  })
+
   router.health("/healthz", () => true)
 }
 

@@ -6,13 +6,16 @@ import ./averages { Count, Mean }
 pub type Positive = Int where it >= 1
 pub type NonNegative = Int where it >= 0
 
+// Each sample's average is worked out afresh, so the window's length has a generous limit.
+pub type WindowDays = Int where 1 <= it <= 366
+
 // Every number of days here counts supplying days, so a dry winter is left out.
 pub data Policy is Json, Row {
   mean: Mean,
   cell_limit: Count,
-  cell_window_days: Positive,
+  cell_window_days: WindowDays,
   bacteria_limit: Count,
-  bacteria_window_days: Positive,
+  bacteria_window_days: WindowDays,
   warning_days: NonNegative,   // How long a warning lasts before it becomes a suspension.
   recovery_samples: Positive,  // The run of passing samples that ends a suspension.
   max_gap_days: NonNegative,   // The most days in a row that a farm may go without a sample.

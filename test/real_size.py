@@ -1,0 +1,109 @@
+#!/usr/bin/env python3
+"""Runs the built server on a whole dairy's records, and on the longest history of one farm."""
+import json
+import os
+import subprocess
+import time
+import urllib.request
+
+FARMS = int(os.environ.get("FARMS", 1000))
+ADMIN = "the-admin-token-for-this-script"
+POLICY = dict(mean="geometric", cell_limit=400_000, cell_window_days=366, bacteria_limit=100_000,
+              bacteria_window_days=366, warning_days=30, recovery_samples=3, max_gap_days=31)
+
+
+def call(token, method, path, body=None):
+    request = urllib.request.Request(
+        os.environ["URL"] + path, method=method,
+        data=None if body is None else json.dumps(body).encode(),
+        headers={"authorization": f"Bearer {token}", "content-type": "application/json"})
+    with urllib.request.urlopen(request, timeout=150) as reply:
+        return json.loads(reply.read() or "null")
+
+
+def timed(token, method, path, body=None):
+    started = time.monotonic()
+    reply = call(token, method, path, body)
+    print(f"{time.monotonic() - started:6.2f} s  {method} {path}", flush=True)
+    return reply
+
+
+def load(statements):
+    subprocess.run(["psql", "-q", os.environ["DATABASE_URL"], "-c", statements], check=True)
+
+
+def wait_for_server():
+    for _ in range(300):
+        try:
+            return call(ADMIN, "GET", "/policies")
+        except OSError:
+            time.sleep(0.1)
+    raise SystemExit("the server didn't start")
+
+
+def hire(role):
+    account = call(ADMIN, "POST", "/accounts", dict(name=role, role=role))
+    return call(ADMIN, "POST", f"/accounts/{account['id']}/token")["token"]
+
+
+def whole_dairy(manager, driver):
+    """Five years of weekly samples, and 183 pickups a farm in 2025. Every tenth farm always fails."""
+    load(f"""
+        insert into farm (supplier_number, name, joined_on)
+          select n, 'Farm ' || n, '2021-01-01' from generate_series(1, {FARMS}) n;
+        insert into lab_result
+            (reference, revision, farm_id, sampled_on, cells, bacteria, is_withdrawn, entered_by)
+          select id || '/' || week, 1, id, joined_on + 7 * week,
+            case when id % 10 = 0 then 900000 else 150000 + week end, 20000, false, 1
+          from generate_series(0, 260) week, farm order by week;
+        insert into pickup (farm_id, collected_at, day, liters, driver_id, standing_at_the_time)
+          select id, day + interval '7 hours', day, 2000, 1, 'good'
+          from generate_series(timestamp '2025-01-01', '2025-12-31', '2 days') day, farm order by day;
+        analyze""")
+    for first in range(1, FARMS, 25):
+        plan = dict(name=f"From {first}", weekdays=[3], farm_ids=list(range(first, first + 25)))
+        call(manager, "POST", "/routes", plan)
+
+    assert len(timed(driver, "GET", "/routes/1/collection-lists/2025-12-31")["visit"]) == 23
+    lists = timed(driver, "GET", "/collection-lists/2025-12-31")
+    visited = [stop["farm_id"] for route in lists for stop in route["visit"]]
+    assert visited == [n for n in range(1, FARMS + 1) if n % 10 != 0]
+
+    total = FARMS * 183 * 2000
+    liters = timed(manager, "GET", "/reports/liters?from=2000-01-01&to=2099-12-31")["liters"]
+    assert liters == dict(good=total * 9 // 10, warning=0, suspended=total // 10, total=total)
+    stopped = timed(manager, "GET", "/reports/stopped-pickups?from=2000-01-01&to=2099-12-31")
+    assert len(stopped["found_late"]) == FARMS * 183 // 10
+
+    lists = timed(driver, "GET", "/collection-lists/2099-12-30")
+    assert sum(len(route["skip"]) for route in lists) == FARMS
+
+
+def longest_history(manager, driver):
+    """A sample every day for 26 years, under the widest windows that a policy may have."""
+    call(manager, "PUT", "/policies/2000-01-01", POLICY)
+    farm = call(manager, "POST", "/farms",
+                dict(supplier_number="oldest", name="Oldest", joined_on="2000-01-01"))["id"]
+    load(f"""
+        insert into lab_result
+            (reference, revision, farm_id, sampled_on, cells, bacteria, is_withdrawn, entered_by)
+          select 'OLD/' || n, 1, {farm}, date '2000-01-01' + n,
+            390000 + n % 3 * 9000, 90000 + n % 3 * 9000, false, 1
+          from generate_series(0, 9496) n""")
+
+    periods = timed(manager, "GET", f"/farms/{farm}/history")["periods"]
+    assert (periods[0]["standing"], periods[0]["last_day"]) == ("good", "2026-01-31")
+    timed(driver, "POST", "/pickups",
+          dict(farm_id=farm, collected_at=time.strftime("%FT%TZ", time.gmtime(time.time() + 1)),
+               liters=1_000_000))
+
+
+server = subprocess.Popen([os.environ["PROGRAM"]], env={**os.environ, "ADMIN_TOKEN": ADMIN})
+try:
+    wait_for_server()
+    staff = hire("manager"), hire("driver")
+    whole_dairy(*staff)
+    longest_history(*staff)
+finally:
+    server.terminate()
+    server.wait()
