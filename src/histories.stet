@@ -1,6 +1,7 @@
 // Reads what has been entered about a farm, and reports the history that follows from it. No
 // history is stored, so none can be left stale by a late result.
 import json { Json }
+import time { Date }
 import server/db { Tx }
 import server/http
 import server/verbs { Verbs }
@@ -25,8 +26,16 @@ pub fn load_records(edit tx: Tx, farm: Farm, received_by: Moment? = none) -> Far
     joined_on: farm.joined_on,
     policies: policies.load(edit tx),
     dry_periods: dry_periods.load(edit tx, farm_id),
+    collected_when_dry: days_collected_when_dry(edit tx, farm_id),
     results: results.load(edit tx, farm_id, received_by),
   }
+}
+
+fn days_collected_when_dry(edit tx: Tx, farm_id: Int) -> Set<Date> {
+  Set.of(tx.all<Date>("""
+    select day from {access.pickups()} join {access.dry_periods()} using (farm_id)
+    where farm_id = {farm_id} and day between first_day and coalesce(last_day, 'infinity')
+    """))
 }
 
 data History { today: Status?, periods: List<Period> }

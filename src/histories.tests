@@ -81,6 +81,21 @@ test "unsampled months lead to a suspension, unless the farm was dry" {
   })
 }
 
+test "a farm that's still collected from can't hide in a dry period" {
+  with_dairy(dairy => {
+    dairy.use_short_policy()
+    farm = dairy.add_farm("Ardmore")
+    dairy.sample_in_february(farm, 1, 900)
+    expect dairy.manager.put("/farms/{farm}/dry-periods/2027-02-02", `{}`).status() == 204
+    for date in ["2027-02-10", "2027-02-15"] {
+      expect dairy.collect(farm, "{date}T07:00:00Z", 900).status() == 201
+    }
+
+    expect outline(dairy, farm)
+      == ["2027-02-01 warning high_cell_average", "2027-02-15 suspended warning_ran_out"]
+  })
+}
+
 test "a farm that hasn't joined yet has no history" {
   with_dairy(dairy => {
     farm = dairy.add_farm("Ardmore", "2027-03-02")

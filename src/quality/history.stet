@@ -23,7 +23,8 @@ pub data FarmRecords {
   joined_on: Date,
   policies: List<PolicyChange>,  // In order of their first days.
   dry_periods: List<DryPeriod>,
-  results: List<LabResult>,  // Every revision of each sample that has ever named this farm.
+  collected_when_dry: Set<Date>,  // These had a pickup, so they were supplying days after all.
+  results: List<LabResult>,       // Every revision of each sample that has ever named this farm.
 }
 
 pub fn FarmRecords.is_dry(self, date: Date) -> Bool {
@@ -69,7 +70,7 @@ fn FarmRecords.days_through(self, last: Date) -> List<Day> {
   by_date = corrections.counted_for(@farm_id, @results).group_by(entry => entry.sampled_on)
   @joined_on.through(last).map(date => Day {
     policy: @policy_on(date),
-    is_dry: @is_dry(date),
+    is_dry: @is_dry(date) and not @collected_when_dry.has(date),
     samples: if by_date.get(date) is some(entries) { entries.map(sample_of) } else { [] },
   })
 }

@@ -20,6 +20,7 @@ fn farm_with(results: [LabResult]) -> FarmRecords {
     joined_on: march(1),
     policies: [PolicyChange { first_day: march(1), policy: short_policy }],
     dry_periods: [],
+    collected_when_dry: Set(),
     results: copy results,
   }
 }
