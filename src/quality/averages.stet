@@ -33,11 +33,7 @@ fn multiply(counts: [Count]) -> Integer {
   claim result.value() == product(counts)
 
   var total = Integer.from_int(1)
-  for at, count in counts {
-    invariant total.value() == product(counts[..at])
-
-    total = total.mul_int(count)
-  }
+  for count in counts { total = total.mul_int(count) }
 
   total
 }

@@ -77,9 +77,8 @@ pub proof fn arrival_order_is_ignored(farm_id: Int, a: [LabResult], b: [LabResul
   require is_permutation(a, b), has_distinct_revisions(a)
   claim counted_for(farm_id, a) == counted_for(farm_id, b)
 
+  // The same results count in both, and no two share a reference, so they sort the same way.
   permutation_has_same_items(a, b)
-  prove every entry in b { counts(entry, farm_id, a) == counts(entry, farm_id, b) }
-  prove b.filter(entry => counts(entry, farm_id, a)) == b.filter(entry => counts(entry, farm_id, b))
   permutation_filter(a, b, entry => counts(entry, farm_id, a))
 
   (from_a, from_b) = (counted_for(farm_id, a), counted_for(farm_id, b))

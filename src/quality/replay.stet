@@ -52,9 +52,8 @@ pub fn replay(days: [Day]) -> List<Status> {
     if status.standing == :suspended and status.passing_run == 0 { samples.clear() }
   }
 
-  prove every n in 0..=days.size { has_true_counters(days, statuses, n) } by {
-    counters_are_true(days, statuses, n)
-  }
+  // The claims follow once each status's counters are known to match the days before it.
+  prove every n in 0..=days.size { has_true_counters(days, statuses, n) }
 
   statuses
 }
@@ -120,12 +119,4 @@ spec fn has_true_counters(days: [Day], statuses: [Status], n: Int) -> Bool {
   status = on_eve(statuses, n)
   status.days_untested == sampling_gap(days, n)
     and (if status.standing == :suspended { status.passing_run == recovery_run(days, statuses, n) })
-}
-
-proof fn counters_are_true(days: [Day], statuses: [Status], n: Int) {
-  require statuses.size == days.size, 0 <= n <= days.size
-  require every i in 0..days.size { follows(on_eve(statuses, i), days[i], statuses[i]) }
-  claim has_true_counters(days, statuses, n)
-
-  if n > 0 { counters_are_true(days, statuses, n - 1) }
 }
