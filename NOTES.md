@@ -18,3 +18,20 @@ SPEC.md is silent on these. Each has the answer that the program gives today.
 5. Results and corrections give the same history in any order of arrival.
 6. Every collected liter is reported under exactly one standing.
 7. No pickup from a farm that turns out to have been suspended goes unreported.
+
+## Other rules
+- Days are Irish calendar days, in the years 2000 to 2099.
+- A sample takes effect on the day that it was taken, so it covers that day's pickups, whatever their time.
+- Averages are only worked out on a day with a sample. So a new limit or window first applies at a farm's next sample.
+- A window includes the sample's own day, and is at most 366 days. One sample is enough for an average.
+- A run counts only samples from after the day on which the suspension began.
+- A day with a sample or a pickup is a supplying day, even in a dry period. The farm still stays off the lists.
+- Dry periods may overlap. A farm that leaves the dairy is given one with no end.
+- A count is from 1 to 1,000,000,000, so the laboratory enters its detection limit and never 0.
+- A reference has only capital letters, digits and `-/._`.
+- A result or a pickup that's sent again is stored once. One with other values for the same revision, or for the same farm and time, gets 409.
+- A sample or a pickup can't be from before its farm joined, or from the future. A tanker's clock may be five minutes fast.
+- A farm's joining date can't be moved past a pickup, or past any revision of a result that names it.
+- A pickup is 1 to 1,000,000 whole liters, and is recorded even if its farm is suspended or dry.
+- A pickup's `standing_at_the_time` is fixed when it's recorded, from the results that this service had received by `collected_at`. So a suspension from a policy or a dry period that's changed afterward also shows as `found_late`, and old pickups that are loaded with their results may show as `already_suspended`.
+- A list for a future day supposes that no more samples come. One for a past day uses today's routes and the corrected history.

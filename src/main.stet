@@ -1,5 +1,5 @@
-// A dairy's collection service, on Postgres. It stores only what people enter, and derives each
-// farm's standing from that whenever it's asked. Any number of copies can share the database.
+// A dairy's collection service, on Postgres. It derives each farm's standing from what people have
+// entered, whenever it's asked. Any number of copies can share the database.
 // NOTES.md lists the rules that must always hold, and README.md says what checks each of them.
 
 import cores
