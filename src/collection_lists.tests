@@ -54,6 +54,22 @@ test "a farm is back on the list on the day that it completes its run" {
   })
 }
 
+test "a dry farm stays off the list on a day when it has a pickup or a sample" {
+  with_dairy(dairy => {
+    dairy.use_short_policy()
+    farm = dairy.add_farm("Ardmore")
+    _ = dairy.add_route("Coast", [farm])
+    for day in [1, 12] { dairy.sample_in_february(farm, day, 200) }
+    expect dairy.set_dry(farm, "2027-02-10", "2027-02-13").status() == 204
+    expect dairy.collect(farm, "2027-02-11T07:00:00Z", 900).status() == 201
+
+    visited = [9, 10, 11, 12, 13, 14].filter(
+      day => visited_on(dairy, "2027-02-{day.zero_pad(2)}") == ["Ardmore"]
+    )
+    expect visited == [9, 14]
+  })
+}
+
 test "a route has a list only on its own days of the week" {
   with_dairy(dairy => {
     (coast, hills) = (dairy.add_route("Coast", [], [1, 4]), dairy.add_route("Hills", [], [7]))

@@ -2,7 +2,8 @@ import keys
 import random
 import tasks
 import server/scenarios { day, kill, start, wait }
-import ./scene { Dairy, result_body, with_dairy }
+import ./quality/policy { Policy }
+import ./scene { Dairy, result_body, scene_policy, with_dairy }
 
 with scenarios
 with Keys, keys.KeyChecks = scene.test_keys()
@@ -93,6 +94,46 @@ test "a farm that's still collected from can't hide in a dry period" {
 
     expect outline(dairy, farm)
       == ["2027-02-01 warning high_cell_average", "2027-02-15 suspended warning_ran_out"]
+  })
+}
+
+test "a pickup makes a supplying day of any day in a dry period, but only at its own farm" {
+  with_dairy(dairy => {
+    dairy.use_short_policy()
+    (farm, neighbor) = (dairy.add_farm("Ardmore"), dairy.add_farm("Bandon"))
+    for id in [farm, neighbor] {
+      dairy.sample_in_february(id, 1, 900)
+      expect dairy.set_dry(id, "2027-02-02", "2027-02-20").status() == 204
+    }
+
+    // Each farm has one day of its warning left, which the pickup uses up.
+    warned = "2027-02-01 warning high_cell_average"
+    pickup = dairy.collect(farm, "2027-02-{each("02", "10", "20")}T07:00:00Z", 900).int_at("id")
+    expect outline(dairy, farm) == [warned, "2027-02-21 suspended warning_ran_out"]
+    expect outline(dairy, neighbor) == [warned, "2027-02-22 suspended warning_ran_out"]
+
+    expect dairy.manager.delete("/pickups/{pickup}").status() == 204
+    expect outline(dairy, farm) == [warned, "2027-02-22 suspended warning_ran_out"]
+  })
+}
+
+test "a new policy applies to an existing farm from its first day, until it's removed" {
+  with_dairy(dairy => {
+    dairy.use_short_policy()
+    farm = dairy.add_farm("Ardmore")
+    for date in [1, 9, 10, 11] { dairy.sample_in_february(farm, date, 300) }
+
+    // The later one is entered first.
+    dairy.set_policy("2027-02-11", scene_policy)
+    dairy.set_policy("2027-02-10", Policy { ..scene_policy, cell_limit: 250 })
+    expect outline(dairy, farm) == [
+      "2027-02-01 good within_limits",
+      "2027-02-10 warning high_cell_average",
+      "2027-02-11 good within_limits",
+    ]
+
+    expect dairy.manager.delete("/policies/2027-02-10").status() == 204
+    expect outline(dairy, farm) == ["2027-02-01 good within_limits"]
   })
 }
 

@@ -42,6 +42,24 @@ test "every liter is under one standing, and a correction moves it to another" {
   })
 }
 
+test "a pickup just after midnight in Ireland is under the new day's standing" {
+  (joined_on, suspended_on, before, after) = each(
+    ("2026-06-29", "2026-07-01", "2026-06-30T22:59:59Z", "2026-06-30T23:00:00Z"),
+    ("2026-06-29", "2026-07-01", "2026-06-30T23:59:59+01:00", "2026-07-01T00:59:59+01:00"),
+    ("2026-11-29", "2026-12-01", "2026-11-30T23:59:59Z", "2026-12-01T00:00:00Z"),
+  )
+  with_dairy(dairy => {
+    dairy.use_short_policy()
+    farm = dairy.add_farm("Never sampled", joined_on)
+    expect dairy.collect(farm, before, 1).text_at("standing_at_the_time") == "warning"
+    expect dairy.collect(farm, after, 10).text_at("standing_at_the_time") == "suspended"
+
+    expect liters(dairy, "from={joined_on}&to={suspended_on}").liters
+      == Totals { good: 0, warning: 1, suspended: 10, total: 11 }
+    expect liters(dairy, "from={suspended_on}&to={suspended_on}").liters.total == 10
+  })
+}
+
 test "a mistaken question isn't answered with an empty report" {
   with_dairy(dairy => {
     expect dairy.manager.get("/reports/liters?from=2027-02-02&to=2027-02-01").status() == 400
@@ -88,5 +106,27 @@ test "a late result shows the pickups that it would have stopped, until it's wit
     withdrawal = result_body("LATE", farm, "2027-03-01", 900, revision: 2, is_withdrawn: true)
     expect dairy.enter(withdrawal).status() == 201
     expect stopped(dairy) == ([], [])
+  })
+}
+
+test "the report of stopped pickups has every farm's, of both kinds" {
+  with_dairy(dairy => {
+    dairy.use_short_policy()
+    ids = ["Ardmore", "Bandon", "Cobh"].map(name => dairy.add_farm(name, "2027-02-20"))
+    for farm in ids { dairy.sample_in_february(farm, 20, 200) }
+    wait(1m)
+    for at, farm in ids {
+      expect dairy.collect(farm, time.format(Clock.now()), 10 + at).status() == 201
+    }
+
+    // Cobh is never suspended.
+    wait(1m)
+    for farm in ids[..2] { dairy.sample_in_february(farm, 25, 900) }
+    wait(1m)
+    for at, farm in ids {
+      expect dairy.collect(farm, time.format(Clock.now()), 20 + at).status() == 201
+    }
+
+    expect stopped(dairy) == ([10, 11], [20, 21])
   })
 }

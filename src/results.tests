@@ -1,6 +1,7 @@
 import keys
 import tasks
-import server/scenarios
+import time
+import server/scenarios { move_clock }
 import ./scene { farm_body, result_body, with_dairy }
 
 with scenarios
@@ -55,5 +56,18 @@ test "no sample is left outside its farm's history" {
     expect dairy.enter(result_body("A1", farm, "2027-01-31", 200)).status() == 409
     expect dairy.enter(result_body("A1", farm, "2027-02-01", 200)).status() == 201
     expect dairy.manager.put("/farms/{farm}", farm_body("Ardmore", "2027-02-02")).status() == 409
+  })
+}
+
+test "a summer day's samples are accepted and shown from midnight in Ireland" {
+  with_dairy(dairy => {
+    farm = dairy.add_farm("Ardmore", "2027-07-01")
+    body = result_body("A1", farm, "2027-07-01", 200)
+    move_clock((time.parse("2027-06-30T22:55:00Z") else panic("it's a time")) - Clock.now())
+    expect dairy.enter(body).status() == 400
+
+    move_clock(10m)
+    expect dairy.enter(body).status() == 201
+    expect dairy.manager.get("/farms/{farm}/history").text_at("today.standing") == "good"
   })
 }

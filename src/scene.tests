@@ -9,6 +9,7 @@ import ./access { Role }
 import ./database
 import ./main
 import ./quality/examples { short_policy }
+import ./quality/policy { Policy }
 
 const admin_token: Str = "the admin's token for tests"
 
@@ -82,13 +83,15 @@ pub fn Dairy.sample_in_february(self, farm_id: Int, day: Int, cells: Int) {
   expect @enter(body).status() == 201
 }
 
+pub fn Dairy.set_policy(self, first_day: Str, policy: Policy) {
+  expect @manager.put("/policies/{first_day}", json.encode(policy)).status() == 204
+}
+
 // Under this policy, a sample with 900 cells is followed by two days of warning and then a
 // suspension, which three with 200 will end. No sample is overdue within a month.
-pub fn Dairy.use_short_policy(self) {
-  var policy = short_policy
-  policy.max_gap_days = 31
-  expect @manager.put("/policies/2027-01-01", json.encode(policy)).status() == 204
-}
+pub const scene_policy = Policy { ..short_policy, max_gap_days: 31 }
+
+pub fn Dairy.use_short_policy(self) { @set_policy("2026-01-01", scene_policy) }
 
 pub fn Dairy.add_route(
   self,
