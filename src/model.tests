@@ -1,0 +1,275 @@
+// Runs generated days at a dairy on both the server and a plain model, and compares every history,
+// list and report. The model has no SQL and no time zones. It shares only `replay` with the server,
+// and that has claims and a model of its own.
+import json { Json }
+import keys
+import time { Date }
+import server/scenarios { move_clock }
+import ./quality/history { Period }
+import ./quality/policy { Day, Policy, Sample }
+import ./quality/replay
+import ./quality/standing { Standing, Status }
+import ./quality/totals { Totals }
+import ./quality/visits { Stop }
+import ./scene { Dairy, result_body, scene_policy, with_dairy }
+
+with scenarios
+with Keys, keys.KeyChecks = scene.test_keys()
+
+// ## The calendar
+// Days are numbered from June 1, when Ireland is an hour ahead of UTC.
+
+fn date(day: Int) -> Date {
+  Date { year: 2027, month: 6, day: 1 }.plus_days(day) else panic("it's in 2027")
+}
+
+fn irish(day: Int, time_of_day: Str) -> Moment {
+  time.parse("{date(day)}T{time_of_day}:00+01:00") else panic("it's a time")
+}
+
+// ## What people do
+
+table Farm | id: Int | joined: Int {
+  ardmore  | 1       | 0
+  bandon   | 2       | 2
+}
+
+type DaysAgo = Int where 0 <= it <= 6
+type Few = Int where 0 <= it <= 3
+type Arrival = just_after_midnight(DaysAgo) | just_before_midnight(DaysAgo) | now
+
+type Action =
+  | sample(farm: Farm, ago: DaysAgo, passes: Bool)
+  | correct(which: Few, revision: Few, farm: Farm, ago: DaysAgo, passes: Bool?)
+  | collect(farm: Farm, arrival: Arrival)
+  | cancel(which: Few)
+  | set_dry(farm: Farm, ago: DaysAgo, more_days: Few?)
+  | remove_dry(which: Few)
+  | set_policy(ago: DaysAgo, is_lenient: Bool, warning_days: Few, has_long_run: Bool)
+  | remove_policy(which: Few)
+  | next_day
+
+// Each is long, so that its records overlap.
+type Actions = List<Action> where 30 <= it.size <= 40
+
+// ## The model
+
+// A result with no `cells` withdraws its sample.
+data Result { sample: Int, revision: Int, farm: Farm, day: Int, cells: Int?, received_at: Moment }
+data Collection { id: Int, farm: Farm, day: Int, at: Moment, liters: Int, known: Standing }
+
+data Model {
+  today: Int = 8,
+  results: List<Result> = [],
+  pickups: List<Collection> = [],
+  dry_until: Map<(Farm, Int), Int?> = Map(),  // By each period's farm and first day.
+  policies: Map<Int, Policy> = Map(),         // By first day.
+}
+
+fn Model.is_dry(self, farm: Farm, day: Int) -> Bool {
+  @dry_until.any((start, last) => start.0 == farm and start.1 <= day <= (last else day))
+}
+
+fn Model.day(self, farm: Farm, day: Int, known_at: Moment) -> Day {
+  known = @results.filter(entry => entry.received_at <= known_at)
+  cells = known
+    .filter(entry => entry.farm == farm and entry.day == day)
+    .filter(a => not known.any(b => b.sample == a.sample and b.revision > a.revision))
+    .filter_map(entry => entry.cells)
+  in_force = @policies.keys().filter(first => first <= day).max()
+  Day {
+    policy: if in_force is some(first) { @policies[first] } else { scene_policy },
+    is_dry: @is_dry(farm, day)
+      and not @pickups.any(pickup => pickup.farm == farm and pickup.day == day),
+    samples: cells.map(count => Sample { cells: count, bacteria: 20 }),
+  }
+}
+
+fn Model.status(self, farm: Farm, day: Int, known_at: Moment) -> Status? {
+  var days = List<Day>()
+  for each_day in farm.joined..=day { days.push(@day(farm, each_day, known_at)) }
+  replay.replay(days).last()
+}
+
+fn Model.standing(self, farm: Farm, day: Int) -> Standing? {
+  @status(farm, day, known_at: Clock.now())?.standing
+}
+
+// ## Taking each action on both
+
+fn Model.enter(edit self, dairy: Dairy, entry: Result) {
+  Result { sample, revision, farm, day, cells, .. } = entry
+  if @results.any(other => other.sample == sample and other.revision == revision) { return }
+
+  body = result_body("S{sample}", farm.id, "{date(day)}", cells else 900, revision, cells is none)
+  expect dairy.enter(body).status() == 201
+  @results.push(entry)
+}
+
+fn Model.collect(edit self, dairy: Dairy, farm: Farm, day: Int, at: Moment, liters: Int) {
+  reply = dairy.collect(farm.id, time.format(at), liters)
+  if at > Clock.now() {
+    expect reply.status() == 400
+  } else if @pickups.any(other => other.farm == farm and other.at == at) {
+    expect reply.status() == 409
+  } else {
+    known = @status(farm, day, known_at: at)?.standing else panic("the farm had joined")
+    expect reply.text_at("standing_at_the_time") == known.name
+    @pickups.push(Collection { id: reply.int_at("id"), farm, day, at, liters, known })
+  }
+}
+
+fn cells_for(passes: Bool) -> Int {
+  if passes { 200 } else { 900 }
+}
+
+fn Model.act(edit self, dairy: Dairy, step: Int, action: Action) {
+  received_at = Clock.now()
+  match action {
+    :sample(farm, ago, passes) => @enter(dairy, Result {
+      sample: step,
+      revision: 2,  // This leaves room for a lower one that arrives late.
+      farm,
+      day: @today - ago,
+      cells: cells_for(passes),
+      received_at,
+    })
+    :correct(which, revision, farm, ago, passes) => @enter(dairy, Result {
+      sample: @results.get(@results.size - 1 - which)?.sample else step,
+      revision: revision + 1,
+      farm,
+      day: @today - ago,
+      cells: passes.map(cells_for),
+      received_at,
+    })
+    :collect(farm, arrival) => {
+      (day, at) = match arrival {
+        :just_after_midnight(ago) => (@today - ago, irish(@today - ago, "00:30"))
+        :just_before_midnight(ago) => (@today - ago, irish(@today - ago, "23:30"))
+        :now => (@today, Moment.from_seconds(Clock.now().seconds()))
+      }
+
+      @collect(dairy, farm, day, at, liters: 100 + step)
+    }
+    :cancel(which) => if which < @pickups.size {
+      expect dairy.manager.delete("/pickups/{@pickups.remove(which).id}").status() == 204
+    }
+    :set_dry(farm, ago, more_days) => {
+      last = more_days.map(days => @today - ago + days)
+      body = if last is some(day) { "\{\"last_day\":\"{date(day)}\"}" } else { `{}` }
+      path = "/farms/{farm.id}/dry-periods/{date(@today - ago)}"
+      expect dairy.manager.put(path, body).status() == 204
+      @dry_until[(farm, @today - ago)] = last
+    }
+    :remove_dry(which) => if @dry_until.keys().get(which) is some((farm, first)) {
+      expect dairy.manager.delete("/farms/{farm.id}/dry-periods/{date(first)}").status() == 204
+      _ = @dry_until.swap_remove((farm, first))
+    }
+    :set_policy(ago, is_lenient, warning_days, has_long_run) => {
+      policy = Policy {
+        ..scene_policy,
+        cell_limit: if is_lenient { 1000 } else { 400 },
+        warning_days,
+        recovery_samples: if has_long_run { 2 } else { 1 },
+        max_gap_days: 2,
+      }
+
+      dairy.set_policy("{date(@today - ago)}", policy)
+      @policies[@today - ago] = policy
+    }
+    :remove_policy(which) => if @policies.keys().get(which) is some(first) {
+      expect dairy.manager.delete("/policies/{date(first)}").status() == 204
+      _ = @policies.swap_remove(first)
+    }
+    :next_day => {
+      move_clock(24h)
+      @today += 1
+    }
+  }
+}
+
+// ## Comparing what they show
+
+data History is Json { today: Status, periods: List<Period> }
+
+fn Model.expect_history(self, dairy: Dairy, farm: Farm) {
+  shown = json.decode<History>(dairy.manager.get("/farms/{farm.id}/history").body)
+  expect shown.today == @status(farm, @today, known_at: Clock.now())
+  for day in 0..=@today + 1 {
+    covering = shown.periods.filter(period => period.first_day <= date(day) <= period.last_day)
+    expect covering.size == if farm.joined <= day <= @today { 1 } else { 0 }
+    expect covering.all(period => period.standing == @standing(farm, day))
+  }
+}
+
+data CollectionList is Json { visit: List<Stop>, skip: List<Stop> }
+
+fn Model.expect_list(self, dairy: Dairy, day: Int) {
+  shown =
+    json.decode<CollectionList>(dairy.driver.get("/collection-lists/{date(day)}").json_at("0"))
+  (visit, skip) = (shown.visit.map(stop => stop.farm_id), shown.skip.map(stop => stop.farm_id))
+  for farm in Farm.all {
+    is_due = @standing(farm, day) is some(:good | :warning) and not @is_dry(farm, day)
+    expect visit.has(farm.id) == is_due and skip.has(farm.id) == not is_due
+  }
+}
+
+fn Model.totals(self, pickups: [Collection]) -> Totals {
+  under = Standing.all.map(standing => {
+    pickups.filter(each => @standing(each.farm, each.day) == standing).sum(each => each.liters)
+  })
+
+  Totals { good: under[0], warning: under[1], suspended: under[2], total: under.sum() }
+}
+
+data Numbered is Json { id: Int }
+data FarmLiters is Json { farm: Numbered, liters: Totals }
+data LitersReport is Json { liters: Totals, farms: List<FarmLiters> }
+data StoppedPickups is Json { found_late: List<Numbered>, already_suspended: List<Numbered> }
+
+fn Model.expect_reports(self, dairy: Dairy, from: Int, to: Int, only: Farm? = none) {
+  var query = "from={date(from)}&to={date(to)}"
+  if only is some(farm) { query.add("&farm_id={farm.id}") }
+  pickups = @pickups
+    .filter(each => from <= each.day <= to and each.farm == (only else each.farm))
+    .sorted_by(each => (each.farm.id, each.at))
+
+  report = json.decode<LitersReport>(dairy.manager.get("/reports/liters?{query}").body)
+  expect report.liters == @totals(pickups)
+  expect report.farms.sum(line => line.liters.total) == pickups.sum(each => each.liters)
+  for line in report.farms {
+    expect line.liters == @totals(pickups.filter(each => each.farm.id == line.farm.id))
+  }
+
+  shown = json.decode<StoppedPickups>(dairy.manager.get("/reports/stopped-pickups?{query}").body)
+  stopped = pickups.filter(each => @standing(each.farm, each.day) == :suspended)
+  expect shown.found_late.map(each => each.id)
+    == stopped.filter(each => each.known != :suspended).map(each => each.id)
+  expect shown.already_suspended.map(each => each.id)
+    == stopped.filter(each => each.known == :suspended).map(each => each.id)
+}
+
+test "the server agrees with a plain model of the dairy" (actions: Actions) {
+  set_time_limit(120s)
+  with_dairy(dairy => {
+    var model = Model {}
+    move_clock(irish(model.today, "09:00") - Clock.now())
+    dairy.use_short_policy()
+    for farm in Farm.all {
+      expect dairy.add_farm(farm.name, "{date(farm.joined)}") == farm.id
+    }
+
+    _ = dairy.add_route("Coast", Farm.all.map(farm => farm.id))
+
+    for step, action in actions {
+      move_clock(1m)  // So it's never in doubt which of two things came first.
+      model.act(dairy, step, action)
+    }
+
+    for farm in Farm.all { model.expect_history(dairy, farm) }
+    for day in 0..=model.today + 2 { model.expect_list(dairy, day) }
+    model.expect_reports(dairy, 0, model.today)
+    model.expect_reports(dairy, 4, 7)
+    model.expect_reports(dairy, 0, model.today, only: Farm.bandon)
+  })
+}
