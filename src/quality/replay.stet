@@ -16,6 +16,20 @@ pub fn replay(days: [Day]) -> List<Status> {
     }
   }
 
+  // No farm supplies milk on a warning that has had its days.
+  claim every i in 0..days.size {
+    if result[i].standing == :warning and days[i].outcome() != :dry {
+      warning_length(days, result, i + 1) <= days[i].policy.warning_days
+    }
+  }
+
+  // Nor is a farm suspended before it has had them all.
+  claim every i in 0..days.size {
+    if result[i].standing == :suspended and on_eve(result, i).standing != :suspended {
+      warning_length(days, result, i) >= days[i].policy.warning_days
+    }
+  }
+
   // A standing only improves on a day when milk was tested, and all of it was within the limits.
   claim every i in 0..days.size {
     if result[i].standing.is_better_than(on_eve(result, i).standing) {
@@ -58,8 +72,10 @@ pub fn replay(days: [Day]) -> List<Status> {
   statuses
 }
 
-// The status just before day `i`.
-pub spec fn on_eve(statuses: [Status], i: Int) -> Status { statuses.get(i - 1) else Status {} }
+// The status just before day `i`. A new farm starts on warning.
+pub spec fn on_eve(statuses: [Status], i: Int) -> Status {
+  statuses.get(i - 1) else Status { standing: :warning }
+}
 
 // After `n` days, how many supplying days there have been since the last sample.
 pub spec fn sampling_gap(days: [Day], n: Int) -> Int {
@@ -71,6 +87,15 @@ pub spec fn sampling_gap(days: [Day], n: Int) -> Int {
     :untested => sampling_gap(days, n - 1) + 1
     :dry => sampling_gap(days, n - 1)
   }
+}
+
+// After `n` days, how many supplying days in a row the farm has been on warning.
+pub spec fn warning_length(days: [Day], statuses: [Status], n: Int) -> Int {
+  decreases n
+
+  day = days.get(n - 1) else return 0
+  if on_eve(statuses, n).standing != :warning { return 0 }
+  warning_length(days, statuses, n - 1) + if day.outcome() == :dry { 0 } else { 1 }
 }
 
 // After `n` days, how many have passed since the farm was suspended, last failed a sample or last
@@ -107,8 +132,17 @@ spec fn follows(eve: Status, day: Day, status: Status) -> Bool {
   }
 
   has_recovered = outcome == :passed and run >= day.policy.recovery_samples
+  has_run_out = eve.days_warned >= day.policy.warning_days
 
   status.days_untested == gap
+    and (if status.standing == :warning {
+      not has_run_out and status.days_warned == eve.days_warned + 1
+    })
+    and (if status.standing == :good {
+      status.days_warned == if eve.standing == :good { eve.days_warned } else { 0 }
+    })
+    and (if eve.standing != :suspended and status.standing == :suspended { has_run_out })
+    and (if eve.standing == :suspended { status.standing != :warning })
     and (if status.standing == :suspended { status.passing_run == run })
     and (if status.standing == :good { not is_overdue })
     and (if status.standing.is_better_than(eve.standing) { outcome == :passed })
@@ -118,5 +152,8 @@ spec fn follows(eve: Status, day: Day, status: Status) -> Bool {
 spec fn has_true_counters(days: [Day], statuses: [Status], n: Int) -> Bool {
   status = on_eve(statuses, n)
   status.days_untested == sampling_gap(days, n)
+    and (if status.standing != :suspended {
+      status.days_warned == warning_length(days, statuses, n)
+    })
     and (if status.standing == :suspended { status.passing_run == recovery_run(days, statuses, n) })
 }
