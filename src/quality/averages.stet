@@ -19,9 +19,15 @@ pub spec fn product(counts: [Count]) -> Int {
   product(counts[..counts.size - 1]) * last
 }
 
+pub spec fn Mean.is_over(self, counts: [Count], limit: Count) -> Bool {
+  match self {
+    :arithmetic => counts.sum() > limit * counts.size
+    :geometric => product(counts) > power(limit, counts.size)
+  }
+}
+
 pub fn Mean.exceeds(self, counts: [Count], limit: Count) -> Bool {
-  claim if self == :arithmetic { result == (counts.sum() > limit * counts.size) }
-  claim if self == :geometric { result == (product(counts) > power(limit, counts.size)) }
+  claim result == @is_over(counts, limit)
 
   match self {
     :arithmetic => counts.sum() > limit * counts.size
@@ -40,9 +46,8 @@ fn multiply(counts: [Count]) -> Integer {
 
 // Counts that are all within a limit never average over it, and counts that are all over it do.
 pub proof fn mean_is_between_its_counts(mean: Mean, counts: [Count], limit: Count) {
-  require counts.size <= 1 << 32
-  claim if counts.all(count => count <= limit) { not mean.exceeds(counts, limit) }
-  claim if counts.size > 0 and counts.all(count => count > limit) { mean.exceeds(counts, limit) }
+  claim if counts.all(count => count <= limit) { not mean.is_over(counts, limit) }
+  claim if counts.size > 0 and counts.all(count => count > limit) { mean.is_over(counts, limit) }
 
   product_is_bounded(counts, limit)
 }

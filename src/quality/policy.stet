@@ -23,6 +23,14 @@ pub data Policy is Json, Row {
 
 pub data Sample { cells: Count, bacteria: Count }
 
+pub spec fn Policy.has_high_cells(self, samples: [Sample]) -> Bool {
+  @mean.is_over(samples.map(sample => sample.cells), @cell_limit)
+}
+
+pub spec fn Policy.has_high_bacteria(self, samples: [Sample]) -> Bool {
+  @mean.is_over(samples.map(sample => sample.bacteria), @bacteria_limit)
+}
+
 // All that's known of one day at one farm.
 pub data Day { policy: Policy, is_dry: Bool = false, samples: List<Sample> = [] }
 
