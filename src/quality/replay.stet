@@ -1,11 +1,15 @@
 // Goes through a farm's days in order, to find where it stood on each.
 import ./policy { Day }
+import ./rulebook { Position, last_samples, position_after, standing_after }
 import ./standing { Status }
 import ./window { Window }
 
 // Returns a status for each day. The first is the day on which the farm joined.
 pub fn replay(days: [Day]) -> List<Status> {
   claim result.size == days.size
+
+  // Each standing is the one that the policy gives for the days up to then.
+  claim every i in 0..days.size { result[i].standing == standing_after(days[..i + 1]) }
 
   // A suspended farm returns on the day that it completes the required run, and on no other.
   claim every i in 0..days.size {
@@ -56,6 +60,8 @@ pub fn replay(days: [Day]) -> List<Status> {
   for at, day in days {
     invariant statuses.size == at and status == on_eve(statuses, at)
     invariant every i in 0..at { follows(on_eve(statuses, i), days[i], statuses[i]) }
+    invariant is_at(position_after(days[..at]), status, samples)
+    invariant every i in 0..at { statuses[i].standing == standing_after(days[..i + 1]) }
 
     breaches = samples.advance(day)
     status = status.next(day.outcome(), breaches, day.policy)
@@ -156,4 +162,17 @@ spec fn has_true_counters(days: [Day], statuses: [Status], n: Int) -> Bool {
       status.days_warned == warning_length(days, statuses, n)
     })
     and (if status.standing == :suspended { status.passing_run == recovery_run(days, statuses, n) })
+}
+
+spec fn is_at(position: Position, status: Status, samples: Window) -> Bool {
+  status.standing == position.standing
+    and status.days_untested == position.gap
+    and status.days_warned == position.warned
+    and status.passing_run == position.run
+    and (if status.standing == :good { position.warned == 0 })
+    and (if status.standing == :suspended { position.warned == 0 } else { position.run == 0 })
+    and (if status.standing == :suspended and position.run == 0 { position.averaged.size == 0 })
+    and every count: Size {
+      samples.samples(count) == last_samples(position.averaged, count)
+    }
 }
