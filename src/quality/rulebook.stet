@@ -1,6 +1,10 @@
 // The policy as README.md words it, for proofs alone. `replay` is proved to give each day the
 // standing that this does, so what's proved here holds of every history.
-import ./policy { Day, Sample }
+part harms
+
+import ./averages { mean_is_between_its_counts }
+import ./policy { Day, Policy, Sample }
+import ./replay { sampling_gap }
 import ./standing { Standing }
 
 // The standing on the last of these days. The first is the day on which the farm joined.
@@ -15,6 +19,8 @@ pub spec data Position {
 }
 
 pub spec fn position_after(days: [Day]) -> Position {
+  claim result.gap >= 0 and result.warned >= 0
+
   today = days.last()
     else return Position { standing: :warning, gap: 0, warned: 0, run: 0, averaged: [] }
   eve = position_after(days[..days.size - 1])
