@@ -36,19 +36,26 @@ pub spec fn counts(entry: LabResult, farm_id: Int, results: [LabResult]) -> Bool
   entry.farm_id == farm_id and not entry.is_withdrawn and not is_superseded(entry, results)
 }
 
+pub spec fn counted(farm_id: Int, results: [LabResult]) -> [LabResult] {
+  in_reference_order(results.filter(entry => counts(entry, farm_id, results)))
+}
+
 // Returns the highest revision of each sample, if that names this farm and doesn't withdraw it.
 pub fn counted_for(farm_id: Int, results: [LabResult]) -> List<LabResult> {
+  claim result == counted(farm_id, results)
   claim is_permutation(result, results.filter(entry => counts(entry, farm_id, results)))
   claim result.sorted((a, b) => a.reference < b.reference)
 
   highest = highest_revisions(results)
-  results
-    .filter(entry => {
-      entry.farm_id == farm_id
-        and not entry.is_withdrawn
-        and highest.get(entry.reference) == entry.revision
-    })
-    .sorted_by(entry => entry.reference[..])
+  in_reference_order(results.filter(entry => {
+    entry.farm_id == farm_id
+      and not entry.is_withdrawn
+      and highest.get(entry.reference) == entry.revision
+  }))
+}
+
+fn in_reference_order(results: [LabResult]) -> List<LabResult> {
+  results.sorted_by(entry => entry.reference[..])
 }
 
 fn highest_revisions(results: [LabResult]) -> Map<Text, Int> {

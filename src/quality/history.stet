@@ -5,10 +5,13 @@ import time { Date }
 import ./corrections { LabResult }
 import ./policy { Day, Policy, Sample }
 import ./replay
+import ./rulebook { standing_after }
 import ./standing { Cause, Standing, Status }
 
 pub data PolicyChange is Json { first_day: Date, policy: Policy }
 pub PolicyChange is Row { keyed_by = ["first_day"] }
+
+pub type PolicyChanges = List<PolicyChange> where it.is_sorted_by(change => change.first_day)
 
 // Days on which a farm supplies nothing. Both ends are included, and the last may not be known yet.
 pub data DryPeriod is Row { first_day: Date, last_day: Date? }
@@ -21,30 +24,39 @@ fn DryPeriod.covers(self, date: Date) -> Bool {
 pub data FarmRecords {
   farm_id: Int,
   joined_on: Date,
-  policies: List<PolicyChange>,  // In order of their first days.
+  policies: PolicyChanges,
   dry_periods: List<DryPeriod>,
   collected_when_dry: Set<Date>,  // These had a pickup, so they were supplying days after all.
   results: List<LabResult>,       // Every revision of each sample that has ever named this farm.
 }
 
 pub fn FarmRecords.is_dry(self, date: Date) -> Bool {
-  claim result == any period in @dry_periods {
-    period.first_day <= date and (if period.last_day is some(last) { date <= last })
-  }
+  claim result == @is_declared_dry(date)
 
   @dry_periods.any(period => period.covers(date))
 }
 
 // A farm has no standing before it joins.
 pub fn FarmRecords.status_on(self, date: Date) -> Status? {
+  claim (result is none) == (date < @joined_on)
+  claim if result is some(status) { status.standing == @standing_on(date) }
+
   replay.replay(@days_through(date)).last()
 }
 
 // Returns the standing on each date, from one replay.
 pub fn FarmRecords.standings_on(self, dates: [Date]) -> List<Standing> {
   require dates.all(date => date >= @joined_on)
+  claim result == dates.map(date => @standing_on(date))
 
-  statuses = replay.replay(@days_through(dates.max() else return []))
+  last = dates.max() else return []
+  statuses = replay.replay(@days_through(last))
+  prove every date in dates {
+    statuses[time.days_between(@joined_on, date)].standing == @standing_on(date)
+  } by {
+    later_days_change_nothing(self, date, last)
+  }
+
   dates.map(date => statuses[time.days_between(@joined_on, date)].standing)
 }
 
@@ -67,6 +79,8 @@ pub fn FarmRecords.periods_through(self, last: Date) -> List<Period> {
 }
 
 fn FarmRecords.days_through(self, last: Date) -> List<Day> {
+  claim result == @calendar(last)
+
   by_date = corrections.counted_for(@farm_id, @results).group_by(entry => entry.sampled_on)
   @joined_on.through(last).map(date => Day {
     policy: @policy_on(date),
@@ -78,6 +92,59 @@ fn FarmRecords.days_through(self, last: Date) -> List<Day> {
 fn sample_of(entry: LabResult) -> Sample { Sample { cells: entry.cells, bacteria: entry.bacteria } }
 
 fn FarmRecords.policy_on(self, date: Date) -> Policy {
+  claim result == @policy_in_force(date)
+
   @policies.last_where(change => change.first_day <= date)?.policy
     else panic("the first policy starts before any farm can join")
+}
+
+// ## What the records mean
+
+// The standing that the policy gives for the farm's days up to this one.
+pub spec fn FarmRecords.standing_on(self, date: Date) -> Standing {
+  standing_after(@calendar(date))
+}
+
+pub spec fn FarmRecords.calendar(self, last: Date) -> [Day] {
+  @joined_on.through(last).map(date => @day_on(date))
+}
+
+pub spec fn FarmRecords.day_on(self, date: Date) -> Day {
+  Day {
+    policy: @policy_in_force(date),
+    is_dry: @is_declared_dry(date) and not @collected_when_dry.has(date),
+    samples: corrections.counted(@farm_id, @results)
+      .filter(entry => entry.sampled_on == date)
+      .map(entry => Sample { cells: entry.cells, bacteria: entry.bacteria }),
+  }
+}
+
+pub spec fn FarmRecords.is_declared_dry(self, date: Date) -> Bool {
+  any period in @dry_periods {
+    period.first_day <= date and (if period.last_day is some(last) { date <= last })
+  }
+}
+
+pub spec fn FarmRecords.policy_in_force(self, date: Date) -> Policy {
+  @policies.filter(change => change.first_day <= date).last()?.policy else no_policy
+}
+
+// A spec needs a value even for a day before the first policy, where the code panics.
+const no_policy = Policy {
+  mean: :geometric,
+  cell_limit: 1,
+  cell_window_days: 1,
+  bacteria_limit: 1,
+  bacteria_window_days: 1,
+  warning_days: 0,
+  recovery_samples: 1,
+  max_gap_days: 0,
+}
+
+proof fn later_days_change_nothing(records: FarmRecords, date: Date, last: Date) {
+  require records.joined_on <= date <= last
+
+  spec at = time.days_between(records.joined_on, date)
+  claim 0 <= at < records.calendar(last).size
+  claim records.calendar(last)[..at + 1] == records.calendar(date)
 }
