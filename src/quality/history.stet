@@ -64,9 +64,35 @@ pub fn FarmRecords.standings_on(self, dates: [Date]) -> List<Standing> {
 pub data Period is Json { standing: Standing, cause: Cause, first_day: Date, last_day: Date }
 
 pub fn FarmRecords.periods_through(self, last: Date) -> List<Period> {
+  claim is_divided_into(@joined_on.through(last), result)
+
+  // A history shows the standing that lists and reports go by.
+  claim every period in result {
+    every date: Date {
+      if period.first_day <= date <= period.last_day { period.standing == @standing_on(date) }
+    }
+  }
+
+  dates = @joined_on.through(last)
   statuses = replay.replay(@days_through(last))
+  prove every i in 0..dates.size { statuses[i].standing == @standing_on(dates[i]) } by {
+    later_days_change_nothing(self, dates[i], last)
+  }
+
+  join_into_periods(dates, statuses)
+}
+
+fn join_into_periods(dates: [Date], statuses: [Status]) -> List<Period> {
+  proved require statuses.size == dates.size
+  proved require every i in 0..dates.size { time.days_between(dates[0], dates[i]) == i }
+  claim is_divided_into(dates, result)
+  claim every period in result { has_its_standing(period, dates, statuses) }
+
   var periods = List<Period>()
-  for at, date in @joined_on.through(last) {
+  for at, date in dates {
+    invariant is_divided_into(dates[..at], periods)
+    invariant every period in periods { has_its_standing(period, dates, statuses) }
+
     Status { standing, cause, .. } = statuses[at]
     if edit periods.last() is some(open) and open.standing == standing {
       open.last_day = date
@@ -139,6 +165,28 @@ const no_policy = Policy {
   warning_days: 0,
   recovery_samples: 1,
   max_gap_days: 0,
+}
+
+// The periods run from the first date to the last with no gap or overlap, and each is a change.
+pub spec fn is_divided_into(dates: [Date], periods: [Period]) -> Bool {
+  periods.first()?.first_day == dates.first()
+    and periods.last()?.last_day == dates.last()
+    and periods.all(period => period.first_day <= period.last_day)
+    and every i in 1..periods.size {
+      time.days_between(periods[i - 1].last_day, periods[i].first_day) == 1
+        and periods[i - 1].standing != periods[i].standing
+    }
+}
+
+// ## The proofs
+
+spec fn has_its_standing(period: Period, dates: [Date], statuses: [Status]) -> Bool {
+  dates.size > 0
+    and dates[0] <= period.first_day
+    and period.last_day <= dates[dates.size - 1]
+    and every i in 0..min(dates.size, statuses.size) {
+      if period.first_day <= dates[i] <= period.last_day { statuses[i].standing == period.standing }
+    }
 }
 
 proof fn later_days_change_nothing(records: FarmRecords, date: Date, last: Date) {
