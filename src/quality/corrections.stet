@@ -83,12 +83,13 @@ fn highest_revisions(results: [LabResult]) -> Map<Text, Int> {
 pub proof fn arrival_order_is_ignored(farm_id: Int, a: [LabResult], b: [LabResult]) {
   require is_permutation(a, b), has_distinct_revisions(a)
   claim counted_for(farm_id, a) == counted_for(farm_id, b)
+  claim counted(farm_id, a) == counted(farm_id, b)
 
   // The same results count in both, and no two share a reference, so they sort the same way.
   permutation_has_same_items(a, b)
   permutation_filter(a, b, entry => counts(entry, farm_id, a))
 
-  (from_a, from_b) = (counted_for(farm_id, a), counted_for(farm_id, b))
+  (from_a, from_b) = (counted(farm_id, a), counted(farm_id, b))
   prove is_permutation(from_a, from_b)
   prove every entry in from_b { a.has(entry) and not is_superseded(entry, a) }
   permutation_sorted(from_a, from_b, (x, y) => x.reference < y.reference)

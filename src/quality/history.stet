@@ -2,7 +2,7 @@
 import json { Json }
 import sql { Row }
 import time { Date }
-import ./corrections { LabResult }
+import ./corrections { LabResult, has_distinct_revisions }
 import ./policy { Day, Policy, Sample }
 import ./replay
 import ./rulebook { standing_after }
@@ -124,6 +124,32 @@ fn FarmRecords.policy_on(self, date: Date) -> Policy {
     else panic("the first policy starts before any farm can join")
 }
 
+// Nothing that a user is shown of a farm depends on the order in which its results arrived.
+pub proof fn history_ignores_arrival_order(
+  records: FarmRecords,
+  results: List<LabResult>,
+  date: Date,
+  dates: [Date],
+) {
+  require is_permutation(records.results, results), has_distinct_revisions(records.results)
+  require dates.all(each => each >= records.joined_on)
+
+  spec reordered = FarmRecords { ..records, results }
+  claim if records.periods_through(date) returns a and reordered.periods_through(date) returns b {
+    a == b
+  }
+
+  claim if records.status_on(date) returns a and reordered.status_on(date) returns b { a == b }
+  claim if records.standings_on(dates) returns a and reordered.standings_on(dates) returns b {
+    a == b
+  }
+
+  corrections.arrival_order_is_ignored(records.farm_id, records.results, results)
+  prove every last: Date { identical(records.calendar(last), reordered.calendar(last)) } by {
+    same_results_give_same_calendar(records, results, last)
+  }
+}
+
 // ## What the records mean
 
 // The standing that the policy gives for the farm's days up to this one.
@@ -195,4 +221,18 @@ proof fn later_days_change_nothing(records: FarmRecords, date: Date, last: Date)
   spec at = time.days_between(records.joined_on, date)
   claim 0 <= at < records.calendar(last).size
   claim records.calendar(last)[..at + 1] == records.calendar(date)
+}
+
+proof fn same_results_give_same_calendar(
+  records: FarmRecords,
+  results: List<LabResult>,
+  last: Date,
+) {
+  require corrections.counted(records.farm_id, records.results)
+    == corrections.counted(records.farm_id, results)
+
+  spec reordered = FarmRecords { ..records, results }
+  claim identical(records.calendar(last), reordered.calendar(last))
+
+  prove every date: Date { records.day_on(date) == reordered.day_on(date) }
 }
