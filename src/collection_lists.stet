@@ -36,11 +36,32 @@ fn running_on(day: Date) -> sql.Rows<access.TankerRoutes> {
 }
 
 fn collection_list(edit tx: Tx, route: TankerRoute, day: Date) -> CollectionList {
+  // The tanker is never sent to a farm that is suspended or dry.
+  claim if succeeds {
+    every stop in result.visit { records_say(stop.farm_id, day, is_due: true) }
+  }
+
+  // Nor is any other farm on the route left out.
+  claim if succeeds {
+    every farm_id in route.farm_ids {
+      result.visit.any(stop => stop.farm_id == farm_id) or records_say(farm_id, day, is_due: false)
+    }
+  }
+
   (visit, skip) = visits.divide(route.farm_ids.map(farm_id => stop_at(edit tx, farm_id, day)))
   CollectionList { route_id: route.id.value, name: route.name, visit, skip }
 }
 
 fn stop_at(edit tx: Tx, farm_id: Int, day: Date) -> Stop {
+  claim if succeeds {
+    result.farm_id == farm_id
+      and records_say(
+        farm_id,
+        day,
+        is_due: result.standing is some(:good | :warning) and not result.is_dry,
+      )
+  }
+
   farm = farms.find(edit tx, farm_id)
   records = histories.load_records(edit tx, farm)
   Stop {
@@ -48,5 +69,20 @@ fn stop_at(edit tx: Tx, farm_id: Int, day: Date) -> Stop {
     name: farm.name,
     standing: records.status_on(day)?.standing,
     is_dry: records.is_dry(day),
+  }
+}
+
+// The farm's records were loaded, with all of their results, and this is what they say of that day.
+spec fn records_say(farm_id: Int, day: Date, is_due: Bool) -> Bool {
+  any farms.find(_, id) returned farm {
+    any histories.load_records(_, loaded, received_by) returned records {
+      id == farm_id
+        and loaded == farm
+        and received_by is none
+        and is_due
+          == (records.joined_on <= day
+            and records.standing_on(day) != :suspended
+            and not records.is_declared_dry(day))
+    }
   }
 }
