@@ -41,20 +41,71 @@ fn farms_in(edit tx: Tx, scope: Scope) -> List<Farm> {
 
 data JudgedPickup { pickup: Pickup, standing: Standing }
 
+fn load_pickups(edit tx: Tx, farm: Farm, scope: Scope) -> List<Pickup> {
+  tx.all<Pickup>("select * from {scope.pickups()} where farm_id = {farm.id} order by collected_at")
+}
+
 fn judge_pickups(edit tx: Tx, farm: Farm, scope: Scope) -> List<JudgedPickup> {
-  found = tx.all<Pickup>(
-    "select * from {scope.pickups()} where farm_id = {farm.id} order by collected_at"
-  )
+  claim if succeeds {
+    any load_pickups(_, of, within_scope) returned found {
+      of == farm and within_scope == scope and result.map(each => each.pickup) == found
+    }
+  }
+
+  // Each has the standing that all of its farm's results now give for its day.
+  claim if succeeds {
+    any histories.load_records(_, of, received_by) returned records {
+      of == farm
+        and received_by is none
+        and result.all(each => each.standing == records.standing_on(each.pickup.day))
+    }
+  }
+
+  found = load_pickups(edit tx, farm, scope)
   standings = histories.load_records(edit tx, farm).standings_on(found.map(pickup => pickup.day))
   List.filled_by(found.size, at => JudgedPickup { pickup: found[at], standing: standings[at] })
+}
+
+// Every pickup that has been judged so far.
+spec fn all_judged() -> [JudgedPickup] { judge_pickups.calls.flat_map(call => call.result else []) }
+
+// The farms in the scope have been listed, and this is the next that hasn't been judged.
+spec fn is_next_farm(farm: Farm, scope: Scope) -> Bool {
+  last farms_in(_, asked) returned listed
+    and asked == scope
+    and listed.get(judge_pickups.calls.size) == farm
+}
+
+spec fn has_judged_every_farm() -> Bool {
+  last farms_in returned listed and judge_pickups.calls.size == listed.size
+}
+
+spec fn liters_under(standing: Standing, judged: [JudgedPickup]) -> Int {
+  judged.filter(each => each.standing == standing).sum(each => each.pickup.liters)
 }
 
 data FarmLiters is Json { farm: Farm, liters: Totals }
 data LitersReport is Json { liters: Totals, farms: List<FarmLiters> }
 
 fn report_liters(_: QualityStaff, edit tx: Tx, scope: Scope) -> LitersReport {
+  claim before judge_pickups(_, farm, asked) { asked == scope and is_next_farm(farm, scope) }
+  claim if succeeds { has_judged_every_farm() }
+
+  // Every liter is under its own standing, and no other.
+  claim if succeeds {
+    result.liters.good == liters_under(:good, all_judged())
+      and result.liters.warning == liters_under(:warning, all_judged())
+      and result.liters.suspended == liters_under(:suspended, all_judged())
+      and result.liters.total == all_judged().sum(each => each.pickup.liters)
+  }
+
   var all_loads = List<Load>(), by_farm = List<FarmLiters>()
-  for farm in farms_in(edit tx, scope) {
+  listed = farms_in(edit tx, scope)
+  for at, farm in listed {
+    invariant judge_pickups.calls.size == at
+    invariant all_loads == all_judged()
+      .map(judged => Load { liters: judged.pickup.liters, standing: judged.standing })
+
     loads = judge_pickups(edit tx, farm, scope)
       .map(judged => Load { liters: judged.pickup.liters, standing: judged.standing })
     by_farm.push(FarmLiters { farm, liters: Totals.of(loads) })
@@ -90,7 +141,26 @@ fn StoppedPickups.add(edit self, judged: [JudgedPickup]) {
 }
 
 fn report_stopped_pickups(_: QualityStaff, edit tx: Tx, scope: Scope) -> StoppedPickups {
+  claim before judge_pickups(_, farm, asked) { asked == scope and is_next_farm(farm, scope) }
+  claim if succeeds { has_judged_every_farm() }
+
+  // It has every farm's pickups during a suspension, each once, and no others.
+  claim if succeeds { result.lists_those_stopped(all_judged()) }
+
   var report = StoppedPickups { found_late: [], already_suspended: [] }
-  for farm in farms_in(edit tx, scope) { report.add(judge_pickups(edit tx, farm, scope)) }
+  listed = farms_in(edit tx, scope)
+  for at, farm in listed {
+    invariant judge_pickups.calls.size == at
+    invariant report.lists_those_stopped(all_judged())
+
+    report.add(judge_pickups(edit tx, farm, scope))
+  }
+
   report
+}
+
+spec fn StoppedPickups.lists_those_stopped(self, judged: [JudgedPickup]) -> Bool {
+  stopped = judged.filter(each => each.standing == :suspended).map(each => each.pickup)
+  @found_late == stopped.filter(pickup => pickup.standing_at_the_time != :suspended)
+    and @already_suspended == stopped.filter(pickup => pickup.standing_at_the_time == :suspended)
 }
