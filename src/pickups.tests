@@ -68,3 +68,18 @@ test "no pickup is left outside its farm's history" {
     expect dairy.manager.put("/farms/{farm}", farm_body("Ardmore", "2027-02-02")).status() == 409
   })
 }
+
+test "of a pickup and a later joining date, sent at once, just one is accepted" {
+  with_dairy(dairy => {
+    farm = dairy.add_farm("Ardmore", "2027-02-01")
+    statuses = simulate(only: [], () => tasks.map_index(2, i => {
+      if i == 0 { return dairy.collect(farm, morning, 2400).status() }
+      dairy.manager.put("/farms/{farm}", farm_body("Ardmore", "2027-02-20")).status()
+    }))
+
+    expect statuses == [201, 409] or statuses == [409, 200]
+
+    report = dairy.manager.get("/reports/liters?from=2027-02-01&to=2027-02-28")
+    expect report.int_at("liters.total") == if statuses[0] == 201 { 2400 } else { 0 }
+  })
+}

@@ -130,3 +130,15 @@ test "the report of stopped pickups has every farm's, of both kinds" {
     expect stopped(dairy) == ([10, 11], [20, 21])
   })
 }
+
+test "a pickup that uses up a dry farm's warning is reported, though no result was late" {
+  with_dairy(dairy => {
+    dairy.use_short_policy()
+    farm = dairy.add_farm("Ardmore")
+    dairy.sample_in_february(farm, 1, 900)
+    expect dairy.set_dry(farm, "2027-02-03", "2027-03-31").status() == 204
+
+    collect_tomorrow(dairy, farm, 900)
+    expect stopped(dairy) == ([900], [])
+  })
+}
