@@ -1,10 +1,12 @@
 import json
 import keys
+import time
 import server/access_test { Customer }
 import server/request_search
 import server/scenarios { anonymous }
+import server/two_worlds
 import ./quality/examples { short_policy }
-import ./scene { Dairy, admin, farm_body, hire, result_body, with_dairy, with_server }
+import ./scene { Dairy, admin, farm_body, hire_staff, result_body, with_dairy, with_server }
 
 with scenarios
 with Keys, keys.KeyChecks = scene.test_keys()
@@ -74,8 +76,32 @@ test "each route serves its own roles, and refuses the others" {
   })
 }
 
+test "a driver learns a farm's standing, but not its counts or why it has that standing" {
+  set_time_limit(120s)
+  two_worlds.run(with_server, worlds => {
+    dairy = hire_staff()
+    dairy.use_short_policy()
+    farm = dairy.add_farm("Ardmore", "2027-02-28")
+    _ = dairy.add_route("Ardmore", [farm])
+
+    high_cells = result_body("A1", farm, "2027-02-28", 900)
+    high_bacteria =
+      result_body("A1", farm, "2027-02-28", 200).replace(`"bacteria":20`, `"bacteria":700`)
+    _ = worlds.secretly_either(
+      owner: dairy.laboratory,
+      outsiders: [dairy.driver, anonymous()],
+      () => dairy.enter(high_cells),
+      () => dairy.enter(high_bacteria),
+    )
+
+    // These are a pickup and a list during the warning, and a list during the suspension.
+    expect dairy.collect(farm, time.format(Clock.now()), 900).status() == 201
+    worlds.also_get(["/collection-lists/2027-03-01", "/collection-lists/2027-03-02"])
+  })
+}
+
 fn set_up_staff(name: Str) -> Customer {
-  dairy = Dairy { manager: hire(:manager), laboratory: hire(:laboratory), driver: hire(:driver) }
+  dairy = hire_staff()
   stock(dairy, name)
   Customer { people: [dairy.manager, dairy.laboratory, dairy.driver, admin()] }
 }

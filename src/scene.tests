@@ -35,11 +35,11 @@ pub fn hire(role: Role) -> TestClient {
 // One person in each role.
 pub data Dairy { manager: TestClient, laboratory: TestClient, driver: TestClient }
 
-pub fn with_dairy(scene: fn(Dairy)) {
-  with_server(() => {
-    scene(Dairy { manager: hire(:manager), laboratory: hire(:laboratory), driver: hire(:driver) })
-  })
+pub fn hire_staff() -> Dairy {
+  Dairy { manager: hire(:manager), laboratory: hire(:laboratory), driver: hire(:driver) }
 }
+
+pub fn with_dairy(scene: fn(Dairy)) { with_server(() => scene(hire_staff())) }
 
 pub fn farm_body(name: Str, joined_on: Str) -> Text {
   json.object().put("supplier_number", name).put("name", name).put("joined_on", joined_on).finish()
