@@ -48,17 +48,6 @@ fn multiply(counts: [Count]) -> Integer {
 pub proof fn mean_is_between_its_counts(mean: Mean, counts: [Count], limit: Count) {
   claim if counts.all(count => count <= limit) { not mean.is_over(counts, limit) }
   claim if counts.size > 0 and counts.all(count => count > limit) { mean.is_over(counts, limit) }
-
-  product_is_bounded(counts, limit)
-}
-
-proof fn product_is_bounded(counts: [Count], limit: Count) {
-  claim if counts.all(count => count <= limit) { product(counts) <= power(limit, counts.size) }
-  claim if counts.size > 0 and counts.all(count => count > limit) {
-    product(counts) > power(limit, counts.size)
-  }
-
-  if counts.size > 0 { product_is_bounded(counts[..counts.size - 1], limit) }
 }
 
 expect not each(Mean.all).exceeds(List.filled(each(1..=40), 400_000), 400_000)

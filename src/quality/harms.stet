@@ -92,6 +92,7 @@ proof fn silence_adds_up(earlier: [Day], silence: [Day], policy: Policy) {
   }
 }
 
+// Once the window has only bad samples, the next one brings a warning. So does sending none.
 proof fn bad_milk_adds_up(earlier: [Day], spell: [Day], policy: Policy, measure: Measure) {
   require every day in spell {
     day.policy == policy and measure.fails_all(day.samples, policy)
@@ -112,15 +113,9 @@ proof fn bad_milk_adds_up(earlier: [Day], spell: [Day], policy: Policy, measure:
     before = spell[..spell.size - 1]
     bad_milk_adds_up(earlier, before, policy, measure)
     eve = position_after(earlier + before)
-    prove (earlier + spell)[..(earlier + spell).size - 1] == earlier + before
     prove today.outcome() != :passed
-    if today.outcome() == :dry {
-      prove end == eve and count == supplying_days(before)
-    } else {
-      prove end == eve.after_supplying(today) and count == supplying_days(before) + 1
-      if today.samples.size > 0 and count >= window {
-        bad_samples_are_high(eve.averaged + [today], policy, measure)
-      }
+    if today.samples.size > 0 and count >= window {
+      bad_samples_are_high(eve.averaged + [today], policy, measure)
     }
   }
 }
@@ -138,7 +133,6 @@ proof fn bad_samples_are_high(days: [Day], policy: Policy, measure: Measure) {
 
   samples = last_samples(days, window)
   last_samples_all(days, window, sample => measure.is_over(sample, policy))
-  prove samples.size > 0
   mean_is_between_its_counts(policy.mean, samples.map(sample => sample.cells), policy.cell_limit)
   mean_is_between_its_counts(
     policy.mean,

@@ -91,6 +91,8 @@ fn join_into_periods(dates: [Date], statuses: [Status]) -> List<Period> {
   var periods = List<Period>()
   for at, date in dates {
     invariant is_divided_into(dates[..at], periods)
+
+    // A period only grows by a day that has its standing.
     invariant every period in periods { has_its_standing(period, dates, statuses) }
 
     Status { standing, cause, .. } = statuses[at]
@@ -145,9 +147,7 @@ pub proof fn history_ignores_arrival_order(
   }
 
   corrections.arrival_order_is_ignored(records.farm_id, records.results, results)
-  prove every last: Date { identical(records.calendar(last), reordered.calendar(last)) } by {
-    same_results_give_same_calendar(records, results, last)
-  }
+  prove every last: Date { identical(records.calendar(last), reordered.calendar(last)) }
 }
 
 // ## What the records mean
@@ -221,18 +221,4 @@ proof fn later_days_change_nothing(records: FarmRecords, date: Date, last: Date)
   spec at = time.days_between(records.joined_on, date)
   claim 0 <= at < records.calendar(last).size
   claim records.calendar(last)[..at + 1] == records.calendar(date)
-}
-
-proof fn same_results_give_same_calendar(
-  records: FarmRecords,
-  results: List<LabResult>,
-  last: Date,
-) {
-  require corrections.counted(records.farm_id, records.results)
-    == corrections.counted(records.farm_id, results)
-
-  spec reordered = FarmRecords { ..records, results }
-  claim identical(records.calendar(last), reordered.calendar(last))
-
-  prove every date: Date { records.day_on(date) == reordered.day_on(date) }
 }

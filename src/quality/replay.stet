@@ -164,6 +164,7 @@ spec fn has_true_counters(days: [Day], statuses: [Status], n: Int) -> Bool {
     and (if status.standing == :suspended { status.passing_run == recovery_run(days, statuses, n) })
 }
 
+// The loop's status and window hold what the rulebook's position does.
 spec fn is_at(position: Position, status: Status, samples: Window) -> Bool {
   status.standing == position.standing
     and status.days_untested == position.gap

@@ -1,5 +1,5 @@
 // The policy as README.md words it, for proofs alone. `replay` is proved to give each day the
-// standing that this does, so what's proved here holds of every history.
+// standing that this does, so what harms.stet proves of it holds of every history.
 part harms
 
 import ./averages { mean_is_between_its_counts }
