@@ -205,8 +205,10 @@ fn Model.expect_history(self, dairy: Dairy, farm: Farm) {
 data CollectionList is Json { visit: List<Stop>, skip: List<Stop> }
 
 fn Model.expect_list(self, dairy: Dairy, day: Int) {
-  shown =
-    json.decode<CollectionList>(dairy.driver.get("/collection-lists/{date(day)}").json_at("0"))
+  body = dairy.driver.get("/routes/1/collection-lists/{date(day)}").body
+  expect dairy.driver.get("/collection-lists/{date(day)}").body == "[{body}]"
+
+  shown = json.decode<CollectionList>(body)
   (visit, skip) = (shown.visit.map(stop => stop.farm_id), shown.skip.map(stop => stop.farm_id))
   for farm in Farm.all {
     is_due = @standing(farm, day) is some(:good | :warning) and not @is_dry(farm, day)
