@@ -9,6 +9,7 @@ SPEC.md is silent on these. Each has the answer that the program gives today.
 - **Do several samples on one day make a run?** No. They come from one tank, so they count once, and only if all of them pass.
 - **Do the samples that led to a suspension count after it?** No. A reinstated farm's averages start again from its run of passing samples.
 - **May a manager backdate a policy or a dry period?** Yes, so that old records can be loaded. It changes the history just as a late result does.
+- **Is a pickup `found_late` if it caused the suspension itself?** Yes. A pickup in a dry period makes a supplying day, on which a warning can run out. The suspension wasn't known when the tanker called, though no result was late.
 
 ## Rules that must always hold
 1. The tanker is never sent to a farm that is suspended or dry.
@@ -18,6 +19,8 @@ SPEC.md is silent on these. Each has the answer that the program gives today.
 5. Results and corrections give the same history in any order of arrival.
 6. Every collected liter is reported under exactly one standing.
 7. No pickup from a farm that turns out to have been suspended goes unreported.
+8. A warning that isn't lifted becomes a suspension once it has had its days, and never sooner.
+9. A driver sees a farm's standing, but never its counts.
 
 ## Other rules
 - Days are Irish calendar days, in the years 2000 to 2099.
