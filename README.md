@@ -73,7 +73,7 @@ Both reports also take a `farm_id`. With five years of weekly samples, a whole d
 ## What's proved, and what's only tested
 The proofs start from the records that the database returns, whatever those are, and end at the values that a reply is made from. They're about calls that return, so they don't rule out a panic or a timeout.
 
-**A farm's standing.** Each day's is proved to be the one that the policy above gives, including which samples are in each average, and that an average is compared with its limit exactly. These are proved too:
+**A farm's standing.** Each day's is proved to be the one that the policy gives, as it's set out above and in NOTES.md, including which samples are in each average, and that an average is compared with its limit exactly. These are proved too:
 - No farm supplies milk on a warning that has had its days, and none is suspended before it has had them all.
 - A suspended farm returns on the day that it completes the required run, and on no other.
 - A standing only improves on a day with samples that all passed, and no supplying farm stays in good standing past the allowed gap.
