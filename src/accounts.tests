@@ -29,3 +29,10 @@ test "a token stops working once it's replaced or ended" {
     expect third.post("/accounts", new_driver).status() == 401
   })
 }
+
+test "the first admin's token is a setting, so no request replaces or ends it" {
+  with_server(() => {
+    expect admin().call(each("POST", "DELETE"), "/accounts/1/token", "").status() == 409
+    expect admin().get("/farms").status() == 200
+  })
+}
