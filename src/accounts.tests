@@ -1,6 +1,6 @@
 import keys
-import server/scenarios { anonymous }
-import ./scene { admin, hire, with_server }
+import server/scenarios { TestClient, anonymous }
+import ./scene { admin, hire, with_server, with_token }
 
 with scenarios
 with Keys, keys.KeyChecks = scene.test_keys()
@@ -34,5 +34,26 @@ test "the first admin's token is a setting, so no request replaces or ends it" {
   with_server(() => {
     expect admin().call(each("POST", "DELETE"), "/accounts/1/token", "").status() == 409
     expect admin().get("/farms").status() == 200
+  })
+}
+
+test "every account's token works just while the admin's replies say that it does" {
+  with_server(() => {
+    holders = [admin()] + Role.all.map(role => hire(role))
+    id = each(1..=holders.size)
+    var current = some(holders[id - 1]), retired = List<TestClient>()
+
+    for step in 0..2 {
+      method = each("POST", "DELETE")
+      reply = admin().call(method, "/accounts/{id}/token", "")
+      if id != 1 or reply.status() != 409 {
+        expect reply.status() == if method == "POST" { 201 } else { 204 }
+        if current.take() is some(earlier) { retired.push(earlier) }
+        if method == "POST" { current = with_token("token {step}", reply.text_at("token")) }
+      }
+
+      if current is some(client) { expect client.get("/farms").status() == 200 }
+      for client in retired { expect client.get("/farms").status() == 401 }
+    }
   })
 }
