@@ -51,7 +51,7 @@ Bodies are JSON, and callers send a bearer token. A paged list takes `limit`, an
 | Who | Route | Notes |
 |-|-|-|
 | admin | `POST /accounts` | `name`, and a `role` of driver, laboratory, manager or admin |
-| admin | `POST`, `DELETE /accounts/:id/token` | Replaces or ends the account's token |
+| admin | `POST`, `DELETE /accounts/:id/token` | Replaces or ends the account's token. Account 1 gets 409, since its token is ADMIN_TOKEN |
 | manager | `POST /farms`, `PUT /farms/:id` | `supplier_number`, `name`, `joined_on` |
 | manager | `PUT`, `DELETE /policies/:first_day` | A policy, which applies until the next one |
 | manager | `PUT`, `DELETE /farms/:id/dry-periods/:first_day` | `last_day`, left out while it isn't known |

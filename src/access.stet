@@ -19,7 +19,7 @@ pub Role is Json
 pub Role is Row
 
 // The first migration adds this account, which is an admin.
-const admin_id: Str = "1"
+const admin_id = 1
 
 data TokenOwner is Row { id: Int, role: Role }
 
@@ -30,7 +30,7 @@ pub fn sign_in(request: http.SignInRequest, admin_token: keys.Key) -> auth.SignI
   }
 
   if proof is not none {
-    return auth.by_proof_lookup(proof, _ => :found(copy admin_id, Int(Role.admin)))
+    return auth.by_proof_lookup(proof, _ => :found("{admin_id}", Int(Role.admin)))
   }
 
   auth.by_hash(request.bearer(), hash => {
@@ -103,6 +103,15 @@ Accounts is tables.OfMember {
 
 pub fn accounts(admin: Staff<Text>) -> sql.Writable<Accounts, sql.Everyone> {
   Accounts.whole().for_staff(admin)
+}
+
+// The one account, if its token is a stored one.
+pub fn token_holder(admin: Staff<Text>, id: Int) -> sql.Writable<Accounts, sql.Everyone> {
+  if id == admin_id {
+    fail error.conflict("That account's token is the setting ADMIN_TOKEN, so change it there.")
+  }
+
+  accounts(admin).where("id = {id}")
 }
 
 pub type Farms {}

@@ -127,5 +127,8 @@ pub Migrations is db.Schema {
       "canceled_at is not null or day >= (select joined_on from farm where id = pickup.farm_id)",
       message: "A farm can't have a pickup from before it joined.",
     ),
+    // The first admin only signs in with ADMIN_TOKEN.
+    db.step("mend_first_admin", "update account set role = 'admin', token_hash = null where id = 1")
+      .ignorable(),
   ]
 }
