@@ -71,3 +71,16 @@ test "a summer day's samples are accepted and shown from midnight in Ireland" {
     expect dairy.manager.get("/farms/{farm}/history").text_at("today.standing") == "good"
   })
 }
+
+test "a sample that was put down to the wrong farm doesn't lock that farm's joining date" {
+  with_dairy(dairy => {
+    // Ardmore really joined on February 20.
+    (farm, neighbor) = (dairy.add_farm("Ardmore", "2026-02-20"), dairy.add_farm("Bandon"))
+    dairy.sample_in_february(farm, 20, 200)
+    expect dairy.enter(result_body("B1", farm, "2027-02-03", 200)).status() == 201
+    expect dairy.enter(result_body("B1", neighbor, "2027-02-03", 200, revision: 2)).status() == 201
+
+    expect dairy.manager.put("/farms/{farm}", farm_body("Ardmore", "2027-02-20")).status() == 200
+    expect dairy.manager.get("/farms/{farm}/history").text_at("today.standing") == "good"
+  })
+}
