@@ -84,3 +84,51 @@ test "a sample that was put down to the wrong farm doesn't lock that farm's join
     expect dairy.manager.get("/farms/{farm}/history").text_at("today.standing") == "good"
   })
 }
+
+// What one revision says of a sample. Early is before February 10.
+type Version = early | on_the_tenth | early_elsewhere | early_but_withdrawn
+
+fn Version.body(self, revision: Int) -> Text {
+  farm_id = if self == :early_elsewhere { 2 } else { 1 }
+  day = if self == :on_the_tenth { "2027-02-10" } else { "2027-02-09" }
+  result_body("A1", farm_id, day, 200, revision, is_withdrawn: self == :early_but_withdrawn)
+}
+
+test "a write is refused just if a sample that counts would come before its farm joined" {
+  versions = [each(Version.all), each(Version.all)]
+  order = each([0, 1, 2], [0, 2, 1], [1, 0, 2], [1, 2, 0], [2, 0, 1], [2, 1, 0])
+  with_dairy(dairy => {
+    expect (dairy.add_farm("Ardmore"), dairy.add_farm("Bandon")) == (1, 2)
+
+    // Step 0 moves the joining date to February 10, and the others enter that revision.
+    var has_moved = false, highest = 0
+    for step in order {
+      status = if step == 0 {
+        dairy.manager.put("/farms/1", farm_body("Ardmore", "2027-02-10")).status()
+      } else {
+        dairy.enter(versions[step - 1].body(revision: step)).status()
+      }
+
+      if (has_moved or step == 0) and versions.get(max(highest, step) - 1) == :early {
+        expect status == 409
+      } else {
+        expect status == if step == 0 { 200 } else { 201 }
+        has_moved = has_moved or step == 0
+        highest = max(highest, step)
+      }
+    }
+  })
+}
+
+test "of a restored sample and a later joining date, sent at once, just one is accepted" {
+  with_dairy(dairy => {
+    farm = dairy.add_farm("Ardmore")
+    expect dairy.enter(Version.early_but_withdrawn.body(revision: 1)).status() == 201
+    statuses = simulate(only: [], () => tasks.map_index(2, i => {
+      if i == 0 { return dairy.enter(Version.early.body(revision: 2)).status() }
+      dairy.manager.put("/farms/{farm}", farm_body("Ardmore", "2027-02-10")).status()
+    }))
+
+    expect statuses == [201, 409] or statuses == [409, 200]
+  })
+}
