@@ -34,7 +34,7 @@ SPEC.md is silent on these. Each has the answer that the program gives today.
 - A reference has only capital letters, digits and `-/._`.
 - A result or a pickup that's sent again is stored once. One with other values for the same revision, or for the same farm and time, gets 409.
 - A sample or a pickup can't be from before its farm joined, or from the future. A tanker's clock may be five minutes fast.
-- A farm's joining date can't be moved past a pickup, or past any revision of a result that names it.
+- A farm's joining date can't be moved past a pickup, or past a sample that counts. A revision that's withdrawn or has been corrected doesn't, and may be from before the farm joined.
 - A pickup is 1 to 1,000,000 whole liters, and is recorded even if its farm is suspended or dry.
 - A pickup's `standing_at_the_time` is fixed when it's recorded, from the results that this service had received by `collected_at`. So a suspension from a policy or a dry period that's changed afterward also shows as `found_late`, and old pickups that are loaded with their results may show as `already_suspended`.
 - A list for a future day supposes that no more samples come. One for a past day uses today's routes and the corrected history.

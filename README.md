@@ -88,7 +88,7 @@ The proofs start from the records that the database returns, whatever those are,
 - A route's list visits just its farms that have joined, and are neither suspended nor dry.
 - A report goes through each farm that was found, and puts each pickup that was found under its day's standing. The liters in all add up, and the stopped pickups are just those under a suspension.
 
-**Checked at run time.** At each write, the database checks that no sample or pickup comes before its farm joined, that none is stored twice, and that the first policy stays. The server checks that policies are in order as it loads them.
+**Checked at run time.** At each write, the database checks that no sample or pickup that counts comes before its farm joined, that none is stored twice, and that the first policy stays. The server checks that policies are in order as it loads them.
 
 **Only tested.**
 - All of the SQL, and putting what it returns into a farm's records. So finding the right policies, dry periods, results, pickups, farms and routes is only tested, as are a pickup's Irish day and its `standing_at_the_time`. These have examples, and src/model.tests compares the whole server with a plain model.

@@ -130,5 +130,18 @@ pub Migrations is db.Schema {
     // The first admin only signs in with ADMIN_TOKEN.
     db.step("mend_first_admin", "update account set role = 'admin', token_hash = null where id = 1")
       .ignorable(),
+    // A revision that has been corrected or withdrawn says nothing about when a farm joined.
+    db_rules.always(
+      "counted_after_joining",
+      "lab_result",
+      """
+        sampled_on >= (select joined_on from farm where id = lab_result.farm_id)
+          or is_withdrawn
+          or exists (select 1 from lab_result later
+            where later.reference = lab_result.reference and later.revision > lab_result.revision)
+        """,
+      message: "A farm can't have a sample from before it joined.",
+    ).ignorable(),
+    db_rules.drop("sampled_after_joining").ignorable(),
   ]
 }
