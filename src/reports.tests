@@ -1,7 +1,8 @@
 import keys
 import time
 import server/scenarios { kill, start, wait }
-import ./scene { Dairy, result_body, with_dairy }
+import ./quality/policy { Policy }
+import ./scene { Dairy, result_body, scene_policy, with_dairy }
 
 with scenarios
 with Keys, keys.KeyChecks = scene.test_keys()
@@ -140,5 +141,32 @@ test "a pickup that uses up a dry farm's warning is reported, though no result w
 
     collect_tomorrow(dairy, farm, 900)
     expect stopped(dairy) == ([900], [])
+  })
+}
+
+test "a pickup that a backdated policy puts under a suspension isn't put down to a late result" {
+  with_dairy(dairy => {
+    dairy.use_short_policy()
+    farm = dairy.add_farm("Ardmore")
+    for day in [1, 20] { dairy.sample_in_february(farm, day, 300) }
+    collect_tomorrow(dairy, farm, 900)
+
+    dairy.set_policy("2027-02-15", Policy { ..scene_policy, cell_limit: 250 })
+    expect stopped(dairy).0 == []
+  })
+}
+
+test "a late result's pickup is found, though a dry period was entered after it" {
+  with_dairy(dairy => {
+    dairy.use_short_policy()
+    farm = dairy.add_farm("Ardmore", "2026-11-01")
+    expect dairy.enter(result_body("A1", farm, "2026-11-01", 200)).status() == 201
+    collect_tomorrow(dairy, farm, 900)
+    expect dairy.set_dry(farm, "2026-11-10", "2027-02-20").status() == 204
+    expect liters(dairy, this_year).liters.good == 900
+
+    wait(1m)
+    dairy.sample_in_february(farm, 25, 900)
+    expect stopped(dairy).0 == [900]
   })
 }
