@@ -245,10 +245,14 @@ fn Model.expect_reports(self, dairy: Dairy, from: Int, to: Int, only: Farm? = no
 
   shown = json.decode<StoppedPickups>(dairy.manager.get("/reports/stopped-pickups?{query}").body)
   stopped = pickups.filter(each => @standing(each.farm, each.day) == :suspended)
-  expect shown.found_late.map(each => each.id)
-    == stopped.filter(each => each.known != :suspended).map(each => each.id)
+
+  // A pickup is found late if the results that came after it are what suspended its farm.
+  late =
+    stopped.filter(each => @status(each.farm, each.day, known_at: each.at)?.standing != :suspended)
+  rest = stopped.filter(each => not late.has(each))
+  expect shown.found_late.map(each => each.id) == late.map(each => each.id)
   expect shown.already_suspended.map(each => each.id)
-    == stopped.filter(each => each.known == :suspended).map(each => each.id)
+    == rest.filter(each => each.known == :suspended).map(each => each.id)
 }
 
 test "the server agrees with a plain model of the dairy" (actions: Actions) {
