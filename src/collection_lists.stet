@@ -72,13 +72,12 @@ fn stop_at(edit tx: Tx, farm_id: Int, day: Date) -> Stop {
   }
 }
 
-// The farm's records were loaded, with all of their results, and this is what they say of that day.
+// The farm's records were loaded, and this is what they say of that day.
 spec fn records_say(farm_id: Int, day: Date, is_due: Bool) -> Bool {
   any farms.find(_, id) returned farm {
-    any histories.load_records(_, loaded, received_by) returned records {
+    any histories.load_records(_, loaded) returned records {
       id == farm_id
         and loaded == farm
-        and received_by is none
         and is_due
           == (records.joined_on <= day
             and records.standing_on(day) != :suspended

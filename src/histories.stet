@@ -18,8 +18,7 @@ pub fn add_routes(edit router: http.Router<Text>) {
   router.query("GET /farms/:id/history", show_history)
 }
 
-// With `received_by`, it leaves out the results that arrived after that.
-pub fn load_records(edit tx: Tx, farm: Farm, received_by: Moment? = none) -> FarmRecords {
+pub fn load_records(edit tx: Tx, farm: Farm) -> FarmRecords {
   farm_id = farm.id.value
   FarmRecords {
     farm_id,
@@ -27,7 +26,7 @@ pub fn load_records(edit tx: Tx, farm: Farm, received_by: Moment? = none) -> Far
     policies: policies.load(edit tx),
     dry_periods: dry_periods.load(edit tx, farm_id),
     collected_when_dry: days_collected_when_dry(edit tx, farm_id),
-    results: results.load(edit tx, farm_id, received_by),
+    arrivals: results.load(edit tx, farm_id),
   }
 }
 

@@ -51,7 +51,7 @@ fn record_pickup(driver: Driver, edit tx: Tx, new: NewPickup) -> Created<Pickup>
     fail error.conflict("A farm can't have a pickup from before it joined.")
   }
 
-  known = histories.load_records(edit tx, farm, received_by: collected_at)
+  known = histories.load_records(edit tx, farm).with_results_by(collected_at)
   status = known.status_on(day) else panic("the farm had joined")
   added = tx.execute_one<Pickup>("""
     insert into {access.pickups_to_record(driver)}

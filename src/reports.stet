@@ -54,10 +54,8 @@ fn judge_pickups(edit tx: Tx, farm: Farm, scope: Scope) -> List<JudgedPickup> {
 
   // Each has the standing that all of its farm's results now give for its day.
   claim if succeeds {
-    any histories.load_records(_, of, received_by) returned records {
-      of == farm
-        and received_by is none
-        and result.all(each => each.standing == records.standing_on(each.pickup.day))
+    any histories.load_records(_, of) returned records {
+      of == farm and result.all(each => each.standing == records.standing_on(each.pickup.day))
     }
   }
 

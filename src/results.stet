@@ -13,6 +13,7 @@ import ./inputs { DairyDate, Paging }
 import ./irish_time
 import ./quality/averages { Count }
 import ./quality/corrections { LabResult }
+import ./quality/history { Arrival }
 import ./quality/policy { Positive }
 
 pub fn add_routes(edit router: http.Router<Text>) {
@@ -77,10 +78,8 @@ fn concerning(farm_id: Int) -> sql.Rows<Results> {
   )
 }
 
-pub fn load(edit tx: Tx, farm_id: Int, received_by: Moment?) -> List<LabResult> {
-  var rows = concerning(farm_id)
-  if received_by is some(moment) { rows = rows.where("received_at <= {moment}") }
-  tx.all<LabResult>("select * from {rows}")
+pub fn load(edit tx: Tx, farm_id: Int) -> List<Arrival> {
+  tx.all<Arrival>("select * from {concerning(farm_id)}")
 }
 
 fn list_results(_: QualityStaff, edit tx: Tx, id: Int, paging: Paging) -> Page<Entry> {

@@ -21,13 +21,21 @@ fn DryPeriod.covers(self, date: Date) -> Bool {
   @first_day <= date and date <= (@last_day else date)
 }
 
+// A result, and when it reached this service.
+pub data Arrival is Row { result: LabResult, received_at: Moment }
+
 pub data FarmRecords {
   farm_id: Int,
   joined_on: Date,
   policies: PolicyChanges,
   dry_periods: List<DryPeriod>,
   collected_when_dry: Set<Date>,  // These had a pickup, so they were supplying days after all.
-  results: List<LabResult>,       // Every revision of each sample that has ever named this farm.
+  arrivals: List<Arrival>,        // Every revision of each sample that has ever named this farm.
+}
+
+// Leaves out the results that arrived after this moment.
+pub fn FarmRecords.with_results_by(self, moment: Moment) -> FarmRecords {
+  FarmRecords { ..self, arrivals: @arrivals.filter(arrival => arrival.received_at <= moment) }
 }
 
 pub fn FarmRecords.is_dry(self, date: Date) -> Bool {
@@ -109,7 +117,8 @@ fn join_into_periods(dates: [Date], statuses: [Status]) -> List<Period> {
 fn FarmRecords.days_through(self, last: Date) -> List<Day> {
   claim result == @calendar(last)
 
-  by_date = corrections.counted_for(@farm_id, @results).group_by(entry => entry.sampled_on)
+  results = @arrivals.map(arrival => arrival.result)
+  by_date = corrections.counted_for(@farm_id, results).group_by(entry => entry.sampled_on)
   @joined_on.through(last).map(date => Day {
     policy: @policy_on(date),
     is_dry: @is_dry(date) and not @collected_when_dry.has(date),
@@ -126,17 +135,18 @@ fn FarmRecords.policy_on(self, date: Date) -> Policy {
     else panic("the first policy starts before any farm can join")
 }
 
-// Nothing that a user is shown of a farm depends on the order in which its results arrived.
+// Nothing in a farm's history depends on when its results arrived, or in what order.
 pub proof fn history_ignores_arrival_order(
   records: FarmRecords,
-  results: List<LabResult>,
+  arrivals: List<Arrival>,
   date: Date,
   dates: [Date],
 ) {
-  require is_permutation(records.results, results), has_distinct_revisions(records.results)
+  require is_permutation(records.results(), arrivals.map(arrival => arrival.result))
+  require has_distinct_revisions(records.results())
   require dates.all(each => each >= records.joined_on)
 
-  spec reordered = FarmRecords { ..records, results }
+  spec reordered = FarmRecords { ..records, arrivals }
   claim if records.periods_through(date) returns a and reordered.periods_through(date) returns b {
     a == b
   }
@@ -146,7 +156,7 @@ pub proof fn history_ignores_arrival_order(
     a == b
   }
 
-  corrections.arrival_order_is_ignored(records.farm_id, records.results, results)
+  corrections.arrival_order_is_ignored(records.farm_id, records.results(), reordered.results())
   prove every last: Date { identical(records.calendar(last), reordered.calendar(last)) }
 }
 
@@ -165,11 +175,13 @@ pub spec fn FarmRecords.day_on(self, date: Date) -> Day {
   Day {
     policy: @policy_in_force(date),
     is_dry: @is_declared_dry(date) and not @collected_when_dry.has(date),
-    samples: corrections.counted(@farm_id, @results)
+    samples: corrections.counted(@farm_id, @results())
       .filter(entry => entry.sampled_on == date)
       .map(entry => Sample { cells: entry.cells, bacteria: entry.bacteria }),
   }
 }
+
+pub spec fn FarmRecords.results(self) -> [LabResult] { @arrivals.map(arrival => arrival.result) }
 
 pub spec fn FarmRecords.is_declared_dry(self, date: Date) -> Bool {
   any period in @dry_periods {
