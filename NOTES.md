@@ -9,7 +9,7 @@ SPEC.md is silent on these. Each has the answer that the program gives today.
 - **Do several samples on one day make a run?** No. They come from one tank, so they count once, and only if all of them pass.
 - **Do the samples that led to a suspension count after it?** No. A reinstated farm's averages start again from its run of passing samples.
 - **May a manager backdate a policy or a dry period?** Yes, so that old records can be loaded. It changes the history just as a late result does.
-- **Is a pickup `found_late` if it caused the suspension itself?** Yes. A pickup in a dry period makes a supplying day, on which a warning can run out. The suspension wasn't known when the tanker called, though no result was late.
+- **When is a result late?** When this service receives it after the pickup. The laboratory can't say when it first reported one. So when old records are loaded, all of their results are late, and a farm would have been suspended without them, for having no samples. Most of its old stopped pickups are then `already_suspended`, and never `found_late`.
 
 ## Rules that must always hold
 1. The tanker is never sent to a farm that is suspended or dry.
@@ -21,6 +21,7 @@ SPEC.md is silent on these. Each has the answer that the program gives today.
 7. No pickup from a farm that turns out to have been suspended goes unreported.
 8. A warning that isn't lifted becomes a suspension once it has had its days, and never sooner.
 9. A driver sees a farm's standing, but never its counts.
+10. A pickup is `found_late` just if the results that came after it are what suspend its farm.
 
 ## Other rules
 - Days are Irish calendar days, in the years 2000 to 2099.
@@ -36,5 +37,5 @@ SPEC.md is silent on these. Each has the answer that the program gives today.
 - A sample or a pickup can't be from before its farm joined, or from the future. A tanker's clock may be five minutes fast.
 - A farm's joining date can't be moved past a pickup, or past a sample that counts. A revision that's withdrawn or has been corrected doesn't, and may be from before the farm joined.
 - A pickup is 1 to 1,000,000 whole liters, and is recorded even if its farm is suspended or dry.
-- A pickup's `standing_at_the_time` is fixed when it's recorded, from the results that this service had received by `collected_at`. So a suspension from a policy or a dry period that's changed afterward also shows as `found_late`, and old pickups that are loaded with their results may show as `already_suspended`.
+- A pickup's `standing_at_the_time` is fixed when it's recorded, from the results that this service had received by `collected_at`. It uses the policies and dry periods as they are when it's recorded, even one that was backdated after the tanker called.
 - A list for a future day supposes that no more samples come. One for a past day uses today's routes and the corrected history.

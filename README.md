@@ -65,10 +65,10 @@ Bodies are JSON, and callers send a bearer token. A paged list takes `limit`, an
 | manager, laboratory | `GET /farms/:id/history` | The `periods`, each with its cause, and where the farm stands `today` |
 | manager, laboratory | `GET /farms/:id/results`, `/farms/:id/pickups` | Paged |
 | manager, laboratory | `GET /reports/liters?from=&to=` | Liters under each standing, in all and by farm |
-| manager, laboratory | `GET /reports/stopped-pickups?from=&to=` | Pickups during a suspension. Those that a late result would have stopped are `found_late`, and the rest `already_suspended` |
+| manager, laboratory | `GET /reports/stopped-pickups?from=&to=` | Pickups during a suspension. Those that a late result would have stopped are `found_late`. The rest are `already_suspended` if they were recorded under a suspension, and else `found_otherwise`, as after a backdated policy |
 | anyone | `GET /healthz` | |
 
-Both reports also take a `farm_id`. With five years of weekly samples, a whole dairy's list or report takes about a second for every thousand farms, and one route's list about 50 ms.
+Both reports also take a `farm_id`. With five years of weekly samples, a whole dairy's list or report takes about a second for every thousand farms, and one route's list about 50 ms. The report of stopped pickups takes about a second more for every 6,000 that it lists.
 
 ## What's proved, and what's only tested
 The proofs start from the records that the database returns, whatever those are, and end at the values that a reply is made from. They're about calls that return, so they don't rule out a panic or a timeout.
@@ -87,6 +87,7 @@ The proofs start from the records that the database returns, whatever those are,
 - The periods, their causes and each day's standing are the same in any order of arrival. That relies on the database's unique key on a reference and a revision.
 - A route's list visits just its farms that have joined, and are neither suspended nor dry.
 - A report goes through each farm that was found, and puts each pickup that was found under its day's standing. The liters in all add up, and the stopped pickups are just those under a suspension.
+- A stopped pickup is `found_late` just if its farm wouldn't be suspended that day without the results that arrived after it.
 
 **Checked at run time.** At each write, the database checks that no sample or pickup that counts comes before its farm joined, that none is stored twice, and that the first policy stays. The server checks that policies are in order as it loads them.
 

@@ -227,7 +227,12 @@ fn Model.totals(self, pickups: [Collection]) -> Totals {
 data Numbered is Json { id: Int }
 data FarmLiters is Json { farm: Numbered, liters: Totals }
 data LitersReport is Json { liters: Totals, farms: List<FarmLiters> }
-data StoppedPickups is Json { found_late: List<Numbered>, already_suspended: List<Numbered> }
+
+data StoppedPickups is Json {
+  found_late: List<Numbered>,
+  already_suspended: List<Numbered>,
+  found_otherwise: List<Numbered>,
+}
 
 fn Model.expect_reports(self, dairy: Dairy, from: Int, to: Int, only: Farm? = none) {
   var query = "from={date(from)}&to={date(to)}"
@@ -253,6 +258,8 @@ fn Model.expect_reports(self, dairy: Dairy, from: Int, to: Int, only: Farm? = no
   expect shown.found_late.map(each => each.id) == late.map(each => each.id)
   expect shown.already_suspended.map(each => each.id)
     == rest.filter(each => each.known == :suspended).map(each => each.id)
+  expect shown.found_otherwise.map(each => each.id)
+    == rest.filter(each => each.known != :suspended).map(each => each.id)
 }
 
 test "the server agrees with a plain model of the dairy" (actions: Actions) {

@@ -10,6 +10,7 @@ import ./farms { Farm }
 import ./histories
 import ./inputs { DairyDate }
 import ./pickups { Pickup }
+import ./quality/history { DayAsOf, FarmRecords }
 import ./quality/standing { Standing }
 import ./quality/totals { Load, Totals }
 
@@ -40,32 +41,40 @@ fn farms_in(edit tx: Tx, scope: Scope) -> List<Farm> {
 }
 
 data JudgedPickup { pickup: Pickup, standing: Standing }
+data JudgedFarm { records: FarmRecords, pickups: List<JudgedPickup> }
 
 fn load_pickups(edit tx: Tx, farm: Farm, scope: Scope) -> List<Pickup> {
   tx.all<Pickup>("select * from {scope.pickups()} where farm_id = {farm.id} order by collected_at")
 }
 
-fn judge_pickups(edit tx: Tx, farm: Farm, scope: Scope) -> List<JudgedPickup> {
+fn judge_pickups(edit tx: Tx, farm: Farm, scope: Scope) -> JudgedFarm {
   claim if succeeds {
     any load_pickups(_, of, within_scope) returned found {
-      of == farm and within_scope == scope and result.map(each => each.pickup) == found
+      of == farm and within_scope == scope and result.pickups.map(each => each.pickup) == found
     }
   }
 
   // Each has the standing that all of its farm's results now give for its day.
   claim if succeeds {
     any histories.load_records(_, of) returned records {
-      of == farm and result.all(each => each.standing == records.standing_on(each.pickup.day))
+      of == farm
+        and identical(result.records, records)
+        and result.pickups.all(each => each.standing == records.standing_on(each.pickup.day))
     }
   }
 
   found = load_pickups(edit tx, farm, scope)
-  standings = histories.load_records(edit tx, farm).standings_on(found.map(pickup => pickup.day))
-  List.filled_by(found.size, at => JudgedPickup { pickup: found[at], standing: standings[at] })
+  records = histories.load_records(edit tx, farm)
+  standings = records.standings_on(found.map(pickup => pickup.day))
+  judged =
+    List.filled_by(found.size, at => JudgedPickup { pickup: found[at], standing: standings[at] })
+  JudgedFarm { records, pickups: judged }
 }
 
 // Every pickup that has been judged so far.
-spec fn all_judged() -> [JudgedPickup] { judge_pickups.calls.flat_map(call => call.result else []) }
+spec fn all_judged() -> [JudgedPickup] {
+  judge_pickups.calls.flat_map(call => call.result?.pickups else [])
+}
 
 // The farms in the scope have been listed, and this is the next that hasn't been judged.
 spec fn is_next_farm(farm: Farm, scope: Scope) -> Bool {
@@ -104,7 +113,7 @@ fn report_liters(_: QualityStaff, edit tx: Tx, scope: Scope) -> LitersReport {
     invariant all_loads == all_judged()
       .map(judged => Load { liters: judged.pickup.liters, standing: judged.standing })
 
-    loads = judge_pickups(edit tx, farm, scope)
+    loads = judge_pickups(edit tx, farm, scope).pickups
       .map(judged => Load { liters: judged.pickup.liters, standing: judged.standing })
     by_farm.push(FarmLiters { farm, liters: Totals.of(loads) })
     all_loads.append(loads)
@@ -113,29 +122,81 @@ fn report_liters(_: QualityStaff, edit tx: Tx, scope: Scope) -> LitersReport {
   LitersReport { liters: Totals.of(all_loads), farms: by_farm }
 }
 
-// Pickups on days when their farm is now known to have been suspended.
+// Pickups on days when their farm is now known to have been suspended. Each is in the first list
+// that fits it.
 data StoppedPickups is Json {
   found_late: List<Pickup>,         // A late result would have stopped these.
-  already_suspended: List<Pickup>,  // The suspension was known when the tanker called.
+  already_suspended: List<Pickup>,  // These were recorded under a suspension.
+  found_otherwise: List<Pickup>,    // Something else suspends these, such as a backdated policy.
 }
 
-fn StoppedPickups.add(edit self, judged: [JudgedPickup]) {
-  spec stopped = judged.filter(each => each.standing == :suspended).map(each => each.pickup)
-  claim @found_late
-    == old @found_late + stopped.filter(pickup => pickup.standing_at_the_time != :suspended)
-  claim @already_suspended
-    == old @already_suspended + stopped.filter(pickup => pickup.standing_at_the_time == :suspended)
+spec type Finding = found_late | already_suspended | found_otherwise
+
+spec fn JudgedFarm.finding(self, pickup: Pickup) -> Finding {
+  if @records.standing_as_of(pickup.day, pickup.collected_at) != :suspended { return :found_late }
+  if pickup.standing_at_the_time == :suspended { :already_suspended } else { :found_otherwise }
+}
+
+spec fn JudgedFarm.stopped(self, finding: Finding) -> [Pickup] {
+  @pickups
+    .filter(each => each.standing == :suspended)
+    .map(each => each.pickup)
+    .filter(pickup => @finding(pickup) == finding)
+}
+
+// The laboratory is never blamed for a pickup that came after all of its results.
+pub proof fn found_late_needs_a_late_result(farm: JudgedFarm, pickup: Pickup) {
+  require farm.records.standing_on(pickup.day) == :suspended
+  require farm.records.arrivals.all(arrival => arrival.received_at <= pickup.collected_at)
+  claim farm.finding(pickup) != :found_late
+}
+
+fn StoppedPickups.add(edit self, farm: JudgedFarm) {
+  claim @found_late == old @found_late + farm.stopped(:found_late)
+  claim @already_suspended == old @already_suspended + farm.stopped(:already_suspended)
+  claim @found_otherwise == old @found_otherwise + farm.stopped(:found_otherwise)
 
   // No milk from a suspended farm goes unreported.
-  claim every each in judged {
+  claim every each in farm.pickups {
     if each.standing == :suspended {
-      @found_late.has(each.pickup) or @already_suspended.has(each.pickup)
+      @found_late.has(each.pickup)
+        or @already_suspended.has(each.pickup)
+        or @found_otherwise.has(each.pickup)
     }
   }
 
-  suspended = judged.filter(each => each.standing == :suspended).map(each => each.pickup)
-  @found_late.append(suspended.filter(pickup => pickup.standing_at_the_time != :suspended))
-  @already_suspended.append(suspended.filter(pickup => pickup.standing_at_the_time == :suspended))
+  // `standing_at_the_time` can't tell if a result was late, since policies and dry periods may have
+  // changed too. So judge each pickup again, with just the late results taken away.
+  suspended = farm.pickups.filter(each => each.standing == :suspended).map(each => each.pickup)
+  prove every finding: Finding {
+    farm.stopped(finding) == suspended.filter(each => farm.finding(each) == finding)
+  }
+
+  without_late = farm.records.standings_as_of(suspended.map(pickup => DayAsOf {
+    date: pickup.day,
+    moment: pickup.collected_at,
+  }))
+
+  for at, pickup in suspended {
+    invariant @found_late
+      == old @found_late + suspended[..at].filter(each => farm.finding(each) == :found_late)
+    invariant @already_suspended
+      == old @already_suspended
+        + suspended[..at].filter(each => farm.finding(each) == :already_suspended)
+    invariant @found_otherwise
+      == old @found_otherwise
+        + suspended[..at].filter(each => farm.finding(each) == :found_otherwise)
+
+    if without_late[at] != :suspended {
+      @found_late.push(pickup)
+    } else if pickup.standing_at_the_time == :suspended {
+      @already_suspended.push(pickup)
+    } else {
+      @found_otherwise.push(pickup)
+    }
+  }
+
+  prove suspended[..suspended.size] == suspended
 }
 
 fn report_stopped_pickups(_: QualityStaff, edit tx: Tx, scope: Scope) -> StoppedPickups {
@@ -143,13 +204,13 @@ fn report_stopped_pickups(_: QualityStaff, edit tx: Tx, scope: Scope) -> Stopped
   claim if succeeds { has_judged_every_farm() }
 
   // It has every farm's pickups during a suspension, each once, and no others.
-  claim if succeeds { result.lists_those_stopped(all_judged()) }
+  claim if succeeds { result.lists_those_stopped() }
 
-  var report = StoppedPickups { found_late: [], already_suspended: [] }
+  var report = StoppedPickups { found_late: [], already_suspended: [], found_otherwise: [] }
   listed = farms_in(edit tx, scope)
   for at, farm in listed {
     invariant judge_pickups.calls.size == at
-    invariant report.lists_those_stopped(all_judged())
+    invariant report.lists_those_stopped()
 
     report.add(judge_pickups(edit tx, farm, scope))
   }
@@ -157,8 +218,16 @@ fn report_stopped_pickups(_: QualityStaff, edit tx: Tx, scope: Scope) -> Stopped
   report
 }
 
-spec fn StoppedPickups.lists_those_stopped(self, judged: [JudgedPickup]) -> Bool {
-  stopped = judged.filter(each => each.standing == :suspended).map(each => each.pickup)
-  @found_late == stopped.filter(pickup => pickup.standing_at_the_time != :suspended)
-    and @already_suspended == stopped.filter(pickup => pickup.standing_at_the_time == :suspended)
+spec fn StoppedPickups.lists_those_stopped(self) -> Bool {
+  @found_late == all_stopped(:found_late)
+    and @already_suspended == all_stopped(:already_suspended)
+    and @found_otherwise == all_stopped(:found_otherwise)
+}
+
+spec fn all_stopped(finding: Finding) -> [Pickup] {
+  judge_pickups.calls.flat_map(call => if call.result is some(farm) {
+    farm.stopped(finding)
+  } else {
+    []
+  })
 }

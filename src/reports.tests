@@ -69,13 +69,14 @@ test "a mistaken question isn't answered with an empty report" {
   })
 }
 
-// Returns the liters of the pickups that were found late, and of those that were already suspended.
-fn stopped(dairy: Dairy) -> (List<Int>, List<Int>) {
+// Returns the liters of the pickups that were found late, already suspended, and found otherwise.
+fn stopped(dairy: Dairy) -> (List<Int>, List<Int>, List<Int>) {
   report =
     json.decode<StoppedPickups>(dairy.manager.get("/reports/stopped-pickups?{this_year}").body)
   (
     report.found_late.map(pickup => Int(pickup.liters)),
     report.already_suspended.map(pickup => Int(pickup.liters)),
+    report.found_otherwise.map(pickup => Int(pickup.liters)),
   )
 }
 
@@ -95,18 +96,18 @@ test "a late result shows the pickups that it would have stopped, until it's wit
 
     // Each pickup's liters are its day in March.
     for day in 2..=4 { collect_tomorrow(dairy, farm, day) }
-    expect stopped(dairy) == ([], [])
+    expect stopped(dairy) == ([], [], [])
 
     // This suspends the farm from March 3.
     expect dairy.enter(result_body("LATE", farm, "2027-03-01", 900)).status() == 201
-    expect stopped(dairy) == ([3, 4], [])
+    expect stopped(dairy) == ([3, 4], [], [])
 
     collect_tomorrow(dairy, farm, 5)
-    expect stopped(dairy) == ([3, 4], [5])
+    expect stopped(dairy) == ([3, 4], [5], [])
 
     withdrawal = result_body("LATE", farm, "2027-03-01", 900, revision: 2, is_withdrawn: true)
     expect dairy.enter(withdrawal).status() == 201
-    expect stopped(dairy) == ([], [])
+    expect stopped(dairy) == ([], [], [])
   })
 }
 
@@ -128,7 +129,7 @@ test "the report of stopped pickups has every farm's, of both kinds" {
       expect dairy.collect(farm, time.format(Clock.now()), 20 + at).status() == 201
     }
 
-    expect stopped(dairy) == ([10, 11], [20, 21])
+    expect stopped(dairy) == ([10, 11], [20, 21], [])
   })
 }
 
@@ -140,7 +141,7 @@ test "a pickup that uses up a dry farm's warning is reported, though no result w
     expect dairy.set_dry(farm, "2027-02-03", "2027-03-31").status() == 204
 
     collect_tomorrow(dairy, farm, 900)
-    expect stopped(dairy) == ([900], [])
+    expect stopped(dairy) == ([], [], [900])
   })
 }
 
@@ -152,7 +153,7 @@ test "a pickup that a backdated policy puts under a suspension isn't put down to
     collect_tomorrow(dairy, farm, 900)
 
     dairy.set_policy("2027-02-15", Policy { ..scene_policy, cell_limit: 250 })
-    expect stopped(dairy).0 == []
+    expect stopped(dairy) == ([], [], [900])
   })
 }
 
@@ -167,6 +168,6 @@ test "a late result's pickup is found, though a dry period was entered after it"
 
     wait(1m)
     dairy.sample_in_february(farm, 25, 900)
-    expect stopped(dairy).0 == [900]
+    expect stopped(dairy) == ([900], [], [])
   })
 }

@@ -47,15 +47,24 @@ def hire(role):
 
 
 def whole_dairy(manager, driver):
-    """Five years of weekly samples, and 183 pickups a farm in 2025. Every tenth farm always fails."""
+    """Five years of weekly samples, and 183 pickups a farm in 2025.
+
+    Each result passes, and arrives two days after its sample. Then all of every tenth farm's are
+    corrected to failures.
+    """
     load(f"""
         insert into farm (supplier_number, name, joined_on)
           select n, 'Farm ' || n, '2021-01-01' from generate_series(1, {FARMS}) n;
         insert into lab_result
-            (reference, revision, farm_id, sampled_on, cells, bacteria, is_withdrawn, entered_by)
-          select id || '/' || week, 1, id, joined_on + 7 * week,
-            case when id % 10 = 0 then 900000 else 150000 + week end, 20000, false, 1
+            (reference, revision, farm_id, sampled_on, cells, bacteria, is_withdrawn, entered_by,
+             received_at)
+          select id || '/' || week, 1, id, joined_on + 7 * week, 150000 + week, 20000, false, 1,
+            joined_on + 7 * week + 2
           from generate_series(0, 260) week, farm order by week;
+        insert into lab_result
+            (reference, revision, farm_id, sampled_on, cells, bacteria, is_withdrawn, entered_by)
+          select reference, 2, farm_id, sampled_on, 900000, bacteria, false, 1
+          from lab_result where farm_id % 10 = 0;
         insert into pickup (farm_id, collected_at, day, liters, driver_id, standing_at_the_time)
           select id, day + interval '7 hours', day, 2000, 1, 'good'
           from generate_series(timestamp '2025-01-01', '2025-12-31', '2 days') day, farm order by day;

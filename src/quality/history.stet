@@ -68,6 +68,40 @@ pub fn FarmRecords.standings_on(self, dates: [Date]) -> List<Standing> {
   dates.map(date => statuses[time.days_between(@joined_on, date)].standing)
 }
 
+// A day, as it looked from the results that had arrived by some moment.
+pub data DayAsOf { date: Date, moment: Moment }
+
+pub fn FarmRecords.standings_as_of(self, days: [DayAsOf]) -> List<Standing> {
+  require days.all(day => day.date >= @joined_on)
+  claim result == days.map(day => @standing_as_of(day.date, day.moment))
+
+  // Neighbors share a replay, unless a result arrived between them.
+  var standings = List<Standing>()
+  while standings.size < days.size {
+    invariant standings.size <= days.size
+    invariant every i in 0..standings.size {
+      standings[i] == @standing_as_of(days[i].date, days[i].moment)
+    }
+
+    rest = days[standings.size..]
+    moment = rest[0].moment
+    run = rest[..rest.find_where(day => @has_arrival_between(moment, day.moment)) else rest.size]
+    prove every day in run {
+      @standing_as_of(day.date, day.moment) == @standing_as_of(day.date, moment)
+    } by {
+      quiet_time_changes_nothing(self, day.date, moment, day.moment)
+    }
+
+    standings.append(@with_results_by(moment).standings_on(run.map(day => day.date)))
+  }
+
+  standings
+}
+
+fn FarmRecords.has_arrival_between(self, a: Moment, b: Moment) -> Bool {
+  @arrivals.any(arrival => (arrival.received_at <= a) != (arrival.received_at <= b))
+}
+
 // Days in a row with one standing. Both ends are included, and `cause` is why the period began.
 pub data Period is Json { standing: Standing, cause: Cause, first_day: Date, last_day: Date }
 
@@ -167,6 +201,12 @@ pub spec fn FarmRecords.standing_on(self, date: Date) -> Standing {
   standing_after(@calendar(date))
 }
 
+// The same, had no result arrived after that moment.
+pub spec fn FarmRecords.standing_as_of(self, date: Date, moment: Moment) -> Standing {
+  in_time = @arrivals.filter(arrival => arrival.received_at <= moment)
+  FarmRecords { ..self, arrivals: in_time }.standing_on(date)
+}
+
 pub spec fn FarmRecords.calendar(self, last: Date) -> [Day] {
   @joined_on.through(last).map(date => @day_on(date))
 }
@@ -225,6 +265,17 @@ spec fn has_its_standing(period: Period, dates: [Date], statuses: [Status]) -> B
     and every i in 0..min(dates.size, statuses.size) {
       if period.first_day <= dates[i] <= period.last_day { statuses[i].standing == period.standing }
     }
+}
+
+proof fn quiet_time_changes_nothing(records: FarmRecords, date: Date, a: Moment, b: Moment) {
+  require every arrival in records.arrivals {
+    (arrival.received_at <= a) == (arrival.received_at <= b)
+  }
+
+  claim records.standing_as_of(date, a) == records.standing_as_of(date, b)
+
+  prove records.arrivals.filter(arrival => arrival.received_at <= a)
+    == records.arrivals.filter(arrival => arrival.received_at <= b)
 }
 
 proof fn later_days_change_nothing(records: FarmRecords, date: Date, last: Date) {
