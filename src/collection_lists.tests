@@ -1,5 +1,6 @@
 import keys
-import server/scenarios
+import tasks
+import server/scenarios { set_peer, wait }
 import ./scene { Dairy, with_dairy }
 
 with scenarios
@@ -77,5 +78,26 @@ test "a route has a list only on its own days of the week" {
     expect dairy.driver.get("/routes/{hills}/collection-lists/2027-03-01").status() == 404
     expect dairy.driver.get("/routes/{hills}/collection-lists/2027-03-07").text_at("name")
       == "Hills"
+  })
+}
+
+test "a driver gets a route's list promptly, while the whole dairy's is asked for many times" {
+  set_time_limit(120s)
+  with_dairy(dairy => {
+    for n in 1..=12 {
+      _ = dairy.add_route("Route {n}", [dairy.add_farm("Farm {n}")])
+    }
+
+    set_peer("sql", :slow(50ms))
+
+    waits = tasks.map_index(17, i => {
+      if i == 0 { wait(1s) }
+      path = if i == 0 { "/routes/1/collection-lists" } else { "/collection-lists" }
+      started = Clock.now()
+      expect dairy.driver.get("{path}/2027-03-01").status() == 200
+      Clock.now() - started
+    })
+
+    expect waits[0] < 1s
   })
 }
