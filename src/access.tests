@@ -1,9 +1,10 @@
 import json
 import keys
+import tasks
 import time
 import server/access_test { Customer }
 import server/request_search
-import server/scenarios { anonymous }
+import server/scenarios { anonymous, set_peer, wait }
 import server/two_worlds
 import ./quality/examples { short_policy }
 import ./scene { Dairy, admin, farm_body, hire_staff, result_body, with_dairy, with_server }
@@ -73,6 +74,28 @@ test "each route serves its own roles, and refuses the others" {
         expect if audience.roles.has(role) { 200 <= status <= 204 } else { status == 403 }
       }
     }
+  })
+}
+
+test "no read, sent once for each database connection, holds up a pickup" {
+  set_time_limit(120s)
+  (_, _, path, _) = each(requests().filter(request => request.1 == "GET"))
+  with_dairy(dairy => {
+    for n in 1..=12 { stock(dairy, "Farm {n}") }
+    set_peer("sql", :slow(50ms))
+
+    (waited, statuses) = tasks.all(
+      () => {
+        wait(1s)
+        started = Clock.now()
+        expect dairy.collect(1, "2027-02-11T07:00:00Z", 900).status() == 201
+        Clock.now() - started
+      },
+      () => tasks.map_index(16, _ => dairy.manager.get(path).status()),
+    )
+
+    expect waited < 1s
+    expect statuses.all(status => status == 200)
   })
 }
 
