@@ -22,6 +22,7 @@ SPEC.md is silent on these. Each has the answer that the program gives today.
 8. A warning that isn't lifted becomes a suspension once it has had its days, and never sooner.
 9. A driver sees a farm's standing, but never its counts.
 10. A pickup is `found_late` just if the results that came after it are what suspend its farm.
+11. Reports and lists for the whole dairy never take all of the database's connections.
 
 ## Other rules
 - Days are Irish calendar days, in the years 2000 to 2099.

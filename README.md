@@ -70,6 +70,8 @@ Bodies are JSON, and callers send a bearer token. A paged list takes `limit`, an
 
 Both reports also take a `farm_id`. With five years of weekly samples, a whole dairy's list or report takes about a second for every thousand farms, and one route's list about 50 ms. The report of stopped pickups takes about a second more for every 6,000 that it lists.
 
+A server runs four reports or whole-dairy lists at a time, so that they can't hold up other requests. The rest wait, and get 503 after 25 s.
+
 ## What's proved, and what's only tested
 The proofs start from the records that the database returns, whatever those are, and end at the values that a reply is made from. They're about calls that return, so they don't rule out a panic or a timeout.
 
@@ -94,6 +96,6 @@ The proofs start from the records that the database returns, whatever those are,
 **Only tested.**
 - All of the SQL, and putting what it returns into a farm's records. So finding the right policies, dry periods, results, pickups, farms and routes is only tested, as are a pickup's Irish day and its `standing_at_the_time`. These have examples, and src/model.tests compares the whole server with a plain model.
 - Which cause a period has, each farm's own line in the report of liters, and the JSON.
-- The roles, that no reply tells a driver a farm's counts, and retries and races.
+- The roles, that no reply tells a driver a farm's counts, and retries, races and heavy load.
 
 The rules are in src/quality/, and the routes beside it. NOTES.md has the open questions and the smaller rules.

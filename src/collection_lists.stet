@@ -10,17 +10,22 @@ import ./access
 import ./farms
 import ./histories
 import ./inputs { DairyDate }
+import ./long_reads
 import ./quality/visits { Stop }
 import ./tanker_routes { TankerRoute }
 
 pub fn add_routes(edit router: http.Router<Text>) {
-  router.query("GET /collection-lists/:day", show_day)
+  router.read("GET /collection-lists/:day", show_day)
   router.query("GET /routes/:id/collection-lists/:day", show_route)
 }
 
 data CollectionList is Json { route_id: Int, name: Text, visit: List<Stop>, skip: List<Stop> }
 
-fn show_day(_: SignedIn<Text>, edit tx: Tx, day: DairyDate) -> List<CollectionList> {
+fn show_day(_: SignedIn<Text>, day: DairyDate) -> List<CollectionList> {
+  long_reads.in_turn(() => db.snapshot(tx => every_list(edit tx, day)))
+}
+
+fn every_list(edit tx: Tx, day: Date) -> List<CollectionList> {
   routes = tx.all<TankerRoute>("select * from {running_on(day)} order by id")
   routes.map(route => collection_list(edit tx, route, day))
 }

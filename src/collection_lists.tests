@@ -101,3 +101,18 @@ test "a driver gets a route's list promptly, while the whole dairy's is asked fo
     expect waits[0] < 1s
   })
 }
+
+test "a list that can't get a turn is refused, and the next one is served" {
+  set_time_limit(120s)
+  with_dairy(dairy => {
+    for n in 1..=12 {
+      _ = dairy.add_route("Route {n}", [dairy.add_farm("Farm {n}")])
+    }
+
+    set_peer("sql", :slow(50ms))
+
+    statuses = tasks.map_index(40, _ => dairy.driver.get("/collection-lists/2027-03-01").status())
+    expect Set.of(statuses) == Set.of([200, 503])
+    expect lists_on(dairy, "2027-03-01").size == 12
+  })
+}

@@ -9,14 +9,23 @@ import ./access { Pickups, QualityStaff }
 import ./farms { Farm }
 import ./histories
 import ./inputs { DairyDate }
+import ./long_reads
 import ./pickups { Pickup }
 import ./quality/history { DayAsOf, FarmRecords }
 import ./quality/standing { Standing }
 import ./quality/totals { Load, Totals }
 
 pub fn add_routes(edit router: http.Router<Text>) {
-  router.query("GET /reports/liters", report_liters)
-  router.query("GET /reports/stopped-pickups", report_stopped_pickups)
+  router.read("GET /reports/liters", show_liters)
+  router.read("GET /reports/stopped-pickups", show_stopped_pickups)
+}
+
+fn show_liters(_: QualityStaff, scope: Scope) -> LitersReport {
+  long_reads.in_turn(() => db.snapshot(tx => report_liters(edit tx, scope)))
+}
+
+fn show_stopped_pickups(_: QualityStaff, scope: Scope) -> StoppedPickups {
+  long_reads.in_turn(() => db.snapshot(tx => report_stopped_pickups(edit tx, scope)))
 }
 
 // Both days are included.
@@ -94,7 +103,7 @@ spec fn liters_under(standing: Standing, judged: [JudgedPickup]) -> Int {
 data FarmLiters is Json { farm: Farm, liters: Totals }
 data LitersReport is Json { liters: Totals, farms: List<FarmLiters> }
 
-fn report_liters(_: QualityStaff, edit tx: Tx, scope: Scope) -> LitersReport {
+fn report_liters(edit tx: Tx, scope: Scope) -> LitersReport {
   claim before judge_pickups(_, farm, asked) { asked == scope and is_next_farm(farm, scope) }
   claim if succeeds { has_judged_every_farm() }
 
@@ -199,7 +208,7 @@ fn StoppedPickups.add(edit self, farm: JudgedFarm) {
   prove suspended[..suspended.size] == suspended
 }
 
-fn report_stopped_pickups(_: QualityStaff, edit tx: Tx, scope: Scope) -> StoppedPickups {
+fn report_stopped_pickups(edit tx: Tx, scope: Scope) -> StoppedPickups {
   claim before judge_pickups(_, farm, asked) { asked == scope and is_next_farm(farm, scope) }
   claim if succeeds { has_judged_every_farm() }
 
