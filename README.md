@@ -73,12 +73,13 @@ Both reports also take a `farm_id`. With five years of weekly samples, a whole d
 A server runs four reports or whole-dairy lists at a time, so that they can't hold up other requests. The rest wait, and get 503 after 25 s.
 
 ## What's proved, and what's only tested
-The proofs start from the records that the database returns, whatever those are, and end at the values that a reply is made from. They're about calls that return, so they don't rule out a panic or a timeout.
+The proofs start from the records that the database returns, whatever those are, and end at the values that a reply is made from. That a route passes on the day or the dates that it was asked for is only tested. They're about calls that return, so they don't rule out a panic or a timeout.
 
 **A farm's standing.** Each day's is proved to be the one that the policy gives, as it's set out above and in NOTES.md, including which samples are in each average, and that an average is compared with its limit exactly. These are proved too:
 - No farm supplies milk on a warning that has had its days, and none is suspended before it has had them all.
 - A suspended farm returns on the day that it completes the required run, and on no other.
 - A standing only improves on a day with samples that all passed, and no supplying farm stays in good standing past the allowed gap.
+- When one day changes a farm's cause, the new one is true of that day.
 - A farm stands where it would if its dry days had never been.
 - While the policy stays the same, a farm that sends no samples for over `max_gap_days` plus `warning_days` is suspended. So is one whose samples are all over the same limit, by the time that those days and that limit's window have gone by.
 - While the policy stays the same, a farm that passes on its first day, never fails a sample and never exceeds the gap is never even warned.
@@ -87,15 +88,15 @@ The proofs start from the records that the database returns, whatever those are,
 - A day is judged by its own policy, by the dry periods, and by the highest revision of each sample that's dated to it.
 - A history's periods cover each day once, under the same standing that lists and reports use.
 - The periods, their causes and each day's standing are the same in any order of arrival. That relies on the database's unique key on a reference and a revision.
-- A route's list visits just its farms that have joined, and are neither suspended nor dry.
-- A report goes through each farm that was found, and puts each pickup that was found under its day's standing. The liters in all add up, and the stopped pickups are just those under a suspension.
+- A route's list visits just its farms that have joined, and are neither suspended nor dry. It has each of the route's farms once, with that day's standing.
+- A report goes through each farm that was found, and puts each pickup that was found under its day's standing. The liters add up, in all and for each farm, and the stopped pickups are just those under a suspension.
 - A stopped pickup is `found_late` just if its farm wouldn't be suspended that day without the results that arrived after it.
 
 **Checked at run time.** At each write, the database checks that no sample or pickup that counts comes before its farm joined, that none is stored twice, and that the first policy stays. The server checks that policies are in order as it loads them.
 
 **Only tested.**
 - All of the SQL, and putting what it returns into a farm's records. So finding the right policies, dry periods, results, pickups, farms and routes is only tested, as are a pickup's Irish day and its `standing_at_the_time`. These have examples, and src/model.tests compares the whole server with a plain model.
-- Which cause a period has, each farm's own line in the report of liters, and the JSON.
+- That a period shows its first day's cause, that a list keeps its route's order, and the JSON.
 - The roles, that no reply tells a driver a farm's counts, and retries, races and heavy load.
 
 The rules are in src/quality/, and the routes beside it. NOTES.md has the open questions and the smaller rules.

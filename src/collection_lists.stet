@@ -53,6 +53,15 @@ fn collection_list(edit tx: Tx, route: TankerRoute, day: Date) -> CollectionList
     }
   }
 
+  // Each of the route's farms is on the list once, with the standing that its records give.
+  claim if succeeds {
+    is_permutation((result.visit + result.skip).map(stop => stop.farm_id), route.farm_ids)
+  }
+
+  claim if succeeds {
+    every stop in result.visit + result.skip { is_from_records(stop, day) }
+  }
+
   (visit, skip) = visits.divide(route.farm_ids.map(farm_id => stop_at(edit tx, farm_id, day)))
   CollectionList { route_id: route.id.value, name: route.name, visit, skip }
 }
@@ -66,6 +75,8 @@ fn stop_at(edit tx: Tx, farm_id: Int, day: Date) -> Stop {
         is_due: result.standing is some(:good | :warning) and not result.is_dry,
       )
   }
+
+  claim if succeeds { is_from_records(result, day) }
 
   farm = farms.find(edit tx, farm_id)
   records = histories.load_records(edit tx, farm)
@@ -87,6 +98,18 @@ spec fn records_say(farm_id: Int, day: Date, is_due: Bool) -> Bool {
           == (records.joined_on <= day
             and records.standing_on(day) != :suspended
             and not records.is_declared_dry(day))
+    }
+  }
+}
+
+spec fn is_from_records(stop: Stop, day: Date) -> Bool {
+  any farms.find(_, id) returned farm {
+    any histories.load_records(_, loaded) returned records {
+      id == stop.farm_id
+        and loaded == farm
+        and stop.is_dry == records.is_declared_dry(day)
+        and (stop.standing is none) == (day < records.joined_on)
+        and (if stop.standing is some(standing) { standing == records.standing_on(day) })
     }
   }
 }

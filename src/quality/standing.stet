@@ -46,6 +46,24 @@ pub fn Status.next(self, outcome: Outcome, breaches: Breaches, policy: Policy) -
     breaches.cells or breaches.bacteria or result.days_untested > policy.max_gap_days
   }
 
+  // A farm is only given a cause on a day when that's true. But a new farm that's suspended with no
+  // warning may keep the one that it started with.
+  claim if result.standing != @standing or result.cause != @cause {
+    match result.cause {
+      :high_cell_average => result.standing != :good and breaches.cells
+      :high_bacteria_average => result.standing != :good and breaches.bacteria
+      :no_recent_sample => result.standing != :good and result.days_untested > policy.max_gap_days
+      :warning_ran_out => result.standing == :suspended and @days_warned > 0
+      :within_limits => @standing == :warning and result.standing == :good
+      :reinstated => @standing == :suspended and result.standing == :good
+      :not_yet_tested => false
+    }
+      or (@standing == :warning
+        and @days_warned == 0
+        and result.standing == :suspended
+        and result.cause == @cause)
+  }
+
   if outcome == :dry { return self }
 
   today = Status {
