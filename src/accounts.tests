@@ -1,5 +1,9 @@
 import keys
+import server/db { Schema }
 import server/scenarios { TestClient, anonymous }
+import server/test_db
+import ./database
+import ./main
 import ./scene { admin, hire, with_server, with_token }
 
 with scenarios
@@ -55,5 +59,12 @@ test "every account's token works just while the admin's replies say that it doe
       if current is some(client) { expect client.get("/farms").status() == 200 }
       for client in retired { expect client.get("/farms").status() == 401 }
     }
+  })
+}
+
+test "an upgrade ends a stored token of the first admin's" {
+  first_release = database.Migrations.steps[..12]
+  test_db.run(main.main, first_release, inserts: ["update account set token_hash = 'hash'"], () => {
+    expect test_db.rows("select role from account where token_hash is null") == [["admin"]]
   })
 }

@@ -83,3 +83,31 @@ test "of a pickup and a later joining date, sent at once, just one is accepted" 
     expect report.int_at("liters.total") == if statuses[0] == 201 { 2400 } else { 0 }
   })
 }
+
+test "a farm's pickups are listed without its neighbors'" {
+  with_dairy(dairy => {
+    ids = ["Ardmore", "Bandon"].map(name => dairy.add_farm(name))
+    for farm in ids {
+      expect dairy.collect(farm, morning, 100 + farm).status() == 201
+    }
+
+    for farm in ids { expect liters_from(dairy, farm) == [100 + farm] }
+  })
+}
+
+test "another driver's pickup isn't taken for a repeat" {
+  with_dairy(dairy => {
+    farm = dairy.add_farm("Ardmore")
+    expect dairy.collect(farm, morning, 2400).status() == 201
+    relief = Dairy { ..dairy, driver: scene.hire(:driver) }
+    expect relief.collect(farm, morning, 2400).status() == 409
+  })
+}
+
+test "a tanker's clock may be five minutes fast" {
+  with_dairy(dairy => {
+    farm = dairy.add_farm("Ardmore")
+    expect dairy.collect(farm, time.format(Clock.now() + 301s), 900).status() == 400
+    expect dairy.collect(farm, time.format(Clock.now() + 300s), 900).status() == 201
+  })
+}

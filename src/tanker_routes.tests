@@ -30,3 +30,13 @@ test "a route can't name an unknown farm, or one farm twice" {
     expect dairy.manager.put("/routes/{id}", coast_route([farm, farm])).status() == 400
   })
 }
+
+test "removing a route leaves the others" {
+  with_dairy(dairy => {
+    ids = ["Coast", "Hills", "Valley"].map(name => dairy.add_route(name, []))
+    expect dairy.manager.delete("/routes/{ids[1]}").status() == 204
+
+    left = json.decode<List<TankerRoute>>(dairy.driver.get("/routes").json_at("items"))
+    expect left.map(route => route.name) == ["Coast", "Valley"]
+  })
+}
