@@ -7,9 +7,14 @@ SPEC.md is silent on these. Each has the answer that the program gives today.
 - **Is a farm without samples in good standing?** No. A new farm starts on warning, and so does one that goes unsampled for too long. Either is suspended if that warning runs out.
 - **Who says that a farm is dry for the winter?** A manager does. It isn't inferred from missing pickups, since a suspended farm has none either.
 - **Do several samples on one day make a run?** No. They come from one tank, so they count once, and only if all of them pass.
+- **Do they count once in an average too?** No. Each counts, so many clean samples from one tank can outweigh a bad one and lift a warning. The alternative is to average each day first.
 - **Do the samples that led to a suspension count after it?** No. A reinstated farm's averages start again from its run of passing samples.
-- **May a manager backdate a policy or a dry period?** Yes, so that old records can be loaded. It changes the history just as a late result does.
-- **When is a result late?** When this service receives it after the pickup. The laboratory can't say when it first reported one. So when old records are loaded, all of their results are late, and a farm would have been suspended without them, for having no samples. Most of its old stopped pickups are then `already_suspended`, and never `found_late`.
+- **May a manager backdate a policy or a dry period?** Yes, so that old records can be loaded. It changes the history just as a late result does. So it can erase a suspension with no passing sample, and so can a later joining date. The alternative is to lock the past once it's loaded.
+- **When is a result late?** When this service receives it after the pickup. The laboratory can't say when it first reported one. So when old records are loaded, all of their results are late, and a farm would have been suspended without them, for having no samples. Most of its old stopped pickups are then `already_suspended`, and not `found_late`. The alternative is for each result to say when it was reported.
+- **Does a canceled pickup count if it's sent again?** Yes, so a wrong cancellation can be undone. But a tanker's late retry also brings the wrong liters back, unless both had the same `idempotency-key`. The alternative is to refuse an exact repeat.
+- **May a farm be on two routes on one day?** Yes, and both tankers are sent to it.
+- **Should a failing sample be a cause?** It isn't one. If it leaves the averages within their limits, a warning keeps its cause, even `not_yet_tested` or `no_recent_sample`.
+- **Has a supplier number a format?** No. It's compared exactly, so `1042` with a space after it is another farm.
 
 ## Rules that must always hold
 1. The tanker is never sent to a farm that is suspended or dry.

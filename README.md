@@ -68,7 +68,7 @@ Bodies are JSON, and callers send a bearer token. A paged list takes `limit`, an
 | manager, laboratory | `GET /reports/stopped-pickups?from=&to=` | Pickups during a suspension. Those that a late result would have stopped are `found_late`. The rest are `already_suspended` if they were recorded under a suspension, and else `found_otherwise`, as after a backdated policy |
 | anyone | `GET /healthz` | |
 
-Both reports also take a `farm_id`. With five years of weekly samples, a whole dairy's list or report takes about a second for every thousand farms, and one route's list about 50 ms. The report of stopped pickups takes about a second more for every 6,000 that it lists.
+Both reports also take a `farm_id`. With five years of weekly samples, a whole dairy's list or report takes about a second for every thousand farms, and one route's list about 50 ms. The report of stopped pickups takes about a second more for every 6,000 that it lists, since it replays their farms' histories. It gets 500 if one farm takes over 5 s, as one with decades of daily samples can, so then ask for fewer days.
 
 A server runs four reports or whole-dairy lists at a time, so that they can't hold up other requests. The rest wait, and get 503 after 25 s.
 
