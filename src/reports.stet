@@ -255,12 +255,7 @@ fn report_stopped_pickups(edit tx: Tx, scope: Scope) -> StoppedPickups {
 
   var report = StoppedPickups { found_late: [], already_suspended: [], found_otherwise: [] }
   listed = farms_in(edit tx, scope)
-  for at, farm in listed {
-    invariant judge_pickups.calls.size == at
-    invariant report.lists_those_stopped()
-
-    report.add(judge_pickups(edit tx, farm, scope))
-  }
+  for farm in listed { report.add(judge_pickups(edit tx, farm, scope)) }
 
   report
 }

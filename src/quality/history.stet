@@ -79,6 +79,8 @@ pub fn FarmRecords.standings_as_of(self, days: [DayAsOf]) -> List<Standing> {
   var standings = List<Standing>()
   while standings.size < days.size {
     invariant standings.size <= days.size
+
+    // Sharing a replay has given each day what its own would have.
     invariant every i in 0..standings.size {
       standings[i] == @standing_as_of(days[i].date, days[i].moment)
     }
