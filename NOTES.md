@@ -3,18 +3,9 @@
 ## Open questions
 SPEC.md is silent on these. Each has the answer that the program gives today.
 
-- **What is tested?** Somatic cells and bacteria, and every sample has both counts. Antibiotic residues aren't covered.
-- **Is a farm without samples in good standing?** No. A new farm starts on warning, and so does one that goes unsampled for too long. Either is suspended if that warning runs out.
-- **Who says that a farm is dry for the winter?** A manager does. It isn't inferred from missing pickups, since a suspended farm has none either.
-- **Do several samples on one day make a run?** No. They come from one tank, so they count once, and only if all of them pass.
 - **Do they count once in an average too?** No. Each counts, so many clean samples from one tank can outweigh a bad one and lift a warning. The alternative is to average each day first.
-- **Do the samples that led to a suspension count after it?** No. A reinstated farm's averages start again from its run of passing samples.
-- **May a manager backdate a policy or a dry period?** Yes, so that old records can be loaded. It changes the history just as a late result does. So it can erase a suspension with no passing sample, and so can a later joining date. The alternative is to lock the past once it's loaded.
 - **When is a result late?** When this service receives it after the pickup. The laboratory can't say when it first reported one. So when old records are loaded, all of their results are late, and a farm would have been suspended without them, for having no samples. Most of its old stopped pickups are then `already_suspended`, and not `found_late`. The alternative is for each result to say when it was reported.
 - **Does a canceled pickup count if it's sent again?** Yes, so a wrong cancellation can be undone. But a tanker's late retry also brings the wrong liters back, unless both had the same `idempotency-key`. The alternative is to refuse an exact repeat.
-- **May a farm be on two routes on one day?** Yes, and both tankers are sent to it.
-- **Should a failing sample be a cause?** It isn't one. If it leaves the averages within their limits, a warning keeps its cause, even `not_yet_tested` or `no_recent_sample`.
-- **Has a supplier number a format?** No. It's compared exactly, so `1042` with a space after it is another farm.
 
 ## Rules that must always hold
 1. The tanker is never sent to a farm that is suspended or dry.
@@ -31,17 +22,26 @@ SPEC.md is silent on these. Each has the answer that the program gives today.
 
 ## Other rules
 - Days are Irish calendar days, in the years 2000 to 2099.
+- The past isn't locked. A manager may backdate a policy, a joining date or a dry period, which changes the history just as a late result does. So that can erase a suspension with no passing sample, and so can a later joining date.
+- Every sample has both counts, of somatic cells and of bacteria. Antibiotic residues aren't covered.
+- A farm without samples isn't in good standing. A new farm starts on warning, and so does one that goes unsampled for too long. Either is suspended if that warning runs out.
 - A sample takes effect on the day that it was taken, so it covers that day's pickups, whatever their time.
 - Averages are only worked out on a day with a sample. So a new limit or window first applies at a farm's next sample.
 - A window includes the sample's own day, and is at most 366 days. One sample is enough for an average.
+- A failing sample isn't a cause. If it leaves the averages within their limits, a warning keeps its cause, even `not_yet_tested` or `no_recent_sample`.
 - A run counts only samples from after the day on which the suspension began.
+- Several samples on one day count once in a run, and only if all of them pass.
+- A reinstated farm's averages start again from its run of passing samples.
+- A manager says when a farm is dry. It isn't inferred from missing pickups, since a suspended farm has none either.
 - A day with a sample or a pickup is a supplying day, even in a dry period. The farm still stays off the lists.
 - Dry periods may overlap. A farm that leaves the dairy is given one with no end.
 - A count is from 1 to 1,000,000,000, so the laboratory enters its detection limit and never 0.
 - A reference has only capital letters, digits and `-/._`.
+- A supplier number has no format. It's compared exactly, so `1042` with a space after it is another farm.
 - A result or a pickup that's sent again is stored once. One with other values for the same revision, or for the same farm and time, gets 409.
 - A sample or a pickup can't be from before its farm joined, or from the future. A tanker's clock may be five minutes fast.
 - A farm's joining date can't be moved past a pickup, or past a sample that counts. A revision that's withdrawn or has been corrected doesn't, and may be from before the farm joined.
 - A pickup is 1 to 1,000,000 whole liters, and is recorded even if its farm is suspended or dry.
 - A pickup's `standing_at_the_time` is fixed when it's recorded, from the results that this service had received by `collected_at`. It uses the policies and dry periods as they are when it's recorded, even one that was backdated after the tanker called.
+- A farm may be on two routes on one day, and both tankers are sent to it.
 - A list for a future day supposes that no more samples come. One for a past day uses today's routes and the corrected history.
