@@ -108,8 +108,7 @@ test "a driver learns a farm's standing, but not its counts or why it has that s
     _ = dairy.add_route("Ardmore", [farm])
 
     high_cells = result_body("A1", farm, "2027-02-28", 900)
-    high_bacteria =
-      result_body("A1", farm, "2027-02-28", 200).replace(`"bacteria":20`, `"bacteria":700`)
+    high_bacteria = result_body("A1", farm, "2027-02-28", 200, bacteria: 700)
     _ = worlds.secretly_either(
       owner: dairy.laboratory,
       outsiders: [dairy.driver, anonymous()],

@@ -8,11 +8,6 @@ import ./scene { Dairy, result_body, scene_policy, with_dairy }
 with scenarios
 with Keys, keys.KeyChecks = scene.test_keys()
 
-fn outline(dairy: Dairy, farm_id: Int) -> List<Text> {
-  shown = json.decode<History>(dairy.manager.get("/farms/{farm_id}/history").body)
-  shown.periods.map(period => "{period.first_day} {period.standing} {period.cause}")
-}
-
 // Farm 1's failure is a corrected count, its next sample was first put down to farm 2, and the one
 // that would have broken its run was withdrawn.
 fn tangled_results() -> List<Text> {
@@ -35,13 +30,13 @@ fn expect_untangled(send: fn(Dairy)) {
     (farm, neighbor) = (dairy.add_farm("Ardmore"), dairy.add_farm("Bandon"))
     send(dairy)
 
-    expect outline(dairy, farm) == [
+    expect dairy.outline(farm) == [
       "2027-02-01 good within_limits",
       "2027-02-04 warning high_cell_average",
       "2027-02-06 suspended warning_ran_out",
       "2027-02-12 good reinstated",
     ]
-    expect outline(dairy, neighbor)
+    expect dairy.outline(neighbor)
       == ["2027-02-01 warning not_yet_tested", "2027-02-03 suspended warning_ran_out"]
   })
 }
@@ -73,8 +68,8 @@ test "unsampled months lead to a suspension, unless the farm was dry" {
     wait(day * 90)
     start([])
 
-    expect outline(dairy, dry) == ["2027-02-01 good within_limits"]
-    expect outline(dairy, silent) == [
+    expect dairy.outline(dry) == ["2027-02-01 good within_limits"]
+    expect dairy.outline(silent) == [
       "2027-02-01 good within_limits",
       "2027-03-05 warning no_recent_sample",
       "2027-03-07 suspended warning_ran_out",
@@ -92,7 +87,7 @@ test "a farm that's still collected from can't hide in a dry period" {
       expect dairy.collect(farm, "{date}T07:00:00Z", 900).status() == 201
     }
 
-    expect outline(dairy, farm)
+    expect dairy.outline(farm)
       == ["2027-02-01 warning high_cell_average", "2027-02-15 suspended warning_ran_out"]
   })
 }
@@ -109,11 +104,11 @@ test "a pickup makes a supplying day of any day in a dry period, but only at its
     // Each farm has one day of its warning left, which the pickup uses up.
     warned = "2027-02-01 warning high_cell_average"
     pickup = dairy.collect(farm, "2027-02-{each("02", "10", "20")}T07:00:00Z", 900).int_at("id")
-    expect outline(dairy, farm) == [warned, "2027-02-21 suspended warning_ran_out"]
-    expect outline(dairy, neighbor) == [warned, "2027-02-22 suspended warning_ran_out"]
+    expect dairy.outline(farm) == [warned, "2027-02-21 suspended warning_ran_out"]
+    expect dairy.outline(neighbor) == [warned, "2027-02-22 suspended warning_ran_out"]
 
     expect dairy.manager.delete("/pickups/{pickup}").status() == 204
-    expect outline(dairy, farm) == [warned, "2027-02-22 suspended warning_ran_out"]
+    expect dairy.outline(farm) == [warned, "2027-02-22 suspended warning_ran_out"]
   })
 }
 
@@ -126,14 +121,14 @@ test "a new policy applies to an existing farm from its first day, until it's re
     // The later one is entered first.
     dairy.set_policy("2027-02-11", scene_policy)
     dairy.set_policy("2027-02-10", Policy { ..scene_policy, cell_limit: 250 })
-    expect outline(dairy, farm) == [
+    expect dairy.outline(farm) == [
       "2027-02-01 good within_limits",
       "2027-02-10 warning high_cell_average",
       "2027-02-11 good within_limits",
     ]
 
     expect dairy.manager.delete("/policies/2027-02-10").status() == 204
-    expect outline(dairy, farm) == ["2027-02-01 good within_limits"]
+    expect dairy.outline(farm) == ["2027-02-01 good within_limits"]
   })
 }
 

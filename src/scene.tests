@@ -9,6 +9,7 @@ import ./access { Role }
 import ./database
 import ./main
 import ./quality/examples { short_policy }
+import ./quality/history { Period }
 import ./quality/policy { Policy }
 
 const admin_token: Str = "the admin's token for tests"
@@ -63,6 +64,7 @@ pub fn result_body(
   cells: Int,
   revision: Int = 1,
   is_withdrawn: Bool = false,
+  bacteria: Int = 20,
 ) -> Text {
   json.object()
     .put("reference", reference)
@@ -70,7 +72,7 @@ pub fn result_body(
     .put("farm_id", farm_id)
     .put("sampled_on", sampled_on)
     .put("cells", cells)
-    .put("bacteria", 20)
+    .put("bacteria", bacteria)
     .put("is_withdrawn", is_withdrawn)
     .finish()
 }
@@ -106,4 +108,10 @@ pub fn Dairy.add_route(
 pub fn Dairy.collect(self, farm_id: Int, collected_at: Str, liters: Int) -> Reply {
   pickup = json.object().put("farm_id", farm_id).put("collected_at", collected_at)
   @driver.post("/pickups", pickup.put("liters", liters).finish())
+}
+
+// Returns a line for each period of the farm's history.
+pub fn Dairy.outline(self, farm_id: Int) -> List<Text> {
+  periods = json.decode<List<Period>>(@manager.get("/farms/{farm_id}/history").json_at("periods"))
+  periods.map(period => "{period.first_day} {period.standing} {period.cause}")
 }
