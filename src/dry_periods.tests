@@ -30,3 +30,44 @@ test "a dry period needs a farm, and at least one day" {
     expect dairy.set_dry(farm, "2027-12-01", "2027-12-01").status() == 204
   })
 }
+
+test "a mistyped dry period can't hide suspended milk" {
+  with_dairy(dairy => {
+    farm = dairy.add_farm("Ardmore", "2026-03-01")
+    dairy.sample("A", farm, "2026-03-01", 900_000)
+    for day in ["2026-03-05", "2026-04-02"] {
+      expect dairy.collect(farm, "{day}T07:00:00Z", 2000).status() == 201
+    }
+
+    periods = "/farms/{farm}/dry-periods"
+    for body in [`{"last_day":"2026-04-30"}`, `{}`] {
+      refused = dairy.manager.put("{periods}/2026-03-02", body)
+      expect refused.status() == 409 and refused.contains("2026-03-05")
+    }
+
+    expect dairy.manager.get(periods).body == "[]"
+    expect dairy.outline(farm)[1..] == ["2026-03-31 suspended warning_ran_out"]
+    report = dairy.manager.get("/reports/liters?from=2026-03-01&to=2026-04-30")
+    expect report.int_at("liters.suspended") == 2000
+
+    expect dairy.set_dry(farm, "2026-03-06", "2026-03-10").status() == 204
+    expect dairy.outline(farm)[1..] == ["2026-04-05 suspended warning_ran_out"]
+  })
+}
+
+test "a dry period with pickups in it can be ended, but only grows over one that's canceled" {
+  with_dairy(dairy => {
+    farm = dairy.add_farm("Ardmore", "2026-03-01")
+    expect dairy.manager.put("/farms/{farm}/dry-periods/2026-03-10", `{}`).status() == 204
+    expect dairy.collect(farm, "2026-03-10T07:00:00Z", 2000).status() == 201
+    in_april = dairy.collect(farm, "2026-04-02T07:00:00Z", 2000)
+    expect in_april.status() == 201
+
+    expect dairy.set_dry(farm, "2026-03-10", "2026-04-01").status() == 204
+    expect dairy.set_dry(farm, "2026-03-10", "2026-04-02").status() == 409
+    expect dairy.manager.get("/farms/{farm}/dry-periods").text_at("0.last_day") == "2026-04-01"
+
+    expect dairy.manager.delete("/pickups/{in_april.int_at("id")}").status() == 204
+    expect dairy.set_dry(farm, "2026-03-10", "2026-04-02").status() == 204
+  })
+}

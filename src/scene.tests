@@ -85,6 +85,18 @@ pub fn Dairy.sample_in_february(self, farm_id: Int, day: Int, cells: Int) {
   expect @enter(body).status() == 201
 }
 
+// The default policy's limits are real ones, so this has a real count of bacteria.
+pub fn Dairy.sample(
+  self,
+  reference: Str,
+  farm_id: Int,
+  sampled_on: Str,
+  cells: Int,
+  bacteria: Int = 20_000,
+) {
+  expect @enter(result_body(reference, farm_id, sampled_on, cells, bacteria: bacteria)).status() == 201
+}
+
 pub fn Dairy.set_policy(self, first_day: Str, policy: Policy) {
   expect @manager.put("/policies/{first_day}", json.encode(policy)).status() == 204
 }
