@@ -1,4 +1,5 @@
 import keys
+import tasks
 import server/scenarios
 import ./scene { with_dairy }
 
@@ -69,5 +70,43 @@ test "a dry period with pickups in it can be ended, but only grows over one that
 
     expect dairy.manager.delete("/pickups/{in_april.int_at("id")}").status() == 204
     expect dairy.set_dry(farm, "2026-03-10", "2026-04-02").status() == 204
+  })
+}
+
+test "a dry period is refused just if it would turn a day with a pickup into a dry one" {
+  first = each(1..=5)
+  last = each(first..=5)
+  with_dairy(dairy => {
+    (farm, neighbor) = (dairy.add_farm("Ardmore"), dairy.add_farm("Bandon"))
+    expect dairy.set_dry(farm, "2027-02-02", "2027-02-02").status() == 204
+    expect dairy.set_dry(neighbor, "2027-02-01", "2027-02-05").status() == 204
+    for (id, day) in [(farm, 4), (farm, 3), (farm, 2), (neighbor, 1), (neighbor, 5)] {
+      expect dairy.collect(id, "2027-02-0{day}T07:00:00Z", 2000).status() == 201
+    }
+
+    before = dairy.manager.get("/farms/{farm}/dry-periods").body
+    reply = dairy.set_dry(farm, "2027-02-0{first}", "2027-02-0{last}")
+    if [3, 4].first_where(day => first <= day <= last) is some(earliest) {
+      expect reply.status() == 409 and reply.contains("2027-02-0{earliest}")
+      expect dairy.manager.get("/farms/{farm}/dry-periods").body == before
+    } else {
+      expect reply.status() == 204
+    }
+  })
+}
+
+test "a dry period that races a pickup is only accepted if it came first" {
+  with_dairy(dairy => {
+    dairy.use_short_policy()
+    farm = dairy.add_farm("Never sampled")
+    outcome = simulate(
+      only: [],
+      () => tasks.all(
+        () => dairy.set_dry(farm, "2027-02-01", "2027-02-20").status(),
+        () => dairy.collect(farm, "2027-02-10T07:00:00Z", 2000).text_at("standing_at_the_time"),
+      ),
+    )
+
+    expect outcome == (204, "warning") or outcome == (409, "suspended")
   })
 }

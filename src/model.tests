@@ -119,6 +119,24 @@ fn Model.collect(edit self, dairy: Dairy, farm: Farm, day: Int, at: Moment, lite
   }
 }
 
+// It's refused just if a day with a pickup would turn into a dry one.
+fn Model.set_dry(edit self, dairy: Dairy, farm: Farm, first: Int, last: Int?) {
+  var changed = copy self
+  changed.dry_until[(farm, first)] = last
+  turned_dry = @pickups.filter(
+    each => changed.is_dry(each.farm, each.day) and not @is_dry(each.farm, each.day)
+  )
+
+  body = if last is some(day) { "\{\"last_day\":\"{date(day)}\"}" } else { `{}` }
+  reply = dairy.manager.put("/farms/{farm.id}/dry-periods/{date(first)}", body)
+  if turned_dry.map(each => each.day).min() is some(earliest) {
+    expect reply.status() == 409 and reply.contains("{date(earliest)}")
+  } else {
+    expect reply.status() == 204
+    @dry_until = changed.dry_until
+  }
+}
+
 fn cells_for(passes: Bool) -> Int {
   if passes { 200 } else { 900 }
 }
@@ -155,11 +173,8 @@ fn Model.act(edit self, dairy: Dairy, step: Int, action: Action) {
       expect dairy.manager.delete("/pickups/{@pickups.remove(which).id}").status() == 204
     }
     :set_dry(farm, ago, more_days) => {
-      last = more_days.map(days => @today - ago + days)
-      body = if last is some(day) { "\{\"last_day\":\"{date(day)}\"}" } else { `{}` }
-      path = "/farms/{farm.id}/dry-periods/{date(@today - ago)}"
-      expect dairy.manager.put(path, body).status() == 204
-      @dry_until[(farm, @today - ago)] = last
+      first = @today - ago
+      @set_dry(dairy, farm, first, last: more_days.map(days => first + days))
     }
     :remove_dry(which) => if @dry_until.keys().get(which) is some((farm, first)) {
       expect dairy.manager.delete("/farms/{farm.id}/dry-periods/{date(first)}").status() == 204

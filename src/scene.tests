@@ -94,7 +94,8 @@ pub fn Dairy.sample(
   cells: Int,
   bacteria: Int = 20_000,
 ) {
-  expect @enter(result_body(reference, farm_id, sampled_on, cells, bacteria: bacteria)).status() == 201
+  expect @enter(result_body(reference, farm_id, sampled_on, cells, bacteria: bacteria)).status()
+    == 201
 }
 
 pub fn Dairy.set_policy(self, first_day: Str, policy: Policy) {
