@@ -19,6 +19,7 @@ SPEC.md is silent on these. Each has the answer that the program gives today.
 9. A driver sees a farm's standing, but never its counts.
 10. A pickup is `found_late` just if the results that came after it are what suspend its farm.
 11. Reports and lists for the whole dairy never take all of the database's connections.
+12. No change to a farm's dry periods turns a day that has a pickup into a dry one.
 
 ## Other rules
 - Days are Irish calendar days, in the years 2000 to 2099.

@@ -54,7 +54,7 @@ Bodies are JSON, and callers send a bearer token. A paged list takes `limit`, an
 | admin | `POST`, `DELETE /accounts/:id/token` | Replaces or ends the account's token. Account 1 gets 409, since its token is ADMIN_TOKEN |
 | manager | `POST /farms`, `PUT /farms/:id` | `supplier_number`, `name`, `joined_on` |
 | manager | `PUT`, `DELETE /policies/:first_day` | A policy, which applies until the next one |
-| manager | `PUT`, `DELETE /farms/:id/dry-periods/:first_day` | `last_day`, left out while it isn't known |
+| manager | `PUT`, `DELETE /farms/:id/dry-periods/:first_day` | `last_day`, left out while it isn't known. It gets 409, naming the earliest day, if it would cover a pickup on a day that isn't dry already. A canceled pickup doesn't count |
 | manager | `POST /routes`, and `PUT`, `DELETE /routes/:id` | `name`, `weekdays` (1 is Monday), `farm_ids` in driving order |
 | manager | `DELETE /pickups/:id` | Cancels one that was entered wrongly |
 | laboratory | `POST /results` | `reference`, `farm_id`, `sampled_on`, `cells`, `bacteria`. A correction sends them all again with a higher `revision` (the first is 1), and may set `is_withdrawn` |
