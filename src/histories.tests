@@ -2,6 +2,7 @@ import keys
 import random
 import tasks
 import server/scenarios { day, kill, start, wait }
+import ./quality/averages { Count }
 import ./quality/policy { Policy }
 import ./scene { Dairy, result_body, scene_policy, with_dairy }
 
@@ -136,5 +137,62 @@ test "a farm that hasn't joined yet has no history" {
   with_dairy(dairy => {
     farm = dairy.add_farm("Ardmore", "2027-03-02")
     expect dairy.manager.get("/farms/{farm}/history").body == `{"today":null,"periods":[]}`
+  })
+}
+
+// No reply shows an average, so this makes the default policy's limit the one to compare it with.
+fn outline_under_limit(dairy: Dairy, farm_id: Int, cell_limit: Count) -> List<Text> {
+  policy = json.decode<Policy>(dairy.manager.get("/policies").json_at("0.policy"))
+  dairy.set_policy("2000-01-01", Policy { ..policy, cell_limit })
+  dairy.outline(farm_id)
+}
+
+test "testing one tank many times doesn't lift a warning" {
+  with_dairy(dairy => {
+    farm = dairy.add_farm("Ardmore", "2026-03-01")
+    dairy.sample("A", farm, "2026-03-01", 3_000_000)
+    for n in 1..=8 { dairy.sample("B{n}", farm, "2026-03-08", 300_000) }
+
+    suspended: List<Text> = [
+      "2026-03-01 warning high_cell_average",
+      "2026-03-31 suspended warning_ran_out",
+    ]
+    expect dairy.outline(farm) == suspended
+    expect outline_under_limit(dairy, farm, 948_683) == suspended
+    expect outline_under_limit(dairy, farm, 948_684)[1] == "2026-03-08 good within_limits"
+  })
+}
+
+test "testing one tank many times doesn't bring a warning" {
+  with_dairy(dairy => {
+    farm = dairy.add_farm("Ardmore", "2026-03-01")
+    dairy.sample("A", farm, "2026-03-01", 100_000)
+    for n in 1..=3 { dairy.sample("B{n}", farm, "2026-03-08", 800_000) }
+
+    good: List<Text> = ["2026-03-01 good within_limits", "2026-04-09 warning no_recent_sample"]
+    expect dairy.outline(farm)[..2] == good
+    expect outline_under_limit(dairy, farm, 282_843)[..2] == good
+    expect outline_under_limit(dairy, farm, 282_842)[1] == "2026-03-08 warning high_cell_average"
+  })
+}
+
+test "a day counts with its highest cells and bacteria, from any samples that count" {
+  with_dairy(dairy => {
+    farm = dairy.add_farm("Ardmore", "2026-03-01")
+    dairy.sample("A", farm, "2026-03-01", 100_000, bacteria: 150_000)
+    dairy.sample("B", farm, "2026-03-01", 300_000, bacteria: 10_000)
+    expect dairy.outline(farm)[0] == "2026-03-01 warning high_bacteria_average"
+
+    withdrawal = result_body(
+      "A",
+      farm,
+      "2026-03-01",
+      100_000,
+      revision: 2,
+      is_withdrawn: true,
+      bacteria: 150_000,
+    )
+    expect dairy.enter(withdrawal).status() == 201
+    expect dairy.outline(farm)[0] == "2026-03-01 good within_limits"
   })
 }
