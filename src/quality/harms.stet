@@ -70,6 +70,25 @@ spec fn has_clean_record(days: [Day], policy: Policy) -> Bool {
     and every n in 0..=days.size { sampling_gap(days, n) <= policy.max_gap_days }
 }
 
+// Testing a day's milk again never lowers an average, since one that was over any limit still is.
+// Nor does it improve that day's standing.
+pub proof fn retesting_never_helps(earlier: [Day], day: Day, more: List<Sample>) {
+  require day.samples.size > 0, every sample in day.samples { more.has(sample) }
+
+  spec tested = earlier + [day]
+  spec retested = earlier + [Day { ..day, samples: more }]
+  claim every policy: Policy {
+    (if policy.has_high_cells(last_samples(tested, policy.cell_window_days)) {
+      policy.has_high_cells(last_samples(retested, policy.cell_window_days))
+    })
+      and (if policy.has_high_bacteria(last_samples(tested, policy.bacteria_window_days)) {
+        policy.has_high_bacteria(last_samples(retested, policy.bacteria_window_days))
+      })
+  }
+
+  claim not standing_after(retested).is_better_than(standing_after(tested))
+}
+
 // ## The proofs
 
 proof fn dry_days_are_skipped(days: [Day]) {

@@ -122,10 +122,11 @@ fn is_over(counts: [Int], limit: Int, policy: Policy) -> Bool {
 }
 
 fn has_high_average(past: [Past], policy: Policy) -> Bool {
-  cells = past.last_items(policy.cell_window_days).flat_map(day => day.samples)
-  bacteria = past.last_items(policy.bacteria_window_days).flat_map(day => day.samples)
-  is_over(cells.map(sample => Int(sample.cells)), policy.cell_limit, policy)
-    or is_over(bacteria.map(sample => Int(sample.bacteria)), policy.bacteria_limit, policy)
+  cells = past.last_items(policy.cell_window_days)
+    .filter_map(day => day.samples.map(sample => Int(sample.cells)).max())
+  bacteria = past.last_items(policy.bacteria_window_days)
+    .filter_map(day => day.samples.map(sample => Int(sample.bacteria)).max())
+  is_over(cells, policy.cell_limit, policy) or is_over(bacteria, policy.bacteria_limit, policy)
 }
 
 // Where the run that ends with today began. The farm was suspended yesterday.
