@@ -3,7 +3,6 @@
 ## Open questions
 SPEC.md is silent on these. Each has the answer that the program gives today.
 
-- **Do they count once in an average too?** No. Each counts, so many clean samples from one tank can outweigh a bad one and lift a warning. The alternative is to average each day first.
 - **When is a result late?** When this service receives it after the pickup. The laboratory can't say when it first reported one. So when old records are loaded, all of their results are late, and a farm would have been suspended without them, for having no samples. Most of its old stopped pickups are then `already_suspended`, and not `found_late`. The alternative is for each result to say when it was reported.
 - **Does a canceled pickup count if it's sent again?** Yes, so a wrong cancellation can be undone. But a tanker's late retry also brings the wrong liters back, unless both had the same `idempotency-key`. The alternative is to refuse an exact repeat.
 
@@ -20,6 +19,7 @@ SPEC.md is silent on these. Each has the answer that the program gives today.
 10. A pickup is `found_late` just if the results that came after it are what suspend its farm.
 11. Reports and lists for the whole dairy never take all of the database's connections.
 12. No change to a farm's dry periods turns a day that has a pickup into a dry one.
+13. One more sample on a day that already has one never lowers the farm's averages on that day.
 
 ## Other rules
 - Days are Irish calendar days, in the years 2000 to 2099.

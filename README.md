@@ -35,6 +35,8 @@ api $manager '/reports/liters?from=2026-03-01&to=2026-04-30'      # 2,400 under 
 ## The policy
 A sample passes if its somatic cells and its bacteria, per milliliter, are both within their limits. Days are *supplying days*: a dry period stops all of a farm's clocks.
 
+Each day with samples counts once in a rolling average. It counts with its highest cell count and its highest bacteria count, even if those come from different samples.
+
 - **Warning** starts on the day of a sample that leaves either rolling average over its limit, or once the farm has gone more than `max_gap_days` without a sample. A new farm starts on warning. Its milk is still collected.
 - **Good standing** starts with a passing sample that leaves both averages within their limits.
 - **Suspension** starts when a warning has had its `warning_days`. It ends, with the cause `reinstated`, after `recovery_samples` passing samples in a row on different days. A failing sample, or a gap of over `max_gap_days`, starts that run again.
@@ -81,6 +83,7 @@ The proofs start from the records that the database returns, whatever those are,
 - A standing only improves on a day with samples that all passed, and no supplying farm stays in good standing past the allowed gap.
 - When one day changes a farm's cause, the new one is true of that day.
 - A farm stands where it would if its dry days had never been.
+- More samples on a day that has one already never put either of that day's averages back within a limit, whatever the limit is, and never improve that day's standing.
 - While the policy stays the same, a farm that sends no samples for over `max_gap_days` plus `warning_days` is suspended. So is one whose samples are all over the same limit, by the time that those days and that limit's window have gone by.
 - While the policy stays the same, a farm that passes on its first day, never fails a sample and never exceeds the gap is never even warned.
 

@@ -50,6 +50,20 @@ pub proof fn mean_is_between_its_counts(mean: Mean, counts: [Count], limit: Coun
   claim if counts.size > 0 and counts.all(count => count > limit) { mean.is_over(counts, limit) }
 }
 
+pub proof fn mean_rises_with_a_count(
+  mean: Mean,
+  others: [Count],
+  low: Count,
+  high: Count,
+  limit: Count,
+) {
+  require low <= high
+  claim if mean.is_over(others + [low], limit) { mean.is_over(others + [high], limit) }
+
+  prove product(others + [low]) == product(others) * low
+  prove product(others + [high]) == product(others) * high
+}
+
 expect not each(Mean.all).exceeds(List.filled(each(1..=40), 400_000), 400_000)
 expect each(Mean.all).exceeds(List.filled(each(0..=40), 400_000) + [400_001], 400_000)
 

@@ -75,18 +75,28 @@ spec fn has_clean_record(days: [Day], policy: Policy) -> Bool {
 pub proof fn retesting_never_helps(earlier: [Day], day: Day, more: List<Sample>) {
   require day.samples.size > 0, every sample in day.samples { more.has(sample) }
 
-  spec tested = earlier + [day]
-  spec retested = earlier + [Day { ..day, samples: more }]
-  claim every policy: Policy {
-    (if policy.has_high_cells(last_samples(tested, policy.cell_window_days)) {
-      policy.has_high_cells(last_samples(retested, policy.cell_window_days))
-    })
-      and (if policy.has_high_bacteria(last_samples(tested, policy.bacteria_window_days)) {
-        policy.has_high_bacteria(last_samples(retested, policy.bacteria_window_days))
-      })
+  spec retested = Day { ..day, samples: more }
+  claim every policy: Policy { stays_high(earlier + [day], earlier + [retested], policy) } by {
+    higher_counts_stay_high(earlier, day, retested, policy)
   }
 
-  claim not standing_after(retested).is_better_than(standing_after(tested))
+  claim not standing_after(earlier + [retested]).is_better_than(standing_after(earlier + [day]))
+
+  eve = position_after(earlier)
+  higher_counts_stay_high(eve.averaged, day, retested, day.policy)
+  prove position_after(earlier + [day]) == eve.after_supplying(day)
+  prove position_after(earlier + [retested]) == eve.after_supplying(retested)
+  prove if retested.outcome() == :passed { day.outcome() == :passed }
+}
+
+// An average that's over its limit after the days `tested` is over it after those `retested` too.
+spec fn stays_high(tested: [Day], retested: [Day], policy: Policy) -> Bool {
+  (if policy.has_high_cells(last_samples(tested, policy.cell_window_days)) {
+    policy.has_high_cells(last_samples(retested, policy.cell_window_days))
+  })
+    and (if policy.has_high_bacteria(last_samples(tested, policy.bacteria_window_days)) {
+      policy.has_high_bacteria(last_samples(retested, policy.bacteria_window_days))
+    })
 }
 
 // ## The proofs
@@ -196,4 +206,33 @@ proof fn last_samples_all(days: [Day], count: Int, holds: fn(Sample) -> Bool) {
   claim last_samples(days, count).all(holds)
 
   if days.size > 0 and count > 0 { last_samples_all(days[..days.size - 1], count - 1, holds) }
+}
+
+proof fn higher_counts_stay_high(earlier: [Day], day: Day, retested: Day, policy: Policy) {
+  require day.samples.size > 0, every sample in day.samples { retested.samples.has(sample) }
+  claim stays_high(earlier + [day], earlier + [retested], policy)
+
+  prove retested.samples.has(day.samples[0])
+
+  if day.highest_counts() is some(low) and retested.highest_counts() is some(high) {
+    prove low.cells <= high.cells and low.bacteria <= high.bacteria
+    cells = last_samples(earlier, policy.cell_window_days - 1)
+    bacteria = last_samples(earlier, policy.bacteria_window_days - 1)
+    prove last_samples(earlier + [day], policy.cell_window_days) == cells + [low]
+    prove last_samples(earlier + [retested], policy.cell_window_days) == cells + [high]
+    prove last_samples(earlier + [day], policy.bacteria_window_days) == bacteria + [low]
+    prove last_samples(earlier + [retested], policy.bacteria_window_days) == bacteria + [high]
+    higher_sample_stays_high(cells, low, high, policy)
+    higher_sample_stays_high(bacteria, low, high, policy)
+  }
+}
+
+proof fn higher_sample_stays_high(others: [Sample], low: Sample, high: Sample, policy: Policy) {
+  require low.cells <= high.cells, low.bacteria <= high.bacteria
+  claim if policy.has_high_cells(others + [low]) { policy.has_high_cells(others + [high]) }
+  claim if policy.has_high_bacteria(others + [low]) { policy.has_high_bacteria(others + [high]) }
+
+  (cells, bacteria) = (others.map(sample => sample.cells), others.map(sample => sample.bacteria))
+  mean_rises_with_a_count(policy.mean, cells, low.cells, high.cells, policy.cell_limit)
+  mean_rises_with_a_count(policy.mean, bacteria, low.bacteria, high.bacteria, policy.bacteria_limit)
 }

@@ -51,6 +51,25 @@ pub fn Day.outcome(self) -> Outcome {
   if @samples.all(sample => @policy.passes(sample)) { :passed } else { :failed }
 }
 
+// What the day puts into an average, if it has samples. Its counts may come from different ones.
+pub fn Day.highest_counts(self) -> Sample? {
+  claim (result is none) == (@samples.size == 0)
+  claim if result is some(highest) {
+    @samples.all(sample => sample.cells <= highest.cells and sample.bacteria <= highest.bacteria)
+      and @samples.any(sample => sample.cells == highest.cells)
+      and @samples.any(sample => sample.bacteria == highest.bacteria)
+  }
+
+  Sample {
+    cells: try @samples.map(sample => sample.cells).max(),
+    bacteria: try @samples.map(sample => sample.bacteria).max(),
+  }
+}
+
+pub spec fn Day.averaged(self) -> [Sample] {
+  if @highest_counts() is some(highest) { [highest] } else { [] }
+}
+
 fn Policy.passes(self, sample: Sample) -> Bool {
   sample.cells <= @cell_limit and sample.bacteria <= @bacteria_limit
 }

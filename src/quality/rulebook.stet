@@ -2,7 +2,7 @@
 // standing that this does, so what harms.stet proves of it holds of every history.
 part harms
 
-import ./averages { mean_is_between_its_counts }
+import ./averages { mean_is_between_its_counts, mean_rises_with_a_count }
 import ./policy { Day, Policy, Sample }
 import ./replay { sampling_gap }
 import ./standing { Standing }
@@ -51,8 +51,8 @@ pub spec fn Position.after_supplying(self, day: Day) -> Position {
   Position { standing: :warning, gap, warned: @warned + 1, run: 0, averaged }
 }
 
-// The samples of the last `count` of these days.
+// One sample for each of the last `count` of these days that has any, with its highest counts.
 pub spec fn last_samples(days: [Day], count: Int) -> [Sample] {
   if days.size == 0 or count <= 0 { return [] }
-  last_samples(days[..days.size - 1], count - 1) + days[days.size - 1].samples
+  last_samples(days[..days.size - 1], count - 1) + days[days.size - 1].averaged()
 }

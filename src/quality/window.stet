@@ -1,4 +1,5 @@
-// The samples that a farm's rolling averages are taken from.
+// The samples that a farm's rolling averages are taken from. A day has one at most, with its
+// highest counts.
 import ./policy { Day, Policy, Sample }
 import ./standing { Breaches }
 
@@ -30,7 +31,7 @@ pub fn Window.advance(edit self, day: Day) -> Breaches {
   claim if day.outcome() == :dry { identical(self, old self) }
   claim every days: Size {
     if day.outcome() != :dry and days > 0 {
-      @samples(days) == (old self).samples(days - 1) + day.samples
+      @samples(days) == (old self).samples(days - 1) + day.averaged()
     }
   }
 
@@ -41,11 +42,17 @@ pub fn Window.advance(edit self, day: Day) -> Breaches {
     == (is_sampled and policy.has_high_bacteria(@samples(policy.bacteria_window_days)))
 
   if day.outcome() != :dry { @supplying_days += 1 }
-  for sample in day.samples {
-    @readings.push(Reading { supplying_day: @supplying_days, sample })
+  sample = day.highest_counts() else return Breaches {}
+  @readings.push(Reading { supplying_day: @supplying_days, sample })
+  prove every days: Size {
+    if days > 0 {
+      @readings.filter(reading => @supplying_days - reading.supplying_day < days)
+        == (old @readings).filter(reading => old @supplying_days - reading.supplying_day < days - 1)
+          + [Reading { supplying_day: @supplying_days, sample }]
+    }
   }
 
-  if day.samples.is_empty() { Breaches {} } else { @breaches(day.policy) }
+  @breaches(day.policy)
 }
 
 pub fn Window.clear(edit self) {
