@@ -1,6 +1,6 @@
 import keys
 import tasks
-import server/scenarios { wait }
+import server/scenarios { Reply, wait }
 import ./scene { Dairy, farm_body, with_dairy }
 
 with scenarios
@@ -109,5 +109,22 @@ test "a tanker's clock may be five minutes fast" {
     farm = dairy.add_farm("Ardmore")
     expect dairy.collect(farm, time.format(Clock.now() + 301s), 900).status() == 400
     expect dairy.collect(farm, time.format(Clock.now() + 300s), 900).status() == 201
+  })
+}
+
+fn says_canceled(reply: Reply) -> Bool { reply.status() == 409 and reply.contains("was canceled") }
+
+test "a tanker's retry doesn't bring back canceled liters" {
+  with_dairy(dairy => {
+    farm = dairy.add_farm("Ardmore", "2026-03-01")
+    (at, report) = ("2026-03-03T07:00:00Z", "/reports/liters?from=2026-03-01&to=2026-03-31")
+    id = dairy.collect(farm, at, 24_000).int_at("id")
+    expect dairy.manager.delete("/pickups/{id}").status() == 204
+    expect says_canceled(dairy.collect(farm, at, 24_000))
+    expect dairy.manager.get(report).int_at("liters.total") == 0
+
+    for _ in 0..2 { expect dairy.collect(farm, at, 2400).status() == 201 }
+    expect says_canceled(dairy.collect(farm, at, 24_000))
+    expect dairy.manager.get(report).int_at("liters.total") == 2400
   })
 }
