@@ -43,6 +43,7 @@ type Action =
   | correct(which: Few, revision: Few, farm: Farm, ago: DaysAgo, passes: Bool?)
   | collect(farm: Farm, arrival: Arrival)
   | cancel(which: Few)
+  | resend(which: Few)
   | set_dry(farm: Farm, ago: DaysAgo, more_days: Few?)
   | remove_dry(which: Few)
   | set_policy(ago: DaysAgo, is_lenient: Bool, warning_days: Few, has_long_run: Bool)
@@ -62,6 +63,7 @@ data Model {
   today: Int = 8,
   results: List<Result> = [],
   pickups: List<Collection> = [],
+  canceled: List<Collection> = [],
   dry_until: Map<(Farm, Int), Int?> = Map(),  // By each period's farm and first day.
   policies: Map<Int, Policy> = Map(),         // By first day.
 }
@@ -170,7 +172,14 @@ fn Model.act(edit self, dairy: Dairy, step: Int, action: Action) {
       @collect(dairy, farm, day, at, liters: 100 + step)
     }
     :cancel(which) => if which < @pickups.size {
-      expect dairy.manager.delete("/pickups/{@pickups.remove(which).id}").status() == 204
+      pickup = @pickups.remove(which)
+      expect dairy.manager.delete("/pickups/{pickup.id}").status() == 204
+      @canceled.push(pickup)
+    }
+    // This never changes what counts.
+    :resend(which) => if (@canceled + @pickups).get(which) is some(pickup) {
+      reply = dairy.collect(pickup.farm.id, time.format(pickup.at), pickup.liters)
+      expect reply.status() == if @canceled.has(pickup) { 409 } else { 201 }
     }
     :set_dry(farm, ago, more_days) => {
       first = @today - ago

@@ -128,3 +128,63 @@ test "a tanker's retry doesn't bring back canceled liters" {
     expect dairy.manager.get(report).int_at("liters.total") == 2400
   })
 }
+
+type Difference = nothing | spelling | farm | moment | liters | driver
+
+test "a pickup is refused as canceled just if nothing about it differs" {
+  difference = each(Difference.all)
+  with_dairy(dairy => {
+    (farm, neighbor) = (dairy.add_farm("Ardmore"), dairy.add_farm("Bandon"))
+    id = dairy.collect(farm, "2027-02-10T07:30:00.1234567Z", 2400).int_at("id")
+    expect dairy.manager.delete("/pickups/{id}").status() == 204
+
+    sender = if difference == :driver { scene.hire(:driver) } else { copy dairy.driver }
+    farm_id = if difference == :farm { neighbor } else { farm }
+    liters = if difference == :liters { 2401 } else { 2400 }
+    at = match difference {
+      :spelling => "2027-02-10T08:30:00.1234567+01:00"
+      :moment => "2027-02-10T07:30:01.1234567Z"
+      else => "2027-02-10T07:30:00.1234567Z"
+    }
+
+    reply = Dairy { ..dairy, driver: sender }.collect(farm_id, at, liters)
+    if difference is :nothing | :spelling {
+      expect says_canceled(reply) and liters_from(dairy, farm_id).is_empty()
+    } else {
+      expect reply.status() == 201 and liters_from(dairy, farm_id) == [liters]
+    }
+  })
+}
+
+test "a pickup stays canceled when its retry races the manager" {
+  with_dairy(dairy => {
+    farm = dairy.add_farm("Ardmore")
+    id = dairy.collect(farm, morning, 24_000).int_at("id")
+    statuses = simulate(
+      only: [],
+      () => tasks.all(
+        () => dairy.manager.delete("/pickups/{id}").status(),
+        () => dairy.collect(farm, morning, 24_000).status(),
+      ),
+    )
+
+    expect statuses == (204, 201) or statuses == (204, 409)
+    expect liters_from(dairy, farm).is_empty()
+  })
+}
+
+test "a canceled pickup's first idempotency key gets the first reply, and stores nothing" {
+  with_dairy(dairy => {
+    farm = dairy.add_farm("Ardmore")
+    tanker = Dairy { ..dairy, driver: dairy.driver.with_header("idempotency-key", "first") }
+    first = tanker.collect(farm, morning, 24_000)
+    expect dairy.manager.delete("/pickups/{first.int_at("id")}").status() == 204
+
+    again = tanker.collect(farm, morning, 24_000)
+    expect again.status() == 201 and again.body == first.body
+
+    rekeyed = Dairy { ..dairy, driver: dairy.driver.with_header("idempotency-key", "second") }
+    expect says_canceled(rekeyed.collect(farm, morning, 24_000))
+    expect liters_from(dairy, farm).is_empty()
+  })
+}
