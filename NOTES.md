@@ -4,7 +4,7 @@
 SPEC.md is silent on these. Each has the answer that the program gives today.
 
 - **When is a result late?** When this service receives it after the pickup. The laboratory can't say when it first reported one. So when old records are loaded, all of their results are late, and a farm would have been suspended without them, for having no samples. Most of its old stopped pickups are then `already_suspended`, and not `found_late`. The alternative is for each result to say when it was reported.
-- **Does a canceled pickup count if it's sent again?** Yes, so a wrong cancellation can be undone. But a tanker's late retry also brings the wrong liters back, unless both had the same `idempotency-key`. The alternative is to refuse an exact repeat.
+- **Does a stored pickup count if it repeats a canceled one?** Yes. Only an older build could store it, and it may be a tanker's retry or the undoing of a wrong cancellation, so it counts until a manager cancels it. Sending it once more gets the 409 of a canceled pickup, though it counts.
 
 ## Rules that must always hold
 1. The tanker is never sent to a farm that is suspended or dry.
@@ -20,6 +20,7 @@ SPEC.md is silent on these. Each has the answer that the program gives today.
 11. Reports and lists for the whole dairy never take all of the database's connections.
 12. No change to a farm's dry periods turns a day that has a pickup into a dry one.
 13. One more sample on a day that already has one never lowers the farm's averages on that day.
+14. A canceled pickup never counts again because it was sent again.
 
 ## Other rules
 - Days are Irish calendar days, in the years 2000 to 2099.
@@ -40,6 +41,7 @@ SPEC.md is silent on these. Each has the answer that the program gives today.
 - A reference has only capital letters, digits and `-/._`.
 - A supplier number has no format. It's compared exactly, so `1042` with a space after it is another farm.
 - A result or a pickup that's sent again is stored once. One with other values for the same revision, or for the same farm and time, gets 409.
+- A canceled pickup that's retried within a day under its first `idempotency-key` gets its first reply, and stays canceled.
 - A sample or a pickup can't be from before its farm joined, or from the future. A tanker's clock may be five minutes fast.
 - A farm's joining date can't be moved past a pickup, or past a sample that counts. A revision that's withdrawn or has been corrected doesn't, and may be from before the farm joined.
 - A pickup is 1 to 1,000,000 whole liters, and is recorded even if its farm is suspended or dry.

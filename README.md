@@ -58,9 +58,9 @@ Bodies are JSON, and callers send a bearer token. A paged list takes `limit`, an
 | manager | `PUT`, `DELETE /policies/:first_day` | A policy, which applies until the next one |
 | manager | `PUT`, `DELETE /farms/:id/dry-periods/:first_day` | `last_day`, left out while it isn't known. It gets 409, naming the earliest day, if it would cover a pickup on a day that isn't dry already. A canceled pickup doesn't count |
 | manager | `POST /routes`, and `PUT`, `DELETE /routes/:id` | `name`, `weekdays` (1 is Monday), `farm_ids` in driving order |
-| manager | `DELETE /pickups/:id` | Cancels one that was entered wrongly |
+| manager | `DELETE /pickups/:id` | Cancels one that was entered wrongly. A wrong cancellation is undone by recording the pickup with a time one second later |
 | laboratory | `POST /results` | `reference`, `farm_id`, `sampled_on`, `cells`, `bacteria`. A correction sends them all again with a higher `revision` (the first is 1), and may set `is_withdrawn` |
-| driver | `POST /pickups` | `farm_id`, `collected_at`, `liters` |
+| driver | `POST /pickups` | `farm_id`, `collected_at`, `liters`. One with the same farm, time, liters and driver as a canceled one gets 409 |
 | any role | `GET /collection-lists/:day`, `/routes/:id/collection-lists/:day` | The farms to `visit` and to `skip`, on every route or on one |
 | any role | `GET /farms`, `/routes` | Paged |
 | any role | `GET /policies`, `/farms/:id/dry-periods` | |
@@ -95,7 +95,7 @@ The proofs start from the records that the database returns, whatever those are,
 - A report goes through each farm that was found, and puts each pickup that was found under its day's standing. The liters add up, in all and for each farm, and the stopped pickups are just those under a suspension.
 - A stopped pickup is `found_late` just if its farm wouldn't be suspended that day without the results that arrived after it.
 
-**Checked at run time.** At each write, the database checks that no sample or pickup that counts comes before its farm joined, that none is stored twice, and that the first policy stays. The server checks that policies are in order as it loads them.
+**Checked at run time.** At each write, the database checks that no sample or pickup that counts comes before its farm joined, that none is stored twice, that a canceled pickup isn't stored again, and that the first policy stays. The server checks that policies are in order as it loads them.
 
 **Only tested.**
 - All of the SQL, and putting what it returns into a farm's records. So finding the right policies, dry periods, results, pickups, farms and routes is only tested, as are a pickup's Irish day and its `standing_at_the_time`. These have examples, and src/model.tests compares the whole server with a plain model.

@@ -175,3 +175,7 @@ pub fn pickups_to_record(_: Driver) -> sql.Writable<Pickups, sql.Everyone> { Pic
 pub fn pickups_to_cancel(_: Manager) -> sql.Writable<Pickups, sql.Everyone> {
   Pickups.rows().where("canceled_at is null")
 }
+
+pub fn canceled_pickups(driver: Driver) -> sql.Rows<Pickups> {
+  Pickups.rows().where("canceled_at is not null and driver_id = {driver.id}").read_only()
+}

@@ -143,5 +143,18 @@ pub Migrations is db.Schema {
       message: "A farm can't have a sample from before it joined.",
     ).ignorable(),
     db_rules.drop("sampled_after_joining").ignorable(),
+    // It's only for new rows, since a stored pickup may repeat one that was canceled wrongly.
+    db_rules.on_insert(
+      "canceled_stays_canceled",
+      "pickup",
+      """
+        not exists (select 1 from pickup earlier
+          where earlier.farm_id = new.farm_id and earlier.day = new.day
+            and earlier.collected_at = new.collected_at and earlier.liters = new.liters
+            and earlier.driver_id = new.driver_id
+            and earlier.id < new.id and earlier.canceled_at is not null)
+        """,
+      message: "That pickup was canceled.",
+    ).ignorable(),
   ]
 }

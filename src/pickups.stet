@@ -10,7 +10,7 @@ import server/verbs { Verbs }
 import ./access { Driver, Manager, QualityStaff }
 import ./farms
 import ./histories
-import ./inputs { Paging }
+import ./inputs { DairyDate, Paging }
 import ./irish_time
 import ./quality/standing { Standing }
 
@@ -38,13 +38,15 @@ pub data Pickup is Json, Row {
 data NewPickup is Json { farm_id: Int, collected_at: Moment, liters: Liters }
 
 // The milk is in the tanker by now, so it's recorded even if the farm is suspended or dry. A pickup
-// that's sent twice is stored once.
+// that's sent twice is stored once, and stays canceled if it has been.
 fn record_pickup(driver: Driver, edit tx: Tx, new: NewPickup) -> Created<Pickup> {
   NewPickup { farm_id, collected_at, liters } = new
   farm = farms.find(edit tx, farm_id)
   if collected_at > Clock.now() + clock_drift {
     fail error.bad_request("A pickup can't be in the future.")
   }
+
+  if was_canceled(driver, edit tx, new) { fail error.conflict("That pickup was canceled.") }
 
   day = irish_time.date_of(collected_at)
   if day < farm.joined_on {
@@ -70,7 +72,19 @@ fn record_pickup(driver: Driver, edit tx: Tx, new: NewPickup) -> Created<Pickup>
   Created(pickup)
 }
 
-// For a pickup that was entered wrongly. Its driver can then record it again.
+fn was_canceled(driver: Driver, edit tx: Tx, sent: NewPickup) -> Bool {
+  // No pickup is stored from outside the dairy's years, and Postgres would refuse the year 0.
+  day = DairyDate.of(irish_time.date_of(sent.collected_at)) else return false
+  tx.one<Int>("""
+    select id from {access.canceled_pickups(driver)}
+    where farm_id = {sent.farm_id} and day = {day} and collected_at = {sent.collected_at}
+      and liters = {sent.liters}
+    limit 1
+    """)
+    is not none
+}
+
+// For a pickup that was entered wrongly. Its driver can then record the right one.
 fn cancel_pickup(manager: Manager, edit tx: Tx, id: Int) {
   tx.must_change(
     "update {access.pickups_to_cancel(manager)} set canceled_at = now() where id = {id}"

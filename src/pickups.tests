@@ -1,6 +1,10 @@
 import keys
 import tasks
+import server/db { Schema }
 import server/scenarios { Reply, wait }
+import server/test_db
+import ./database
+import ./main
 import ./scene { Dairy, farm_body, with_dairy }
 
 with scenarios
@@ -156,6 +160,16 @@ test "a pickup is refused as canceled just if nothing about it differs" {
   })
 }
 
+test "a retry is told of its cancellation, even if the joining date has since moved past it" {
+  with_dairy(dairy => {
+    farm = dairy.add_farm("Ardmore")
+    id = dairy.collect(farm, morning, 2400).int_at("id")
+    expect dairy.manager.delete("/pickups/{id}").status() == 204
+    expect dairy.manager.put("/farms/{farm}", farm_body("Ardmore", "2027-02-20")).status() == 200
+    expect says_canceled(dairy.collect(farm, morning, 2400))
+  })
+}
+
 test "a pickup stays canceled when its retry races the manager" {
   with_dairy(dairy => {
     farm = dairy.add_farm("Ardmore")
@@ -186,5 +200,31 @@ test "a canceled pickup's first idempotency key gets the first reply, and stores
     rekeyed = Dairy { ..dairy, driver: dairy.driver.with_header("idempotency-key", "second") }
     expect says_canceled(rekeyed.collect(farm, morning, 24_000))
     expect liters_from(dairy, farm).is_empty()
+  })
+}
+
+test "the database itself refuses to store a canceled pickup again" {
+  with_dairy(dairy => {
+    farm = dairy.add_farm("Ardmore")
+    id = dairy.collect(farm, morning, 24_000).int_at("id")
+    expect dairy.manager.delete("/pickups/{id}").status() == 204
+    with db.Pool = db.new_pool(), db.Db = test_db.of_scene() {
+      expect db.transaction(tx => tx.execute("""
+        insert into pickup (farm_id, collected_at, day, liters, driver_id, standing_at_the_time)
+        select farm_id, collected_at, day, liters, driver_id, 'good' from pickup
+        """)) fails error.Error { status: 409, .. }
+    }
+  })
+}
+
+test "an upgrade keeps a pickup that was recorded again after it was canceled" {
+  recorded_twice: sql.Sql = """
+    insert into farm values (1, '1042', 'Ardmore', '2027-02-01');
+    insert into pickup values
+      (1, 1, '2027-02-10 07:30Z', '2027-02-10', 2400, 1, 'warning', now()),
+      (2, 1, '2027-02-10 07:30Z', '2027-02-10', 2400, 1, 'warning', null)
+    """
+  test_db.run(main.main, database.Migrations.steps[..15], inserts: [recorded_twice], () => {
+    expect liters_from(scene.hire_staff(), 1) == [2400]
   })
 }
