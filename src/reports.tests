@@ -171,3 +171,73 @@ test "a late result's pickup is found, though a dry period was entered after it"
     expect stopped(dairy) == ([900], [], [])
   })
 }
+
+// The correction suspends the farm from March 31, but wasn't reported until April 5.
+fn enter_last_springs_results(dairy: Dairy, farm_id: Int, says_when: Bool) {
+  for (reference, revision, sampled_on, cells, reported_at) in [
+    ("A", 1, "2026-03-01", 150_000, "2026-03-02T15:00:00Z"),
+    ("B", 1, "2026-03-25", 300_000, "2026-03-26T15:00:00Z"),
+    ("A", 2, "2026-03-01", 900_000, "2026-04-05T15:00:00Z"),
+  ] {
+    given = if says_when { some(reported_at) } else { none }
+    body = result_body(
+      reference,
+      farm_id,
+      sampled_on,
+      cells,
+      revision,
+      bacteria: 20_000,
+      reported_at: given,
+    )
+    expect dairy.enter(body).status() == 201
+  }
+}
+
+// Returns each one's `standing_at_the_time`.
+fn enter_last_springs_pickups(dairy: Dairy, farm_id: Int) -> List<Text> {
+  ["2026-04-02", "2026-04-07"].map(
+    day => dairy.collect(farm_id, "{day}T07:00:00Z", 2000).text_at("standing_at_the_time")
+  )
+}
+
+// Each list has its pickups' days in April.
+fn expect_last_spring(dairy: Dairy, farm_id: Int, found_late: [Int], already_suspended: [Int]) {
+  expect dairy.outline(farm_id)
+    == ["2026-03-01 warning high_cell_average", "2026-03-31 suspended warning_ran_out"]
+
+  reply = dairy.manager.get("/reports/stopped-pickups?from=2026-03-01&to=2026-04-30")
+  report = json.decode<StoppedPickups>(reply.body)
+  expect report.found_late.map(pickup => Int(pickup.day.day)) == found_late
+  expect report.already_suspended.map(pickup => Int(pickup.day.day)) == already_suspended
+  expect report.found_otherwise.is_empty()
+}
+
+test "old records don't blame the driver for a result that was reported late" {
+  with_dairy(dairy => {
+    farm = dairy.add_farm("Ardmore", "2026-03-01")
+    enter_last_springs_results(dairy, farm, says_when: true)
+    expect enter_last_springs_pickups(dairy, farm) == ["good", "suspended"]
+    expect_last_spring(dairy, farm, found_late: [2], already_suspended: [7])
+  })
+}
+
+test "old pickups that are entered before their results are in the same lists" {
+  with_dairy(dairy => {
+    farm = dairy.add_farm("Ardmore", "2026-03-01")
+    expect enter_last_springs_pickups(dairy, farm) == ["suspended", "suspended"]
+    enter_last_springs_results(dairy, farm, says_when: true)
+    expect_last_spring(dairy, farm, found_late: [2], already_suspended: [7])
+
+    // A repeat shows the standing that was recorded.
+    expect enter_last_springs_pickups(dairy, farm) == ["suspended", "suspended"]
+  })
+}
+
+test "old results that don't say when they were reported count from when they were received" {
+  with_dairy(dairy => {
+    farm = dairy.add_farm("Ardmore", "2026-03-01")
+    enter_last_springs_results(dairy, farm, says_when: false)
+    expect enter_last_springs_pickups(dairy, farm) == ["suspended", "suspended"]
+    expect_last_spring(dairy, farm, found_late: [], already_suspended: [2, 7])
+  })
+}

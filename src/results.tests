@@ -1,8 +1,8 @@
 import keys
 import tasks
 import time
-import server/scenarios { move_clock }
-import ./scene { farm_body, result_body, with_dairy }
+import server/scenarios { Reply, move_clock }
+import ./scene { Dairy, farm_body, result_body, with_dairy }
 
 with scenarios
 with Keys, keys.KeyChecks = scene.test_keys()
@@ -130,5 +130,49 @@ test "of a restored sample and a later joining date, sent at once, just one is a
     }))
 
     expect statuses == [201, 409] or statuses == [409, 200]
+  })
+}
+
+fn report_june_sample(dairy: Dairy, farm_id: Int, reported_at: Str?) -> Reply {
+  dairy.enter(result_body("A1", farm_id, "2026-06-01", 200_000, reported_at: reported_at))
+}
+
+test "a result is reported once, between the start of its sample's Irish day and now" {
+  with_dairy(dairy => {
+    farm = dairy.add_farm("Ardmore", "2026-03-01")
+    for too_early in ["2026-05-31T22:59:59Z", "0000-01-01T00:00:00Z"] {
+      expect report_june_sample(dairy, farm, too_early).status() == 400
+    }
+
+    for ahead in [1s, 24h] {
+      expect report_june_sample(dairy, farm, time.format(Clock.now() + ahead)).status() == 400
+    }
+
+    midnight = some("2026-05-31T23:00:00Z")
+    for reported_at in [midnight, midnight, none, some("2026-06-01T00:00:00+01:00")] {
+      reply = report_june_sample(dairy, farm, reported_at)
+      expect reply.status() == 201 and reply.text_at("reported_at") == "2026-05-31T23:00:00.000Z"
+      expect reply.text_at("received_at").starts_with("2027-03-01")
+    }
+
+    expect report_june_sample(dairy, farm, "2026-06-02T09:00:00Z").status() == 409
+    listed = dairy.manager.get("/farms/{farm}/results")
+    expect listed.int_at("items.size") == 1
+    expect listed.text_at("items.0.reported_at") == "2026-05-31T23:00:00.000Z"
+  })
+}
+
+test "a result that doesn't say was reported when it was received" {
+  with_dairy(dairy => {
+    farm = dairy.add_farm("Ardmore", "2026-03-01")
+    move_clock(123us)
+    first = report_june_sample(dairy, farm, none)
+    received_at = first.text_at("received_at")
+    expect first.text_at("reported_at") == received_at
+
+    move_clock(1h)
+    expect report_june_sample(dairy, farm, none).body == first.body
+    expect report_june_sample(dairy, farm, received_at).body == first.body
+    expect report_june_sample(dairy, farm, "2026-06-02T09:00:00Z").status() == 409
   })
 }

@@ -65,8 +65,9 @@ pub fn result_body(
   revision: Int = 1,
   is_withdrawn: Bool = false,
   bacteria: Int = 20,
+  reported_at: Str? = none,
 ) -> Text {
-  json.object()
+  body = json.object()
     .put("reference", reference)
     .put("revision", revision)
     .put("farm_id", farm_id)
@@ -74,7 +75,7 @@ pub fn result_body(
     .put("cells", cells)
     .put("bacteria", bacteria)
     .put("is_withdrawn", is_withdrawn)
-    .finish()
+  if reported_at is some(moment) { body.put("reported_at", moment).finish() } else { body.finish() }
 }
 
 pub fn Dairy.enter(self, body: Str) -> Reply { @laboratory.post("/results", body) }
