@@ -39,8 +39,8 @@ type Few = Int where 0 <= it <= 3
 type Arrival = just_after_midnight(DaysAgo) | just_before_midnight(DaysAgo) | now
 
 type Action =
-  | sample(farm: Farm, ago: DaysAgo, passes: Bool)
-  | correct(which: Few, revision: Few, farm: Farm, ago: DaysAgo, passes: Bool?)
+  | sample(farm: Farm, ago: DaysAgo, passes: Bool, delay: Few?)
+  | correct(which: Few, revision: Few, farm: Farm, ago: DaysAgo, passes: Bool?, delay: Few?)
   | collect(farm: Farm, arrival: Arrival)
   | cancel(which: Few)
   | resend(which: Few)
@@ -56,7 +56,7 @@ type Actions = List<Action> where 30 <= it.size <= 40
 // ## The model
 
 // A result with no `cells` withdraws its sample.
-data Result { sample: Int, revision: Int, farm: Farm, day: Int, cells: Int?, received_at: Moment }
+data Result { sample: Int, revision: Int, farm: Farm, day: Int, cells: Int?, reported_at: Moment }
 data Collection { id: Int, farm: Farm, day: Int, at: Moment, liters: Int, known: Standing }
 
 data Model {
@@ -73,7 +73,7 @@ fn Model.is_dry(self, farm: Farm, day: Int) -> Bool {
 }
 
 fn Model.day(self, farm: Farm, day: Int, known_at: Moment) -> Day {
-  known = @results.filter(entry => entry.received_at <= known_at)
+  known = @results.filter(entry => entry.reported_at <= known_at)
   cells = known
     .filter(entry => entry.farm == farm and entry.day == day)
     .filter(a => not known.any(b => b.sample == a.sample and b.revision > a.revision))
@@ -99,11 +99,20 @@ fn Model.standing(self, farm: Farm, day: Int) -> Standing? {
 
 // ## Taking each action on both
 
-fn Model.enter(edit self, dairy: Dairy, entry: Result) {
+fn Model.enter(edit self, dairy: Dairy, entry: Result, says_when: Bool) {
   Result { sample, revision, farm, day, cells, .. } = entry
   if @results.any(other => other.sample == sample and other.revision == revision) { return }
 
-  body = result_body("S{sample}", farm.id, "{date(day)}", cells else 900, revision, cells is none)
+  reported_at = time.format(entry.reported_at)
+  body = result_body(
+    "S{sample}",
+    farm.id,
+    "{date(day)}",
+    cells else 900,
+    revision,
+    is_withdrawn: cells is none,
+    reported_at: if says_when { reported_at } else { none },
+  )
   expect dairy.enter(body).status() == 201
   @results.push(entry)
 }
@@ -143,25 +152,39 @@ fn cells_for(passes: Bool) -> Int {
   if passes { 200 } else { 900 }
 }
 
+// A result is reported `delay` days after its sample, at a time when tankers call too. If that's
+// still to come, or there's no delay, it's reported now.
+fn Model.time_of_report(self, ago: Int, delay: Few?) -> Moment {
+  days = delay else return Clock.now()
+  min(irish(@today - ago + days, "00:30"), Clock.now())
+}
+
 fn Model.act(edit self, dairy: Dairy, step: Int, action: Action) {
-  received_at = Clock.now()
   match action {
-    :sample(farm, ago, passes) => @enter(dairy, Result {
-      sample: step,
-      revision: 2,  // This leaves room for a lower one that arrives late.
-      farm,
-      day: @today - ago,
-      cells: cells_for(passes),
-      received_at,
-    })
-    :correct(which, revision, farm, ago, passes) => @enter(dairy, Result {
-      sample: @results.get(@results.size - 1 - which)?.sample else step,
-      revision: revision + 1,
-      farm,
-      day: @today - ago,
-      cells: passes.map(cells_for),
-      received_at,
-    })
+    :sample(farm, ago, passes, delay) => @enter(
+      dairy,
+      Result {
+        sample: step,
+        revision: 2,  // This leaves room for a lower one that arrives late.
+        farm,
+        day: @today - ago,
+        cells: cells_for(passes),
+        reported_at: @time_of_report(ago, delay),
+      },
+      says_when: delay is not none,
+    )
+    :correct(which, revision, farm, ago, passes, delay) => @enter(
+      dairy,
+      Result {
+        sample: @results.get(@results.size - 1 - which)?.sample else step,
+        revision: revision + 1,
+        farm,
+        day: @today - ago,
+        cells: passes.map(cells_for),
+        reported_at: @time_of_report(ago, delay),
+      },
+      says_when: delay is not none,
+    )
     :collect(farm, arrival) => {
       (day, at) = match arrival {
         :just_after_midnight(ago) => (@today - ago, irish(@today - ago, "00:30"))
