@@ -3,7 +3,6 @@
 ## Open questions
 SPEC.md is silent on these. Each has the answer that the program gives today.
 
-- **When is a result late?** When this service receives it after the pickup. The laboratory can't say when it first reported one. So when old records are loaded, all of their results are late, and a farm would have been suspended without them, for having no samples. Most of its old stopped pickups are then `already_suspended`, and not `found_late`. The alternative is for each result to say when it was reported.
 - **Does a stored pickup count if it repeats a canceled one?** Yes. Only an older build could store it, and it may be a tanker's retry or the undoing of a wrong cancellation, so it counts until a manager cancels it. Sending it once more gets the 409 of a canceled pickup, though it counts.
 
 ## Rules that must always hold
@@ -16,7 +15,7 @@ SPEC.md is silent on these. Each has the answer that the program gives today.
 7. No pickup from a farm that turns out to have been suspended goes unreported.
 8. A warning that isn't lifted becomes a suspension once it has had its days, and never sooner.
 9. A driver sees a farm's standing, but never its counts.
-10. A pickup is `found_late` just if the results that came after it are what suspend its farm.
+10. A pickup is `found_late` just if the results that were reported after it are what suspend its farm.
 11. Reports and lists for the whole dairy never take all of the database's connections.
 12. No change to a farm's dry periods turns a day that has a pickup into a dry one.
 13. One more sample on a day that already has one never lowers the farm's averages on that day.
@@ -41,10 +40,12 @@ SPEC.md is silent on these. Each has the answer that the program gives today.
 - A reference has only capital letters, digits and `-/._`.
 - A supplier number has no format. It's compared exactly, so `1042` with a space after it is another farm.
 - A result or a pickup that's sent again is stored once. One with other values for the same revision, or for the same farm and time, gets 409.
+- A result's repeat may leave out `reported_at`. If it gives one, that has to be the time that replies show, or it gets 409.
+- A `reported_at` gets 400 if it's before the Irish day of its sample, or in the future by any amount. Each revision has its own, and a correction's may be earlier than its original's. It changes no history, collection list or liters.
 - A canceled pickup that's retried within a day under its first `idempotency-key` gets its first reply, and stays canceled.
 - A sample or a pickup can't be from before its farm joined, or from the future. A tanker's clock may be five minutes fast.
 - A farm's joining date can't be moved past a pickup, or past a sample that counts. A revision that's withdrawn or has been corrected doesn't, and may be from before the farm joined.
 - A pickup is 1 to 1,000,000 whole liters, and is recorded even if its farm is suspended or dry.
-- A pickup's `standing_at_the_time` is fixed when it's recorded, from the results that this service had received by `collected_at`. It uses the policies and dry periods as they are when it's recorded, even one that was backdated after the tanker called.
+- A pickup's `standing_at_the_time` is fixed when it's recorded, from the results stored by then whose `reported_at` is no later than `collected_at`. It uses the policies and dry periods as they are when it's recorded, even one that was backdated after the tanker called.
 - A farm may be on two routes on one day, and both tankers are sent to it.
 - A list for a future day supposes that no more samples come. One for a past day uses today's routes and the corrected history.

@@ -59,7 +59,7 @@ Bodies are JSON, and callers send a bearer token. A paged list takes `limit`, an
 | manager | `PUT`, `DELETE /farms/:id/dry-periods/:first_day` | `last_day`, left out while it isn't known. It gets 409, naming the earliest day, if it would cover a pickup on a day that isn't dry already. A canceled pickup doesn't count |
 | manager | `POST /routes`, and `PUT`, `DELETE /routes/:id` | `name`, `weekdays` (1 is Monday), `farm_ids` in driving order |
 | manager | `DELETE /pickups/:id` | Cancels one that was entered wrongly. A wrong cancellation is undone by recording the pickup with a time one second later |
-| laboratory | `POST /results` | `reference`, `farm_id`, `sampled_on`, `cells`, `bacteria`. A correction sends them all again with a higher `revision` (the first is 1), and may set `is_withdrawn` |
+| laboratory | `POST /results` | `reference`, `farm_id`, `sampled_on`, `cells`, `bacteria`. A correction sends them all again with a higher `revision` (the first is 1), and may set `is_withdrawn`. Either may give `reported_at`, a time like a pickup's `collected_at`. Replies show it beside `received_at`, which is its default |
 | driver | `POST /pickups` | `farm_id`, `collected_at`, `liters`. One with the same farm, time, liters and driver as a canceled one gets 409 |
 | any role | `GET /collection-lists/:day`, `/routes/:id/collection-lists/:day` | The farms to `visit` and to `skip`, on every route or on one |
 | any role | `GET /farms`, `/routes` | Paged |
@@ -67,7 +67,7 @@ Bodies are JSON, and callers send a bearer token. A paged list takes `limit`, an
 | manager, laboratory | `GET /farms/:id/history` | The `periods`, each with its cause, and where the farm stands `today` |
 | manager, laboratory | `GET /farms/:id/results`, `/farms/:id/pickups` | Paged |
 | manager, laboratory | `GET /reports/liters?from=&to=` | Liters under each standing, in all and by farm |
-| manager, laboratory | `GET /reports/stopped-pickups?from=&to=` | Pickups during a suspension. Those that a late result would have stopped are `found_late`. The rest are `already_suspended` if they were recorded under a suspension, and else `found_otherwise`, as after a backdated policy |
+| manager, laboratory | `GET /reports/stopped-pickups?from=&to=` | Pickups during a suspension. Those that a late result would have stopped are `found_late`, going by its `reported_at`. The rest are `already_suspended` if they were recorded under a suspension, and else `found_otherwise`, as after a backdated policy |
 | anyone | `GET /healthz` | |
 
 Both reports also take a `farm_id`. With five years of weekly samples, a whole dairy's list or report takes about a second for every thousand farms, and one route's list about 50 ms. The report of stopped pickups takes about a second more for every 6,000 that it lists, since it replays their farms' histories. It gets 500 if one farm takes over 5 s, as one with decades of daily samples can, so then ask for fewer days.
@@ -93,7 +93,7 @@ The proofs start from the records that the database returns, whatever those are,
 - The periods, their causes and each day's standing are the same in any order of arrival. That relies on the database's unique key on a reference and a revision.
 - A route's list visits just its farms that have joined, and are neither suspended nor dry. It has each of the route's farms once, with that day's standing.
 - A report goes through each farm that was found, and puts each pickup that was found under its day's standing. The liters add up, in all and for each farm, and the stopped pickups are just those under a suspension.
-- A stopped pickup is `found_late` just if its farm wouldn't be suspended that day without the results that arrived after it.
+- A stopped pickup is `found_late` just if its farm wouldn't be suspended that day without the results that were reported after it.
 
 **Checked at run time.** At each write, the database checks that no sample or pickup that counts comes before its farm joined, that none is stored twice, that a canceled pickup isn't stored again, and that the first policy stays. The server checks that policies are in order as it loads them.
 

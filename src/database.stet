@@ -156,5 +156,7 @@ pub Migrations is db.Schema {
         """,
       message: "That pickup was canceled.",
     ).ignorable(),
+    // It's null if the laboratory didn't say, and `received_at` then stands in for it.
+    db.step("add_reported_at", "alter table lab_result add column reported_at timestamptz"),
   ]
 }

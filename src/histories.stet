@@ -26,7 +26,7 @@ pub fn load_records(edit tx: Tx, farm: Farm) -> FarmRecords {
     policies: policies.load(edit tx),
     dry_periods: dry_periods.load(edit tx, farm_id),
     collected_when_dry: days_collected_when_dry(edit tx, farm_id),
-    arrivals: results.load(edit tx, farm_id),
+    lab_reports: results.load(edit tx, farm_id),
   }
 }
 

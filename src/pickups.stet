@@ -32,7 +32,7 @@ pub data Pickup is Json, Row {
   day: Date,
   liters: Liters,
   driver_id: Int,
-  standing_at_the_time: Standing,  // By the results that had arrived when the tanker called.
+  standing_at_the_time: Standing,  // By the results that had been reported when the tanker called.
 }
 
 data NewPickup is Json { farm_id: Int, collected_at: Moment, liters: Liters }

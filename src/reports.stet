@@ -194,7 +194,7 @@ spec fn JudgedFarm.stopped(self, finding: Finding) -> [Pickup] {
 // The laboratory is never blamed for a pickup that came after all of its results.
 pub proof fn found_late_needs_a_late_result(farm: JudgedFarm, pickup: Pickup) {
   require farm.records.standing_on(pickup.day) == :suspended
-  require farm.records.arrivals.all(arrival => arrival.received_at <= pickup.collected_at)
+  require farm.records.lab_reports.all(report => report.reported_at <= pickup.collected_at)
   claim farm.finding(pickup) != :found_late
 }
 

@@ -13,7 +13,7 @@ import ./inputs { DairyDate, Paging }
 import ./irish_time
 import ./quality/averages { Count }
 import ./quality/corrections { LabResult }
-import ./quality/history { Arrival }
+import ./quality/history { LabReport }
 import ./quality/policy { Positive }
 
 pub fn add_routes(edit router: http.Router<Text>) {
@@ -21,8 +21,20 @@ pub fn add_routes(edit router: http.Router<Text>) {
   router.query("GET /farms/:id/results", list_results)
 }
 
-data Entry is Json, Row { id: Id<Results>, result: LabResult, entered_by: Int, received_at: Moment }
+data Entry is Json, Row {
+  id: Id<Results>,
+  result: LabResult,
+  entered_by: Int,
+  received_at: Moment,
+  reported_at: Moment,
+}
+
 Entry is row_ids.Searchable { skip result }
+
+const entry_columns: sql.Sql = """
+  id, reference, revision, farm_id, sampled_on, cells, bacteria, is_withdrawn, entered_by,
+  received_at, coalesce(reported_at, received_at) as reported_at
+  """
 
 // It has one spelling, so that a correction can't miss its sample by a space or a lower-case
 // letter.
@@ -39,32 +51,47 @@ data NewResult is Json {
   cells: Count,
   bacteria: Count,
   is_withdrawn: Bool = false,
+  reported_at: Moment? = none,
 }
 
 // A result that's sent twice is stored once.
 fn enter_result(analyst: Analyst, edit tx: Tx, new: NewResult) -> Created<Entry> {
-  NewResult { reference, revision, farm_id, sampled_on, cells, bacteria, is_withdrawn } = new
+  NewResult { reference, revision, farm_id, sampled_on, cells, bacteria, is_withdrawn, .. } = new
   _ = farms.find(edit tx, farm_id)
   if sampled_on > irish_time.today() {
     fail error.bad_request("A sample can't be dated in the future.")
   }
 
+  if new.reported_at is some(moment) {
+    if moment > Clock.now() {
+      fail error.bad_request("A result can't be reported in the future.")
+    }
+
+    if irish_time.date_of(moment) < sampled_on {
+      fail error.bad_request("A result can't be reported before the day of its sample.")
+    }
+  }
+
   added = tx.execute_one<Entry>("""
     insert into {access.writable_results(analyst)}
-      (reference, revision, farm_id, sampled_on, cells, bacteria, is_withdrawn, entered_by)
+      (reference, revision, farm_id, sampled_on, cells, bacteria, is_withdrawn, entered_by,
+        reported_at)
     values ({reference}, {revision}, {farm_id}, {sampled_on}, {cells}, {bacteria}, {is_withdrawn},
-      {analyst.id})
-    on conflict (reference, revision) do nothing returning *
+      {analyst.id}, {new.reported_at})
+    on conflict (reference, revision) do nothing returning {entry_columns}
     """)
-  entry = added else row.required(
-    tx.one<Entry>(
-      "select * from {access.results()} where reference = {reference} and revision = {revision}"
-    )
-  )
+  entry = added else row.required(tx.one<Entry>("""
+    select {entry_columns} from {access.results()}
+    where reference = {reference} and revision = {revision}
+    """))
 
   sent = LabResult { reference, revision, farm_id, sampled_on, cells, bacteria, is_withdrawn }
   if entry.result != sent {
     fail error.conflict("That revision has other values. Send a correction as a higher revision.")
+  }
+
+  if new.reported_at is some(moment) and moment != entry.reported_at {
+    fail error.conflict("That revision was reported at another time.")
   }
 
   Created(entry)
@@ -78,11 +105,12 @@ fn concerning(farm_id: Int) -> sql.Rows<Results> {
   )
 }
 
-pub fn load(edit tx: Tx, farm_id: Int) -> List<Arrival> {
-  tx.all<Arrival>("select * from {concerning(farm_id)}")
+pub fn load(edit tx: Tx, farm_id: Int) -> List<LabReport> {
+  tx.all<LabReport>("select {entry_columns} from {concerning(farm_id)}")
 }
 
 fn list_results(_: QualityStaff, edit tx: Tx, id: Int, paging: Paging) -> Page<Entry> {
   farm = farms.find(edit tx, id)
-  tx.page<Entry>(concerning(farm.id.value), "sampled_on, id", paging.page())
+  entries: sql.Rows<Entry> = "select {entry_columns} from {concerning(farm.id.value)}"
+  tx.page<Entry>(entries, "sampled_on, id", paging.page())
 }

@@ -1,7 +1,11 @@
 import keys
 import tasks
 import time
+import server/db { Schema }
 import server/scenarios { Reply, move_clock }
+import server/test_db
+import ./database
+import ./main
 import ./scene { Dairy, farm_body, result_body, with_dairy }
 
 with scenarios
@@ -174,5 +178,34 @@ test "a result that doesn't say was reported when it was received" {
     expect report_june_sample(dairy, farm, none).body == first.body
     expect report_june_sample(dairy, farm, received_at).body == first.body
     expect report_june_sample(dairy, farm, "2026-06-02T09:00:00Z").status() == 409
+  })
+}
+
+test "a result that was stored before the upgrade was reported when it was received" {
+  stored: sql.Sql = """
+    insert into farm values (1, '1042', 'Ardmore', '2027-02-01');
+    insert into lab_result values (1, 'A1', 1, 1, '2027-02-01', 200, 20, false, 1, '2027-02-03 15:00Z')
+    """
+  test_db.run(main.main, database.Migrations.steps[..15], inserts: [stored], () => {
+    dairy = scene.hire_staff()
+    listed = dairy.manager.get("/farms/1/results")
+    expect listed.text_at("items.0.reported_at") == "2027-02-03T15:00:00.000Z"
+
+    known = ["14:59:59", "15:00:00"].map(
+      at => dairy.collect(1, "2027-02-03T{at}Z", 900).text_at("standing_at_the_time")
+    )
+    expect known == ["warning", "good"]
+  })
+}
+
+test "a farm's results are paged in the order of their samples" {
+  with_dairy(dairy => {
+    farm = dairy.add_farm("Ardmore")
+    for day in [3, 1, 2] { dairy.sample_in_february(farm, day, 200) }
+
+    first = dairy.manager.get("/farms/{farm}/results?limit=2")
+    rest = dairy.manager.get("/farms/{farm}/results?after={first.text_at("next").percent_encode()}")
+    expect first.text_at("items.1.result.reference") == "{farm}/2"
+    expect rest.int_at("items.size") == 1 and rest.text_at("items.0.result.reference") == "{farm}/3"
   })
 }

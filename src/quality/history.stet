@@ -21,8 +21,8 @@ fn DryPeriod.covers(self, date: Date) -> Bool {
   @first_day <= date and date <= (@last_day else date)
 }
 
-// A result, and when it reached this service.
-pub data Arrival is Row { result: LabResult, received_at: Moment }
+// A result, and when the laboratory reported it.
+pub data LabReport is Row { result: LabResult, reported_at: Moment }
 
 pub data FarmRecords {
   farm_id: Int,
@@ -30,12 +30,12 @@ pub data FarmRecords {
   policies: PolicyChanges,
   dry_periods: List<DryPeriod>,
   collected_when_dry: Set<Date>,  // These had a pickup, so they were supplying days after all.
-  arrivals: List<Arrival>,        // Every revision of each sample that has ever named this farm.
+  lab_reports: List<LabReport>,   // Every revision of each sample that has ever named this farm.
 }
 
-// Leaves out the results that arrived after this moment.
+// Leaves out the results that were reported after this moment.
 pub fn FarmRecords.with_results_by(self, moment: Moment) -> FarmRecords {
-  FarmRecords { ..self, arrivals: @arrivals.filter(arrival => arrival.received_at <= moment) }
+  FarmRecords { ..self, lab_reports: @lab_reports.filter(report => report.reported_at <= moment) }
 }
 
 pub fn FarmRecords.is_dry(self, date: Date) -> Bool {
@@ -68,14 +68,14 @@ pub fn FarmRecords.standings_on(self, dates: [Date]) -> List<Standing> {
   dates.map(date => statuses[time.days_between(@joined_on, date)].standing)
 }
 
-// A day, as it looked from the results that had arrived by some moment.
+// A day, as it looked from the results that had been reported by some moment.
 pub data DayAsOf { date: Date, moment: Moment }
 
 pub fn FarmRecords.standings_as_of(self, days: [DayAsOf]) -> List<Standing> {
   require days.all(day => day.date >= @joined_on)
   claim result == days.map(day => @standing_as_of(day.date, day.moment))
 
-  // Neighbors share a replay, unless a result arrived between them.
+  // Neighbors share a replay, unless a result was reported between them.
   var standings = List<Standing>()
   while standings.size < days.size {
     invariant standings.size <= days.size
@@ -87,7 +87,7 @@ pub fn FarmRecords.standings_as_of(self, days: [DayAsOf]) -> List<Standing> {
 
     rest = days[standings.size..]
     moment = rest[0].moment
-    run = rest[..rest.find_where(day => @has_arrival_between(moment, day.moment)) else rest.size]
+    run = rest[..rest.find_where(day => @has_report_between(moment, day.moment)) else rest.size]
     prove every day in run {
       @standing_as_of(day.date, day.moment) == @standing_as_of(day.date, moment)
     } by {
@@ -100,8 +100,8 @@ pub fn FarmRecords.standings_as_of(self, days: [DayAsOf]) -> List<Standing> {
   standings
 }
 
-fn FarmRecords.has_arrival_between(self, a: Moment, b: Moment) -> Bool {
-  @arrivals.any(arrival => (arrival.received_at <= a) != (arrival.received_at <= b))
+fn FarmRecords.has_report_between(self, a: Moment, b: Moment) -> Bool {
+  @lab_reports.any(report => (report.reported_at <= a) != (report.reported_at <= b))
 }
 
 // Days in a row with one standing. Both ends are included, and `cause` is why the period began.
@@ -153,7 +153,7 @@ fn join_into_periods(dates: [Date], statuses: [Status]) -> List<Period> {
 fn FarmRecords.days_through(self, last: Date) -> List<Day> {
   claim result == @calendar(last)
 
-  results = @arrivals.map(arrival => arrival.result)
+  results = @lab_reports.map(report => report.result)
   by_date = corrections.counted_for(@farm_id, results).group_by(entry => entry.sampled_on)
   @joined_on.through(last).map(date => Day {
     policy: @policy_on(date),
@@ -171,18 +171,18 @@ fn FarmRecords.policy_on(self, date: Date) -> Policy {
     else panic("the first policy starts before any farm can join")
 }
 
-// Nothing in a farm's history depends on when its results arrived, or in what order.
+// Nothing in a farm's history depends on when its results were reported, or on their order.
 pub proof fn history_ignores_arrival_order(
   records: FarmRecords,
-  arrivals: List<Arrival>,
+  lab_reports: List<LabReport>,
   date: Date,
   dates: [Date],
 ) {
-  require is_permutation(records.results(), arrivals.map(arrival => arrival.result))
+  require is_permutation(records.results(), lab_reports.map(report => report.result))
   require has_distinct_revisions(records.results())
   require dates.all(each => each >= records.joined_on)
 
-  spec reordered = FarmRecords { ..records, arrivals }
+  spec reordered = FarmRecords { ..records, lab_reports }
   claim if records.periods_through(date) returns a and reordered.periods_through(date) returns b {
     a == b
   }
@@ -203,10 +203,10 @@ pub spec fn FarmRecords.standing_on(self, date: Date) -> Standing {
   standing_after(@calendar(date))
 }
 
-// The same, had no result arrived after that moment.
+// The same, had no result been reported after that moment.
 pub spec fn FarmRecords.standing_as_of(self, date: Date, moment: Moment) -> Standing {
-  in_time = @arrivals.filter(arrival => arrival.received_at <= moment)
-  FarmRecords { ..self, arrivals: in_time }.standing_on(date)
+  in_time = @lab_reports.filter(report => report.reported_at <= moment)
+  FarmRecords { ..self, lab_reports: in_time }.standing_on(date)
 }
 
 pub spec fn FarmRecords.calendar(self, last: Date) -> [Day] {
@@ -223,7 +223,7 @@ pub spec fn FarmRecords.day_on(self, date: Date) -> Day {
   }
 }
 
-pub spec fn FarmRecords.results(self) -> [LabResult] { @arrivals.map(arrival => arrival.result) }
+pub spec fn FarmRecords.results(self) -> [LabResult] { @lab_reports.map(report => report.result) }
 
 pub spec fn FarmRecords.is_declared_dry(self, date: Date) -> Bool {
   any period in @dry_periods {
@@ -270,14 +270,14 @@ spec fn has_its_standing(period: Period, dates: [Date], statuses: [Status]) -> B
 }
 
 proof fn quiet_time_changes_nothing(records: FarmRecords, date: Date, a: Moment, b: Moment) {
-  require every arrival in records.arrivals {
-    (arrival.received_at <= a) == (arrival.received_at <= b)
+  require every report in records.lab_reports {
+    (report.reported_at <= a) == (report.reported_at <= b)
   }
 
   claim records.standing_as_of(date, a) == records.standing_as_of(date, b)
 
-  prove records.arrivals.filter(arrival => arrival.received_at <= a)
-    == records.arrivals.filter(arrival => arrival.received_at <= b)
+  prove records.lab_reports.filter(report => report.reported_at <= a)
+    == records.lab_reports.filter(report => report.reported_at <= b)
 }
 
 proof fn later_days_change_nothing(records: FarmRecords, date: Date, last: Date) {

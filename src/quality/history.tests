@@ -21,7 +21,7 @@ fn farm_with(results: [LabResult]) -> FarmRecords {
     policies: [PolicyChange { first_day: march(1), policy: short_policy }],
     dry_periods: [],
     collected_when_dry: Set(),
-    arrivals: results.map(entry => Arrival { result: entry, received_at: Moment.epoch() }),
+    lab_reports: results.map(entry => LabReport { result: entry, reported_at: Moment.epoch() }),
   }
 }
 
