@@ -4,6 +4,7 @@ import json
 import os
 import subprocess
 import time
+import urllib.error
 import urllib.request
 
 FARMS = int(os.environ.get("FARMS", 1000))
@@ -23,13 +24,27 @@ def call(token, method, path, body=None):
 
 def timed(token, method, path, body=None):
     started = time.monotonic()
-    reply = call(token, method, path, body)
-    print(f"{time.monotonic() - started:6.2f} s  {method} {path}", flush=True)
-    return reply
+    try:
+        return call(token, method, path, body)
+    finally:
+        print(f"{time.monotonic() - started:6.2f} s  {method} {path}", flush=True)
+
+
+def conflict(token, method, path, body):
+    """Returns the message of the 409 that this request has to get."""
+    try:
+        timed(token, method, path, body)
+    except urllib.error.HTTPError as refusal:
+        assert refusal.code == 409
+        return json.load(refusal)["error"]
+    raise SystemExit(f"{method} {path} was accepted")
 
 
 def load(statements):
-    subprocess.run(["psql", "-q", os.environ["DATABASE_URL"], "-c", statements], check=True)
+    """Adds rows without the database's rules, which would add half to this script's time."""
+    triggers = "alter table lab_result {0} trigger user; alter table pickup {0} trigger user"
+    script = "; ".join([triggers.format("disable"), statements, "commit", triggers.format("enable")])
+    subprocess.run(["psql", "-q", os.environ["DATABASE_URL"], "-c", f"begin; {script}"], check=True)
 
 
 def wait_for_server():
@@ -105,6 +120,34 @@ def longest_history(manager, driver):
     timed(driver, "POST", "/pickups",
           dict(farm_id=farm, collected_at=time.strftime("%FT%TZ", time.gmtime(time.time() + 1)),
                liters=1_000_000))
+    return farm
+
+
+def most_pickups(manager, driver, farm):
+    """A pickup every day for 26 years, all but the last day's in one of 950 dry periods."""
+    load(f"""
+        insert into dry_period
+          select {farm}, date '2000-01-01' + n, date '2000-01-01' + least(n + 9, 9495)
+          from generate_series(0, 9495, 10) n;
+        insert into pickup (farm_id, collected_at, day, liters, driver_id, standing_at_the_time)
+          select {farm}, day + interval '7 hours', day, 2000, 1, 'good'
+          from generate_series(timestamp '2000-01-01', '2025-12-31', '1 day') day""")
+    period = f"/farms/{farm}/dry-periods/2000-01-01"
+    assert "2025-12-31" in conflict(manager, "PUT", period, {})
+    timed(manager, "PUT", period, dict(last_day="2025-12-30"))
+
+    pickup = dict(farm_id=farm, collected_at="2025-12-31T19:00:00Z", liters=24_000)
+    call(manager, "DELETE", f"/pickups/{timed(driver, 'POST', '/pickups', pickup)['id']}")
+    assert "was canceled" in conflict(driver, "POST", "/pickups", pickup)
+
+
+def most_results(laboratory, farm):
+    """The real clock has microseconds, and a time that a reply shows still makes a repeat."""
+    result = dict(reference="NEW", farm_id=farm, sampled_on="2025-12-31", cells=1, bacteria=1)
+    entry = timed(laboratory, "POST", "/results", result)
+    repeat = dict(result, reported_at=entry["reported_at"])
+    assert call(laboratory, "POST", "/results", repeat) == entry
+    assert len(timed(laboratory, "GET", f"/farms/{farm}/results?limit=500")["items"]) == 500
 
 
 server = subprocess.Popen([os.environ["PROGRAM"]], env={**os.environ, "ADMIN_TOKEN": ADMIN})
@@ -112,7 +155,9 @@ try:
     wait_for_server()
     staff = hire("manager"), hire("driver")
     whole_dairy(*staff)
-    longest_history(*staff)
+    oldest = longest_history(*staff)
+    most_pickups(*staff, oldest)
+    most_results(hire("laboratory"), oldest)
 finally:
     server.terminate()
     server.wait()
