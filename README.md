@@ -90,7 +90,7 @@ The proofs start from the records that the database returns, whatever those are,
 **Histories, lists and reports.** It's proved that:
 - A day is judged by its own policy, by the dry periods, and by the highest revision of each sample that's dated to it.
 - A history's periods cover each day once, under the same standing that lists and reports use.
-- The periods, their causes and each day's standing are the same in any order of arrival. That relies on the database's unique key on a reference and a revision.
+- The periods, their causes and each day's standing are the same in any order of arrival, and whenever the results were reported. That relies on the database's unique key on a reference and a revision.
 - A route's list visits just its farms that have joined, and are neither suspended nor dry. It has each of the route's farms once, with that day's standing.
 - A report goes through each farm that was found, and puts each pickup that was found under its day's standing. The liters add up, in all and for each farm, and the stopped pickups are just those under a suspension.
 - A stopped pickup is `found_late` just if its farm wouldn't be suspended that day without the results that were reported after it.
@@ -99,6 +99,7 @@ The proofs start from the records that the database returns, whatever those are,
 
 **Only tested.**
 - All of the SQL, and putting what it returns into a farm's records. So finding the right policies, dry periods, results, pickups, farms and routes is only tested, as are a pickup's Irish day and its `standing_at_the_time`. These have examples, and src/model.tests compares the whole server with a plain model.
+- That a dry period can't newly cover a pickup, and what a result's `reported_at` may be and defaults to.
 - That a period shows its first day's cause, that a list keeps its route's order, and the JSON.
 - The roles, that no reply tells a driver a farm's counts, and retries, races and heavy load.
 
