@@ -59,9 +59,6 @@ pub proof fn mean_rises_with_a_count(
 ) {
   require low <= high
   claim if mean.is_over(others + [low], limit) { mean.is_over(others + [high], limit) }
-
-  prove product(others + [low]) == product(others) * low
-  prove product(others + [high]) == product(others) * high
 }
 
 expect not each(Mean.all).exceeds(List.filled(each(1..=40), 400_000), 400_000)

@@ -142,7 +142,6 @@ proof fn bad_milk_adds_up(earlier: [Day], spell: [Day], policy: Policy, measure:
     before = spell[..spell.size - 1]
     bad_milk_adds_up(earlier, before, policy, measure)
     eve = position_after(earlier + before)
-    prove today.outcome() != :passed
     if today.samples.size > 0 and count >= window {
       bad_samples_are_high(eve.averaged + [today], policy, measure)
     }
@@ -212,16 +211,11 @@ proof fn higher_counts_stay_high(earlier: [Day], day: Day, retested: Day, policy
   require day.samples.size > 0, every sample in day.samples { retested.samples.has(sample) }
   claim stays_high(earlier + [day], earlier + [retested], policy)
 
-  prove retested.samples.has(day.samples[0])
-
   if day.highest_counts() is some(low) and retested.highest_counts() is some(high) {
-    prove low.cells <= high.cells and low.bacteria <= high.bacteria
     cells = last_samples(earlier, policy.cell_window_days - 1)
     bacteria = last_samples(earlier, policy.bacteria_window_days - 1)
     prove last_samples(earlier + [day], policy.cell_window_days) == cells + [low]
     prove last_samples(earlier + [retested], policy.cell_window_days) == cells + [high]
-    prove last_samples(earlier + [day], policy.bacteria_window_days) == bacteria + [low]
-    prove last_samples(earlier + [retested], policy.bacteria_window_days) == bacteria + [high]
     higher_sample_stays_high(cells, low, high, policy)
     higher_sample_stays_high(bacteria, low, high, policy)
   }

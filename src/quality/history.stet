@@ -78,8 +78,6 @@ pub fn FarmRecords.standings_as_of(self, days: [DayAsOf]) -> List<Standing> {
   // Neighbors share a replay, unless a result was reported between them.
   var standings = List<Standing>()
   while standings.size < days.size {
-    invariant standings.size <= days.size
-
     // Sharing a replay has given each day what its own would have.
     invariant every i in 0..standings.size {
       standings[i] == @standing_as_of(days[i].date, days[i].moment)
@@ -88,11 +86,6 @@ pub fn FarmRecords.standings_as_of(self, days: [DayAsOf]) -> List<Standing> {
     rest = days[standings.size..]
     moment = rest[0].moment
     run = rest[..rest.find_where(day => @has_report_between(moment, day.moment)) else rest.size]
-    prove every day in run {
-      @standing_as_of(day.date, day.moment) == @standing_as_of(day.date, moment)
-    } by {
-      quiet_time_changes_nothing(self, day.date, moment, day.moment)
-    }
 
     standings.append(@with_results_by(moment).standings_on(run.map(day => day.date)))
   }
@@ -267,17 +260,6 @@ spec fn has_its_standing(period: Period, dates: [Date], statuses: [Status]) -> B
     and every i in 0..min(dates.size, statuses.size) {
       if period.first_day <= dates[i] <= period.last_day { statuses[i].standing == period.standing }
     }
-}
-
-proof fn quiet_time_changes_nothing(records: FarmRecords, date: Date, a: Moment, b: Moment) {
-  require every report in records.lab_reports {
-    (report.reported_at <= a) == (report.reported_at <= b)
-  }
-
-  claim records.standing_as_of(date, a) == records.standing_as_of(date, b)
-
-  prove records.lab_reports.filter(report => report.reported_at <= a)
-    == records.lab_reports.filter(report => report.reported_at <= b)
 }
 
 proof fn later_days_change_nothing(records: FarmRecords, date: Date, last: Date) {
