@@ -3,28 +3,31 @@
 ## Open questions
 SPEC.md is silent on these. Each has the answer that the program gives today.
 
-- **Does a stored pickup count if it repeats a canceled one?** Yes. Only an older build could store it, and it may be a tanker's retry or the undoing of a wrong cancellation, so it counts until a manager cancels it. Sending it once more gets the 409 of a canceled pickup, though it counts.
+- **Can a positive test from before a farm joined make a pickup `held_at_the_time`?** No. Such a test is only stored if it has since been corrected or withdrawn, but that may have been reported after the pickup. Like a result from before the farm joined, it's left out of what was known when the tanker called, for `found_late` too.
 
 ## Rules that must always hold
-1. The tanker is never sent to a farm that is suspended or dry.
+1. The tanker is never sent to a farm that is suspended, held or dry.
 2. A suspended farm returns only after the required run of passing samples.
 3. Time without samples never counts as passing: a farm's standing only improves on a day when its milk was tested and passed.
 4. A dry winter neither helps nor harms a farm. It comes back as it left.
 5. Results and corrections give the same history in any order of arrival.
 6. Every collected liter is reported under exactly one standing.
-7. No pickup from a farm that turns out to have been suspended goes unreported.
+7. No pickup from a farm that turns out to have been suspended or held goes unreported.
 8. A warning that isn't lifted becomes a suspension once it has had its days, and never sooner.
-9. A driver sees a farm's standing, but never its counts.
-10. A pickup is `found_late` just if the results that were reported after it are what suspend its farm.
+9. A driver sees a farm's standing and whether it's held, but never its counts or its residue tests.
+10. A stopped pickup is `found_late` just if its farm would be neither suspended nor held that day without the results and tests that were reported after it.
 11. Reports and lists for the whole dairy never take all of the database's connections.
 12. No change to a farm's dry periods turns a day that has a pickup into a dry one.
 13. One more sample on a day that already has one never lowers the farm's averages on that day.
 14. A canceled pickup never counts again because it was sent again.
+15. After a positive residue test that counts, the tanker is never sent to that farm until it tests clear on a later day.
+16. Residue tests give the same holds in any order of arrival, and never change a farm's standing.
+17. A report of spoiled loads that covers a held pickup lists every liter that shared its load, exactly once.
 
 ## Other rules
 - Days are Irish calendar days, in the years 2000 to 2099.
 - The past isn't locked. A manager may backdate a policy, a joining date or a dry period, which changes the history just as a late result does. So that can erase a suspension with no passing sample, and so can a later joining date.
-- Every sample has both counts, of somatic cells and of bacteria. Antibiotic residues aren't covered.
+- Every result has both counts, of somatic cells and of bacteria.
 - A farm without samples isn't in good standing. A new farm starts on warning, and so does one that goes unsampled for too long. Either is suspended if that warning runs out.
 - A sample takes effect on the day that it was taken, so it covers that day's pickups, whatever their time.
 - Averages are only worked out on a day with a sample. So a new limit or window first applies at a farm's next sample.
@@ -37,15 +40,23 @@ SPEC.md is silent on these. Each has the answer that the program gives today.
 - A day with a sample or a pickup is a supplying day, even in a dry period. The farm still stays off the lists.
 - Dry periods may overlap. A farm that leaves the dairy is given one with no end.
 - A count is from 1 to 1,000,000,000, so the laboratory enters its detection limit and never 0.
-- A reference has only capital letters, digits and `-/._`.
+- A reference or a docket has only capital letters, digits and `-/._`.
 - A supplier number has no format. It's compared exactly, so `1042` with a space after it is another farm.
 - A result or a pickup that's sent again is stored once. One with other values for the same revision, or for the same farm and time, gets 409.
 - A result's repeat may leave out `reported_at`. If it gives one, that has to be the time that replies show, or it gets 409.
 - A `reported_at` gets 400 if it's before the Irish day of its sample, or in the future by any amount. Each revision has its own, and a correction's may be earlier than its original's. It changes no history, collection list or liters.
+- A docket can't be changed, and a canceled pickup gets 409 whatever docket it's sent with. So a wrong docket is mended by canceling the pickup, and recording it with a time one second later.
+- A stored pickup that repeats a canceled one, which only an older build could store, counts until a manager cancels it. Sending it once more gets the 409 of a canceled pickup.
 - A canceled pickup that's retried within a day under its first `idempotency-key` gets its first reply, and stays canceled.
 - A sample or a pickup can't be from before its farm joined, or from the future. A tanker's clock may be five minutes fast.
 - A farm's joining date can't be moved past a pickup, or past a sample that counts. A revision that's withdrawn or has been corrected doesn't, and may be from before the farm joined.
-- A pickup is 1 to 1,000,000 whole liters, and is recorded even if its farm is suspended or dry.
+- A pickup is 1 to 1,000,000 whole liters, and is recorded even if its farm is suspended, held or dry.
 - A pickup's `standing_at_the_time` is fixed when it's recorded, from the results stored by then whose `reported_at` is no later than `collected_at`. It uses the policies and dry periods as they are when it's recorded, even one that was backdated after the tanker called.
+- A pickup's `held_at_the_time` is fixed in the same way, from the residue tests. It's false for those that were stored before there were holds.
 - A farm may be on two routes on one day, and both tankers are sent to it.
 - A list for a future day supposes that no more samples come. One for a past day uses today's routes and the corrected history.
+- A residue test follows a result's rules on references, corrections, withdrawals, repeats, `reported_at`, future dates and joining dates. Its reference is separate from those of results.
+- A positive test holds its farm from the day of the sample, until the first later day with a negative test and no positive one. Neither time nor a dry period ends a hold.
+- Residue tests count in no average, run or gap, and don't make a dry day a supplying day. A farm's clocks run on while it's held.
+- Pickups with one docket are one load, whatever their day or driver, so a docket that's used again joins its old load. Those with none make one load for each driver and day. A canceled pickup is in no load.
+- A load is spoiled by a pickup from a farm that's now known to have been held that day. A suspension alone spoils nothing.
