@@ -151,6 +151,20 @@ pub Results is row_ids.Table {
 pub fn results() -> sql.Rows<Results> { Results.rows().read_only() }
 pub fn writable_results(_: Analyst) -> sql.Writable<Results, sql.Everyone> { Results.rows() }
 
+pub type ResidueTests {}
+ResidueTests is tables.Shared { name = "residue_test" }
+
+pub ResidueTests is row_ids.Table {
+  Key = Int
+  fn column() -> row_ids.Column { ResidueTests.whole().ids_in("id") }
+}
+
+pub fn residue_tests() -> sql.Rows<ResidueTests> { ResidueTests.rows().read_only() }
+
+pub fn writable_residue_tests(_: Analyst) -> sql.Writable<ResidueTests, sql.Everyone> {
+  ResidueTests.rows()
+}
+
 pub type TankerRoutes {}
 TankerRoutes is tables.Shared { name = "tanker_route" }
 

@@ -7,7 +7,9 @@ import server/request_search
 import server/scenarios { anonymous, set_peer, wait }
 import server/two_worlds
 import ./quality/examples { short_policy }
-import ./scene { Dairy, admin, farm_body, hire_staff, result_body, with_dairy, with_server }
+import ./scene {
+  Dairy, admin, farm_body, hire_staff, positive, result_body, with_dairy, with_server,
+}
 
 with scenarios
 with Keys, keys.KeyChecks = scene.test_keys()
@@ -18,6 +20,7 @@ fn stock(dairy: Dairy, name: Str) {
   farm = dairy.add_farm(name)
   _ = dairy.add_route(name, [farm])
   dairy.sample_in_february(farm, 1, 900)
+  dairy.enter_tests([positive("R{farm}", farm, "2027-02-09")])
   expect dairy.set_dry(farm, "2027-02-20", "2027-02-25").status() == 204
   expect dairy.collect(farm, "2027-02-10T07:00:00Z", 2400).status() == 201
 }
@@ -39,11 +42,13 @@ fn requests() -> List<(Audience, Text, Text, Text)> {
     (:everyone, "GET", "/collection-lists/2027-03-01", ""),
     (:everyone, "GET", "/routes/1/collection-lists/2027-03-01", ""),
     (:quality_staff, "GET", "/farms/1/results", ""),
+    (:quality_staff, "GET", "/farms/1/residue-tests", ""),
     (:quality_staff, "GET", "/farms/1/history", ""),
     (:quality_staff, "GET", "/farms/1/pickups", ""),
     (:quality_staff, "GET", "/reports/liters?from=2027-02-01&to=2027-02-28", ""),
     (:quality_staff, "GET", "/reports/stopped-pickups?from=2027-02-01&to=2027-02-28", ""),
     (:analysts, "POST", "/results", result_body("A1", 1, "2027-02-03", 200)),
+    (:analysts, "POST", "/residue-tests", json.encode(positive("A1", 1, "2027-02-03"))),
     (
       :drivers,
       "POST",

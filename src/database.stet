@@ -158,5 +158,36 @@ pub Migrations is db.Schema {
     ).ignorable(),
     // It's null if the laboratory didn't say, and `received_at` then stands in for it.
     db.step("add_reported_at", "alter table lab_result add column reported_at timestamptz"),
+    // This is kept as lab_result is, but has its own references.
+    db.step(
+      "create_residue_test",
+      """
+        create table residue_test (
+          id bigserial primary key,
+          reference text not null,
+          revision bigint not null,
+          farm_id bigint not null references farm,
+          sampled_on date not null,
+          is_positive boolean not null,
+          is_withdrawn boolean not null,
+          entered_by bigint not null references account,
+          received_at timestamptz not null default now(),
+          reported_at timestamptz,
+          unique (reference, revision));
+        create index residue_test_by_farm on residue_test (farm_id, sampled_on, id)
+        """,
+    ),
+    db_rules.always(
+      "tested_after_joining",
+      "residue_test",
+      """
+        sampled_on >= (select joined_on from farm where id = residue_test.farm_id)
+          or is_withdrawn
+          or exists (select 1 from residue_test later
+            where later.reference = residue_test.reference
+              and later.revision > residue_test.revision)
+        """,
+      message: "A farm can't have a sample from before it joined.",
+    ),
   ]
 }

@@ -20,6 +20,7 @@ import ./histories
 import ./pickups
 import ./policies
 import ./reports
+import ./residue_tests
 import ./results
 import ./tanker_routes
 
@@ -29,6 +30,7 @@ fn add_routes(edit router: http.Router<Text>) {
   policies.add_routes(edit router)
   dry_periods.add_routes(edit router)
   results.add_routes(edit router)
+  residue_tests.add_routes(edit router)
   tanker_routes.add_routes(edit router)
 
   // These replay farms' whole histories, which can take longer than a request's usual 250 ms.

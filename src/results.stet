@@ -2,6 +2,7 @@
 import error
 import json { Json }
 import sql { Row }
+import time { Date }
 import server/db { Page, Tx }
 import server/http { Created }
 import server/row
@@ -9,7 +10,7 @@ import server/row_ids { Id }
 import server/verbs { Verbs }
 import ./access { Analyst, QualityStaff, Results }
 import ./farms
-import ./inputs { DairyDate, Paging }
+import ./inputs { DairyDate, Paging, Reference }
 import ./irish_time
 import ./quality/averages { Count }
 import ./quality/corrections { LabResult }
@@ -36,13 +37,6 @@ const entry_columns: sql.Sql = """
   received_at, coalesce(reported_at, received_at) as reported_at
   """
 
-// It has one spelling, so that a correction can't miss its sample by a space or a lower-case
-// letter.
-type Reference = Text
-  where 1 <= it.size <= 100
-      and it.bytes.all(byte => byte is 'A'..='Z' | '0'..='9' | '-' | '/' | '.' | '_'),
-    "must be 1 to 100 capital letters, digits or -/._"
-
 data NewResult is Json {
   reference: Reference,
   revision: Positive = 1,
@@ -58,19 +52,7 @@ data NewResult is Json {
 fn enter_result(analyst: Analyst, edit tx: Tx, new: NewResult) -> Created<Entry> {
   NewResult { reference, revision, farm_id, sampled_on, cells, bacteria, is_withdrawn, .. } = new
   _ = farms.find(edit tx, farm_id)
-  if sampled_on > irish_time.today() {
-    fail error.bad_request("A sample can't be dated in the future.")
-  }
-
-  if new.reported_at is some(moment) {
-    if moment > Clock.now() {
-      fail error.bad_request("A result can't be reported in the future.")
-    }
-
-    if irish_time.date_of(moment) < sampled_on {
-      fail error.bad_request("A result can't be reported before the day of its sample.")
-    }
-  }
+  check_dates(sampled_on, new.reported_at)
 
   added = tx.execute_one<Entry>("""
     insert into {access.writable_results(analyst)}
@@ -86,15 +68,35 @@ fn enter_result(analyst: Analyst, edit tx: Tx, new: NewResult) -> Created<Entry>
     """))
 
   sent = LabResult { reference, revision, farm_id, sampled_on, cells, bacteria, is_withdrawn }
-  if entry.result != sent {
+  check_repeat(sent, new.reported_at, entry.result, entry.reported_at)
+  Created(entry)
+}
+
+pub fn check_dates(sampled_on: Date, reported_at: Moment?) {
+  if sampled_on > irish_time.today() {
+    fail error.bad_request("A sample can't be dated in the future.")
+  }
+
+  if reported_at is some(moment) {
+    if moment > Clock.now() {
+      fail error.bad_request("A result can't be reported in the future.")
+    }
+
+    if irish_time.date_of(moment) < sampled_on {
+      fail error.bad_request("A result can't be reported before the day of its sample.")
+    }
+  }
+}
+
+// A revision that's sent again has to say what the stored one does.
+pub fn check_repeat<T: Equal>(sent: T, sent_time: Moment?, stored: T, stored_time: Moment) {
+  if stored != sent {
     fail error.conflict("That revision has other values. Send a correction as a higher revision.")
   }
 
-  if new.reported_at is some(moment) and moment != entry.reported_at {
+  if sent_time is some(moment) and moment != stored_time {
     fail error.conflict("That revision was reported at another time.")
   }
-
-  Created(entry)
 }
 
 // Every revision of each sample that has ever named this farm, since a correction may move one

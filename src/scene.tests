@@ -1,6 +1,6 @@
 // Helpers for tests that run the real server beside an empty database, on a simulated network and
 // clock. The clock starts on Monday 2027-03-01, just after 09:00.
-import json
+import json { Json }
 import keys { FakeKeys }
 import server/db { Schema }
 import server/scenarios { Reply, TestClient, as_user }
@@ -97,6 +97,35 @@ pub fn Dairy.sample(
 ) {
   expect @enter(result_body(reference, farm_id, sampled_on, cells, bacteria: bacteria)).status()
     == 201
+}
+
+// The body of a residue test.
+pub data SentTest is Json {
+  reference: Text,
+  revision: Int = 1,
+  farm_id: Int,
+  sampled_on: Text,
+  is_positive: Bool,
+  is_withdrawn: Bool = false,
+  reported_at: Text?,
+}
+
+// It's reported at 06:00 on its own day.
+pub fn positive(reference: Str, farm_id: Int, sampled_on: Str) -> SentTest {
+  reported_at = "{sampled_on}T06:00:00Z"
+  SentTest { reference, farm_id, sampled_on, is_positive: true, reported_at }
+}
+
+pub fn negative(reference: Str, farm_id: Int, sampled_on: Str) -> SentTest {
+  SentTest { ..positive(reference, farm_id, sampled_on), is_positive: false }
+}
+
+pub fn Dairy.send_test(self, sent: SentTest) -> Reply {
+  @laboratory.post("/residue-tests", json.encode(sent))
+}
+
+pub fn Dairy.enter_tests(self, tests: [SentTest]) {
+  for sent in tests { expect @send_test(sent).status() == 201 }
 }
 
 pub fn Dairy.set_policy(self, first_day: Str, policy: Policy) {
