@@ -11,7 +11,9 @@ import ./farms { Farm }
 import ./irish_time
 import ./policies
 import ./quality/history { FarmRecords, Period }
+import ./quality/holds { Hold }
 import ./quality/standing { Status }
+import ./residue_tests
 import ./results
 
 pub fn add_routes(edit router: http.Router<Text>) {
@@ -37,12 +39,16 @@ fn days_collected_when_dry(edit tx: Tx, farm_id: Int) -> Set<Date> {
     """))
 }
 
-data History { today: Status?, periods: List<Period> }
+data History { today: Status?, periods: List<Period>, holds: List<Hold> }
 History is Json { writes_null = true }
 
 fn show_history(_: QualityStaff, edit tx: Tx, id: Int) -> History {
   farm = farms.find(edit tx, id)
   records = load_records(edit tx, farm)
   today = irish_time.today()
-  History { today: records.status_on(today), periods: records.periods_through(today) }
+  History {
+    today: records.status_on(today),
+    periods: records.periods_through(today),
+    holds: residue_tests.load(edit tx, farm).holds(),
+  }
 }

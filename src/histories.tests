@@ -4,7 +4,7 @@ import tasks
 import server/scenarios { day, kill, start, wait }
 import ./quality/averages { Count }
 import ./quality/policy { Policy }
-import ./scene { Dairy, result_body, scene_policy, with_dairy }
+import ./scene { Dairy, SentTest, negative, positive, result_body, scene_policy, with_dairy }
 
 with scenarios
 with Keys, keys.KeyChecks = scene.test_keys()
@@ -136,7 +136,8 @@ test "a new policy applies to an existing farm from its first day, until it's re
 test "a farm that hasn't joined yet has no history" {
   with_dairy(dairy => {
     farm = dairy.add_farm("Ardmore", "2027-03-02")
-    expect dairy.manager.get("/farms/{farm}/history").body == `{"today":null,"periods":[]}`
+    expect dairy.manager.get("/farms/{farm}/history").body
+      == `{"today":null,"periods":[],"holds":[]}`
   })
 }
 
@@ -194,5 +195,38 @@ test "a day counts with its highest cells and bacteria, from any samples that co
     )
     expect dairy.enter(withdrawal).status() == 201
     expect dairy.outline(farm)[0] == "2026-03-01 good within_limits"
+  })
+}
+
+fn outline_holds(dairy: Dairy, farm_id: Int) -> List<Text> {
+  history = json.decode<History>(dairy.manager.get("/farms/{farm_id}/history").body)
+  history.holds.map(hold => match hold.last_day {
+    some(last_day) => "{hold.reference} from {hold.first_day} to {last_day}"
+    none => "{hold.reference} from {hold.first_day}"
+  })
+}
+
+test "a farm's holds follow the corrections to its residue tests" {
+  with_dairy(dairy => {
+    (a, b) = (dairy.add_passing_farm("A"), dairy.add_passing_farm("B"))
+    (clear, last) = (negative("R4", a, "2026-06-14"), positive("R5", a, "2026-06-15"))
+    dairy.enter_tests([
+      positive("R2", a, "2026-06-10"),
+      positive("R10", a, "2026-06-10"),
+      positive("R3", a, "2026-06-12"),
+      clear,
+      last,
+    ])
+
+    first_hold = "R10 from 2026-06-10 to 2026-06-13"
+    expect outline_holds(dairy, a) == [first_hold, "R5 from 2026-06-15"]
+    expect outline_holds(dairy, b).is_empty()
+
+    dairy.enter_tests([SentTest { ..last, revision: 2, farm_id: b }])
+    expect outline_holds(dairy, a) == [first_hold]
+    expect outline_holds(dairy, b) == ["R5 from 2026-06-15"]
+
+    dairy.enter_tests([SentTest { ..clear, revision: 2, is_withdrawn: true }])
+    expect outline_holds(dairy, a) == ["R10 from 2026-06-10"]
   })
 }

@@ -7,9 +7,9 @@ import server/row
 import server/row_ids { Id }
 import server/verbs { Verbs }
 import ./access { Analyst, QualityStaff, ResidueTests }
-import ./farms
+import ./farms { Farm }
 import ./inputs { DairyDate, Paging, Reference }
-import ./quality/holds { ResidueTest }
+import ./quality/holds { ResidueRecords, ResidueReport, ResidueTest }
 import ./quality/policy { Positive }
 import ./results
 
@@ -72,6 +72,12 @@ fn concerning(farm_id: Int) -> sql.Rows<ResidueTests> {
     reference in
       (select named.reference from {access.residue_tests()} named where named.farm_id = {farm_id})
     """)
+}
+
+pub fn load(edit tx: Tx, farm: Farm) -> ResidueRecords {
+  farm_id = farm.id.value
+  reports = tx.all<ResidueReport>("select {entry_columns} from {concerning(farm_id)}")
+  ResidueRecords { farm_id, joined_on: farm.joined_on, reports }
 }
 
 fn list_tests(_: QualityStaff, edit tx: Tx, id: Int, paging: Paging) -> Page<Entry> {

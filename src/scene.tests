@@ -2,6 +2,7 @@
 // clock. The clock starts on Monday 2027-03-01, just after 09:00.
 import json { Json }
 import keys { FakeKeys }
+import time { Date }
 import server/db { Schema }
 import server/scenarios { Reply, TestClient, as_user }
 import server/test_db
@@ -97,6 +98,24 @@ pub fn Dairy.sample(
 ) {
   expect @enter(result_body(reference, farm_id, sampled_on, cells, bacteria: bacteria)).status()
     == 201
+}
+
+// It joins on 2026-03-01, and passes every seventh day until June 28.
+pub fn Dairy.add_passing_farm(self, name: Str) -> Int {
+  farm = @add_farm(name, "2026-03-01")
+  for week in 0..18 {
+    day = Date { year: 2026, month: 3, day: 1 }.plus_days(7 * week) else panic("it's in 2026")
+    @report_sample(farm, "{day}", 150_000, reported_on: "{day}")
+  }
+
+  farm
+}
+
+pub fn Dairy.report_sample(self, farm_id: Int, sampled_on: Str, cells: Int, reported_on: Str) {
+  (reference, reported_at) = ("{farm_id}/{sampled_on}", "{reported_on}T06:00:00Z")
+  body =
+    result_body(reference, farm_id, sampled_on, cells, bacteria: 20_000, reported_at: reported_at)
+  expect @enter(body).status() == 201
 }
 
 // The body of a residue test.
