@@ -127,6 +127,26 @@ test "a driver learns a farm's standing, but not its counts or why it has that s
   })
 }
 
+test "a driver learns that a farm is held, but nothing more of its residue tests" {
+  set_time_limit(120s)
+  two_worlds.run(with_server, worlds => {
+    dairy = hire_staff()
+    farm = dairy.add_farm("Ardmore")
+    _ = dairy.add_route("Ardmore", [farm])
+    dairy.enter_tests([positive("R2", farm, "2027-02-27")])
+
+    _ = worlds.secretly_either(
+      owner: dairy.laboratory,
+      outsiders: [dairy.driver, anonymous()],
+      () => dairy.send_test(positive("R1", farm, "2027-02-27")),
+      () => dairy.send_test(scene.negative("R3", farm, "2027-02-27")),
+    )
+
+    expect dairy.collect(farm, time.format(Clock.now()), 900).status() == 201
+    worlds.also_get(["/collection-lists/2027-02-27", "/collection-lists/2027-03-01"])
+  })
+}
+
 fn set_up_staff(name: Str) -> Customer {
   dairy = hire_staff()
   stock(dairy, name)

@@ -1,4 +1,4 @@
-// Applies the farms' standings to a day's routes.
+// Applies the farms' standings and holds to a day's routes.
 import error
 import json { Json }
 import sql
@@ -11,7 +11,9 @@ import ./farms
 import ./histories
 import ./inputs { DairyDate }
 import ./long_reads
+import ./quality/holds
 import ./quality/visits { Stop }
+import ./residue_tests
 import ./tanker_routes { TankerRoute }
 
 pub fn add_routes(edit router: http.Router<Text>) {
@@ -41,7 +43,7 @@ fn running_on(day: Date) -> sql.Rows<access.TankerRoutes> {
 }
 
 fn collection_list(edit tx: Tx, route: TankerRoute, day: Date) -> CollectionList {
-  // The tanker is never sent to a farm that is suspended or dry.
+  // The tanker is never sent to a farm that is suspended, held or dry.
   claim if succeeds {
     every stop in result.visit { records_say(stop.farm_id, day, is_due: true) }
   }
@@ -72,7 +74,9 @@ fn stop_at(edit tx: Tx, farm_id: Int, day: Date) -> Stop {
       and records_say(
         farm_id,
         day,
-        is_due: result.standing is some(:good | :warning) and not result.is_dry,
+        is_due: result.standing is some(:good | :warning)
+          and not result.is_dry
+          and not result.is_held,
       )
   }
 
@@ -85,6 +89,7 @@ fn stop_at(edit tx: Tx, farm_id: Int, day: Date) -> Stop {
     name: farm.name,
     standing: records.status_on(day)?.standing,
     is_dry: records.is_dry(day),
+    is_held: holds.is_held(residue_tests.load(edit tx, farm).holds(), day),
   }
 }
 
@@ -92,12 +97,16 @@ fn stop_at(edit tx: Tx, farm_id: Int, day: Date) -> Stop {
 spec fn records_say(farm_id: Int, day: Date, is_due: Bool) -> Bool {
   any farms.find(_, id) returned farm {
     any histories.load_records(_, loaded) returned records {
-      id == farm_id
-        and loaded == farm
-        and is_due
-          == (records.joined_on <= day
-            and records.standing_on(day) != :suspended
-            and not records.is_declared_dry(day))
+      any residue_tests.load(_, tested) returned residues {
+        id == farm_id
+          and loaded == farm
+          and tested == farm
+          and is_due
+            == (records.joined_on <= day
+              and records.standing_on(day) != :suspended
+              and not records.is_declared_dry(day)
+              and not residues.is_held_on(day))
+      }
     }
   }
 }
@@ -108,6 +117,9 @@ spec fn is_from_records(stop: Stop, day: Date) -> Bool {
       id == stop.farm_id
         and loaded == farm
         and stop.is_dry == records.is_declared_dry(day)
+        and (any residue_tests.load(_, tested) returned residues {
+          tested == farm and stop.is_held == residues.is_held_on(day)
+        })
         and (stop.standing is none) == (day < records.joined_on)
         and (if stop.standing is some(standing) { standing == records.standing_on(day) })
     }

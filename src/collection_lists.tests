@@ -1,7 +1,7 @@
 import keys
 import tasks
 import server/scenarios { set_peer, wait }
-import ./scene { Dairy, with_dairy }
+import ./scene { Dairy, negative, positive, with_dairy }
 
 with scenarios
 with Keys, keys.KeyChecks = scene.test_keys()
@@ -68,6 +68,75 @@ test "a dry farm stays off the list on a day when it has a pickup or a sample" {
       day => visited_on(dairy, "2027-02-{day.zero_pad(2)}") == ["Ardmore"]
     )
     expect visited == [9, 14]
+  })
+}
+
+// For a route with one farm.
+fn outline_stop(dairy: Dairy, day: Str) -> Text {
+  list = lists_on(dairy, day)[0]
+  [stop] = (list.visit + list.skip) else panic("the route has one farm")
+  var line =
+    "{if list.skip.is_empty() { "visit" } else { "skip" }} {stop.standing?.name else "none"}"
+  if stop.is_dry { line.add(" dry") }
+  if stop.is_held { line.add(" held") }
+  line
+}
+
+test "a positive test keeps the tanker away until a later day's negative, in either order" {
+  is_reversed = each(false, true)
+  with_dairy(dairy => {
+    farm = dairy.add_passing_farm("Ardmore")
+    _ = dairy.add_route("Coast", [farm])
+    history = "/farms/{farm}/history"
+    periods = dairy.manager.get(history).json_at("periods")
+    tests = [
+      positive("R1", farm, "2026-06-10"),
+      negative("R2", farm, "2026-06-10"),
+      negative("R3", farm, "2026-06-13"),
+    ]
+
+    for step in 0..3 {
+      dairy.enter_tests([tests[if is_reversed { 2 - step } else { step }]])
+      expect dairy.manager.get(history).json_at("periods") == periods
+      expect outline_stop(dairy, "2026-06-09") == "visit good"
+      if is_reversed or step == 2 { continue }
+
+      for day in ["2026-06-10", "2026-06-30"] {
+        expect outline_stop(dairy, day) == "skip good held"
+      }
+
+      expect dairy.manager.get(history).json_at("holds")
+        == `[{"first_day":"2026-06-10","last_day":null,"reference":"R1"}]`
+    }
+
+    expect dairy.manager.get(history).json_at("holds")
+      == `[{"first_day":"2026-06-10","last_day":"2026-06-12","reference":"R1"}]`
+    expect outline_stop(dairy, "2026-06-12") == "skip good held"
+    expect outline_stop(dairy, "2026-06-13") == "visit good"
+  })
+}
+
+test "a dry period doesn't end a hold, and a residue test doesn't make a dry day count" {
+  with_dairy(dairy => {
+    farm = dairy.add_farm("Ardmore", "2026-03-01")
+    _ = dairy.add_route("Coast", [farm])
+    dairy.report_sample(farm, "2026-03-01", 900_000, reported_on: "2026-03-01")
+    expect dairy.set_dry(farm, "2026-03-06", "2026-03-10").status() == 204
+    periods = dairy.outline(farm)
+    expect periods
+      == ["2026-03-01 warning high_cell_average", "2026-04-05 suspended warning_ran_out"]
+
+    dairy.enter_tests([positive("R1", farm, "2026-03-05")])
+    expect outline_stop(dairy, "2026-03-10") == "skip warning dry held"
+    expect outline_stop(dairy, "2026-03-11") == "skip warning held"
+    expect outline_stop(dairy, "2099-12-31") == "skip suspended held"
+    expect dairy.outline(farm) == periods
+
+    dairy.enter_tests([negative("R2", farm, "2026-03-08")])
+    expect dairy.manager.get("/farms/{farm}/history").json_at("holds")
+      == `[{"first_day":"2026-03-05","last_day":"2026-03-07","reference":"R1"}]`
+    expect outline_stop(dairy, "2026-03-11") == "visit warning"
+    expect dairy.outline(farm) == periods
   })
 }
 

@@ -35,7 +35,15 @@ pub data ResidueRecords {
 pub data Hold { first_day: Date, last_day: Date?, reference: Text }
 pub Hold is Json { writes_null = true }
 
+pub fn is_held(holds: [Hold], date: Date) -> Bool {
+  claim result == is_in_a_hold(holds, date)
+
+  holds.any(hold => hold.first_day <= date and date <= (hold.last_day else date))
+}
+
 pub fn ResidueRecords.holds(self) -> List<Hold> {
+  claim every date: Date { is_in_a_hold(result, date) == @is_held_on(date) }
+
   counted = corrections.counted_for(@farm_id, @reports.map(report => report.result))
 
   // Without its correction, a test may be from before the farm's history starts.
@@ -60,4 +68,36 @@ fn holds_from(tests: [ResidueTest]) -> List<Hold> {
 
 fn day_before(date: Date) -> Date {
   date.plus_days(-1) else panic("the hold began on an earlier day")
+}
+
+// ## What the tests mean
+
+pub spec fn ResidueRecords.is_held_on(self, date: Date) -> Bool { is_uncleared(@counted(), date) }
+
+pub spec fn ResidueRecords.tests(self) -> [ResidueTest] { @reports.map(report => report.result) }
+
+pub spec fn ResidueRecords.counted(self) -> [ResidueTest] {
+  corrections.counted(@farm_id, @tests()).filter(entry => entry.sampled_on >= @joined_on)
+}
+
+// By this date there has been a positive test, and no clear day since.
+pub spec fn is_uncleared(tests: [ResidueTest], date: Date) -> Bool {
+  any found in tests {
+    found.is_positive and found.sampled_on <= date and every later in tests {
+      if found.sampled_on < later.sampled_on <= date { not is_clear(later, tests) }
+    }
+  }
+}
+
+// It's negative, and its day has no positive.
+pub spec fn is_clear(entry: ResidueTest, tests: [ResidueTest]) -> Bool {
+  not entry.is_positive and every other in tests {
+    if other.sampled_on == entry.sampled_on { not other.is_positive }
+  }
+}
+
+pub spec fn is_in_a_hold(holds: [Hold], date: Date) -> Bool {
+  any hold in holds {
+    hold.first_day <= date and (if hold.last_day is some(last) { date <= last })
+  }
 }
