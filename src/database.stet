@@ -189,5 +189,9 @@ pub Migrations is db.Schema {
         """,
       message: "A farm can't have a sample from before it joined.",
     ),
+    db.step(
+      "add_held_at_the_time",
+      "alter table pickup add column held_at_the_time boolean not null default false",
+    ),
   ]
 }

@@ -13,6 +13,7 @@ import ./histories
 import ./inputs { DairyDate, Paging }
 import ./irish_time
 import ./quality/standing { Standing }
+import ./residue_tests
 
 pub fn add_routes(edit router: http.Router<Text>) {
   router.change("POST /pickups", record_pickup)
@@ -33,12 +34,13 @@ pub data Pickup is Json, Row {
   liters: Liters,
   driver_id: Int,
   standing_at_the_time: Standing,  // By the results that had been reported when the tanker called.
+  held_at_the_time: Bool,          // By the residue tests that had been.
 }
 
 data NewPickup is Json { farm_id: Int, collected_at: Moment, liters: Liters }
 
-// The milk is in the tanker by now, so it's recorded even if the farm is suspended or dry. A pickup
-// that's sent twice is stored once, and stays canceled if it has been.
+// The milk is in the tanker by now, so it's recorded even if the farm is suspended, held or dry. A
+// pickup that's sent twice is stored once, and stays canceled if it has been.
 fn record_pickup(driver: Driver, edit tx: Tx, new: NewPickup) -> Created<Pickup> {
   NewPickup { farm_id, collected_at, liters } = new
   farm = farms.find(edit tx, farm_id)
@@ -55,10 +57,11 @@ fn record_pickup(driver: Driver, edit tx: Tx, new: NewPickup) -> Created<Pickup>
 
   known = histories.load_records(edit tx, farm).with_results_by(collected_at)
   status = known.status_on(day) else panic("the farm had joined")
+  was_held = residue_tests.load(edit tx, farm).was_held(day, collected_at)
   added = tx.execute_one<Pickup>("""
     insert into {access.pickups_to_record(driver)}
-      (farm_id, collected_at, day, liters, driver_id, standing_at_the_time)
-    values ({farm_id}, {collected_at}, {day}, {liters}, {driver.id}, {status.standing})
+      (farm_id, collected_at, day, liters, driver_id, standing_at_the_time, held_at_the_time)
+    values ({farm_id}, {collected_at}, {day}, {liters}, {driver.id}, {status.standing}, {was_held})
     on conflict (farm_id, collected_at) where canceled_at is null do nothing returning *
     """)
   pickup = added else row.required(tx.one<Pickup>("""

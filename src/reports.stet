@@ -12,8 +12,10 @@ import ./inputs { DairyDate }
 import ./long_reads
 import ./pickups { Pickup }
 import ./quality/history { DayAsOf, FarmRecords }
+import ./quality/holds { ResidueRecords }
 import ./quality/standing { Standing }
 import ./quality/totals { Load, Totals }
+import ./residue_tests
 
 pub fn add_routes(edit router: http.Router<Text>) {
   router.read("GET /reports/liters", show_liters)
@@ -169,93 +171,126 @@ fn report_liters(edit tx: Tx, scope: Scope) -> LitersReport {
   LitersReport { liters: Totals.of(all_loads), farms: by_farm }
 }
 
-// Pickups on days when their farm is now known to have been suspended. Each is in the first list
-// that fits it.
+// The report of liters has no use for residue tests, so only this one reads them.
+data ScreenedFarm { judged: JudgedFarm, residues: ResidueRecords }
+
+fn screen(edit tx: Tx, farm: Farm, scope: Scope) -> ScreenedFarm {
+  claim if succeeds {
+    any judge_pickups(_, of, asked) returned judged {
+      of == farm and asked == scope and identical(result.judged, judged)
+    }
+  }
+
+  claim if succeeds {
+    any residue_tests.load(_, of) returned residues { of == farm and result.residues == residues }
+  }
+
+  judged = judge_pickups(edit tx, farm, scope)
+  ScreenedFarm { judged, residues: residue_tests.load(edit tx, farm) }
+}
+
+// Pickups on days when their farm is now known to have been suspended or held. Each is in the first
+// list that fits it.
 data StoppedPickups is Json {
-  found_late: List<Pickup>,         // A late result would have stopped these.
-  already_suspended: List<Pickup>,  // These were recorded under a suspension.
-  found_otherwise: List<Pickup>,    // Something else suspends these, such as a backdated policy.
+  found_late: List<Pickup>,         // A late result or test would have stopped these.
+  already_suspended: List<Pickup>,  // These were recorded under a suspension or a hold.
+  found_otherwise: List<Pickup>,    // Something else stops these, such as a backdated policy.
 }
 
 spec type Finding = found_late | already_suspended | found_otherwise
 
-spec fn JudgedFarm.finding(self, pickup: Pickup) -> Finding {
-  if @records.standing_as_of(pickup.day, pickup.collected_at) != :suspended { return :found_late }
-  if pickup.standing_at_the_time == :suspended { :already_suspended } else { :found_otherwise }
+spec fn ScreenedFarm.finding(self, pickup: Pickup) -> Finding {
+  if @judged.records.standing_as_of(pickup.day, pickup.collected_at) != :suspended
+      and not @residues.is_held_as_of(pickup.day, pickup.collected_at) {
+    return :found_late
+  }
+
+  if pickup.standing_at_the_time == :suspended or pickup.held_at_the_time {
+    :already_suspended
+  } else {
+    :found_otherwise
+  }
 }
 
-spec fn JudgedFarm.stopped(self, finding: Finding) -> [Pickup] {
-  @pickups
-    .filter(each => each.standing == :suspended)
+spec fn ScreenedFarm.stopped(self, finding: Finding) -> [Pickup] {
+  @judged.pickups
+    .filter(each => each.standing == :suspended or @residues.is_held_on(each.pickup.day))
     .map(each => each.pickup)
     .filter(pickup => @finding(pickup) == finding)
 }
 
-// The laboratory is never blamed for a pickup that came after all of its results.
-pub proof fn found_late_needs_a_late_result(farm: JudgedFarm, pickup: Pickup) {
-  require farm.records.standing_on(pickup.day) == :suspended
-  require farm.records.lab_reports.all(report => report.reported_at <= pickup.collected_at)
+// The laboratory is never blamed for a pickup that came after all of its results and tests.
+pub proof fn found_late_needs_a_late_result(farm: ScreenedFarm, pickup: Pickup) {
+  require farm.judged.records.standing_on(pickup.day) == :suspended
+    or farm.residues.is_held_on(pickup.day)
+  require farm.judged.records.lab_reports.all(report => report.reported_at <= pickup.collected_at)
+  require farm.residues.reports.all(report => report.reported_at <= pickup.collected_at)
   claim farm.finding(pickup) != :found_late
 }
 
-fn StoppedPickups.add(edit self, farm: JudgedFarm) {
+fn StoppedPickups.add(edit self, farm: ScreenedFarm) {
   claim @found_late == old @found_late + farm.stopped(:found_late)
   claim @already_suspended == old @already_suspended + farm.stopped(:already_suspended)
   claim @found_otherwise == old @found_otherwise + farm.stopped(:found_otherwise)
 
-  // No milk from a suspended farm goes unreported.
-  claim every each in farm.pickups {
-    if each.standing == :suspended {
+  // No milk from a suspended or held farm goes unreported.
+  claim every each in farm.judged.pickups {
+    if each.standing == :suspended or farm.residues.is_held_on(each.pickup.day) {
       @found_late.has(each.pickup)
         or @already_suspended.has(each.pickup)
         or @found_otherwise.has(each.pickup)
     }
   }
 
-  // `standing_at_the_time` can't tell if a result was late, since policies and dry periods may have
-  // changed too. So judge each pickup again, with just the late results taken away.
-  suspended = farm.pickups.filter(each => each.standing == :suspended).map(each => each.pickup)
+  farm_holds = farm.residues.holds()
+  stopped = farm.judged.pickups
+    .filter(each => each.standing == :suspended or holds.is_held(farm_holds, each.pickup.day))
+    .map(each => each.pickup)
   prove every finding: Finding {
-    farm.stopped(finding) == suspended.filter(each => farm.finding(each) == finding)
+    farm.stopped(finding) == stopped.filter(each => farm.finding(each) == finding)
   }
 
-  without_late = farm.records.standings_as_of(suspended.map(pickup => DayAsOf {
+  // `standing_at_the_time` can't tell if a result was late, since policies and dry periods may have
+  // changed too. So judge each pickup again, with just the late results and tests taken away.
+  without_late = farm.judged.records.standings_as_of(stopped.map(pickup => DayAsOf {
     date: pickup.day,
     moment: pickup.collected_at,
   }))
 
-  for at, pickup in suspended {
+  for at, pickup in stopped {
     invariant @found_late
-      == old @found_late + suspended[..at].filter(each => farm.finding(each) == :found_late)
+      == old @found_late + stopped[..at].filter(each => farm.finding(each) == :found_late)
     invariant @already_suspended
       == old @already_suspended
-        + suspended[..at].filter(each => farm.finding(each) == :already_suspended)
+        + stopped[..at].filter(each => farm.finding(each) == :already_suspended)
     invariant @found_otherwise
-      == old @found_otherwise
-        + suspended[..at].filter(each => farm.finding(each) == :found_otherwise)
+      == old @found_otherwise + stopped[..at].filter(each => farm.finding(each) == :found_otherwise)
 
-    if without_late[at] != :suspended {
+    if without_late[at] != :suspended
+        and not farm.residues.was_held(pickup.day, pickup.collected_at) {
       @found_late.push(pickup)
-    } else if pickup.standing_at_the_time == :suspended {
+    } else if pickup.standing_at_the_time == :suspended or pickup.held_at_the_time {
       @already_suspended.push(pickup)
     } else {
       @found_otherwise.push(pickup)
     }
   }
 
-  prove suspended[..suspended.size] == suspended
+  prove stopped[..stopped.size] == stopped
 }
 
 fn report_stopped_pickups(edit tx: Tx, scope: Scope) -> StoppedPickups {
   claim before judge_pickups(_, farm, asked) { asked == scope and is_next_farm(farm, scope) }
-  claim if succeeds { has_judged_every_farm() }
+  claim if succeeds {
+    has_judged_every_farm() and screen.calls.size == judge_pickups.calls.size
+  }
 
-  // It has every farm's pickups during a suspension, each once, and no others.
+  // It has every farm's pickups during a suspension or a hold, each once, and no others.
   claim if succeeds { result.lists_those_stopped() }
 
   var report = StoppedPickups { found_late: [], already_suspended: [], found_otherwise: [] }
   listed = farms_in(edit tx, scope)
-  for farm in listed { report.add(judge_pickups(edit tx, farm, scope)) }
+  for farm in listed { report.add(screen(edit tx, farm, scope)) }
 
   report
 }
@@ -267,9 +302,5 @@ spec fn StoppedPickups.lists_those_stopped(self) -> Bool {
 }
 
 spec fn all_stopped(finding: Finding) -> [Pickup] {
-  judge_pickups.calls.flat_map(call => if call.result is some(farm) {
-    farm.stopped(finding)
-  } else {
-    []
-  })
+  screen.calls.flat_map(call => if call.result is some(farm) { farm.stopped(finding) } else { [] })
 }

@@ -2,12 +2,13 @@ import keys
 import time
 import server/scenarios { kill, start, wait }
 import ./quality/policy { Policy }
-import ./scene { Dairy, result_body, scene_policy, with_dairy }
+import ./scene { Dairy, SentTest, negative, positive, result_body, scene_policy, with_dairy }
 
 with scenarios
 with Keys, keys.KeyChecks = scene.test_keys()
 
 const this_year: Str = "from=2027-01-01&to=2027-12-31"
+const last_year: Str = "from=2026-01-01&to=2026-12-31"
 
 fn liters(dairy: Dairy, query: Str) -> LitersReport {
   json.decode<LitersReport>(dairy.manager.get("/reports/liters?{query}").body)
@@ -238,6 +239,82 @@ test "old results that don't say when they were reported count from when they we
     farm = dairy.add_farm("Ardmore", "2026-03-01")
     enter_last_springs_results(dairy, farm, says_when: false)
     expect enter_last_springs_pickups(dairy, farm) == ["suspended", "suspended"]
+    expect_last_spring(dairy, farm, found_late: [], already_suspended: [2, 7])
+  })
+}
+
+fn enter_junes_tests(dairy: Dairy, farm_id: Int) {
+  dairy.enter_tests([
+    SentTest { ..positive("R1", farm_id, "2026-06-10"), reported_at: "2026-06-11T15:00:00Z" },
+    negative("R2", farm_id, "2026-06-14"),
+  ])
+}
+
+// Returns the days of those that have `held_at_the_time`.
+fn enter_junes_pickups(dairy: Dairy, farm_id: Int) -> List<Int> {
+  [8, 10, 12, 14].filter(day => {
+    reply = dairy.collect(farm_id, "2026-06-{day.zero_pad(2)}T07:00:00Z", 2000)
+    json.decode<Pickup>(reply.body).held_at_the_time
+  })
+}
+
+// The days of the pickups that were found late, already suspended, and found otherwise.
+fn days_stopped_last_year(dairy: Dairy) -> List<List<Int>> {
+  reply = dairy.manager.get("/reports/stopped-pickups?{last_year}")
+  report = json.decode<StoppedPickups>(reply.body)
+  [report.found_late, report.already_suspended, report.found_otherwise].map(
+    list => list.map(pickup => Int(pickup.day.day))
+  )
+}
+
+test "a pickup on a held day is found late if it came before the positive was reported" {
+  with_dairy(dairy => {
+    farm = dairy.add_passing_farm("Ardmore")
+    enter_junes_tests(dairy, farm)
+    expect enter_junes_pickups(dairy, farm) == [12]
+    expect days_stopped_last_year(dairy) == [[10], [12], []]
+    expect liters(dairy, last_year).liters
+      == Totals { good: 8000, warning: 0, suspended: 0, total: 8000 }
+  })
+}
+
+test "a pickup that's entered before a positive wasn't recorded under its hold" {
+  with_dairy(dairy => {
+    farm = dairy.add_passing_farm("Ardmore")
+    expect enter_junes_pickups(dairy, farm).is_empty()
+    enter_junes_tests(dairy, farm)
+    expect days_stopped_last_year(dairy) == [[10], [], [12]]
+
+    // A repeat shows what was recorded.
+    expect enter_junes_pickups(dairy, farm).is_empty()
+  })
+}
+
+test "a late positive doesn't excuse a pickup from a suspended farm, or list it twice" {
+  with_dairy(dairy => {
+    farm = dairy.add_farm("Ardmore", "2026-03-01")
+    dairy.report_sample(farm, "2026-03-01", 900_000, reported_on: "2026-03-02")
+    expect dairy.collect(farm, "2026-04-02T07:00:00Z", 2000).status() == 201
+    expect days_stopped_last_year(dairy) == [[], [2], []]
+
+    dairy.enter_tests([
+      SentTest { ..positive("R1", farm, "2026-04-02"), reported_at: "2026-04-03T06:00:00Z" },
+    ])
+    expect days_stopped_last_year(dairy) == [[], [2], []]
+  })
+}
+
+test "a late result doesn't excuse a pickup during a hold, though that has since been withdrawn" {
+  with_dairy(dairy => {
+    farm = dairy.add_farm("Ardmore", "2026-03-01")
+    enter_last_springs_results(dairy, farm, says_when: true)
+    mistake = positive("R1", farm, "2026-04-01")
+    dairy.enter_tests([
+      mistake,
+      SentTest { ..mistake, revision: 2, is_withdrawn: true, reported_at: "2026-04-03T06:00:00Z" },
+    ])
+
+    expect enter_last_springs_pickups(dairy, farm) == ["good", "suspended"]
     expect_last_spring(dairy, farm, found_late: [], already_suspended: [2, 7])
   })
 }

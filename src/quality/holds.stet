@@ -50,6 +50,14 @@ pub fn ResidueRecords.holds(self) -> List<Hold> {
   holds_from(counted.filter(entry => entry.sampled_on >= @joined_on))
 }
 
+// Leaves out the tests that were reported after this moment.
+pub fn ResidueRecords.was_held(self, date: Date, moment: Moment) -> Bool {
+  claim result == @is_held_as_of(date, moment)
+
+  in_time = @reports.filter(report => report.reported_at <= moment)
+  is_held(ResidueRecords { ..self, reports: in_time }.holds(), date)
+}
+
 fn holds_from(tests: [ResidueTest]) -> List<Hold> {
   positive_days = Set.of(tests.filter(entry => entry.is_positive).map(entry => entry.sampled_on))
   deciding = tests.filter(entry => entry.is_positive or not positive_days.has(entry.sampled_on))
@@ -73,6 +81,12 @@ fn day_before(date: Date) -> Date {
 // ## What the tests mean
 
 pub spec fn ResidueRecords.is_held_on(self, date: Date) -> Bool { is_uncleared(@counted(), date) }
+
+// The same, had no test been reported after that moment.
+pub spec fn ResidueRecords.is_held_as_of(self, date: Date, moment: Moment) -> Bool {
+  in_time = @reports.filter(report => report.reported_at <= moment)
+  ResidueRecords { ..self, reports: in_time }.is_held_on(date)
+}
 
 pub spec fn ResidueRecords.tests(self) -> [ResidueTest] { @reports.map(report => report.result) }
 
