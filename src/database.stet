@@ -193,5 +193,6 @@ pub Migrations is db.Schema {
       "add_held_at_the_time",
       "alter table pickup add column held_at_the_time boolean not null default false",
     ),
+    db.step("add_load", "alter table pickup add column load text"),
   ]
 }

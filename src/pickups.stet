@@ -6,11 +6,12 @@ import time { Date }
 import server/db { Page, Tx }
 import server/http { Created }
 import server/row
+import server/row_ids
 import server/verbs { Verbs }
 import ./access { Driver, Manager, QualityStaff }
 import ./farms
 import ./histories
-import ./inputs { DairyDate, Paging }
+import ./inputs { DairyDate, Paging, Reference }
 import ./irish_time
 import ./quality/standing { Standing }
 import ./residue_tests
@@ -26,23 +27,32 @@ const clock_drift = 5m
 
 type Liters = Int where 1 <= it <= 1_000_000
 
-pub data Pickup is Json, Row {
+pub data Pickup is Row {
   id: Int,
   farm_id: Int,
   collected_at: Moment,
   day: Date,
   liters: Liters,
   driver_id: Int,
+  load: Text?,                     // Its docket number.
   standing_at_the_time: Standing,  // By the results that had been reported when the tanker called.
   held_at_the_time: Bool,          // By the residue tests that had been.
 }
 
-data NewPickup is Json { farm_id: Int, collected_at: Moment, liters: Liters }
+pub Pickup is Json { writes_null = true }
+Pickup is row_ids.Searchable { skip load }
+
+data NewPickup is Json {
+  farm_id: Int,
+  collected_at: Moment,
+  liters: Liters,
+  load: Reference? = none,
+}
 
 // The milk is in the tanker by now, so it's recorded even if the farm is suspended, held or dry. A
 // pickup that's sent twice is stored once, and stays canceled if it has been.
 fn record_pickup(driver: Driver, edit tx: Tx, new: NewPickup) -> Created<Pickup> {
-  NewPickup { farm_id, collected_at, liters } = new
+  NewPickup { farm_id, collected_at, liters, load } = new
   farm = farms.find(edit tx, farm_id)
   if collected_at > Clock.now() + clock_drift {
     fail error.bad_request("A pickup can't be in the future.")
@@ -60,21 +70,23 @@ fn record_pickup(driver: Driver, edit tx: Tx, new: NewPickup) -> Created<Pickup>
   was_held = residue_tests.load(edit tx, farm).was_held(day, collected_at)
   added = tx.execute_one<Pickup>("""
     insert into {access.pickups_to_record(driver)}
-      (farm_id, collected_at, day, liters, driver_id, standing_at_the_time, held_at_the_time)
-    values ({farm_id}, {collected_at}, {day}, {liters}, {driver.id}, {status.standing}, {was_held})
+      (farm_id, collected_at, day, liters, driver_id, load, standing_at_the_time, held_at_the_time)
+    values ({farm_id}, {collected_at}, {day}, {liters}, {driver.id}, {load}, {status.standing},
+      {was_held})
     on conflict (farm_id, collected_at) where canceled_at is null do nothing returning *
     """)
   pickup = added else row.required(tx.one<Pickup>("""
     select * from {access.pickups()} where farm_id = {farm_id} and collected_at = {collected_at}
     """))
 
-  if pickup.liters != liters or pickup.driver_id != driver.id {
+  if pickup.liters != liters or pickup.driver_id != driver.id or pickup.load != load {
     fail error.conflict("That farm has a different pickup at that time.")
   }
 
   Created(pickup)
 }
 
+// The docket isn't compared, so a retry can't bring liters back by adding one.
 fn was_canceled(driver: Driver, edit tx: Tx, sent: NewPickup) -> Bool {
   // No pickup is stored from outside the dairy's years, and Postgres would refuse the year 0.
   day = DairyDate.of(irish_time.date_of(sent.collected_at)) else return false

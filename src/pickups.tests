@@ -228,3 +228,50 @@ test "an upgrade keeps a pickup that was recorded again after it was canceled" {
     expect liters_from(scene.hire_staff(), 1) == [2400]
   })
 }
+
+test "a pickup's docket has the form of a reference" {
+  with_dairy(dairy => {
+    farm = dairy.add_farm("Ardmore")
+    for docket in ["d1", "", "D1 "] {
+      expect dairy.collect(farm, morning, 900, docket).status() == 400
+    }
+
+    expect dairy.collect(farm, morning, 900, "D1").status() == 201
+    expect dairy.manager.get("/farms/{farm}/pickups").text_at("items.0.load") == "D1"
+  })
+}
+
+test "a repeat has to keep its docket, and no docket brings back a canceled pickup" {
+  dockets: List<Str?> = [none, "D1", "D2"]
+  first = each(dockets)
+  with_dairy(dairy => {
+    farm = dairy.add_farm("Ardmore")
+    stored = dairy.collect(farm, morning, 900, first)
+    expect stored.json_at("load") == json.encode(first)
+    for docket in dockets {
+      reply = dairy.collect(farm, morning, 900, docket)
+      expect if docket == first { reply.body == stored.body } else { reply.status() == 409 }
+    }
+
+    expect dairy.manager.delete("/pickups/{stored.int_at("id")}").status() == 204
+    for docket in dockets {
+      expect says_canceled(dairy.collect(farm, morning, 900, docket))
+    }
+
+    expect liters_from(dairy, farm).is_empty()
+  })
+}
+
+test "a pickup from before the upgrade has no docket, and wasn't held at the time" {
+  stored: sql.Sql = """
+    insert into farm values (1, '1042', 'Ardmore', '2027-02-01');
+    insert into pickup values (1, 1, '2027-02-10 07:30Z', '2027-02-10', 2400, 1, 'warning', null)
+    """
+  test_db.run(main.main, database.Migrations.steps[..17], inserts: [stored], () => {
+    dairy = scene.hire_staff()
+    dairy.enter_tests([scene.positive("R1", 1, "2027-02-09")])
+    listed = dairy.manager.get("/farms/1/pickups")
+    expect listed.json_at("items.0.load") == "null"
+    expect listed.json_at("items.0.held_at_the_time") == "false"
+  })
+}

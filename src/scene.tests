@@ -167,9 +167,17 @@ pub fn Dairy.add_route(
   @manager.post("/routes", plan.finish()).int_at("id")
 }
 
-pub fn Dairy.collect(self, farm_id: Int, collected_at: Str, liters: Int) -> Reply {
-  pickup = json.object().put("farm_id", farm_id).put("collected_at", collected_at)
-  @driver.post("/pickups", pickup.put("liters", liters).finish())
+pub fn Dairy.collect(
+  self,
+  farm_id: Int,
+  collected_at: Str,
+  liters: Int,
+  load: Str? = none,
+) -> Reply {
+  pickup =
+    json.object().put("farm_id", farm_id).put("collected_at", collected_at).put("liters", liters)
+  body = if load is some(docket) { pickup.put("load", docket).finish() } else { pickup.finish() }
+  @driver.post("/pickups", body)
 }
 
 // Returns a line for each period of the farm's history.
