@@ -47,6 +47,7 @@ fn requests() -> List<(Audience, Text, Text, Text)> {
     (:quality_staff, "GET", "/farms/1/pickups", ""),
     (:quality_staff, "GET", "/reports/liters?from=2027-02-01&to=2027-02-28", ""),
     (:quality_staff, "GET", "/reports/stopped-pickups?from=2027-02-01&to=2027-02-28", ""),
+    (:quality_staff, "GET", "/reports/spoiled-loads?from=2027-02-01&to=2027-02-28", ""),
     (:analysts, "POST", "/results", result_body("A1", 1, "2027-02-03", 200)),
     (:analysts, "POST", "/residue-tests", json.encode(positive("A1", 1, "2027-02-03"))),
     (

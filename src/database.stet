@@ -194,5 +194,16 @@ pub Migrations is db.Schema {
       "alter table pickup add column held_at_the_time boolean not null default false",
     ),
     db.step("add_load", "alter table pickup add column load text"),
+    db.step(
+      "index_pickup_by_load",
+      "create index concurrently if not exists pickup_by_load on pickup (load) where load is not null",
+    ),
+    db.step(
+      "index_pickup_by_driver",
+      """
+        create index concurrently if not exists pickup_by_driver on pickup (driver_id, day)
+          where load is null
+        """,
+    ),
   ]
 }

@@ -9,6 +9,7 @@ import ./access { Pickups, QualityStaff }
 import ./farms { Farm }
 import ./histories
 import ./inputs { DairyDate }
+import ./loads { SpoiledLoads, spoiled_by }
 import ./long_reads
 import ./pickups { Pickup }
 import ./quality/history { DayAsOf, FarmRecords }
@@ -20,6 +21,7 @@ import ./residue_tests
 pub fn add_routes(edit router: http.Router<Text>) {
   router.read("GET /reports/liters", show_liters)
   router.read("GET /reports/stopped-pickups", show_stopped_pickups)
+  router.read("GET /reports/spoiled-loads", show_spoiled_loads)
 }
 
 fn show_liters(_: QualityStaff, scope: Scope) -> LitersReport {
@@ -28,6 +30,10 @@ fn show_liters(_: QualityStaff, scope: Scope) -> LitersReport {
 
 fn show_stopped_pickups(_: QualityStaff, scope: Scope) -> StoppedPickups {
   long_reads.in_turn(() => db.snapshot(tx => report_stopped_pickups(edit tx, scope)))
+}
+
+fn show_spoiled_loads(_: QualityStaff, scope: Scope) -> SpoiledLoads {
+  long_reads.in_turn(() => db.snapshot(tx => report_spoiled_loads(edit tx, scope)))
 }
 
 // Both days are included.
@@ -303,4 +309,16 @@ spec fn StoppedPickups.lists_those_stopped(self) -> Bool {
 
 spec fn all_stopped(finding: Finding) -> [Pickup] {
   screen.calls.flat_map(call => if call.result is some(farm) { farm.stopped(finding) } else { [] })
+}
+
+fn held_pickups(edit tx: Tx, farm: Farm, scope: Scope) -> List<Pickup> {
+  farm_holds = residue_tests.load(edit tx, farm).holds()
+  if farm_holds.is_empty() { return [] }
+  load_pickups(edit tx, farm, scope).filter(pickup => holds.is_held(farm_holds, pickup.day))
+}
+
+fn report_spoiled_loads(edit tx: Tx, scope: Scope) -> SpoiledLoads {
+  listed = farms_in(edit tx, scope)
+  held = listed.flat_map(farm => held_pickups(edit tx, farm, scope))
+  spoiled_by(edit tx, held)
 }

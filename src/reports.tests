@@ -297,10 +297,16 @@ test "a late positive doesn't excuse a pickup from a suspended farm, or list it 
     expect dairy.collect(farm, "2026-04-02T07:00:00Z", 2000).status() == 201
     expect days_stopped_last_year(dairy) == [[], [2], []]
 
+    // A suspension alone spoils nothing.
+    spoiled_in_april = "/reports/spoiled-loads?from=2026-04-01&to=2026-04-30"
+    expect dairy.manager.get(spoiled_in_april).int_at("loads.size") == 0
+
     dairy.enter_tests([
       SentTest { ..positive("R1", farm, "2026-04-02"), reported_at: "2026-04-03T06:00:00Z" },
     ])
     expect days_stopped_last_year(dairy) == [[], [2], []]
+    spoiled = dairy.manager.get(spoiled_in_april)
+    expect spoiled.int_at("loads.size") == 1 and spoiled.int_at("liters") == 2000
   })
 }
 

@@ -1,0 +1,96 @@
+// Traces the milk that shared a tanker with a held farm's.
+import json { Json }
+import time { Date }
+import server/db { Tx }
+import ./access
+import ./farms
+import ./pickups { Pickup }
+import ./quality/holds { Hold, is_in_a_hold }
+import ./residue_tests
+
+pub data SpoiledLoads is Json { liters: Int, loads: List<SpoiledLoad> }
+
+pub data SpoiledLoad { load: Text?, pickups: List<Pickup>, liters: Int, held_farm_ids: List<Int> }
+pub SpoiledLoad is Json { writes_null = true }
+
+type LoadId = docket(Text) | round(driver_id: Int, day: Date)
+
+fn load_of(pickup: Pickup) -> LoadId {
+  if pickup.load is some(number) { :docket(number) } else { :round(pickup.driver_id, pickup.day) }
+}
+
+type HoldsByFarm = Map<Int, List<Hold>>
+
+pub fn spoiled_by(edit tx: Tx, held: [Pickup]) -> SpoiledLoads {
+  claim if succeeds {
+    any pickups_loaded_with(_, of) returned found { of == held and result.lists_once(found) }
+  }
+
+  found = pickups_loaded_with(edit tx, held)
+
+  // A load may also have held milk from other farms or days than those that were asked about.
+  var by_farm: HoldsByFarm = Map()
+  for farm_id in Set.of(found.map(pickup => pickup.farm_id)) {
+    farm = farms.find(edit tx, farm_id)
+    by_farm[farm_id] = residue_tests.load(edit tx, farm).holds()
+  }
+
+  SpoiledLoads.of(found, by_farm)
+}
+
+// Every pickup that's in the same load as one of these. Each half of the union has its own index.
+fn pickups_loaded_with(edit tx: Tx, held: [Pickup]) -> List<Pickup> {
+  dockets = held.filter_map(pickup => pickup.load)
+  others = held.filter(pickup => pickup.load is none)
+  (driver_ids, days) = (others.map(pickup => pickup.driver_id), others.map(pickup => pickup.day))
+  tx.all<Pickup>("""
+    select * from {access.pickups()} where load in (select unnest({dockets}::text[]))
+    union all
+    select * from {access.pickups()} where load is null
+      and (driver_id, day) in (select * from unnest({driver_ids}::bigint[], {days}::date[]))
+    order by collected_at, id
+    """)
+}
+
+// The loads come in the order of their first pickups.
+fn SpoiledLoads.of(found: [Pickup], by_farm: HoldsByFarm) -> SpoiledLoads {
+  claim result.lists_once(found)
+
+  loads = found.group_by(load_of).map((_, shared) => SpoiledLoad.of(shared, by_farm))
+  SpoiledLoads { liters: loads.sum(load => load.liters), loads }
+}
+
+fn SpoiledLoad.of(shared: [Pickup], by_farm: HoldsByFarm) -> SpoiledLoad {
+  claim result.pickups == shared and result.load == shared[0].load
+  claim result.liters == shared.sum(pickup => pickup.liters)
+
+  var held_farm_ids = shared
+    .filter(pickup => holds.is_held(by_farm[pickup.farm_id], pickup.day))
+    .map(pickup => pickup.farm_id)
+  held_farm_ids.sort()
+  held_farm_ids.dedup()
+
+  liters = shared.sum(pickup => Int(pickup.liters))
+  SpoiledLoad { load: shared[0].load, pickups: shared, liters, held_farm_ids }
+}
+
+spec fn are_one_load(a: Pickup, b: Pickup) -> Bool {
+  a.load == b.load and (a.load is not none or (a.driver_id == b.driver_id and a.day == b.day))
+}
+
+// Each pickup is listed with just those that shared its load, and no liter is counted twice.
+pub spec fn SpoiledLoads.lists_once(self, found: [Pickup]) -> Bool {
+  (every pickup in found {
+    any load in @loads { load.pickups.has(pickup) }
+  })
+    and (every load in @loads { load.is_whole(found) })
+    and @liters == @loads.sum(load => load.liters)
+    and @liters == found.sum(pickup => pickup.liters)
+}
+
+spec fn SpoiledLoad.is_whole(self, found: [Pickup]) -> Bool {
+  @pickups.first() is some(first)
+    and @load == first.load
+    and @pickups == found.filter(pickup => are_one_load(first, pickup))
+    and @liters == @pickups.sum(pickup => pickup.liters)
+}

@@ -1,0 +1,116 @@
+import keys
+import server/scenarios
+import ./scene { Dairy, SentTest, negative, positive, with_dairy }
+
+with scenarios
+with Keys, keys.KeyChecks = scene.test_keys()
+
+const june: Str = "from=2026-06-01&to=2026-06-30"
+const june_10: Str = "from=2026-06-10&to=2026-06-10"
+const nothing_spoiled: Str = `{"liters":0,"loads":[]}`
+
+fn report(dairy: Dairy, query: Str) -> Text {
+  dairy.manager.get("/reports/spoiled-loads?{query}").body
+}
+
+// Returns a line for each load.
+fn outline(dairy: Dairy, query: Str) -> List<Text> {
+  shown = json.decode<SpoiledLoads>(report(dairy, query))
+  expect shown.liters == shown.loads.sum(load => load.liters)
+  shown.loads.map(load => {
+    amounts = load.pickups.map(pickup => "{pickup.liters}").join(" + ")
+    "{load.load else "no docket"}: {amounts} = {load.liters}, held {load.held_farm_ids}"
+  })
+}
+
+// `at` is a day and a time in UTC, such as 10T07:00.
+fn Dairy.collect_in_june(self, farm_id: Int, at: Str, liters: Int, load: Str? = none) {
+  expect @collect(farm_id, "2026-06-{at}:00Z", liters, load).status() == 201
+}
+
+// The farms are numbered 1 to 3, and the second Dairy has another driver.
+fn with_three_farms(steps: fn(Dairy, Dairy)) {
+  with_dairy(dairy => {
+    expect ["A", "B", "C"].map(name => dairy.add_passing_farm(name)) == [1, 2, 3]
+    steps(dairy, Dairy { ..dairy, driver: scene.hire(:driver) })
+  })
+}
+
+test "a docket's load is traced across days and drivers" {
+  with_three_farms((dairy, relief) => {
+    dairy.enter_tests([positive("R1", 1, "2026-06-10")])
+    dairy.collect_in_june(2, "09T22:30", 3000, "D1")
+    dairy.collect_in_june(1, "09T23:30", 2000, "D1")
+    relief.collect_in_june(3, "10T01:00", 4000, "D1")
+    dairy.collect_in_june(3, "10T09:00", 5000, "D2")
+
+    expect outline(dairy, june_10) == ["D1: 3000 + 2000 + 4000 = 9000, held [1]"]
+    expect report(dairy, "{june_10}&farm_id=1") == report(dairy, june_10)
+    expect report(dairy, "{june_10}&farm_id=2") == nothing_spoiled
+    expect report(dairy, "from=2026-06-09&to=2026-06-09") == nothing_spoiled
+  })
+}
+
+test "pickups with no docket are one load for each driver and day, unless they're canceled" {
+  with_three_farms((dairy, relief) => {
+    dairy.enter_tests([positive("R1", 1, "2026-06-10"), positive("R2", 2, "2026-06-10")])
+    first = dairy.collect(1, "2026-06-10T07:00:00Z", 2000).int_at("id")
+    dairy.collect_in_june(2, "10T07:00", 3000)
+    dairy.collect_in_june(3, "10T07:00", 4000)
+    dairy.collect_in_june(3, "10T09:00", 500, "D3")
+    relief.collect_in_june(3, "10T11:00", 1000)
+    dairy.collect_in_june(3, "10T23:00", 700)  // It's June 11 in Ireland.
+    expect outline(dairy, june) == ["no docket: 2000 + 3000 + 4000 = 9000, held [1, 2]"]
+    expect report(dairy, june).starts_with(`{"liters":9000,"loads":[{"load":null,`)
+
+    expect dairy.manager.delete("/pickups/{first}").status() == 204
+    expect dairy.collect(1, "2026-06-10T07:00:00Z", 2000).status() == 409
+    expect dairy.collect(1, "2026-06-10T07:00:00Z", 2000, "D3").status() == 409
+    expect dairy.collect(2, "2026-06-10T07:00:00Z", 3000, "D3").status() == 409
+    expect outline(dairy, june) == ["no docket: 3000 + 4000 = 7000, held [2]"]
+  })
+}
+
+test "a load names each farm that was held on its own pickup's day, whatever was asked for" {
+  with_three_farms((dairy, _) => {
+    dairy.enter_tests([
+      positive("R1", 1, "2026-06-10"),
+      positive("R2", 2, "2026-06-10"),
+      positive("R3", 3, "2026-06-08"),
+      negative("R4", 3, "2026-06-10"),
+    ])
+
+    for (farm, day) in [(2, "09"), (3, "09"), (1, "10"), (1, "11")] {
+      dairy.collect_in_june(farm, "{day}T07:00", farm, "D1")
+    }
+
+    expect outline(dairy, "{june_10}&farm_id=1") == ["D1: 2 + 3 + 1 + 1 = 7, held [1, 3]"]
+  })
+}
+
+test "loads are in the order of their first pickups, until their positive is withdrawn" {
+  with_three_farms((dairy, _) => {
+    dairy.collect_in_june(1, "10T07:00", 1)
+    dairy.collect_in_june(1, "10T08:00", 2, "A")
+    dairy.collect_in_june(1, "10T09:00", 3, "B")
+    dairy.collect_in_june(3, "09T07:00", 30, "B")
+    dairy.collect_in_june(2, "09T07:00", 20, "A")
+
+    late = SentTest { ..positive("R1", 1, "2026-06-10"), reported_at: none }
+    dairy.enter_tests([late])
+    expect outline(dairy, june_10)
+      == ["B: 30 + 3 = 33, held [1]", "A: 20 + 2 = 22, held [1]", "no docket: 1 = 1, held [1]"]
+
+    dairy.enter_tests([SentTest { ..late, revision: 2, is_withdrawn: true }])
+    expect report(dairy, june) == nothing_spoiled
+  })
+}
+
+test "a mistaken question isn't told that nothing was spoiled" {
+  with_dairy(dairy => {
+    statuses = ["from=2026-06-02&to=2026-06-01", "from=2026-06-01", "{june}&farm_id=99"].map(
+      query => dairy.manager.get("/reports/spoiled-loads?{query}").status()
+    )
+    expect statuses == [400, 400, 404]
+  })
+}
