@@ -6,12 +6,13 @@ import keys
 import time { Date }
 import server/scenarios { move_clock }
 import ./quality/history { Period }
+import ./quality/holds { Hold }
 import ./quality/policy { Day, Policy, Sample }
 import ./quality/replay
 import ./quality/standing { Standing, Status }
 import ./quality/totals { Totals }
 import ./quality/visits { Stop }
-import ./scene { Dairy, result_body, scene_policy, with_dairy }
+import ./scene { Dairy, SentTest, result_body, scene_policy, with_dairy }
 
 with scenarios
 with Keys, keys.KeyChecks = scene.test_keys()
@@ -37,11 +38,13 @@ table Farm | id: Int | joined: Int {
 type DaysAgo = Int where 0 <= it <= 6
 type Few = Int where 0 <= it <= 3
 type Arrival = just_after_midnight(DaysAgo) | just_before_midnight(DaysAgo) | now
+type Docket = first | second
 
 type Action =
   | sample(farm: Farm, ago: DaysAgo, passes: Bool, delay: Few?)
   | correct(which: Few, revision: Few, farm: Farm, ago: DaysAgo, passes: Bool?, delay: Few?)
-  | collect(farm: Farm, arrival: Arrival)
+  | screen(which: Few, revision: Few, farm: Farm, ago: DaysAgo, is_positive: Bool?, delay: Few?)
+  | collect(farm: Farm, arrival: Arrival, docket: Docket?)
   | cancel(which: Few)
   | resend(which: Few)
   | set_dry(farm: Farm, ago: DaysAgo, more_days: Few?)
@@ -51,17 +54,38 @@ type Action =
   | next_day
 
 // Each is long, so that its records overlap.
-type Actions = List<Action> where 30 <= it.size <= 40
+type Actions = List<Action> where 35 <= it.size <= 45
 
 // ## The model
 
 // A result with no `cells` withdraws its sample.
 data Result { sample: Int, revision: Int, farm: Farm, day: Int, cells: Int?, reported_at: Moment }
-data Collection { id: Int, farm: Farm, day: Int, at: Moment, liters: Int, known: Standing }
+
+// A residue test with no `is_positive` is a withdrawal too.
+data Screening {
+  sample: Int,
+  revision: Int,
+  farm: Farm,
+  day: Int,
+  is_positive: Bool?,
+  reported_at: Moment,
+}
+
+data Collection {
+  id: Int,
+  farm: Farm,
+  day: Int,
+  at: Moment,
+  liters: Int,
+  docket: Text?,
+  known: Standing,
+  was_held: Bool,
+}
 
 data Model {
   today: Int = 8,
   results: List<Result> = [],
+  screenings: List<Screening> = [],
   pickups: List<Collection> = [],
   canceled: List<Collection> = [],
   dry_until: Map<(Farm, Int), Int?> = Map(),  // By each period's farm and first day.
@@ -97,6 +121,25 @@ fn Model.standing(self, farm: Farm, day: Int) -> Standing? {
   @status(farm, day, known_at: Clock.now())?.standing
 }
 
+fn Model.is_held(self, farm: Farm, day: Int, known_at: Moment) -> Bool {
+  known = @screenings.filter(entry => entry.reported_at <= known_at)
+  var is_held = false
+  for each_day in farm.joined..=day {
+    findings = known
+      .filter(entry => entry.farm == farm and entry.day == each_day)
+      .filter(a => not known.any(b => b.sample == a.sample and b.revision > a.revision))
+      .filter_map(entry => entry.is_positive)
+    if not findings.is_empty() { is_held = findings.has(true) }
+  }
+
+  is_held
+}
+
+fn Model.is_stopped(self, pickup: Collection, known_at: Moment) -> Bool {
+  @status(pickup.farm, pickup.day, known_at)?.standing == :suspended
+    or @is_held(pickup.farm, pickup.day, known_at)
+}
+
 // ## Taking each action on both
 
 fn Model.enter(edit self, dairy: Dairy, entry: Result, says_when: Bool) {
@@ -117,8 +160,34 @@ fn Model.enter(edit self, dairy: Dairy, entry: Result, says_when: Bool) {
   @results.push(entry)
 }
 
-fn Model.collect(edit self, dairy: Dairy, farm: Farm, day: Int, at: Moment, liters: Int) {
-  reply = dairy.collect(farm.id, time.format(at), liters)
+fn Model.screen(edit self, dairy: Dairy, entry: Screening, says_when: Bool) {
+  Screening { sample, revision, farm, day, is_positive, .. } = entry
+  if @screenings.any(other => other.sample == sample and other.revision == revision) { return }
+
+  sent = SentTest {
+    reference: "S{sample}",
+    revision,
+    farm_id: farm.id,
+    sampled_on: "{date(day)}",
+    is_positive: is_positive else true,
+    is_withdrawn: is_positive is none,
+    reported_at: if says_when { time.format(entry.reported_at) } else { none },
+  }
+
+  dairy.enter_tests([sent])
+  @screenings.push(entry)
+}
+
+fn Model.collect(
+  edit self,
+  dairy: Dairy,
+  farm: Farm,
+  day: Int,
+  at: Moment,
+  liters: Int,
+  docket: Text?,
+) {
+  reply = dairy.collect(farm.id, time.format(at), liters, docket)
   if at > Clock.now() {
     expect reply.status() == 400
   } else if @pickups.any(other => other.farm == farm and other.at == at) {
@@ -126,7 +195,10 @@ fn Model.collect(edit self, dairy: Dairy, farm: Farm, day: Int, at: Moment, lite
   } else {
     known = @status(farm, day, known_at: at)?.standing else panic("the farm had joined")
     expect reply.text_at("standing_at_the_time") == known.name
-    @pickups.push(Collection { id: reply.int_at("id"), farm, day, at, liters, known })
+    was_held = @is_held(farm, day, known_at: at)
+    expect reply.json_at("held_at_the_time") == "{was_held}"
+    id = reply.int_at("id")
+    @pickups.push(Collection { id, farm, day, at, liters, docket, known, was_held })
   }
 }
 
@@ -185,14 +257,33 @@ fn Model.act(edit self, dairy: Dairy, step: Int, action: Action) {
       },
       says_when: delay is not none,
     )
-    :collect(farm, arrival) => {
+    :screen(which, revision, farm, ago, is_positive, delay) => @screen(
+      dairy,
+      Screening {
+        sample: which,
+        revision: revision + 1,
+        farm,
+        day: @today - ago,
+        is_positive,
+        reported_at: @time_of_report(ago, delay),
+      },
+      says_when: delay is not none,
+    )
+    :collect(farm, arrival, docket) => {
       (day, at) = match arrival {
         :just_after_midnight(ago) => (@today - ago, irish(@today - ago, "00:30"))
         :just_before_midnight(ago) => (@today - ago, irish(@today - ago, "23:30"))
         :now => (@today, Moment.from_seconds(Clock.now().seconds()))
       }
 
-      @collect(dairy, farm, day, at, liters: 100 + step)
+      @collect(
+        dairy,
+        farm,
+        day,
+        at,
+        liters: 100 + step,
+        docket: docket.map(which => "D{Int(which)}"),
+      )
     }
     :cancel(which) => if which < @pickups.size {
       pickup = @pickups.remove(which)
@@ -201,7 +292,7 @@ fn Model.act(edit self, dairy: Dairy, step: Int, action: Action) {
     }
     // This never changes what counts.
     :resend(which) => if (@canceled + @pickups).get(which) is some(pickup) {
-      reply = dairy.collect(pickup.farm.id, time.format(pickup.at), pickup.liters)
+      reply = dairy.collect(pickup.farm.id, time.format(pickup.at), pickup.liters, pickup.docket)
       expect reply.status() == if @canceled.has(pickup) { 409 } else { 201 }
     }
     :set_dry(farm, ago, more_days) => {
@@ -237,7 +328,7 @@ fn Model.act(edit self, dairy: Dairy, step: Int, action: Action) {
 
 // ## Comparing what they show
 
-data History is Json { today: Status, periods: List<Period> }
+data History is Json { today: Status, periods: List<Period>, holds: List<Hold> }
 
 fn Model.expect_history(self, dairy: Dairy, farm: Farm) {
   shown = json.decode<History>(dairy.manager.get("/farms/{farm.id}/history").body)
@@ -246,6 +337,8 @@ fn Model.expect_history(self, dairy: Dairy, farm: Farm) {
     covering = shown.periods.filter(period => period.first_day <= date(day) <= period.last_day)
     expect covering.size == if farm.joined <= day <= @today { 1 } else { 0 }
     expect covering.all(period => period.standing == @standing(farm, day))
+    expect shown.holds.count(hold => hold.first_day <= date(day) <= (hold.last_day else date(day)))
+      == if @is_held(farm, day, known_at: Clock.now()) { 1 } else { 0 }
   }
 }
 
@@ -258,7 +351,12 @@ fn Model.expect_list(self, dairy: Dairy, day: Int) {
   shown = json.decode<CollectionList>(body)
   (visit, skip) = (shown.visit.map(stop => stop.farm_id), shown.skip.map(stop => stop.farm_id))
   for farm in Farm.all {
-    is_due = @standing(farm, day) is some(:good | :warning) and not @is_dry(farm, day)
+    is_held = @is_held(farm, day, known_at: Clock.now())
+    stop = (shown.visit + shown.skip).filter(each => each.farm_id == farm.id)[0]
+    expect stop.standing == @standing(farm, day) and stop.is_held == is_held
+
+    is_due =
+      @standing(farm, day) is some(:good | :warning) and not @is_dry(farm, day) and not is_held
     expect visit.has(farm.id) == is_due and skip.has(farm.id) == not is_due
   }
 }
@@ -296,17 +394,52 @@ fn Model.expect_reports(self, dairy: Dairy, from: Int, to: Int, only: Farm? = no
   }
 
   shown = json.decode<StoppedPickups>(dairy.manager.get("/reports/stopped-pickups?{query}").body)
-  stopped = pickups.filter(each => @standing(each.farm, each.day) == :suspended)
+  stopped = pickups.filter(each => @is_stopped(each, known_at: Clock.now()))
 
-  // A pickup is found late if the results that came after it are what suspended its farm.
-  late =
-    stopped.filter(each => @status(each.farm, each.day, known_at: each.at)?.standing != :suspended)
+  // A pickup is found late if the results and tests that came after it are what stop it.
+  late = stopped.filter(each => not @is_stopped(each, known_at: each.at))
   rest = stopped.filter(each => not late.has(each))
   expect shown.found_late.map(each => each.id) == late.map(each => each.id)
   expect shown.already_suspended.map(each => each.id)
-    == rest.filter(each => each.known == :suspended).map(each => each.id)
+    == rest.filter(each => each.known == :suspended or each.was_held).map(each => each.id)
   expect shown.found_otherwise.map(each => each.id)
-    == rest.filter(each => each.known != :suspended).map(each => each.id)
+    == rest.filter(each => each.known != :suspended and not each.was_held).map(each => each.id)
+
+  @expect_spoiled_loads(dairy, query, covered: pickups)
+}
+
+data SpoiledLoad is Json {
+  load: Text?,
+  pickups: List<Numbered>,
+  liters: Int,
+  held_farm_ids: List<Int>,
+}
+
+data SpoiledLoads is Json { liters: Int, loads: List<SpoiledLoad> }
+
+// There's one driver, so a day's pickups with no docket are one load.
+fn Model.expect_spoiled_loads(self, dairy: Dairy, query: Str, covered: [Collection]) {
+  in_order = @pickups.sorted_by(each => (each.at, each.id))
+  var loads = List<SpoiledLoad>()
+  for first in in_order {
+    shared = in_order.filter(
+      each => each.docket == first.docket and (each.docket is not none or each.day == first.day)
+    )
+    held = shared.filter(each => @is_held(each.farm, each.day, known_at: Clock.now()))
+    if shared[0] != first or not held.any(each => covered.has(each)) { continue }
+
+    loads.push(SpoiledLoad {
+      load: first.docket,
+      pickups: shared.map(each => Numbered { id: each.id }),
+      liters: shared.sum(each => each.liters),
+      held_farm_ids: Farm.all
+        .filter(farm => held.any(each => each.farm == farm))
+        .map(farm => farm.id),
+    })
+  }
+
+  shown = json.decode<SpoiledLoads>(dairy.manager.get("/reports/spoiled-loads?{query}").body)
+  expect shown == SpoiledLoads { liters: loads.sum(load => load.liters), loads }
 }
 
 test "the server agrees with a plain model of the dairy" (actions: Actions) {
