@@ -13,6 +13,7 @@ import ./farms
 import ./histories
 import ./inputs { DairyDate, Paging, Reference }
 import ./irish_time
+import ./quality/history { DayAsOf }
 import ./quality/standing { Standing }
 import ./residue_tests
 
@@ -67,7 +68,8 @@ fn record_pickup(driver: Driver, edit tx: Tx, new: NewPickup) -> Created<Pickup>
 
   known = histories.load_records(edit tx, farm).with_results_by(collected_at)
   status = known.status_on(day) else panic("the farm had joined")
-  was_held = residue_tests.load(edit tx, farm).was_held(day, collected_at)
+  as_of = DayAsOf { date: day, moment: collected_at }
+  was_held = residue_tests.load(edit tx, farm).held_as_of([as_of])[0]
   added = tx.execute_one<Pickup>("""
     insert into {access.pickups_to_record(driver)}
       (farm_id, collected_at, day, liters, driver_id, load, standing_at_the_time, held_at_the_time)

@@ -258,10 +258,9 @@ fn StoppedPickups.add(edit self, farm: ScreenedFarm) {
 
   // `standing_at_the_time` can't tell if a result was late, since policies and dry periods may have
   // changed too. So judge each pickup again, with just the late results and tests taken away.
-  without_late = farm.judged.records.standings_as_of(stopped.map(pickup => DayAsOf {
-    date: pickup.day,
-    moment: pickup.collected_at,
-  }))
+  days = stopped.map(pickup => DayAsOf { date: pickup.day, moment: pickup.collected_at })
+  without_late = farm.judged.records.standings_as_of(days)
+  held_without_late = farm.residues.held_as_of(days)
 
   for at, pickup in stopped {
     invariant @found_late
@@ -272,8 +271,7 @@ fn StoppedPickups.add(edit self, farm: ScreenedFarm) {
     invariant @found_otherwise
       == old @found_otherwise + stopped[..at].filter(each => farm.finding(each) == :found_otherwise)
 
-    if without_late[at] != :suspended
-        and not farm.residues.was_held(pickup.day, pickup.collected_at) {
+    if without_late[at] != :suspended and not held_without_late[at] {
       @found_late.push(pickup)
     } else if pickup.standing_at_the_time == :suspended or pickup.held_at_the_time {
       @already_suspended.push(pickup)

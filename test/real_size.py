@@ -42,7 +42,8 @@ def conflict(token, method, path, body):
 
 def load(statements):
     """Adds rows without the database's rules, which would add half to this script's time."""
-    triggers = "alter table lab_result {0} trigger user; alter table pickup {0} trigger user"
+    tables = ["lab_result", "residue_test", "pickup"]
+    triggers = "; ".join(f"alter table {table} {{0}} trigger user" for table in tables)
     script = "; ".join([triggers.format("disable"), statements, "commit", triggers.format("enable")])
     subprocess.run(["psql", "-q", os.environ["DATABASE_URL"], "-c", f"begin; {script}"], check=True)
 
@@ -103,6 +104,25 @@ def whole_dairy(manager, driver):
     assert sum(len(route["skip"]) for route in lists) == FARMS
 
 
+def whole_dairy_tested(manager, driver):
+    """A residue test of every farm each week of 2025, in which only farm 1 is ever positive.
+
+    One driver made all of the pickups, with no dockets, so that spoils every one of them.
+    """
+    load("""
+        insert into residue_test
+            (reference, revision, farm_id, sampled_on, is_positive, is_withdrawn, entered_by)
+          select id || '/' || week, 1, id, date '2025-01-01' + 7 * week, id = 1, false, 1
+          from generate_series(0, 51) week, farm order by week;
+        analyze residue_test""")
+    lists = timed(driver, "GET", "/collection-lists/2025-12-31")
+    assert [stop["farm_id"] for route in lists for stop in route["skip"] if stop["is_held"]] == [1]
+
+    spoiled = timed(manager, "GET", "/reports/spoiled-loads?from=2000-01-01&to=2099-12-31")
+    assert spoiled["liters"] == FARMS * 183 * 2000
+    assert [len(each["pickups"]) for each in spoiled["loads"]] == [FARMS] * 183
+
+
 def longest_history(manager, driver):
     """A sample every day for 26 years, under the widest windows that a policy may have."""
     call(manager, "PUT", "/policies/2000-01-01", POLICY)
@@ -150,14 +170,44 @@ def most_results(laboratory, farm):
     assert len(timed(laboratory, "GET", f"/farms/{farm}/results?limit=500")["items"]) == 500
 
 
+def most_residue_tests(manager, driver, laboratory, farm):
+    """A test every day for 26 years. Every other one is positive, and half of those are late."""
+    load(f"""
+        insert into residue_test
+            (reference, revision, farm_id, sampled_on, is_positive, is_withdrawn, entered_by,
+             reported_at)
+          select 'OLD/' || n, 1, {farm}, date '2000-01-01' + n, n % 2 = 0, false, 1,
+            date '2000-01-01' + n + (6 + n % 4) * interval '1 hour'
+          from generate_series(0, 9495) n;
+        update pickup set load = 'D' || id where farm_id = {farm}""")
+    test = dict(reference="NEW", farm_id=farm, sampled_on="2025-12-31", is_positive=False)
+    timed(laboratory, "POST", "/residue-tests", test)
+    assert len(timed(laboratory, "GET", f"/farms/{farm}/residue-tests?limit=500")["items"]) == 500
+    assert len(timed(manager, "GET", f"/farms/{farm}/history")["holds"]) == 4748
+
+    scope = f"from=2000-01-01&to=2025-12-31&farm_id={farm}"
+    assert len(timed(manager, "GET", f"/reports/spoiled-loads?{scope}")["loads"]) == 4748
+    pickup = dict(farm_id=farm, collected_at="2025-12-29T19:00:00Z", liters=1, load="D" * 100)
+    assert timed(driver, "POST", "/pickups", pickup)["held_at_the_time"]
+
+    # With no suspension, each pickup's list depends on the tests that had been reported by then.
+    call(manager, "PUT", "/policies/2000-01-01", dict(POLICY, warning_days=10_000))
+    stopped = timed(manager, "GET", f"/reports/stopped-pickups?{scope}")
+    sizes = {name: len(pickups) for name, pickups in stopped.items()}
+    assert sizes == dict(found_late=2374, already_suspended=1, found_otherwise=2374)
+
+
 server = subprocess.Popen([os.environ["PROGRAM"]], env={**os.environ, "ADMIN_TOKEN": ADMIN})
 try:
     wait_for_server()
     staff = hire("manager"), hire("driver")
+    laboratory = hire("laboratory")
     whole_dairy(*staff)
+    whole_dairy_tested(*staff)
     oldest = longest_history(*staff)
     most_pickups(*staff, oldest)
-    most_results(hire("laboratory"), oldest)
+    most_results(laboratory, oldest)
+    most_residue_tests(*staff, laboratory, oldest)
 finally:
     server.terminate()
     server.wait()

@@ -3,6 +3,7 @@ import json { Json }
 import sql { Row }
 import time { Date }
 import ./corrections { Revised }
+import ./history { DayAsOf }
 import ./policy { Positive }
 
 pub data ResidueTest is Json, Row {
@@ -50,14 +51,6 @@ pub fn ResidueRecords.holds(self) -> List<Hold> {
   holds_from(counted.filter(entry => entry.sampled_on >= @joined_on))
 }
 
-// Leaves out the tests that were reported after this moment.
-pub fn ResidueRecords.was_held(self, date: Date, moment: Moment) -> Bool {
-  claim result == @is_held_as_of(date, moment)
-
-  in_time = @reports.filter(report => report.reported_at <= moment)
-  is_held(ResidueRecords { ..self, reports: in_time }.holds(), date)
-}
-
 fn holds_from(tests: [ResidueTest]) -> List<Hold> {
   positive_days = Set.of(tests.filter(entry => entry.is_positive).map(entry => entry.sampled_on))
   deciding = tests.filter(entry => entry.is_positive or not positive_days.has(entry.sampled_on))
@@ -76,6 +69,36 @@ fn holds_from(tests: [ResidueTest]) -> List<Hold> {
 
 fn day_before(date: Date) -> Date {
   date.plus_days(-1) else panic("the hold began on an earlier day")
+}
+
+// A farm is held just if its latest day with a test had a positive. Looking for that test is far
+// quicker than deriving all of the holds again for each pickup.
+pub fn ResidueRecords.held_as_of(self, days: [DayAsOf]) -> List<Bool> {
+  claim result == days.map(day => @is_held_as_of(day.date, day.moment))
+
+  revisions = @reports.group_by(report => report.result.reference)
+  in_order = @reports
+    .filter(report => @could_count(report.result))
+    .sorted_by(report => (report.result.sampled_on, report.result.is_positive))
+  days.map(day => {
+    latest = in_order.last_where(report => report.was_known(day, revisions))
+    latest is some(report) and report.result.is_positive
+  })
+}
+
+fn ResidueRecords.could_count(self, entry: ResidueTest) -> Bool {
+  entry.farm_id == @farm_id and not entry.is_withdrawn and entry.sampled_on >= @joined_on
+}
+
+type ByReference = Map<Text, List<ResidueReport>>
+
+// It had been taken and reported, and no correction of it had been.
+fn ResidueReport.was_known(self, day: DayAsOf, revisions: ByReference) -> Bool {
+  @result.sampled_on <= day.date
+    and @reported_at <= day.moment
+    and not revisions[@result.reference].any(
+      other => other.result.revision > @result.revision and other.reported_at <= day.moment
+    )
 }
 
 // ## What the tests mean

@@ -62,3 +62,14 @@ test "tests in any order give the holds that a walk through the days does" (
   rng.shuffle(edit records.reports)
   expect records.holds() == holds_day_by_day(revisions)
 }
+
+test "a farm was held just if the tests that had been reported give a hold" (revisions: Revisions) {
+  for now in 0..=9 {
+    var known = copy revisions
+    known.retain((_, sent) => sent.reported <= now)
+    holds = holds_day_by_day(known)
+    days =
+      march(1).through(march(10)).map(date => DayAsOf { date, moment: Moment.from_seconds(now) })
+    expect records_of(revisions).held_as_of(days) == days.map(day => is_held(holds, day.date))
+  }
+}
