@@ -64,7 +64,15 @@ fn collection_list(edit tx: Tx, route: TankerRoute, day: Date) -> CollectionList
     every stop in result.visit + result.skip { is_from_records(stop, day) }
   }
 
-  (visit, skip) = visits.divide(route.farm_ids.map(farm_id => stop_at(edit tx, farm_id, day)))
+  claim if succeeds {
+    every stop in result.visit + result.skip { is_from_tests(stop, day) }
+  }
+
+  stops = route.farm_ids.map(farm_id => stop_at(edit tx, farm_id, day))
+  prove every stop in stops { is_from_records(stop, day) }
+  prove every stop in stops { is_from_tests(stop, day) }
+  (visit, skip) = visits.divide(stops)
+  prove every stop in visit + skip { stops.has(stop) }
   CollectionList { route_id: route.id.value, name: route.name, visit, skip }
 }
 
@@ -80,7 +88,7 @@ fn stop_at(edit tx: Tx, farm_id: Int, day: Date) -> Stop {
       )
   }
 
-  claim if succeeds { is_from_records(result, day) }
+  claim if succeeds { is_from_records(result, day) and is_from_tests(result, day) }
 
   farm = farms.find(edit tx, farm_id)
   records = histories.load_records(edit tx, farm)
@@ -117,11 +125,16 @@ spec fn is_from_records(stop: Stop, day: Date) -> Bool {
       id == stop.farm_id
         and loaded == farm
         and stop.is_dry == records.is_declared_dry(day)
-        and (any residue_tests.load(_, tested) returned residues {
-          tested == farm and stop.is_held == residues.is_held_on(day)
-        })
         and (stop.standing is none) == (day < records.joined_on)
         and (if stop.standing is some(standing) { standing == records.standing_on(day) })
+    }
+  }
+}
+
+spec fn is_from_tests(stop: Stop, day: Date) -> Bool {
+  any farms.find(_, id) returned farm {
+    any residue_tests.load(_, tested) returned residues {
+      id == stop.farm_id and tested == farm and stop.is_held == residues.is_held_on(day)
     }
   }
 }

@@ -5,7 +5,7 @@ import server/db { Tx }
 import ./access
 import ./farms
 import ./pickups { Pickup }
-import ./quality/holds { Hold, is_in_a_hold }
+import ./quality/holds { Hold }
 import ./residue_tests
 
 pub data SpoiledLoads is Json { liters: Int, loads: List<SpoiledLoad> }
@@ -56,7 +56,21 @@ fn pickups_loaded_with(edit tx: Tx, held: [Pickup]) -> List<Pickup> {
 fn SpoiledLoads.of(found: [Pickup], by_farm: HoldsByFarm) -> SpoiledLoads {
   claim result.lists_once(found)
 
-  loads = found.group_by(load_of).map((_, shared) => SpoiledLoad.of(shared, by_farm))
+  groups = found.group_by(load_of)
+  prove every _, shared in groups { is_whole_load(shared, found) }
+
+  prove every entry in groups.entry_list() { is_whole_load(entry.value, found) }
+  loads = groups.map((_, shared) => SpoiledLoad.of(shared, by_farm))
+  prove every load in loads { is_whole_load(load.pickups, found) }
+  proof sum_by_groups(found, load_of, groups, pickup => pickup.liters)
+  prove every i in 0..loads.size {
+    loads[i].pickups == groups.entry_list()[i].value
+      and loads[i].liters == groups.entry_list()[i].value.sum(pickup => pickup.liters)
+  }
+
+  prove loads.sum(load => load.liters)
+    == groups.entry_list().sum(entry => entry.value.sum(pickup => pickup.liters))
+  prove every load in loads { load.is_whole(found) }
   SpoiledLoads { liters: loads.sum(load => load.liters), loads }
 }
 
@@ -89,8 +103,12 @@ pub spec fn SpoiledLoads.lists_once(self, found: [Pickup]) -> Bool {
 }
 
 spec fn SpoiledLoad.is_whole(self, found: [Pickup]) -> Bool {
-  @pickups.first() is some(first)
-    and @load == first.load
-    and @pickups == found.filter(pickup => are_one_load(first, pickup))
+  is_whole_load(@pickups, found)
+    and @load == @pickups.first()?.load
     and @liters == @pickups.sum(pickup => pickup.liters)
+}
+
+spec fn is_whole_load(shared: [Pickup], found: [Pickup]) -> Bool {
+  opaque
+  shared.size > 0 and shared == found.filter(pickup => are_one_load(shared[0], pickup))
 }

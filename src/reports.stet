@@ -2,6 +2,7 @@
 import error
 import json { Json }
 import sql
+import time { Date }
 import server/db { Tx }
 import server/http
 import server/verbs { Verbs }
@@ -174,6 +175,13 @@ fn report_liters(edit tx: Tx, scope: Scope) -> LitersReport {
   }
 
   proof loads_add_up(all_judged())
+  prove all_loads.filter(load => load.standing == :suspended).sum(load => load.liters)
+    == liters_under(:suspended, all_judged())
+  prove all_loads.filter(load => load.standing == :warning).sum(load => load.liters)
+    == liters_under(:warning, all_judged())
+  prove all_loads.filter(load => load.standing == :good).sum(load => load.liters)
+    == liters_under(:good, all_judged())
+  prove all_loads.sum(load => load.liters) == all_judged().sum(each => each.pickup.liters)
   LitersReport { liters: Totals.of(all_loads), farms: by_farm }
 }
 
@@ -310,13 +318,49 @@ spec fn all_stopped(finding: Finding) -> [Pickup] {
 }
 
 fn held_pickups(edit tx: Tx, farm: Farm, scope: Scope) -> List<Pickup> {
+  claim if succeeds {
+    last residue_tests.load(_, tested) returned residues
+      and tested == farm
+      and if last load_pickups(_, of, asked) returned found {
+        of == farm
+          and asked == scope
+          and result == found.filter(pickup => residues.is_held_on(pickup.day))
+      } else {
+        result.size == 0 and every date: Date { not residues.is_held_on(date) }
+      }
+  }
+
   farm_holds = residue_tests.load(edit tx, farm).holds()
   if farm_holds.is_empty() { return [] }
   load_pickups(edit tx, farm, scope).filter(pickup => holds.is_held(farm_holds, pickup.day))
 }
 
 fn report_spoiled_loads(edit tx: Tx, scope: Scope) -> SpoiledLoads {
+  // It goes through the farms in turn, and then traces every held pickup that they have.
+  claim before held_pickups(_, farm, asked) {
+    asked == scope
+      and last farms_in(_, of) returned found
+      and of == scope
+      and found.get(held_pickups.calls.size) == farm
+  }
+
+  claim if succeeds {
+    last farms_in returned found and held_pickups.calls.size == found.size
+  }
+
+  claim if succeeds {
+    last spoiled_by(_, traced) returned spoiled
+      and result == spoiled
+      and traced == held_pickups.calls.flat_map(call => call.result else [])
+  }
+
+  var held = List<Pickup>()
   listed = farms_in(edit tx, scope)
-  held = listed.flat_map(farm => held_pickups(edit tx, farm, scope))
+  for farm in listed {
+    invariant held == held_pickups.calls.flat_map(call => call.result else [])
+
+    held.append(held_pickups(edit tx, farm, scope))
+  }
+
   spoiled_by(edit tx, held)
 }

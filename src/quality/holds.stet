@@ -2,7 +2,7 @@
 import json { Json }
 import sql { Row }
 import time { Date }
-import ./corrections { Revised }
+import ./corrections { Revised, has_distinct_revisions }
 import ./history { DayAsOf }
 import ./policy { Positive }
 
@@ -52,19 +52,66 @@ pub fn ResidueRecords.holds(self) -> List<Hold> {
 }
 
 fn holds_from(tests: [ResidueTest]) -> List<Hold> {
+  claim every date: Date { is_in_a_hold(result, date) == is_uncleared(tests, date) }
+
   positive_days = Set.of(tests.filter(entry => entry.is_positive).map(entry => entry.sampled_on))
   deciding = tests.filter(entry => entry.is_positive or not positive_days.has(entry.sampled_on))
+  in_order = deciding.sorted_by(entry => (entry.sampled_on, entry.reference[..]))
+  prove every entry in tests {
+    if entry.is_positive or is_clear(entry, tests) { in_order.has(entry) }
+  }
+
+  prove every entry in in_order {
+    tests.has(entry) and (entry.is_positive or is_clear(entry, tests))
+  }
+
+  prove every i in 0..in_order.size {
+    every j in 0..i { in_order[j].sampled_on <= in_order[i].sampled_on }
+  }
+
+  prove every entry in tests {
+    any other in in_order { other.sampled_on == entry.sampled_on }
+  }
 
   var holds = List<Hold>()
-  for entry in deciding.sorted_by(each => (each.sampled_on, each.reference[..])) {
-    if edit holds.last() is some(open) and open.last_day is none {
-      if not entry.is_positive { open.last_day = day_before(entry.sampled_on) }
-    } else if entry.is_positive {
-      holds.push(Hold { first_day: entry.sampled_on, last_day: none, reference: entry.reference })
+  for at, entry in in_order {
+    // The holds are right up to the day of the next test.
+    invariant every date: Date {
+      if at == in_order.size or date < in_order[at].sampled_on {
+        is_in_a_hold(holds, date) == is_uncleared(tests, date)
+      }
+    }
+
+    invariant if at < in_order.size { are_settled_by(holds, in_order[at].sampled_on) }
+
+    apply(entry, edit holds)
+    prove every date: Date {
+      if entry.sampled_on <= date
+          and (at + 1 == in_order.size or date < in_order[at + 1].sampled_on) {
+        is_uncleared(tests, date) == entry.is_positive
+      }
+    } by {
+      latest_test_decides(tests, entry, date)
     }
   }
 
   holds
+}
+
+// Starts or ends a hold, if the test calls for that.
+fn apply(entry: ResidueTest, edit holds: List<Hold>) {
+  proved require are_settled_by(holds, entry.sampled_on)
+  claim are_settled_by(holds, entry.sampled_on)
+  claim every date: Date {
+    is_in_a_hold(holds, date)
+      == if date < entry.sampled_on { is_in_a_hold(old holds, date) } else { entry.is_positive }
+  }
+
+  if edit holds.last() is some(open) and open.last_day is none {
+    if not entry.is_positive { open.last_day = day_before(entry.sampled_on) }
+  } else if entry.is_positive {
+    holds.push(Hold { first_day: entry.sampled_on, last_day: none, reference: entry.reference })
+  }
 }
 
 fn day_before(date: Date) -> Date {
@@ -80,25 +127,110 @@ pub fn ResidueRecords.held_as_of(self, days: [DayAsOf]) -> List<Bool> {
   in_order = @reports
     .filter(report => @could_count(report.result))
     .sorted_by(report => (report.result.sampled_on, report.result.is_positive))
-  days.map(day => {
-    latest = in_order.last_where(report => report.was_known(day, revisions))
-    latest is some(report) and report.result.is_positive
-  })
+  days.map(day => @was_held(day, in_order, revisions))
+}
+
+type ByReference = Map<Text, List<ResidueReport>>
+
+fn ResidueRecords.was_held(
+  self,
+  day: DayAsOf,
+  in_order: [ResidueReport],
+  revisions: ByReference,
+) -> Bool {
+  proved require @is_grouped_as(revisions)
+  proved require every report in in_order { @reports.has(report) and @could_count(report.result) }
+  proved require every report in @reports {
+    if @could_count(report.result) { in_order.has(report) }
+  }
+
+  proved require every i in 0..in_order.size {
+    every j in 0..i { is_no_later(in_order[j].result, in_order[i].result) }
+  }
+
+  claim result == @is_held_as_of(day.date, day.moment)
+
+  spec known = ResidueRecords {
+    ..self,
+    reports: @reports.filter(report => report.reported_at <= day.moment),
+  }
+
+  prove every entry in known.counted() {
+    not corrections.is_superseded(entry, known.tests())
+      and any report in in_order { report.result == entry and report.reported_at <= day.moment }
+  }
+
+  prove every report in @reports {
+    if report.reported_at <= day.moment { known.tests().has(report.result) }
+  }
+
+  for at, report in reverse in_order {
+    invariant every i in at..in_order.size {
+      in_order[i].result.sampled_on > day.date
+        or in_order[i].reported_at > day.moment
+        or corrections.is_superseded(in_order[i].result, known.tests())
+    }
+
+    entry = report.result
+    if entry.sampled_on > day.date or report.reported_at > day.moment { continue }
+
+    was_corrected = revisions[entry.reference].any(
+      other => other.result.revision > entry.revision and other.reported_at <= day.moment
+    )
+    prove every other in revisions[entry.reference] {
+      @reports.has(other) and other.result.reference == entry.reference
+    }
+
+    prove was_corrected == corrections.is_superseded(entry, known.tests())
+    if was_corrected { continue }
+
+    prove known.tests().has(entry)
+    prove known.counted().has(entry)
+    proof latest_test_decides(known.counted(), entry, day.date)
+    return entry.is_positive
+  }
+
+  false
 }
 
 fn ResidueRecords.could_count(self, entry: ResidueTest) -> Bool {
   entry.farm_id == @farm_id and not entry.is_withdrawn and entry.sampled_on >= @joined_on
 }
 
-type ByReference = Map<Text, List<ResidueReport>>
+// Nothing in a farm's holds depends on when its tests were reported, or on their order.
+pub proof fn holds_ignore_arrival_order(records: ResidueRecords, reports: List<ResidueReport>) {
+  require is_permutation(records.tests(), reports.map(report => report.result))
+  require has_distinct_revisions(records.tests())
 
-// It had been taken and reported, and no correction of it had been.
-fn ResidueReport.was_known(self, day: DayAsOf, revisions: ByReference) -> Bool {
-  @result.sampled_on <= day.date
-    and @reported_at <= day.moment
-    and not revisions[@result.reference].any(
-      other => other.result.revision > @result.revision and other.reported_at <= day.moment
-    )
+  spec reordered = ResidueRecords { ..records, reports }
+  claim if records.holds() returns a and reordered.holds() returns b { a == b }
+
+  corrections.arrival_order_is_ignored(records.farm_id, records.tests(), reordered.tests())
+}
+
+// No wait is long enough to free a farm, and no retest of the same day's milk does.
+pub proof fn only_a_later_negative_frees_a_farm(
+  records: ResidueRecords,
+  found: ResidueTest,
+  date: Date,
+) {
+  require records.tests().has(found), corrections.counts(found, records.farm_id, records.tests())
+  require found.is_positive, records.joined_on <= found.sampled_on <= date
+  claim records.is_held_on(date) or any entry in records.counted() {
+    not entry.is_positive and found.sampled_on < entry.sampled_on <= date
+  }
+}
+
+// No farm loses its collection over a neighbor's positive, or one that was taken back.
+pub proof fn a_hold_needs_the_farms_own_positive(records: ResidueRecords, date: Date) {
+  require records.is_held_on(date)
+  claim any entry in records.tests() {
+    entry.is_positive
+      and entry.sampled_on <= date
+      and entry.farm_id == records.farm_id
+      and not entry.is_withdrawn
+      and not corrections.is_superseded(entry, records.tests())
+  }
 }
 
 // ## What the tests mean
@@ -136,5 +268,37 @@ pub spec fn is_clear(entry: ResidueTest, tests: [ResidueTest]) -> Bool {
 pub spec fn is_in_a_hold(holds: [Hold], date: Date) -> Bool {
   any hold in holds {
     hold.first_day <= date and (if hold.last_day is some(last) { date <= last })
+  }
+}
+
+// ## The proofs
+
+// No hold starts or ends after this date, and only the last may still go on.
+spec fn are_settled_by(holds: [Hold], date: Date) -> Bool {
+  every at, hold in holds {
+    hold.first_day <= date
+      and if hold.last_day is some(last) { last < date } else { at == holds.size - 1 }
+  }
+}
+
+// By day, with a day's positives after its negatives.
+spec fn is_no_later(a: ResidueTest, b: ResidueTest) -> Bool {
+  a.sampled_on < b.sampled_on
+    or (a.sampled_on == b.sampled_on and (b.is_positive or not a.is_positive))
+}
+
+proof fn latest_test_decides(tests: [ResidueTest], latest: ResidueTest, date: Date) {
+  require tests.has(latest), latest.sampled_on <= date
+  require every entry in tests {
+    if entry.sampled_on <= date { is_no_later(entry, latest) }
+  }
+
+  claim is_uncleared(tests, date) == latest.is_positive
+}
+
+spec fn ResidueRecords.is_grouped_as(self, revisions: ByReference) -> Bool {
+  every report in @reports {
+    revisions.get(report.result.reference)
+      == @reports.filter(other => other.result.reference == report.result.reference)
   }
 }
