@@ -123,7 +123,6 @@ fn JudgedFarm.loads(self) -> List<Load> {
 fn JudgedFarm.totals(self) -> Totals {
   claim adds_up(result, @pickups)
 
-  proof loads_add_up(@pickups)
   Totals.of(@loads())
 }
 

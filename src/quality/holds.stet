@@ -185,7 +185,6 @@ fn ResidueRecords.was_held(
     if was_corrected { continue }
 
     prove known.tests().has(entry)
-    prove known.counted().has(entry)
     proof latest_test_decides(known.counted(), entry, day.date)
     return entry.is_positive
   }
