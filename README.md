@@ -1,6 +1,6 @@
 # Which Farms the Tanker Visits
 
-An HTTP service on Postgres for a dairy. It derives each farm's periods of good standing, warning and suspension from its milk tests, and applies them to each day's tanker routes.
+An HTTP service on Postgres for a dairy. It derives each farm's periods of good standing, warning and suspension from its milk tests, and applies them to each day's tanker routes. It also holds a farm whose milk has antibiotics in it, and traces the loads that it spoiled.
 
 It stores no history, but works each one out again whenever it's needed. So a late result or a correction shows at once in every list and report.
 
@@ -47,6 +47,11 @@ Until a manager sets another, the policy is this. `mean` may also be `arithmetic
      "bacteria_limit": 100000, "bacteria_window_days": 60,
      "warning_days": 30, "recovery_samples": 3, "max_gap_days": 31}
 
+## Holds and loads
+A positive test for antibiotic residues **holds** its farm from the day of the sample, until the first later day with a negative test and no positive one. Neither time nor a dry period ends a hold. It isn't a standing, and changes none: the farm is skipped, and its clocks run on.
+
+Pickups with the same docket are one **load**. Those with none make one for each driver and day, and a canceled pickup is in no load. A load is spoiled if it has a pickup from a farm that's now known to have been held that day.
+
 ## Routes
 Bodies are JSON, and callers send a bearer token. A paged list takes `limit`, and the last page's `next` as `after`.
 
@@ -60,17 +65,19 @@ Bodies are JSON, and callers send a bearer token. A paged list takes `limit`, an
 | manager | `POST /routes`, and `PUT`, `DELETE /routes/:id` | `name`, `weekdays` (1 is Monday), `farm_ids` in driving order |
 | manager | `DELETE /pickups/:id` | Cancels one that was entered wrongly. A wrong cancellation is undone by recording the pickup with a time one second later |
 | laboratory | `POST /results` | `reference`, `farm_id`, `sampled_on`, `cells`, `bacteria`. A correction sends them all again with a higher `revision` (the first is 1), and may set `is_withdrawn`. Either may give `reported_at`, a time like a pickup's `collected_at`. Replies show it beside `received_at`, which is its default |
-| driver | `POST /pickups` | `farm_id`, `collected_at`, `liters`. One with the same farm, time, liters and driver as a canceled one gets 409 |
-| any role | `GET /collection-lists/:day`, `/routes/:id/collection-lists/:day` | The farms to `visit` and to `skip`, on every route or on one |
+| laboratory | `POST /residue-tests` | Like a result, with `is_positive` in place of both counts. Its references are separate |
+| driver | `POST /pickups` | `farm_id`, `collected_at`, `liters`, and perhaps `load`, its docket. Replies add `standing_at_the_time` and `held_at_the_time`. A repeat that changes, adds or drops its docket gets 409. So does one with the same farm, time, liters and driver as a canceled one |
+| any role | `GET /collection-lists/:day`, `/routes/:id/collection-lists/:day` | The farms to `visit` and to `skip`, on every route or on one. Each has its `standing`, `is_dry` and `is_held` |
 | any role | `GET /farms`, `/routes` | Paged |
 | any role | `GET /policies`, `/farms/:id/dry-periods` | |
-| manager, laboratory | `GET /farms/:id/history` | The `periods`, each with its cause, and where the farm stands `today` |
-| manager, laboratory | `GET /farms/:id/results`, `/farms/:id/pickups` | Paged |
+| manager, laboratory | `GET /farms/:id/history` | The `periods`, each with its cause, where the farm stands `today`, and its `holds`. A hold has `first_day`, `last_day` (null while it lasts) and the `reference` of the positive that began it, or the first of them in ASCII order |
+| manager, laboratory | `GET /farms/:id/results`, `/farms/:id/residue-tests`, `/farms/:id/pickups` | Paged |
 | manager, laboratory | `GET /reports/liters?from=&to=` | Liters under each standing, in all and by farm |
-| manager, laboratory | `GET /reports/stopped-pickups?from=&to=` | Pickups during a suspension. Those that a late result would have stopped are `found_late`, going by its `reported_at`. The rest are `already_suspended` if they were recorded under a suspension, and else `found_otherwise`, as after a backdated policy |
+| manager, laboratory | `GET /reports/stopped-pickups?from=&to=` | Pickups during a suspension or a hold. Those that only late results or tests would have stopped are `found_late`, going by `reported_at`. The rest are `already_suspended` if they were recorded under a suspension or a hold, and else `found_otherwise`, as after a backdated policy |
+| manager, laboratory | `GET /reports/spoiled-loads?from=&to=` | The `loads` with a held farm's pickup on those days, in the order of their first pickups, and their total `liters`. Each has its `load`, all of its `pickups` from any farm or day, their `liters`, and `held_farm_ids` |
 | anyone | `GET /healthz` | |
 
-Both reports also take a `farm_id`. With five years of weekly samples, a whole dairy's list or report takes about a second for every thousand farms, and one route's list about 50 ms. The report of stopped pickups takes about a second more for every 6,000 that it lists, since it replays their farms' histories. It gets 500 if one farm takes over 5 s, as one with decades of daily samples can, so then ask for fewer days.
+Each report also takes a `farm_id`. With five years of weekly samples, a whole dairy's list or report takes about a second for every thousand farms, and one route's list about 50 ms. The report of stopped pickups takes about a second more for every 6,000 that it lists, since it replays their farms' histories. It gets 500 if one farm takes over 5 s, as one with decades of daily samples can, so then ask for fewer days.
 
 A server runs four reports or whole-dairy lists at a time, so that they can't hold up other requests. The rest wait, and get 503 after 25 s.
 
@@ -87,20 +94,27 @@ The proofs start from the records that the database returns, whatever those are,
 - While the policy stays the same, a farm that sends no samples for over `max_gap_days` plus `warning_days` is suspended. So is one whose samples are all over the same limit, by the time that those days and that limit's window have gone by.
 - While the policy stays the same, a farm that passes on its first day, never fails a sample and never exceeds the gap is never even warned.
 
+**A farm's holds.** It's proved that:
+- They cover just the days that the rule above gives, going by the highest revision of each test. So a positive holds its farm until a later day has a negative, and no farm is held without a positive of its own that counts.
+- They're the same in any order of arrival, and whenever the tests were reported. That relies on the database's unique key on a reference and a revision.
+
 **Histories, lists and reports.** It's proved that:
 - A day is judged by its own policy, by the dry periods, and by the highest revision of each sample that's dated to it.
 - A history's periods cover each day once, under the same standing that lists and reports use.
 - The periods, their causes and each day's standing are the same in any order of arrival, and whenever the results were reported. That relies on the database's unique key on a reference and a revision.
-- A route's list visits just its farms that have joined, and are neither suspended nor dry. It has each of the route's farms once, with that day's standing.
-- A report goes through each farm that was found, and puts each pickup that was found under its day's standing. The liters add up, in all and for each farm, and the stopped pickups are just those under a suspension.
-- A stopped pickup is `found_late` just if its farm wouldn't be suspended that day without the results that were reported after it.
+- A route's list visits just its farms that have joined, and aren't suspended, held or dry. It has each of the route's farms once, with that day's standing and whether it's held.
+- The reports of liters and of stopped pickups go through each farm that was found, and put each pickup that was found under its day's standing. The liters add up, in all and for each farm, and the stopped pickups are just those under a suspension or a hold.
+- A stopped pickup is `found_late` just if its farm would be neither suspended nor held that day without the results and tests that were reported after it.
+- The report of spoiled loads asks the database for the loads of just the held pickups that were found. Each pickup that comes back is listed with just those that shared its load, and its liters count once. That the database returns the right ones is only tested.
 
-**Checked at run time.** At each write, the database checks that no sample or pickup that counts comes before its farm joined, that none is stored twice, that a canceled pickup isn't stored again, and that the first policy stays. The server checks that policies are in order as it loads them.
+**Checked at run time.** At each write, the database checks that no sample, residue test or pickup that counts comes before its farm joined, that none is stored twice, that a canceled pickup isn't stored again, and that the first policy stays. The server checks that policies are in order as it loads them.
 
 **Only tested.**
-- All of the SQL, and putting what it returns into a farm's records. So finding the right policies, dry periods, results, pickups, farms and routes is only tested, as are a pickup's Irish day and its `standing_at_the_time`. These have examples, and src/model.tests compares the whole server with a plain model.
+- All of the SQL, and putting what it returns into a farm's records. So finding the right policies, dry periods, results, residue tests, pickups, farms and routes is only tested, as are a pickup's Irish day, its `standing_at_the_time` and its `held_at_the_time`. These have examples, and src/model.tests compares the whole server with a plain model.
 - That a dry period can't newly cover a pickup, and what a result's `reported_at` may be and defaults to.
 - That a period shows its first day's cause, that a list keeps its route's order, and the JSON.
-- The roles, that no reply tells a driver a farm's counts, and retries, races and heavy load.
+- That residue tests change no standing. The records that a standing is worked out from don't have them.
+- That a history shows the farm's holds, in order, each in one piece and with the right `reference`. Also a load's `held_farm_ids`, and the order of loads and their pickups.
+- The roles, that no reply tells a driver a farm's counts or residue tests, and retries, races and heavy load.
 
 The rules are in src/quality/, and the routes beside it. NOTES.md has the open questions and the smaller rules.

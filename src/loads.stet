@@ -13,6 +13,7 @@ pub data SpoiledLoads is Json { liters: Int, loads: List<SpoiledLoad> }
 pub data SpoiledLoad { load: Text?, pickups: List<Pickup>, liters: Int, held_farm_ids: List<Int> }
 pub SpoiledLoad is Json { writes_null = true }
 
+// Pickups with no docket make one load for each driver and day.
 type LoadId = docket(Text) | round(driver_id: Int, day: Date)
 
 fn load_of(pickup: Pickup) -> LoadId {

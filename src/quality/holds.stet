@@ -124,6 +124,8 @@ pub fn ResidueRecords.held_as_of(self, days: [DayAsOf]) -> List<Bool> {
   claim result == days.map(day => @is_held_as_of(day.date, day.moment))
 
   revisions = @reports.group_by(report => report.result.reference)
+
+  // A day's positives sort after its negatives, so a search from the end meets them first.
   in_order = @reports
     .filter(report => @could_count(report.result))
     .sorted_by(report => (report.result.sampled_on, report.result.is_positive))
