@@ -3,7 +3,7 @@
 ## Open questions
 SPEC.md is silent on these. Each has the answer that the program gives today.
 
-- **Can a positive test from before a farm joined make a pickup `held_at_the_time`?** No. Such a test is only stored if it has since been corrected or withdrawn, but that may have been reported after the pickup. Like a result from before the farm joined, it's left out of what was known when the tanker called, for `found_late` too.
+- **What does a tanker's retry get once a manager has corrected its pickup?** 201, with the pickup as it now is. A repeat may have the liters and docket that were recorded, or those that any correction left, and never undoes a correction. If the pickup is then canceled, rule 14 refuses every amount that it has had.
 
 ## Rules that must always hold
 1. The tanker is never sent to a farm that is suspended, held or dry.
@@ -23,6 +23,8 @@ SPEC.md is silent on these. Each has the answer that the program gives today.
 15. After a positive residue test that counts, the tanker is never sent to that farm until it tests clear on a later day.
 16. Residue tests give the same holds in any order of arrival, and never change a farm's standing.
 17. A report of spoiled loads that covers a held pickup lists every liter that shared its load, exactly once.
+18. A pickup's correction changes nothing but that pickup's liters and docket, and so no farm's standing or hold.
+19. A report that has a corrected pickup counts it once, with its latest liters and in its latest load.
 
 ## Other rules
 - Days are Irish calendar days, in the years 2000 to 2099.
@@ -45,14 +47,16 @@ SPEC.md is silent on these. Each has the answer that the program gives today.
 - A result or a pickup that's sent again is stored once. One with other values for the same revision, or for the same farm and time, gets 409.
 - A result's repeat may leave out `reported_at`. If it gives one, that has to be the time that replies show, or it gets 409.
 - A `reported_at` gets 400 if it's before the Irish day of its sample, or in the future by any amount. Each revision has its own, and a correction's may be earlier than its original's. It changes no history, collection list or liters.
-- A docket can't be changed, and a canceled pickup gets 409 whatever docket it's sent with. So a wrong docket is mended by canceling the pickup, and recording it with a time one second later.
-- A stored pickup that repeats a canceled one, which only an older build could store, counts until a manager cancels it. Sending it once more gets the 409 of a canceled pickup.
+- A canceled pickup gets 409 whatever docket it's sent with.
+- Any pickup that counts can be corrected, any number of times, even if its farm was suspended, held or dry.
+- A stored pickup that repeats a canceled one, as a correction or an older build can leave it, counts until a manager cancels it. Sending it once more gets the 409 of a canceled pickup.
 - A canceled pickup that's retried within a day under its first `idempotency-key` gets its first reply, and stays canceled.
 - A sample or a pickup can't be from before its farm joined, or from the future. A tanker's clock may be five minutes fast.
 - A farm's joining date can't be moved past a pickup, or past a sample that counts. A revision that's withdrawn or has been corrected doesn't, and may be from before the farm joined.
 - A pickup is 1 to 1,000,000 whole liters, and is recorded even if its farm is suspended, held or dry.
 - A pickup's `standing_at_the_time` is fixed when it's recorded, from the results stored by then whose `reported_at` is no later than `collected_at`. It uses the policies and dry periods as they are when it's recorded, even one that was backdated after the tanker called.
 - A pickup's `held_at_the_time` is fixed in the same way, from the residue tests. It's false for those that were stored before there were holds.
+- A result or a residue test from before its farm joined is left out of what was known when the tanker called, even if it was only corrected or withdrawn afterward. So it never makes a pickup `held_at_the_time`, or keeps one from being `found_late`.
 - A farm may be on two routes on one day, and both tankers are sent to it.
 - A list for a future day supposes that no more samples come. One for a past day uses today's routes and the corrected history.
 - A residue test follows a result's rules on references, corrections, withdrawals, repeats, `reported_at`, future dates and joining dates. Its reference is separate from those of results.
