@@ -186,7 +186,7 @@ Pickups is tables.Shared { name = "pickup" }
 pub fn pickups() -> sql.Rows<Pickups> { Pickups.rows().where("canceled_at is null").read_only() }
 pub fn pickups_to_record(_: Driver) -> sql.Writable<Pickups, sql.Everyone> { Pickups.rows() }
 
-pub fn pickups_to_cancel(_: Manager) -> sql.Writable<Pickups, sql.Everyone> {
+pub fn pickups_to_change(_: Manager) -> sql.Writable<Pickups, sql.Everyone> {
   Pickups.rows().where("canceled_at is null")
 }
 

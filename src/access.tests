@@ -65,6 +65,7 @@ fn requests() -> List<(Audience, Text, Text, Text)> {
     (:managers, "POST", "/routes", `{"name":"Hills","weekdays":[1],"farm_ids":[1]}`),
     (:managers, "PUT", "/routes/1", `{"name":"Coast","weekdays":[1],"farm_ids":[1]}`),
     (:managers, "DELETE", "/routes/1", ""),
+    (:managers, "PATCH", "/pickups/1", `{"liters":2100}`),
     (:managers, "DELETE", "/pickups/1", ""),
   ]
 }

@@ -23,6 +23,10 @@ fn outline(dairy: Dairy, query: Str) -> List<Text> {
   })
 }
 
+fn total_liters(dairy: Dairy) -> Int {
+  dairy.manager.get("/reports/liters?{june}").int_at("liters.total")
+}
+
 // `at` is a day and a time in UTC, such as 10T07:00.
 fn Dairy.collect_in_june(self, farm_id: Int, at: Str, liters: Int, load: Str? = none) {
   expect @collect(farm_id, "2026-06-{at}:00Z", liters, load).status() == 201
@@ -103,6 +107,40 @@ test "loads are in the order of their first pickups, until their positive is wit
 
     dairy.enter_tests([SentTest { ..late, revision: 2, is_withdrawn: true }])
     expect report(dairy, june) == nothing_spoiled
+  })
+}
+
+test "a corrected docket moves its pickup to that load" {
+  with_three_farms((dairy, _) => {
+    dairy.enter_tests([positive("R1", 1, "2026-06-10")])
+    dairy.collect_in_june(2, "10T07:00", 3000, "D12")
+    from_a = dairy.collect(1, "2026-06-10T08:00:00Z", 2000, "D12").int_at("id")
+    from_c = dairy.collect(3, "2026-06-10T09:00:00Z", 4000, "D21").int_at("id")
+    expect outline(dairy, june) == ["D12: 3000 + 2000 = 5000, held [1]"]
+    expect total_liters(dairy) == 9000
+
+    dairy.correct(from_c, `{"load":"D12"}`)
+    expect outline(dairy, june) == ["D12: 3000 + 2000 + 4000 = 9000, held [1]"]
+    expect total_liters(dairy) == 9000
+
+    dairy.correct(from_a, `{"load":"D13"}`)
+    expect outline(dairy, june) == ["D13: 2000 = 2000, held [1]"]
+    expect total_liters(dairy) == 9000
+  })
+}
+
+test "a pickup whose docket is removed joins its driver's load for the day" {
+  with_three_farms((dairy, _) => {
+    dairy.enter_tests([positive("R1", 1, "2026-06-10")])
+    from_a = dairy.collect(1, "2026-06-10T07:00:00Z", 2000).int_at("id")
+    from_b = dairy.collect(2, "2026-06-10T08:00:00Z", 3000, "D1").int_at("id")
+    expect outline(dairy, june) == ["no docket: 2000 = 2000, held [1]"]
+
+    dairy.correct(from_b, `{"liters":3500,"load":null}`)
+    expect outline(dairy, june) == ["no docket: 2000 + 3500 = 5500, held [1]"]
+
+    dairy.correct(from_a, `{"load":"D2"}`)
+    expect outline(dairy, june) == ["D2: 2000 = 2000, held [1]"]
   })
 }
 

@@ -1,4 +1,4 @@
-// Drivers record the milk that they collect.
+// Drivers record the milk that they collect, and managers put their mistakes right.
 import error
 import json { Json }
 import sql { Row }
@@ -19,6 +19,7 @@ import ./residue_tests
 
 pub fn add_routes(edit router: http.Router<Text>) {
   router.change("POST /pickups", record_pickup)
+  router.change("PATCH /pickups/:id", correct_pickup)
   router.change("DELETE /pickups/:id", cancel_pickup)
   router.query("GET /farms/:id/pickups", list_pickups)
 }
@@ -101,10 +102,26 @@ fn was_canceled(driver: Driver, edit tx: Tx, sent: NewPickup) -> Bool {
     is not none
 }
 
+// A field that's left out is none. A null `load` is some(none), which removes the docket.
+data Correction { liters: Liters?, load: Reference?? }
+Correction is Json { null_is_none = false }
+
+fn correct_pickup(manager: Manager, edit tx: Tx, id: Int, correction: Correction) -> Pickup {
+  rows = access.pickups_to_change(manager)
+  pickup = error.found(tx.find_for_update<Pickup>(rows, id))
+
+  var corrected = copy pickup
+  if correction.liters is some(liters) { corrected.liters = liters }
+  if correction.load is some(load) { corrected.load = load }
+
+  tx.save(rows, pickup, corrected)
+  corrected
+}
+
 // For a pickup that was entered wrongly. Its driver can then record the right one.
 fn cancel_pickup(manager: Manager, edit tx: Tx, id: Int) {
   tx.must_change(
-    "update {access.pickups_to_cancel(manager)} set canceled_at = now() where id = {id}"
+    "update {access.pickups_to_change(manager)} set canceled_at = now() where id = {id}"
   )
 }
 

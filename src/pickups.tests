@@ -275,3 +275,114 @@ test "a pickup from before the upgrade has no docket, and wasn't held at the tim
     expect listed.json_at("items.0.held_at_the_time") == "false"
   })
 }
+
+// ## Corrections
+
+const june_10: Str = "2026-06-10T07:00:00Z"
+
+fn liters_in_june(dairy: Dairy, under: Str = "total") -> Int {
+  dairy.manager.get("/reports/liters?from=2026-06-01&to=2026-06-30").int_at("liters.{under}")
+}
+
+fn list_of(dairy: Dairy, farm_id: Int) -> Text {
+  dairy.manager.get("/farms/{farm_id}/pickups").json_at("items")
+}
+
+test "a correction of liters changes nothing else, and can be repeated" {
+  with_dairy(dairy => {
+    farm = dairy.add_passing_farm("A")
+    recorded = dairy.collect(farm, june_10, 24_000, "D1")
+    id = recorded.int_at("id")
+    corrected = recorded.body.replace(`"liters":24000`, `"liters":2400`)
+    for body in [`{"liters":2400}`, `{"liters":2400}`, `{}`] {
+      reply = dairy.manager.patch("/pickups/{id}", body)
+      expect reply.status() == 200 and reply.body == corrected
+      expect list_of(dairy, farm) == "[{corrected}]"
+      expect liters_in_june(dairy, "good") == 2400 and liters_in_june(dairy) == 2400
+    }
+
+    dairy.correct(id, `{"liters":2450}`)
+    expect liters_in_june(dairy) == 2450
+  })
+}
+
+test "a dry farm's pickup can be corrected, to either limit" {
+  with_dairy(dairy => {
+    farm = dairy.add_passing_farm("A")
+    expect dairy.set_dry(farm, "2026-06-08", "2026-06-12").status() == 204
+    id = dairy.collect(farm, june_10, 2000).int_at("id")
+    for liters in [1, 1_000_000] {
+      dairy.correct(id, json.object().put("liters", liters).finish())
+      expect liters_in_june(dairy) == liters
+    }
+  })
+}
+
+test "a correction keeps what was known at the time, though the farm has since been cleared" {
+  with_dairy(dairy => {
+    farm = dairy.add_farm("Never sampled", "2026-03-01")
+    dairy.enter_tests([scene.positive("R1", farm, "2026-06-08")])
+    recorded = json.decode<Pickup>(dairy.collect(farm, june_10, 2000).body)
+    expect recorded.standing_at_the_time == :suspended and recorded.held_at_the_time
+    dairy.correct(recorded.id, `{"liters":2100}`)
+    expect liters_in_june(dairy, "suspended") == 2100
+
+    for day in 1..=3 {
+      dairy.report_sample(farm, "2026-06-0{day}", 150_000, "2026-06-04")
+    }
+
+    dairy.enter_tests([scene.negative("R2", farm, "2026-06-09")])
+    dairy.correct(recorded.id, `{"load":"D1"}`)
+    expect liters_in_june(dairy, "good") == 2100
+    expect list_of(dairy, farm) == json.encode([Pickup { ..recorded, liters: 2100, load: "D1" }])
+  })
+}
+
+test "a refused correction changes nothing" {
+  with_dairy(dairy => {
+    farm = dairy.add_passing_farm("A")
+    recorded = dairy.collect(farm, june_10, 2000, "D1")
+    path = "/pickups/{recorded.int_at("id")}"
+    for caller in [dairy.driver, dairy.laboratory] {
+      expect caller.patch(path, `{"liters":2100}`).status() == 403
+    }
+
+    invalid: List<Text> = [
+      `{"liters":0}`,
+      `{"liters":1000001}`,
+      `{"liters":null}`,
+      `{"liters":2100,"load":"d2"}`,
+      `{"farm_id":2}`,
+      `{"liters":2100,"farm_id":null}`,
+      `{"liters":null,"load":null}`,
+      `{"liters":2100.5}`,
+      `{"load":""}`,
+      json.object().put("load", "D".repeat(101)).finish(),
+      `null`,
+      `[]`,
+    ]
+    for body in invalid { expect dairy.manager.patch(path, body).status() == 400 }
+    expect dairy.manager.patch("/pickups/99", `{"liters":2100}`).status() == 404
+    expect list_of(dairy, farm) == "[{recorded.body}]"
+  })
+}
+
+test "a canceled pickup can't be corrected" {
+  with_dairy(dairy => {
+    farm = dairy.add_farm("Ardmore")
+    path = "/pickups/{dairy.collect(farm, morning, 2000).int_at("id")}"
+    expect dairy.manager.delete(path).status() == 204
+    for body in [`{"liters":2100}`, `{}`] { expect dairy.manager.patch(path, body).status() == 404 }
+    expect liters_from(dairy, farm).is_empty()
+  })
+}
+
+test "corrections of the liters and of the docket, sent at once, are both kept" {
+  with_dairy(dairy => {
+    farm = dairy.add_farm("Ardmore")
+    recorded = json.decode<Pickup>(dairy.collect(farm, morning, 24_000, "D21").body)
+    bodies = [`{"liters":2400}`, `{"load":"D12"}`]
+    _ = simulate(only: [], () => tasks.map_index(2, i => dairy.correct(recorded.id, bodies[i])))
+    expect list_of(dairy, farm) == json.encode([Pickup { ..recorded, liters: 2400, load: "D12" }])
+  })
+}

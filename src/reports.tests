@@ -324,3 +324,22 @@ test "a late result doesn't excuse a pickup during a hold, though that has since
     expect_last_spring(dairy, farm, found_late: [], already_suspended: [2, 7])
   })
 }
+
+test "a corrected pickup stays in its list of stopped ones, and leaves the history as it was" {
+  with_dairy(dairy => {
+    farm = dairy.add_passing_farm("A")
+    recorded = json.decode<Pickup>(dairy.collect(farm, "2026-06-10T07:00:00Z", 2000).body)
+    dairy.enter_tests([
+      SentTest { ..positive("R1", farm, "2026-06-09"), reported_at: "2026-06-09T15:00:00Z" },
+    ])
+    report = "/reports/stopped-pickups?from=2026-06-01&to=2026-06-30"
+    expect dairy.manager.get(report).json_at("found_otherwise") == json.encode([recorded])
+    before = dairy.manager.get("/farms/{farm}/history").body
+
+    dairy.correct(recorded.id, `{"liters":2100}`)
+    corrected = Pickup { ..recorded, liters: 2100, held_at_the_time: false }
+    expect json.decode<StoppedPickups>(dairy.manager.get(report).body)
+      == StoppedPickups { found_late: [], already_suspended: [], found_otherwise: [corrected] }
+    expect dairy.manager.get("/farms/{farm}/history").body == before
+  })
+}

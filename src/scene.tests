@@ -180,6 +180,10 @@ pub fn Dairy.collect(
   @driver.post("/pickups", body)
 }
 
+pub fn Dairy.correct(self, pickup_id: Int, body: Str) {
+  expect @manager.patch("/pickups/{pickup_id}", body).status() == 200
+}
+
 // Returns a line for each period of the farm's history.
 pub fn Dairy.outline(self, farm_id: Int) -> List<Text> {
   periods = json.decode<List<Period>>(@manager.get("/farms/{farm_id}/history").json_at("periods"))
