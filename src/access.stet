@@ -193,3 +193,12 @@ pub fn pickups_to_change(_: Manager) -> sql.Writable<Pickups, sql.Everyone> {
 pub fn canceled_pickups(driver: Driver) -> sql.Rows<Pickups> {
   Pickups.rows().where("canceled_at is not null and driver_id = {driver.id}").read_only()
 }
+
+pub type FormerValues {}
+FormerValues is tables.Shared { name = "former_value" }
+
+pub fn former_values() -> sql.Rows<FormerValues> { FormerValues.rows().read_only() }
+
+pub fn writable_former_values(_: Manager) -> sql.Writable<FormerValues, sql.Everyone> {
+  FormerValues.rows()
+}

@@ -205,5 +205,30 @@ pub Migrations is db.Schema {
           where load is null
         """,
     ),
+    // What a pickup had before each correction, which is how its tanker's retry is recognized.
+    db.step(
+      "create_former_value",
+      """
+        create table former_value (
+          id bigserial primary key,
+          pickup_id bigint not null references pickup,
+          liters bigint not null,
+          load text);
+        create index former_value_by_pickup on former_value (pickup_id, liters)
+        """,
+    ).ignorable(),
+    db_rules.on_insert(
+      "corrected_stays_canceled",
+      "pickup",
+      """
+        not exists (select 1 from pickup earlier
+          join former_value former on former.pickup_id = earlier.id
+          where earlier.farm_id = new.farm_id and earlier.day = new.day
+            and earlier.collected_at = new.collected_at and former.liters = new.liters
+            and earlier.driver_id = new.driver_id
+            and earlier.id < new.id and earlier.canceled_at is not null)
+        """,
+      message: "That pickup was canceled.",
+    ).ignorable(),
   ]
 }

@@ -52,7 +52,7 @@ data NewPickup is Json {
 }
 
 // The milk is in the tanker by now, so it's recorded even if the farm is suspended, held or dry. A
-// pickup that's sent twice is stored once, and stays canceled if it has been.
+// pickup that's sent twice is stored once, and stays corrected or canceled if it has been.
 fn record_pickup(driver: Driver, edit tx: Tx, new: NewPickup) -> Created<Pickup> {
   NewPickup { farm_id, collected_at, liters, load } = new
   farm = farms.find(edit tx, farm_id)
@@ -82,11 +82,23 @@ fn record_pickup(driver: Driver, edit tx: Tx, new: NewPickup) -> Created<Pickup>
     select * from {access.pickups()} where farm_id = {farm_id} and collected_at = {collected_at}
     """))
 
-  if pickup.liters != liters or pickup.driver_id != driver.id or pickup.load != load {
+  if pickup.driver_id != driver.id or not has_had_values(edit tx, pickup, new) {
     fail error.conflict("That farm has a different pickup at that time.")
   }
 
   Created(pickup)
+}
+
+// A tanker doesn't hear of a correction, so its retry has the liters and docket from before it.
+fn has_had_values(edit tx: Tx, pickup: Pickup, sent: NewPickup) -> Bool {
+  if pickup.liters == sent.liters and pickup.load == sent.load { return true }
+  tx.one<Int>("""
+    select id from {access.former_values()}
+    where pickup_id = {pickup.id} and liters = {sent.liters}
+      and load is not distinct from {sent.load}
+    limit 1
+    """)
+    is not none
 }
 
 // The docket isn't compared, so a retry can't bring liters back by adding one.
@@ -96,7 +108,9 @@ fn was_canceled(driver: Driver, edit tx: Tx, sent: NewPickup) -> Bool {
   tx.one<Int>("""
     select id from {access.canceled_pickups(driver)}
     where farm_id = {sent.farm_id} and day = {day} and collected_at = {sent.collected_at}
-      and liters = {sent.liters}
+      and (liters = {sent.liters} or {sent.liters} in (
+        select former.liters from {access.former_values()} former
+        where former.pickup_id = pickup.id))
     limit 1
     """)
     is not none
@@ -113,7 +127,12 @@ fn correct_pickup(manager: Manager, edit tx: Tx, id: Int, correction: Correction
   var corrected = copy pickup
   if correction.liters is some(liters) { corrected.liters = liters }
   if correction.load is some(load) { corrected.load = load }
+  if corrected == pickup { return pickup }
 
+  tx.execute("""
+    insert into {access.writable_former_values(manager)} (pickup_id, liters, load)
+    values ({id}, {pickup.liters}, {pickup.load})
+    """)
   tx.save(rows, pickup, corrected)
   corrected
 }

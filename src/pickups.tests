@@ -386,3 +386,124 @@ test "corrections of the liters and of the docket, sent at once, are both kept" 
     expect list_of(dairy, farm) == json.encode([Pickup { ..recorded, liters: 2400, load: "D12" }])
   })
 }
+
+// The liters and dockets that `record_and_correct` takes its pickup through.
+const versions: List<(Int, Text?)> = [(24_000, "D21"), (2400, none), (2450, "D12")]
+
+fn record_and_correct(dairy: Dairy, farm_id: Int) -> Int {
+  id = dairy.collect(farm_id, morning, 24_000, "D21").int_at("id")
+  dairy.correct(id, `{"liters":2400,"load":null}`)
+  dairy.correct(id, `{"liters":2450,"load":"D12"}`)
+  id
+}
+
+test "a retry of a corrected pickup gets it as it now is, and undoes nothing" {
+  with_dairy(dairy => {
+    (farm, neighbor) = (dairy.add_farm("Ardmore"), dairy.add_farm("Bandon"))
+    _ = record_and_correct(dairy, farm)
+    listed = list_of(dairy, farm)
+    relief = Dairy { ..dairy, driver: scene.hire(:driver) }
+    expect dairy.collect(neighbor, morning, 900).status() == 201
+    for (liters, docket) in versions {
+      reply = dairy.collect(farm, morning, liters, docket)
+      expect reply.status() == 201 and "[{reply.body}]" == listed
+      expect relief.collect(farm, morning, liters, docket).status() == 409
+      expect dairy.collect(neighbor, morning, liters, docket).status() == 409
+    }
+
+    // It has had each of these values, but never together.
+    expect dairy.collect(farm, morning, 24_000, "D12").status() == 409
+    expect dairy.collect(farm, morning, 24_000).status() == 409
+    expect list_of(dairy, farm) == listed and liters_from(dairy, farm) == [2450]
+  })
+}
+
+test "a pickup that's corrected and then canceled isn't brought back by any amount that it had" {
+  with_dairy(dairy => {
+    farm = dairy.add_farm("Ardmore")
+    expect dairy.manager.delete("/pickups/{record_and_correct(dairy, farm)}").status() == 204
+    for (liters, docket) in versions {
+      expect says_canceled(dairy.collect(farm, morning, liters, docket))
+      expect says_canceled(dairy.collect(farm, morning, liters, "D99"))
+    }
+
+    expect dairy.manager.put("/farms/{farm}", farm_body("Ardmore", "2027-02-20")).status() == 200
+    expect says_canceled(dairy.collect(farm, morning, 24_000))
+    expect liters_from(dairy, farm).is_empty()
+  })
+}
+
+test "a canceled pickup's earlier amounts don't refuse any other pickup" {
+  with_dairy(dairy => {
+    (farm, neighbor) = (dairy.add_farm("Ardmore"), dairy.add_farm("Bandon"))
+    relief = Dairy { ..dairy, driver: scene.hire(:driver) }
+    expect dairy.manager.delete("/pickups/{record_and_correct(dairy, farm)}").status() == 204
+    for (farm_id, liters) in [(farm, 900), (neighbor, 900), (neighbor, 24_000)] {
+      id = dairy.collect(farm_id, morning, liters).int_at("id")
+      expect dairy.manager.delete("/pickups/{id}").status() == 204
+    }
+
+    expect relief.collect(farm, morning, 24_000).status() == 201
+    expect dairy.collect(farm, "2027-02-10T07:30:01Z", 24_000).status() == 201
+  })
+}
+
+test "a pickup can be corrected to the liters of the canceled one that it replaced" {
+  with_dairy(dairy => {
+    farm = dairy.add_farm("Ardmore")
+    canceled = dairy.collect(farm, morning, 2400).int_at("id")
+    expect dairy.manager.delete("/pickups/{canceled}").status() == 204
+    dairy.correct(dairy.collect(farm, morning, 2500).int_at("id"), `{"liters":2400}`)
+    expect says_canceled(dairy.collect(farm, morning, 2400))
+    expect dairy.collect(farm, morning, 2500).int_at("liters") == 2400
+    expect liters_from(dairy, farm) == [2400]
+  })
+}
+
+test "a pickup stays canceled when its correction and its retry race the cancellation" {
+  with_dairy(dairy => {
+    farm = dairy.add_farm("Ardmore")
+    path = "/pickups/{dairy.collect(farm, morning, 24_000).int_at("id")}"
+    statuses = simulate(only: [], () => tasks.map_index(3, i => match i {
+      0 => dairy.manager.patch(path, `{"liters":2400}`).status()
+      1 => dairy.manager.delete(path).status()
+      else => dairy.collect(farm, morning, 24_000).status()
+    }))
+
+    expect statuses is [200 | 404, 204, 201 | 409]
+    expect says_canceled(dairy.collect(farm, morning, 24_000))
+    expect liters_from(dairy, farm).is_empty()
+  })
+}
+
+test "a correction never forgets what was recorded, whatever fails" {
+  with_dairy(dairy => {
+    farm = dairy.add_farm("Ardmore")
+    id = dairy.collect(farm, morning, 24_000).int_at("id")
+    _ = simulate(() => dairy.manager.patch("/pickups/{id}", `{"liters":2400}`))
+    dairy.correct(id, `{"liters":2400}`)
+    expect dairy.collect(farm, morning, 24_000).status() == 201
+    expect liters_from(dairy, farm) == [2400]
+  })
+}
+
+test "a pickup from before the upgrade can be corrected, and then stays canceled" {
+  stored: sql.Sql = """
+    insert into farm values (1, '1042', 'Ardmore', '2027-02-01');
+    insert into pickup values (default, 1, '2027-02-10 07:30Z', '2027-02-10', 24000, 1, 'warning')
+    """
+  test_db.run(main.main, database.Migrations.steps[..23], inserts: [stored], () => {
+    dairy = scene.hire_staff()
+    dairy.correct(1, `{"liters":2400,"load":"D1"}`)
+    expect liters_from(dairy, 1) == [2400]
+    expect dairy.manager.delete("/pickups/1").status() == 204
+
+    // This is what an older build would do with the tanker's retry.
+    with db.Pool = db.new_pool(), db.Db = test_db.of_scene() {
+      expect db.transaction(tx => tx.execute("""
+        insert into pickup (farm_id, collected_at, day, liters, driver_id, standing_at_the_time)
+        select farm_id, collected_at, day, 24000, driver_id, 'good' from pickup
+        """)) fails error.Error { status: 409, .. }
+    }
+  })
+}
