@@ -39,12 +39,14 @@ type DaysAgo = Int where 0 <= it <= 6
 type Few = Int where 0 <= it <= 3
 type Arrival = just_after_midnight(DaysAgo) | just_before_midnight(DaysAgo) | now
 type Docket = first | second
+type DocketChange = left_out | removed | set(Docket)
 
 type Action =
   | sample(farm: Farm, ago: DaysAgo, passes: Bool, delay: Few?)
   | correct(which: Few, revision: Few, farm: Farm, ago: DaysAgo, passes: Bool?, delay: Few?)
   | screen(which: Few, revision: Few, farm: Farm, ago: DaysAgo, is_positive: Bool?, delay: Few?)
   | collect(farm: Farm, arrival: Arrival, docket: Docket?)
+  | amend(which: Few, has_liters: Bool, docket: DocketChange)
   | cancel(which: Few)
   | resend(which: Few)
   | set_dry(farm: Farm, ago: DaysAgo, more_days: Few?)
@@ -54,7 +56,7 @@ type Action =
   | next_day
 
 // Each is long, so that its records overlap.
-type Actions = List<Action> where 35 <= it.size <= 45
+type Actions = List<Action> where 39 <= it.size <= 49
 
 // ## The model
 
@@ -88,6 +90,7 @@ data Model {
   screenings: List<Screening> = [],
   pickups: List<Collection> = [],
   canceled: List<Collection> = [],
+  replaced: List<Collection> = [],            // Pickups as they were before each correction.
   dry_until: Map<(Farm, Int), Int?> = Map(),  // By each period's farm and first day.
   policies: Map<Int, Policy> = Map(),         // By first day.
 }
@@ -202,6 +205,31 @@ fn Model.collect(
   }
 }
 
+fn Model.amend(edit self, dairy: Dairy, which: Int, liters: Int?, change: DocketChange) {
+  @replaced.push(@pickups[which])
+  edit pickup = @pickups[which]
+  var fields = List<Text>()
+  if liters is some(amount) {
+    pickup.liters = amount
+    fields.push("\"liters\":{amount}")
+  }
+
+  if change != :left_out {
+    pickup.docket = if change is :set(docket) { "D{Int(docket)}" } else { none }
+    fields.push("\"load\":{json.encode(pickup.docket)}")
+  }
+
+  dairy.correct(pickup.id, "\{{fields.join(",")}}")
+}
+
+// This sends it with all of the values that it has had, and never changes what counts.
+fn Model.resend(self, dairy: Dairy, pickup: Collection) {
+  for sent in @replaced.filter(each => each.id == pickup.id) + [pickup] {
+    reply = dairy.collect(sent.farm.id, time.format(sent.at), sent.liters, sent.docket)
+    expect reply.status() == if @canceled.has(pickup) { 409 } else { 201 }
+  }
+}
+
 // It's refused just if a day with a pickup would turn into a dry one.
 fn Model.set_dry(edit self, dairy: Dairy, farm: Farm, first: Int, last: Int?) {
   var changed = copy self
@@ -285,15 +313,16 @@ fn Model.act(edit self, dairy: Dairy, step: Int, action: Action) {
         docket: docket.map(which => "D{Int(which)}"),
       )
     }
+    :amend(which, has_liters, docket) => if not @pickups.is_empty() {
+      @amend(dairy, which % @pickups.size, if has_liters { 100 + step } else { none }, docket)
+    }
     :cancel(which) => if which < @pickups.size {
       pickup = @pickups.remove(which)
       expect dairy.manager.delete("/pickups/{pickup.id}").status() == 204
       @canceled.push(pickup)
     }
-    // This never changes what counts.
     :resend(which) => if (@canceled + @pickups).get(which) is some(pickup) {
-      reply = dairy.collect(pickup.farm.id, time.format(pickup.at), pickup.liters, pickup.docket)
-      expect reply.status() == if @canceled.has(pickup) { 409 } else { 201 }
+      @resend(dairy, pickup)
     }
     :set_dry(farm, ago, more_days) => {
       first = @today - ago
@@ -340,6 +369,30 @@ fn Model.expect_history(self, dairy: Dairy, farm: Farm) {
     expect shown.holds.count(hold => hold.first_day <= date(day) <= (hold.last_day else date(day)))
       == if @is_held(farm, day, known_at: Clock.now()) { 1 } else { 0 }
   }
+}
+
+data ListedPickup is Json {
+  id: Int,
+  collected_at: Moment,
+  day: Date,
+  liters: Int,
+  load: Text?,
+  standing_at_the_time: Standing,
+  held_at_the_time: Bool,
+}
+
+fn Model.expect_pickups(self, dairy: Dairy, farm: Farm) {
+  in_order = @pickups.filter(each => each.farm == farm).sorted_by(each => (each.day, each.id))
+  shown = dairy.manager.get("/farms/{farm.id}/pickups").json_at("items")
+  expect json.decode<List<ListedPickup>>(shown) == in_order.map(each => ListedPickup {
+    id: each.id,
+    collected_at: each.at,
+    day: date(each.day),
+    liters: each.liters,
+    load: each.docket,
+    standing_at_the_time: each.known,
+    held_at_the_time: each.was_held,
+  })
 }
 
 data CollectionList is Json { visit: List<Stop>, skip: List<Stop> }
@@ -459,7 +512,11 @@ test "the server agrees with a plain model of the dairy" (actions: Actions) {
       model.act(dairy, step, action)
     }
 
-    for farm in Farm.all { model.expect_history(dairy, farm) }
+    for farm in Farm.all {
+      model.expect_history(dairy, farm)
+      model.expect_pickups(dairy, farm)
+    }
+
     for day in 0..=model.today + 2 { model.expect_list(dairy, day) }
     model.expect_reports(dairy, 0, model.today)
     model.expect_reports(dairy, 4, 7)
