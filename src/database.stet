@@ -212,11 +212,14 @@ pub Migrations is db.Schema {
         create table former_value (
           id bigserial primary key,
           pickup_id bigint not null references pickup,
+          farm_id bigint not null,
+          collected_at timestamptz not null,
           liters bigint not null,
           load text);
         create index former_value_by_pickup on former_value (pickup_id, liters)
         """,
     ).ignorable(),
+    // Each table is tied to `new` by farm and time, or pickups from other farms would take turns.
     db_rules.on_insert(
       "corrected_stays_canceled",
       "pickup",
@@ -224,8 +227,9 @@ pub Migrations is db.Schema {
         not exists (select 1 from pickup earlier
           join former_value former on former.pickup_id = earlier.id
           where earlier.farm_id = new.farm_id and earlier.day = new.day
-            and earlier.collected_at = new.collected_at and former.liters = new.liters
-            and earlier.driver_id = new.driver_id
+            and earlier.collected_at = new.collected_at and earlier.driver_id = new.driver_id
+            and former.farm_id = new.farm_id and former.collected_at = new.collected_at
+            and former.liters = new.liters
             and earlier.id < new.id and earlier.canceled_at is not null)
         """,
       message: "That pickup was canceled.",

@@ -130,8 +130,9 @@ fn correct_pickup(manager: Manager, edit tx: Tx, id: Int, correction: Correction
   if corrected == pickup { return pickup }
 
   tx.execute("""
-    insert into {access.writable_former_values(manager)} (pickup_id, liters, load)
-    values ({id}, {pickup.liters}, {pickup.load})
+    insert into {access.writable_former_values(manager)}
+      (pickup_id, farm_id, collected_at, liters, load)
+    values ({id}, {pickup.farm_id}, {pickup.collected_at}, {pickup.liters}, {pickup.load})
     """)
   tx.save(rows, pickup, corrected)
   corrected
