@@ -6,6 +6,7 @@ import subprocess
 import time
 import urllib.error
 import urllib.request
+from concurrent.futures import ThreadPoolExecutor
 
 FARMS = int(os.environ.get("FARMS", 1000))
 ADMIN = "the-admin-token-for-this-script"
@@ -197,6 +198,28 @@ def most_residue_tests(manager, driver, laboratory, farm):
     assert sizes == dict(found_late=2374, already_suspended=1, found_otherwise=2374)
 
 
+def most_corrections(manager, driver, farm):
+    """Every pickup has been corrected once, and one of them 100,000 times."""
+    sent = dict(farm_id=farm, collected_at="2025-12-31T20:00:00Z", liters=999_999, load="D21")
+    pickup = call(driver, "POST", "/pickups", sent)
+    path = f"/pickups/{pickup['id']}"
+    load(f"""
+        insert into former_value (pickup_id, farm_id, collected_at, liters)
+          select id, farm_id, collected_at, n
+          from pickup, generate_series(1, case id when {pickup['id']} then 100000 else 1 end) n;
+        analyze former_value""")
+
+    with ThreadPoolExecutor(8) as pool:
+        replies = pool.map(lambda n: call(manager, "PATCH", path, dict(liters=n)), range(1, 41))
+        assert list(replies) == [dict(pickup, liters=n) for n in range(1, 41)]
+
+    largest = dict(liters=1_000_000, load="D" * 100)
+    assert timed(manager, "PATCH", path, largest) == dict(pickup, **largest)
+    assert timed(driver, "POST", "/pickups", sent) == dict(pickup, **largest)
+    call(manager, "DELETE", path)
+    assert "was canceled" in conflict(driver, "POST", "/pickups", sent)
+
+
 server = subprocess.Popen([os.environ["PROGRAM"]], env={**os.environ, "ADMIN_TOKEN": ADMIN})
 try:
     wait_for_server()
@@ -208,6 +231,7 @@ try:
     most_pickups(*staff, oldest)
     most_results(laboratory, oldest)
     most_residue_tests(*staff, laboratory, oldest)
+    most_corrections(*staff, oldest)
 finally:
     server.terminate()
     server.wait()
