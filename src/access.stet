@@ -180,7 +180,13 @@ pub fn writable_tanker_routes(_: Manager) -> sql.Writable<TankerRoutes, sql.Ever
 }
 
 pub type Pickups {}
-Pickups is tables.Shared { name = "pickup" }
+
+Pickups is tables.Shared {
+  name = "pickup"
+  fixed = [
+    "id", "farm_id", "collected_at", "day", "driver_id", "standing_at_the_time", "held_at_the_time",
+  ]
+}
 
 // A canceled pickup stays in the table, but nothing reports it.
 pub fn pickups() -> sql.Rows<Pickups> { Pickups.rows().where("canceled_at is null").read_only() }

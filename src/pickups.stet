@@ -120,13 +120,27 @@ fn was_canceled(driver: Driver, edit tx: Tx, sent: NewPickup) -> Bool {
 data Correction { liters: Liters?, load: Reference?? }
 Correction is Json { null_is_none = false }
 
-fn correct_pickup(manager: Manager, edit tx: Tx, id: Int, correction: Correction) -> Pickup {
-  rows = access.pickups_to_change(manager)
-  pickup = error.found(tx.find_for_update<Pickup>(rows, id))
+fn Correction.applied_to(self, pickup: Pickup) -> Pickup {
+  claim result.liters == (@liters else pickup.liters)
+  claim if @load is some(load) { result.load == load } else { result.load == pickup.load }
+
+  // It's still the same pickup.
+  claim Pickup { ..result, liters: pickup.liters, load: pickup.load } == pickup
 
   var corrected = copy pickup
-  if correction.liters is some(liters) { corrected.liters = liters }
-  if correction.load is some(load) { corrected.load = load }
+  if @liters is some(liters) { corrected.liters = liters }
+  if @load is some(load) { corrected.load = load }
+  corrected
+}
+
+fn correct_pickup(manager: Manager, edit tx: Tx, id: Int, correction: Correction) -> Pickup {
+  claim if succeeds {
+    last Tx.find_for_update<Pickup> returned some(found) and result == correction.applied_to(found)
+  }
+
+  rows = access.pickups_to_change(manager)
+  pickup = error.found(tx.find_for_update<Pickup>(rows, id))
+  corrected = correction.applied_to(pickup)
   if corrected == pickup { return pickup }
 
   tx.execute("""
