@@ -63,10 +63,11 @@ Bodies are JSON, and callers send a bearer token. A paged list takes `limit`, an
 | manager | `PUT`, `DELETE /policies/:first_day` | A policy, which applies until the next one |
 | manager | `PUT`, `DELETE /farms/:id/dry-periods/:first_day` | `last_day`, left out while it isn't known. It gets 409, naming the earliest day, if it would cover a pickup on a day that isn't dry already. A canceled pickup doesn't count |
 | manager | `POST /routes`, and `PUT`, `DELETE /routes/:id` | `name`, `weekdays` (1 is Monday), `farm_ids` in driving order |
+| manager | `PATCH /pickups/:id` | Corrects its `liters`, its `load` or both, and replies with the pickup. A field that's left out stays as it is, and a null `load` removes the docket. Any other field gets 400, and a canceled pickup gets 404 |
 | manager | `DELETE /pickups/:id` | Cancels one that was entered wrongly. A wrong cancellation is undone by recording the pickup with a time one second later |
 | laboratory | `POST /results` | `reference`, `farm_id`, `sampled_on`, `cells`, `bacteria`. A correction sends them all again with a higher `revision` (the first is 1), and may set `is_withdrawn`. Either may give `reported_at`, a time like a pickup's `collected_at`. Replies show it beside `received_at`, which is its default |
 | laboratory | `POST /residue-tests` | Like a result, with `is_positive` in place of both counts. Its references are separate |
-| driver | `POST /pickups` | `farm_id`, `collected_at`, `liters`, and perhaps `load`, its docket. Replies add `standing_at_the_time` and `held_at_the_time`. A repeat that changes, adds or drops its docket gets 409. So does one with the same farm, time, liters and driver as a canceled one |
+| driver | `POST /pickups` | `farm_id`, `collected_at`, `liters`, and perhaps `load`, its docket. Replies add `standing_at_the_time` and `held_at_the_time`. A repeat that changes, adds or drops its docket gets 409. So does one with the same farm, time, liters and driver as a canceled one. A corrected pickup is also known by the values that it had before: its repeat gets it as it now is, or 409 once it's canceled |
 | any role | `GET /collection-lists/:day`, `/routes/:id/collection-lists/:day` | The farms to `visit` and to `skip`, on every route or on one. Each has its `standing`, `is_dry` and `is_held` |
 | any role | `GET /farms`, `/routes` | Paged |
 | any role | `GET /policies`, `/farms/:id/dry-periods` | |
@@ -107,12 +108,15 @@ The proofs start from the records that the database returns, whatever those are,
 - A stopped pickup is `found_late` just if its farm would be neither suspended nor held that day without the results and tests that were reported after it.
 - The report of spoiled loads asks the database for the loads of just the held pickups that were found. Each pickup that comes back is listed with just those that shared its load, and its liters count once. That the database returns the right ones is only tested.
 
-**Checked at run time.** At each write, the database checks that no sample, residue test or pickup that counts comes before its farm joined, that none is stored twice, that a canceled pickup isn't stored again, and that the first policy stays. The server checks that policies are in order as it loads them.
+**A pickup's correction.** It's proved that the reply is the pickup that was found, with the liters and docket that were asked for, and nothing else changed. That this is what's saved, and that no other record changes, is only tested.
+
+**Checked at run time.** At each write, the database checks that no sample, residue test or pickup that counts comes before its farm joined, that none is stored twice, that a canceled pickup isn't stored again with any liters that it has had, and that the first policy stays. The server checks that policies are in order as it loads them.
 
 **Only tested.**
 - All of the SQL, and putting what it returns into a farm's records. So finding the right policies, dry periods, results, residue tests, pickups, farms and routes is only tested, as are a pickup's Irish day, its `standing_at_the_time` and its `held_at_the_time`. These have examples, and src/model.tests compares the whole server with a plain model.
 - That a dry period can't newly cover a pickup, and what a result's `reported_at` may be and defaults to.
 - That a period shows its first day's cause, that a list keeps its route's order, and the JSON.
+- That lists and reports find a corrected pickup once, with its latest liters and docket, and that correcting it changes no standing or hold.
 - That residue tests change no standing. The records that a standing is worked out from don't have them.
 - That a history shows the farm's holds, in order, each in one piece and with the right `reference`. Also a load's `held_farm_ids`, and the order of loads and their pickups.
 - The roles, that no reply tells a driver a farm's counts or residue tests, and retries, races and heavy load.
