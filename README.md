@@ -83,39 +83,42 @@ Each report also takes a `farm_id`. With five years of weekly samples, a whole d
 A server runs four reports or whole-dairy lists at a time, so that they can't hold up other requests. The rest wait, and get 503 after 25 s.
 
 ## What's proved, and what's only tested
-The proofs start from the records that the database returns, whatever those are, and end at the values that a reply is made from. That a route passes on the day or the dates that it was asked for is only tested. They're about calls that return, so they don't rule out a panic or a timeout.
+The proofs start from the records that the database returns, whatever those are, and end at the values that a reply is made from. They're about requests that succeed, so they don't rule out a wrong refusal, a panic or a timeout.
 
-**A farm's standing.** Each day's is proved to be the one that the policy gives, as it's set out above and in NOTES.md, including which samples are in each average, and that an average is compared with its limit exactly. These are proved too:
-- No farm supplies milk on a warning that has had its days, and none is suspended before it has had them all.
+They judge the records as those are now. So they don't stop a corrected result, or a backdated policy, joining date or dry period, from erasing a suspension.
+
+**A farm's standing.** It's proved that each day's standing follows the policy, as it's set out above and in NOTES.md. That includes which samples are in each average, and that nothing is rounded. These are proved too, counting only supplying days:
+- No warning lasts longer than its `warning_days`, and no farm is suspended before it has had them all.
 - A suspended farm returns on the day that it completes the required run, and on no other.
 - A standing only improves on a day with samples that all passed, and no supplying farm stays in good standing past the allowed gap.
-- When one day changes a farm's cause, the new one is true of that day.
 - A farm stands where it would if its dry days had never been.
-- More samples on a day that has one already never put either of that day's averages back within a limit, whatever the limit is, and never improve that day's standing.
-- While the policy stays the same, a farm that sends no samples for over `max_gap_days` plus `warning_days` is suspended. So is one whose samples are all over the same limit, by the time that those days and that limit's window have gone by.
+- Another sample on a day that already has one never brings that day's averages back within a limit, or improves that day's standing.
+- While the policy stays the same, a farm that sends no samples for over `max_gap_days` plus `warning_days` is suspended. So is one whose samples all fail on cells, or all on bacteria, for that long plus that average's window. One that fails on each in turn can stay in good standing.
 - While the policy stays the same, a farm that passes on its first day, never fails a sample and never exceeds the gap is never even warned.
 
-**A farm's holds.** It's proved that:
-- They cover just the days that the rule above gives, going by the highest revision of each test. So a positive holds its farm until a later day has a negative, and no farm is held without a positive of its own that counts.
-- They're the same in any order of arrival, and whenever the tests were reported. That relies on the database's unique key on a reference and a revision.
+A farm's new cause is true of the day on which it's given. The rule for choosing it is proved. That the rule is told which average is too high, and that a history shows the cause it chose, is only tested.
+
+**A farm's holds.** It's proved that they cover just the days that the rule above gives, going by the highest revision of each test. So a positive holds its farm until a later day has a negative, and no farm is held without a positive of its own that counts.
+
+**Order of arrival.** It's proved that a farm's standings, periods, causes and holds are the same in whatever order its results and tests arrived, and whenever they were reported. That relies on the database storing each revision once.
 
 **Histories, lists and reports.** It's proved that:
 - A day is judged by its own policy, by the dry periods, and by the highest revision of each sample that's dated to it.
 - A history's periods cover each day once, under the same standing that lists and reports use.
-- The periods, their causes and each day's standing are the same in any order of arrival, and whenever the results were reported. That relies on the database's unique key on a reference and a revision.
 - A route's list visits just its farms that have joined, and aren't suspended, held or dry. It has each of the route's farms once, with that day's standing and whether it's held.
 - The reports of liters and of stopped pickups go through each farm that was found, and put each pickup that was found under its day's standing. The liters add up, in all and for each farm, and the stopped pickups are just those under a suspension or a hold.
 - A stopped pickup is `found_late` just if its farm would be neither suspended nor held that day without the results and tests that were reported after it.
-- The report of spoiled loads asks the database for the loads of just the held pickups that were found. Each pickup that comes back is listed with just those that shared its load, and its liters count once. That the database returns the right ones is only tested.
+- The report of spoiled loads starts from just the pickups whose farm was held that day. The pickups that it then finds are each listed in the right load, and their liters count once. Finding every pickup that shared a load, and no others, is only tested.
 
-**A pickup's correction.** It's proved that the reply is the pickup that was found, with the liters and docket that were asked for, and nothing else changed. That this is what's saved, and that no other record changes, is only tested.
+**A pickup's correction.** It's proved that the reply has the liters and docket that were asked for, and is otherwise the pickup that was found. That this is what's saved, and that no other record changes, is only tested.
 
-**Checked at run time.** At each write, the database checks that no sample, residue test or pickup that counts comes before its farm joined, that none is stored twice, that a canceled pickup isn't stored again with any liters that it has had, and that the first policy stays. The server checks that policies are in order as it loads them.
+**Checked at run time.** At each write, the database checks that no sample, residue test or pickup that counts comes before its farm joined, that none is stored twice, that a canceled pickup's driver doesn't store it again with any liters that it has had, and that the first policy stays. The server checks that policies are in order as it loads them.
 
 **Only tested.**
 - All of the SQL, and putting what it returns into a farm's records. So finding the right policies, dry periods, results, residue tests, pickups, farms and routes is only tested, as are a pickup's Irish day, its `standing_at_the_time` and its `held_at_the_time`. These have examples, and src/model.tests compares the whole server with a plain model.
 - That a dry period can't newly cover a pickup, and what a result's `reported_at` may be and defaults to.
-- That a period shows its first day's cause, that a list keeps its route's order, and the JSON.
+- That a list or a report is for the dates that were asked for, and reading and writing JSON.
+- That a list keeps its route's order, and that the whole dairy's has every route that runs that day.
 - That lists and reports find a corrected pickup once, with its latest liters and docket, and that correcting it changes no standing or hold.
 - That residue tests change no standing. The records that a standing is worked out from don't have them.
 - That a history shows the farm's holds, in order, each in one piece and with the right `reference`. Also a load's `held_farm_ids`, and the order of loads and their pickups.
