@@ -9,7 +9,7 @@ All of it was over HTTP, on Postgres.
 - Odd input: nanoseconds, a leap second, October's repeated hour, the years 0 and 9999, the largest numbers, NUL and quotes in names, the docket `NULL`, malformed corrections and bad cursors. Also strangers, wrong roles and an ended token.
 - Up to 40 writers at once, and 300 races of two corrections, a cancellation and three retries. No canceled pickup came back.
 - A second server, with another time zone and date style in the database, killed amid 2,000 pickups and corrections. None that it had acknowledged was lost, and none counted twice when all were sent again.
-- 3,000 farms with five years of weekly samples and residue tests, and 2.4 million pickups. The built program took 6 s for a day's lists, 4 s for a year's liters, and 11 s for all five years' stopped pickups. Pickups took at most 60 ms while 24 drivers asked for the whole dairy's list, though only 8 of those got it.
+- 3,000 farms with five years of weekly samples and residue tests, and 2.4 million pickups. The built program took 6 s for a day's lists, 4 s for a year's liters, and 11 s for all five years' stopped pickups. Under `stet run`, which is about half as fast, pickups took at most 60 ms while 24 drivers asked for the whole dairy's list, though only 8 of those got it.
 
 ### For the owner to decide
 Each of these was seen, and follows from a rule or a gap that's already written down. They're here because they could hurt, worst first. Dates are in 2026, the policy is the default, and farms joined on March 1.
