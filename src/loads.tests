@@ -152,3 +152,74 @@ test "a mistaken question isn't told that nothing was spoiled" {
     expect statuses == [400, 400, 404]
   })
 }
+
+// ## The day on which a hold ends
+
+const morning_load: Str = "D1: 2000 + 3000 = 5000, held [1]"
+
+// Farm 1 has a positive of June 10, and shares a load with farm 2 on the next morning.
+fn collect_after_positive(dairy: Dairy, reported_at: Str = "2026-06-10T15:00:00Z") {
+  dairy.enter_tests([SentTest { ..positive("R1", 1, "2026-06-10"), reported_at }])
+  dairy.collect_in_june(1, "11T07:00", 2000, "D1")
+  dairy.collect_in_june(2, "11T08:00", 3000, "D1")
+}
+
+fn retest(reported_at: Text?) -> SentTest {
+  SentTest { ..negative("R2", 1, "2026-06-11"), reported_at }
+}
+
+// Returns a line for each stopped pickup.
+fn outline_stopped(dairy: Dairy) -> List<Text> {
+  reply = dairy.manager.get("/reports/stopped-pickups?{june}")
+  ["found_late", "already_suspended", "found_otherwise"].flat_map(list => {
+    json.decode<List<Pickup>>(reply.json_at(list)).map(pickup => "{pickup.liters} {list}")
+  })
+}
+
+test "an evening's negative doesn't clear that morning's milk" {
+  with_three_farms((dairy, _) => {
+    _ = dairy.add_route("Coast", [1, 2])
+    collect_after_positive(dairy)
+    dairy.enter_tests([retest("2026-06-11T20:00:00Z")])
+    dairy.collect_in_june(1, "11T20:00", 500, "D2")
+    expect outline(dairy, june) == [morning_load]
+    expect outline_stopped(dairy) == ["2000 already_suspended"]
+
+    expect dairy.manager.get("/farms/1/history").text_at("holds.0.last_day") == "2026-06-10"
+    expect dairy.driver.get("/collection-lists/2026-06-11").int_at("0.visit.size") == 2
+  })
+}
+
+test "that morning's milk is found late if the positive was reported after it too" {
+  with_three_farms((dairy, _) => {
+    collect_after_positive(dairy, reported_at: "2026-06-11T12:00:00Z")
+    dairy.enter_tests([retest("2026-06-11T20:00:00Z")])
+    expect outline(dairy, june) == [morning_load] and outline_stopped(dairy) == ["2000 found_late"]
+  })
+}
+
+test "an earlier negative clears that morning's milk, until it's withdrawn" {
+  with_three_farms((dairy, _) => {
+    collect_after_positive(dairy)
+    early = negative("R3", 1, "2026-06-11")
+    dairy.enter_tests([retest("2026-06-11T20:00:00Z"), early])
+    expect report(dairy, june) == nothing_spoiled and outline_stopped(dairy).is_empty()
+
+    dairy.enter_tests([
+      SentTest { ..early, revision: 2, is_withdrawn: true, reported_at: "2026-06-12T06:00:00Z" },
+    ])
+    expect outline(dairy, june) == [morning_load] and outline_stopped(dairy) == ["2000 found_late"]
+  })
+}
+
+test "a negative that's reported on a later day leaves just its own morning's milk held" {
+  times: List<Text?> = ["2026-06-12T20:00:00Z", none]
+  reported_at = each(times)
+  with_three_farms((dairy, _) => {
+    collect_after_positive(dairy)
+    dairy.enter_tests([retest(reported_at)])
+    dairy.collect_in_june(1, "12T07:00", 500, "D3")
+    expect outline(dairy, june) == [morning_load]
+    expect outline_stopped(dairy) == ["2000 already_suspended"]
+  })
+}
