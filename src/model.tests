@@ -45,6 +45,7 @@ type Action =
   | sample(farm: Farm, ago: DaysAgo, passes: Bool, delay: Few?)
   | correct(which: Few, revision: Few, farm: Farm, ago: DaysAgo, passes: Bool?, delay: Few?)
   | screen(which: Few, revision: Few, farm: Farm, ago: DaysAgo, is_positive: Bool?, delay: Few?)
+  | end_hold(which: Few, delay: Few?)
   | collect(farm: Farm, arrival: Arrival, docket: Docket?)
   | amend(which: Few, has_liters: Bool, docket: DocketChange)
   | cancel(which: Few)
@@ -56,7 +57,7 @@ type Action =
   | next_day
 
 // Each is long, so that its records overlap.
-type Actions = List<Action> where 39 <= it.size <= 49
+type Actions = List<Action> where 42 <= it.size <= 52
 
 // ## The model
 
@@ -138,9 +139,19 @@ fn Model.is_held(self, farm: Farm, day: Int, known_at: Moment) -> Bool {
   is_held
 }
 
-fn Model.is_stopped(self, pickup: Collection, known_at: Moment) -> Bool {
-  @status(pickup.farm, pickup.day, known_at)?.standing == :suspended
-    or @is_held(pickup.farm, pickup.day, known_at)
+// On the day after a hold, milk is held until one of that day's negatives has been reported.
+fn Model.is_milk_held(self, pickup: Collection) -> Bool {
+  Collection { farm, day, at, .. } = pickup
+  is_cleared = @screenings
+    .filter(entry => entry.farm == farm and entry.day == day and entry.is_positive == false)
+    .filter(a => not @screenings.any(b => b.sample == a.sample and b.revision > a.revision))
+    .any(entry => entry.reported_at <= at)
+  @is_held(farm, day, Clock.now()) or (@is_held(farm, day - 1, Clock.now()) and not is_cleared)
+}
+
+fn Model.was_known_to_be_stopped(self, pickup: Collection) -> Bool {
+  @status(pickup.farm, pickup.day, known_at: pickup.at)?.standing == :suspended
+    or @is_held(pickup.farm, pickup.day, known_at: pickup.at)
 }
 
 // ## Taking each action on both
@@ -179,6 +190,24 @@ fn Model.screen(edit self, dairy: Dairy, entry: Screening, says_when: Bool) {
 
   dairy.enter_tests([sent])
   @screenings.push(entry)
+}
+
+// Tests seldom end a hold on the very day of a pickup by chance. `screen` may revise the negative.
+fn Model.end_hold(
+  edit self,
+  dairy: Dairy,
+  pickup: Collection,
+  step: Int,
+  sample: Int,
+  delay: Few?,
+) {
+  Collection { farm, day, .. } = pickup
+  if day == farm.joined { return }
+
+  reported_at = @time_of_report(@today - day, delay)
+  retest = Screening { sample, revision: 2, farm, day, is_positive: false, reported_at }
+  found = Screening { ..retest, sample: 100 + step, day: day - 1, is_positive: true }
+  for entry in [found, retest] { @screen(dairy, entry, says_when: delay is not none) }
 }
 
 fn Model.collect(
@@ -297,6 +326,9 @@ fn Model.act(edit self, dairy: Dairy, step: Int, action: Action) {
       },
       says_when: delay is not none,
     )
+    :end_hold(which, delay) => if not @pickups.is_empty() {
+      @end_hold(dairy, @pickups[which % @pickups.size], step, which, delay)
+    }
     :collect(farm, arrival, docket) => {
       (day, at) = match arrival {
         :just_after_midnight(ago) => (@today - ago, irish(@today - ago, "00:30"))
@@ -447,10 +479,11 @@ fn Model.expect_reports(self, dairy: Dairy, from: Int, to: Int, only: Farm? = no
   }
 
   shown = json.decode<StoppedPickups>(dairy.manager.get("/reports/stopped-pickups?{query}").body)
-  stopped = pickups.filter(each => @is_stopped(each, known_at: Clock.now()))
+  stopped =
+    pickups.filter(each => @standing(each.farm, each.day) == :suspended or @is_milk_held(each))
 
   // A pickup is found late if the results and tests that came after it are what stop it.
-  late = stopped.filter(each => not @is_stopped(each, known_at: each.at))
+  late = stopped.filter(each => not @was_known_to_be_stopped(each))
   rest = stopped.filter(each => not late.has(each))
   expect shown.found_late.map(each => each.id) == late.map(each => each.id)
   expect shown.already_suspended.map(each => each.id)
@@ -478,7 +511,7 @@ fn Model.expect_spoiled_loads(self, dairy: Dairy, query: Str, covered: [Collecti
     shared = in_order.filter(
       each => each.docket == first.docket and (each.docket is not none or each.day == first.day)
     )
-    held = shared.filter(each => @is_held(each.farm, each.day, known_at: Clock.now()))
+    held = shared.filter(each => @is_milk_held(each))
     if shared[0] != first or not held.any(each => covered.has(each)) { continue }
 
     loads.push(SpoiledLoad {

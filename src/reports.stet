@@ -227,7 +227,7 @@ spec fn ScreenedFarm.finding(self, pickup: Pickup) -> Finding {
 
 spec fn ScreenedFarm.stopped(self, finding: Finding) -> [Pickup] {
   @judged.pickups
-    .filter(each => each.standing == :suspended or @residues.is_held_on(each.pickup.day))
+    .filter(each => each.standing == :suspended or @residues.is_milk_held(each.pickup.day, each.pickup.collected_at))
     .map(each => each.pickup)
     .filter(pickup => @finding(pickup) == finding)
 }
@@ -235,10 +235,12 @@ spec fn ScreenedFarm.stopped(self, finding: Finding) -> [Pickup] {
 // The laboratory is never blamed for a pickup that came after all of its results and tests.
 pub proof fn found_late_needs_a_late_result(farm: ScreenedFarm, pickup: Pickup) {
   require farm.judged.records.standing_on(pickup.day) == :suspended
-    or farm.residues.is_held_on(pickup.day)
+    or farm.residues.is_milk_held(pickup.day, pickup.collected_at)
   require farm.judged.records.lab_reports.all(report => report.reported_at <= pickup.collected_at)
   require farm.residues.reports.all(report => report.reported_at <= pickup.collected_at)
   claim farm.finding(pickup) != :found_late
+
+  holds.timely_tests_hold_no_more_milk(farm.residues, pickup.day, pickup.collected_at)
 }
 
 fn StoppedPickups.add(edit self, farm: ScreenedFarm) {
@@ -248,7 +250,7 @@ fn StoppedPickups.add(edit self, farm: ScreenedFarm) {
 
   // No milk from a suspended or held farm goes unreported.
   claim every each in farm.judged.pickups {
-    if each.standing == :suspended or farm.residues.is_held_on(each.pickup.day) {
+    if each.standing == :suspended or farm.residues.is_milk_held(each.pickup.day, each.pickup.collected_at) {
       @found_late.has(each.pickup)
         or @already_suspended.has(each.pickup)
         or @found_otherwise.has(each.pickup)
@@ -323,7 +325,7 @@ fn held_pickups(edit tx: Tx, farm: Farm, scope: Scope) -> List<Pickup> {
       and if last load_pickups(_, of, asked) returned found {
         of == farm
           and asked == scope
-          and result == found.filter(pickup => residues.is_held_on(pickup.day))
+          and result == found.filter(pickup => residues.is_milk_held(pickup.day, pickup.collected_at))
       } else {
         result.size == 0 and every date: Date { not residues.is_held_on(date) }
       }

@@ -234,6 +234,57 @@ pub proof fn a_hold_needs_the_farms_own_positive(records: ResidueRecords, date: 
   }
 }
 
+// A negative never clears milk that was collected on its own day, before it was reported.
+pub proof fn a_later_report_clears_no_milk(
+  records: ResidueRecords,
+  found: ResidueTest,
+  date: Date,
+  moment: Moment,
+) {
+  require records.counted().has(found), found.is_positive, found.sampled_on <= date
+  require every report in records.reports {
+    if records.counts_as_negative(report) and found.sampled_on < report.result.sampled_on <= date {
+      report.result.sampled_on == date and report.reported_at > moment
+    }
+  }
+
+  claim records.is_milk_held(date, moment)
+
+  counted_tests_were_reported(records)
+  prove every later in records.counted() {
+    if found.sampled_on < later.sampled_on < date { later.is_positive }
+  }
+
+  if found.sampled_on < date {
+    prove date.plus_days(-1) is not none
+    if date.plus_days(-1) is some(eve) {
+      prove found.sampled_on <= eve < date
+      prove records.is_held_on(eve)
+      prove not records.has_negative_by(date, moment)
+    }
+  } else {
+    prove records.is_held_on(date)
+  }
+}
+
+// Milk is only held outside a hold if a test was reported after it was collected.
+pub proof fn timely_tests_hold_no_more_milk(records: ResidueRecords, date: Date, moment: Moment) {
+  require records.reports.all(report => report.reported_at <= moment)
+  claim records.is_milk_held(date, moment) == records.is_held_on(date)
+
+  counted_tests_were_reported(records)
+  if date.plus_days(-1) is some(eve) and not records.has_negative_by(date, moment) {
+    prove eve < date
+    prove every later in records.counted() {
+      if eve < later.sampled_on <= date { later.sampled_on == date }
+    }
+
+    prove every later in records.counted() {
+      if eve < later.sampled_on <= date { later.is_positive }
+    }
+  }
+}
+
 // ## What the tests mean
 
 pub spec fn ResidueRecords.is_held_on(self, date: Date) -> Bool { is_uncleared(@counted(), date) }
@@ -242,6 +293,22 @@ pub spec fn ResidueRecords.is_held_on(self, date: Date) -> Bool { is_uncleared(@
 pub spec fn ResidueRecords.is_held_as_of(self, date: Date, moment: Moment) -> Bool {
   in_time = @reports.filter(report => report.reported_at <= moment)
   ResidueRecords { ..self, reports: in_time }.is_held_on(date)
+}
+
+// Whether the reports treat milk that was collected at that moment of that day as held.
+pub spec fn ResidueRecords.is_milk_held(self, date: Date, moment: Moment) -> Bool {
+  @is_held_on(date)
+    or (date.plus_days(-1) is some(eve) and @is_held_on(eve) and not @has_negative_by(date, moment))
+}
+
+pub spec fn ResidueRecords.has_negative_by(self, date: Date, moment: Moment) -> Bool {
+  any report in @reports {
+    @counts_as_negative(report) and report.result.sampled_on == date and report.reported_at <= moment
+  }
+}
+
+pub spec fn ResidueRecords.counts_as_negative(self, report: ResidueReport) -> Bool {
+  not report.result.is_positive and @counted().has(report.result)
 }
 
 pub spec fn ResidueRecords.tests(self) -> [ResidueTest] { @reports.map(report => report.result) }
@@ -302,4 +369,12 @@ spec fn ResidueRecords.is_grouped_as(self, revisions: ByReference) -> Bool {
     revisions.get(report.result.reference)
       == @reports.filter(other => other.result.reference == report.result.reference)
   }
+}
+
+proof fn counted_tests_were_reported(records: ResidueRecords) {
+  claim every entry in records.counted() {
+    any report in records.reports { report.result == entry }
+  }
+
+  prove every entry in records.counted() { records.tests().has(entry) }
 }
