@@ -25,6 +25,7 @@ SPEC.md is silent on these. Each has the answer that the program gives today.
 17. A report of spoiled loads that covers a held pickup lists every liter that shared its load, exactly once.
 18. A pickup's correction changes nothing but that pickup's liters and docket, and so no farm's standing or hold.
 19. A report that has a corrected pickup counts it once, with its latest liters and in its latest load.
+20. A negative test never clears milk collected on its own day, before it was reported.
 
 ## Other rules
 - Days are Irish calendar days, in the years 2000 to 2099.
@@ -63,4 +64,5 @@ SPEC.md is silent on these. Each has the answer that the program gives today.
 - A positive test holds its farm from the day of the sample, until the first later day with a negative test and no positive one. Neither time nor a dry period ends a hold.
 - Residue tests count in no average, run or gap, and don't make a dry day a supplying day. A farm's clocks run on while it's held.
 - Pickups with one docket are one load, whatever their day or driver, so a docket that's used again joins its old load. Those with none make one load for each driver and day. A canceled pickup is in no load.
-- A load is spoiled by a pickup from a farm that's now known to have been held that day. A suspension alone spoils nothing.
+- A load is spoiled by a pickup of held milk. A suspension alone spoils nothing.
+- A positive that's corrected to a negative leaves no hold, and so no held milk, whenever the correction was reported.

@@ -50,7 +50,9 @@ Until a manager sets another, the policy is this. `mean` may also be `arithmetic
 ## Holds and loads
 A positive test for antibiotic residues **holds** its farm from the day of the sample, until the first later day with a negative test and no positive one. Neither time nor a dry period ends a hold. It isn't a standing, and changes none: the farm is skipped, and its clocks run on.
 
-Pickups with the same docket are one **load**. Those with none make one for each driver and day, and a canceled pickup is in no load. A load is spoiled if it has a pickup from a farm that's now known to have been held that day.
+A negative may be of later milk than a pickup on its day. So the reports of stopped pickups and spoiled loads treat a pickup as **held milk** if its farm was held that day, and also on the day after a hold's `last_day`, if none of that day's negatives that count had been reported by then. That can list clean milk, as when a negative gives no `reported_at`, and so counts as reported when it was received. Histories, collection lists and `held_at_the_time` go by the holds alone.
+
+Pickups with the same docket are one **load**. Those with none make one for each driver and day, and a canceled pickup is in no load. A load is spoiled if it has a pickup that's now known to be of held milk.
 
 ## Routes
 Bodies are JSON, and callers send a bearer token. A paged list takes `limit`, and the last page's `next` as `after`.
@@ -74,8 +76,8 @@ Bodies are JSON, and callers send a bearer token. A paged list takes `limit`, an
 | manager, laboratory | `GET /farms/:id/history` | The `periods`, each with its cause, where the farm stands `today`, and its `holds`. A hold has `first_day`, `last_day` (null while it lasts) and the `reference` of the positive that began it, or the first of them in ASCII order |
 | manager, laboratory | `GET /farms/:id/results`, `/farms/:id/residue-tests`, `/farms/:id/pickups` | Paged |
 | manager, laboratory | `GET /reports/liters?from=&to=` | Liters under each standing, in all and by farm |
-| manager, laboratory | `GET /reports/stopped-pickups?from=&to=` | Pickups during a suspension or a hold. Those that only late results or tests would have stopped are `found_late`, going by `reported_at`. The rest are `already_suspended` if they were recorded under a suspension or a hold, and else `found_otherwise`, as after a backdated policy |
-| manager, laboratory | `GET /reports/spoiled-loads?from=&to=` | The `loads` with a held farm's pickup on those days, in the order of their first pickups, and their total `liters`. Each has its `load`, all of its `pickups` from any farm or day, their `liters`, and `held_farm_ids` |
+| manager, laboratory | `GET /reports/stopped-pickups?from=&to=` | Pickups during a suspension, or of held milk. Those that only late results or tests would have stopped are `found_late`, going by `reported_at`. The rest are `already_suspended` if they were recorded under a suspension or a hold, and else `found_otherwise`, as after a backdated policy |
+| manager, laboratory | `GET /reports/spoiled-loads?from=&to=` | The `loads` with a pickup of held milk on those days, in the order of their first pickups, and their total `liters`. Each has its `load`, all of its `pickups` from any farm or day, their `liters`, and `held_farm_ids` |
 | anyone | `GET /healthz` | |
 
 Each report also takes a `farm_id`. With five years of weekly samples, a whole dairy's list or report takes about a second for every thousand farms, and one route's list about 50 ms. The report of stopped pickups takes about a second more for every 6,000 that it lists, since it replays their farms' histories. It gets 500 if one farm takes over 5 s, as one with decades of daily samples can, so then ask for fewer days.
@@ -98,7 +100,7 @@ They judge the records as those are now. So they don't stop a corrected result, 
 
 A farm's new cause is true of the day on which it's given. The rule for choosing it is proved. That the rule is told which average is too high, and that a history shows the cause it chose, is only tested.
 
-**A farm's holds.** It's proved that they cover just the days that the rule above gives, going by the highest revision of each test. So a positive holds its farm until a later day has a negative, and no farm is held without a positive of its own that counts.
+**A farm's holds.** It's proved that they cover just the days that the rule above gives, going by the highest revision of each test. So a positive holds its farm until a later day has a negative, and no farm is held without a positive of its own that counts. It's also proved that milk after such a positive is held, if the only negatives since are of its own day and were reported after it was collected.
 
 **Order of arrival.** It's proved that a farm's standings, periods, causes and holds are the same in whatever order its results and tests arrived, and whenever they were reported. That relies on the database storing each revision once.
 
@@ -106,9 +108,9 @@ A farm's new cause is true of the day on which it's given. The rule for choosing
 - A day is judged by its own policy, by the dry periods, and by the highest revision of each sample that's dated to it.
 - A history's periods cover each day once, under the same standing that lists and reports use.
 - A route's list visits just its farms that have joined, and aren't suspended, held or dry. It has each of the route's farms once, with that day's standing and whether it's held.
-- The reports of liters and of stopped pickups go through each farm that was found, and put each pickup that was found under its day's standing. The liters add up, in all and for each farm, and the stopped pickups are just those under a suspension or a hold.
+- The reports of liters and of stopped pickups go through each farm that was found, and put each pickup that was found under its day's standing. The liters add up, in all and for each farm, and the stopped pickups are just those under a suspension or of held milk.
 - A stopped pickup is `found_late` just if its farm would be neither suspended nor held that day without the results and tests that were reported after it.
-- The report of spoiled loads starts from just the pickups whose farm was held that day. The pickups that it then finds are each listed in the right load, and their liters count once. Finding every pickup that shared a load, and no others, is only tested.
+- The report of spoiled loads starts from just the pickups of held milk. The pickups that it then finds are each listed in the right load, and their liters count once. Finding every pickup that shared a load, and no others, is only tested.
 
 **A pickup's correction.** It's proved that the reply has the liters and docket that were asked for, and is otherwise the pickup that was found. That this is what's saved, and that no other record changes, is only tested.
 

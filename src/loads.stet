@@ -5,7 +5,7 @@ import server/db { Tx }
 import ./access
 import ./farms
 import ./pickups { Pickup }
-import ./quality/holds { Hold }
+import ./quality/holds { HeldMilk }
 import ./residue_tests
 
 pub data SpoiledLoads is Json { liters: Int, loads: List<SpoiledLoad> }
@@ -20,7 +20,7 @@ fn load_of(pickup: Pickup) -> LoadId {
   if pickup.load is some(number) { :docket(number) } else { :round(pickup.driver_id, pickup.day) }
 }
 
-type HoldsByFarm = Map<Int, List<Hold>>
+type HeldMilkByFarm = Map<Int, HeldMilk>
 
 pub fn spoiled_by(edit tx: Tx, held: [Pickup]) -> SpoiledLoads {
   claim if succeeds {
@@ -30,10 +30,10 @@ pub fn spoiled_by(edit tx: Tx, held: [Pickup]) -> SpoiledLoads {
   found = pickups_loaded_with(edit tx, held)
 
   // A load may also have held milk from other farms or days than those that were asked about.
-  var by_farm: HoldsByFarm = Map()
+  var by_farm: HeldMilkByFarm = Map()
   for farm_id in Set.of(found.map(pickup => pickup.farm_id)) {
     farm = farms.find(edit tx, farm_id)
-    by_farm[farm_id] = residue_tests.load(edit tx, farm).holds()
+    by_farm[farm_id] = residue_tests.load(edit tx, farm).held_milk()
   }
 
   SpoiledLoads.of(found, by_farm)
@@ -54,7 +54,7 @@ fn pickups_loaded_with(edit tx: Tx, held: [Pickup]) -> List<Pickup> {
 }
 
 // The loads come in the order of their first pickups.
-fn SpoiledLoads.of(found: [Pickup], by_farm: HoldsByFarm) -> SpoiledLoads {
+fn SpoiledLoads.of(found: [Pickup], by_farm: HeldMilkByFarm) -> SpoiledLoads {
   claim result.lists_once(found)
 
   groups = found.group_by(load_of)
@@ -75,12 +75,12 @@ fn SpoiledLoads.of(found: [Pickup], by_farm: HoldsByFarm) -> SpoiledLoads {
   SpoiledLoads { liters: loads.sum(load => load.liters), loads }
 }
 
-fn SpoiledLoad.of(shared: [Pickup], by_farm: HoldsByFarm) -> SpoiledLoad {
+fn SpoiledLoad.of(shared: [Pickup], by_farm: HeldMilkByFarm) -> SpoiledLoad {
   claim result.pickups == shared and result.load == shared[0].load
   claim result.liters == shared.sum(pickup => pickup.liters)
 
   var held_farm_ids = shared
-    .filter(pickup => holds.is_held(by_farm[pickup.farm_id], pickup.day))
+    .filter(pickup => by_farm[pickup.farm_id].has(pickup.day, pickup.collected_at))
     .map(pickup => pickup.farm_id)
   held_farm_ids.sort()
   held_farm_ids.dedup()

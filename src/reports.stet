@@ -202,8 +202,8 @@ fn screen(edit tx: Tx, farm: Farm, scope: Scope) -> ScreenedFarm {
   ScreenedFarm { judged, residues: residue_tests.load(edit tx, farm) }
 }
 
-// Pickups on days when their farm is now known to have been suspended or held. Each is in the first
-// list that fits it.
+// Pickups that are now known to have been from a suspended farm, or of held milk. Each is in the
+// first list that fits it.
 data StoppedPickups is Json {
   found_late: List<Pickup>,         // A late result or test would have stopped these.
   already_suspended: List<Pickup>,  // These were recorded under a suspension or a hold.
@@ -227,7 +227,10 @@ spec fn ScreenedFarm.finding(self, pickup: Pickup) -> Finding {
 
 spec fn ScreenedFarm.stopped(self, finding: Finding) -> [Pickup] {
   @judged.pickups
-    .filter(each => each.standing == :suspended or @residues.is_milk_held(each.pickup.day, each.pickup.collected_at))
+    .filter(
+      each => each.standing == :suspended
+        or @residues.is_milk_held(each.pickup.day, each.pickup.collected_at)
+    )
     .map(each => each.pickup)
     .filter(pickup => @finding(pickup) == finding)
 }
@@ -250,16 +253,20 @@ fn StoppedPickups.add(edit self, farm: ScreenedFarm) {
 
   // No milk from a suspended or held farm goes unreported.
   claim every each in farm.judged.pickups {
-    if each.standing == :suspended or farm.residues.is_milk_held(each.pickup.day, each.pickup.collected_at) {
+    if each.standing == :suspended
+        or farm.residues.is_milk_held(each.pickup.day, each.pickup.collected_at) {
       @found_late.has(each.pickup)
         or @already_suspended.has(each.pickup)
         or @found_otherwise.has(each.pickup)
     }
   }
 
-  farm_holds = farm.residues.holds()
+  held_milk = farm.residues.held_milk()
   stopped = farm.judged.pickups
-    .filter(each => each.standing == :suspended or holds.is_held(farm_holds, each.pickup.day))
+    .filter(
+      each => each.standing == :suspended
+        or held_milk.has(each.pickup.day, each.pickup.collected_at)
+    )
     .map(each => each.pickup)
   prove every finding: Finding {
     farm.stopped(finding) == stopped.filter(each => farm.finding(each) == finding)
@@ -325,15 +332,17 @@ fn held_pickups(edit tx: Tx, farm: Farm, scope: Scope) -> List<Pickup> {
       and if last load_pickups(_, of, asked) returned found {
         of == farm
           and asked == scope
-          and result == found.filter(pickup => residues.is_milk_held(pickup.day, pickup.collected_at))
+          and result
+            == found.filter(pickup => residues.is_milk_held(pickup.day, pickup.collected_at))
       } else {
         result.size == 0 and every date: Date { not residues.is_held_on(date) }
       }
   }
 
-  farm_holds = residue_tests.load(edit tx, farm).holds()
-  if farm_holds.is_empty() { return [] }
-  load_pickups(edit tx, farm, scope).filter(pickup => holds.is_held(farm_holds, pickup.day))
+  held_milk = residue_tests.load(edit tx, farm).held_milk()
+  if held_milk.holds.is_empty() { return [] }
+  load_pickups(edit tx, farm, scope)
+    .filter(pickup => held_milk.has(pickup.day, pickup.collected_at))
 }
 
 fn report_spoiled_loads(edit tx: Tx, scope: Scope) -> SpoiledLoads {

@@ -45,10 +45,16 @@ pub fn is_held(holds: [Hold], date: Date) -> Bool {
 pub fn ResidueRecords.holds(self) -> List<Hold> {
   claim every date: Date { is_in_a_hold(result, date) == @is_held_on(date) }
 
+  holds_from(@tests_that_count())
+}
+
+fn ResidueRecords.tests_that_count(self) -> List<ResidueTest> {
+  claim result == @counted()
+
   counted = corrections.counted_for(@farm_id, @reports.map(report => report.result))
 
   // Without its correction, a test may be from before the farm's history starts.
-  holds_from(counted.filter(entry => entry.sampled_on >= @joined_on))
+  counted.filter(entry => entry.sampled_on >= @joined_on)
 }
 
 fn holds_from(tests: [ResidueTest]) -> List<Hold> {
@@ -116,6 +122,53 @@ fn apply(entry: ResidueTest, edit holds: List<Hold>) {
 
 fn day_before(date: Date) -> Date {
   date.plus_days(-1) else panic("the hold began on an earlier day")
+}
+
+// A hold ends before the day of its negative, but that test may be of later milk than a pickup's.
+// So the reports treat that day's milk as held too, until one of its negatives is reported.
+pub type HeldMilk { pub readonly holds: List<Hold>, negatives: Map<Date, List<ResidueReport>> }
+
+pub fn ResidueRecords.held_milk(self) -> HeldMilk {
+  claim every date: Date { is_in_a_hold(result.holds, date) == @is_held_on(date) }
+  claim every date: Date {
+    every moment: Moment { result.has(date, moment) == @is_milk_held(date, moment) }
+  }
+
+  tests = @tests_that_count()
+  negatives = Set.of(tests.filter(entry => not entry.is_positive))
+  reports = @reports.filter(report => negatives.has(report.result))
+  prove every report in @reports { negatives.has(report.result) == @counts_as_negative(report) }
+  by_day = reports.group_by(report => report.result.sampled_on)
+  prove every report in @reports {
+    if @counts_as_negative(report) {
+      by_day.get(report.result.sampled_on) is some(found) and found.has(report)
+    }
+  }
+
+  prove every date: Date {
+    if by_day.get(date) is some(found) {
+      every report in found {
+        @reports.has(report) and @counts_as_negative(report) and report.result.sampled_on == date
+      }
+    }
+  }
+
+  prove every date: Date {
+    every moment: Moment {
+      (by_day.get(date) is some(found) and found.any(report => report.reported_at <= moment))
+        == @has_negative_by(date, moment)
+    }
+  }
+
+  HeldMilk { holds: holds_from(tests), negatives: by_day }
+}
+
+pub fn HeldMilk.has(self, date: Date, collected_at: Moment) -> Bool {
+  if is_held(@holds, date) { return true }
+
+  is_cleared = @negatives.get(date) is some(reports)
+    and reports.any(report => report.reported_at <= collected_at)
+  not is_cleared and date.plus_days(-1) is some(eve) and is_held(@holds, eve)
 }
 
 // A farm is held just if its latest day with a test had a positive. Looking for that test is far
@@ -303,7 +356,9 @@ pub spec fn ResidueRecords.is_milk_held(self, date: Date, moment: Moment) -> Boo
 
 pub spec fn ResidueRecords.has_negative_by(self, date: Date, moment: Moment) -> Bool {
   any report in @reports {
-    @counts_as_negative(report) and report.result.sampled_on == date and report.reported_at <= moment
+    @counts_as_negative(report)
+      and report.result.sampled_on == date
+      and report.reported_at <= moment
   }
 }
 
