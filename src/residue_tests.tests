@@ -112,3 +112,26 @@ test "a farm's residue tests are paged by day, with any correction that moved on
     expect rest.int_at("items.size") == 1 and rest.int_at("items.0.result.farm_id") == neighbor
   })
 }
+
+// Returns how many farms the tanker visits on June 12, and how many of June's liters are spoiled.
+fn visited_and_spoiled(dairy: Dairy) -> (Int, Int) {
+  (
+    dairy.driver.get("/collection-lists/2026-06-12").int_at("0.visit.size"),
+    dairy.manager.get("/reports/spoiled-loads?from=2026-06-01&to=2026-06-30").int_at("liters"),
+  )
+}
+
+test "a correction with a mistyped reference doesn't free another farm" {
+  with_dairy(dairy => {
+    (a, b) = (dairy.add_passing_farm("A"), dairy.add_passing_farm("B"))
+    _ = dairy.add_route("Coast", [a, b])
+    dairy.enter_tests([positive("T12", a, "2026-06-10"), negative("T21", b, "2026-06-10")])
+    for (farm, liters) in [(a, 2000), (b, 3000)] {
+      expect dairy.collect(farm, "2026-06-10T07:00:00Z", liters, "D1").status() == 201
+    }
+
+    mistyped = SentTest { ..negative("T12", b, "2026-06-09"), revision: 2 }
+    expect dairy.send_test(mistyped).status() == 409
+    expect visited_and_spoiled(dairy) == (1, 5000)
+  })
+}

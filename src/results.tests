@@ -209,3 +209,16 @@ test "a farm's results are paged in the order of their samples" {
     expect rest.int_at("items.size") == 1 and rest.text_at("items.0.result.reference") == "{farm}/3"
   })
 }
+
+test "a correction with a mistyped reference doesn't lift another farm's suspension" {
+  with_dairy(dairy => {
+    dairy.use_short_policy()
+    (farm, neighbor) = (dairy.add_farm("Ardmore"), dairy.add_farm("Bandon"))
+    dairy.sample_in_february(farm, 1, 200)
+    dairy.sample_in_february(farm, 20, 900)
+
+    mistyped = result_body("{farm}/20", neighbor, "2027-02-20", 200, revision: 2)
+    expect dairy.enter(mistyped).status() == 409
+    expect dairy.manager.get("/farms/{farm}/history").text_at("today.standing") == "suspended"
+  })
+}
