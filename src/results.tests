@@ -222,3 +222,95 @@ test "a correction with a mistyped reference doesn't lift another farm's suspens
     expect dairy.manager.get("/farms/{farm}/history").text_at("today.standing") == "suspended"
   })
 }
+
+// ## Changing a sample's farm
+
+table Kind     | path: Str {
+  lab_result   | "results"
+  residue_test | "residue-tests"
+}
+
+type RevisionNumber = Int where 1 <= it <= 4
+type FarmId = Int where 1 <= it <= 2
+
+data Revision {
+  number: RevisionNumber,
+  farm_id: FarmId,
+  changes_farm: Bool = false,
+  is_withdrawn: Bool = false,
+}
+
+// It's a passing result or a positive test, either of which shows in its farm's history.
+fn Kind.send(self, dairy: Dairy, sent: Revision) -> Reply {
+  var body = json.object()
+    .put("reference", "S1")
+    .put("revision", sent.number)
+    .put("farm_id", sent.farm_id)
+    .put("sampled_on", "2026-06-10")
+    .put("is_withdrawn", sent.is_withdrawn)
+  if sent.changes_farm { body = body.put("changes_farm", true) }
+  body = match self {
+    :lab_result => body.put("cells", 150_000).put("bacteria", 20_000)
+    :residue_test => body.put("is_positive", true)
+  }
+
+  dairy.laboratory.post("/{@path}", body.finish())
+}
+
+// They have no other samples.
+fn with_two_farms(steps: fn(Dairy)) {
+  with_dairy(dairy => {
+    expect ["A", "B"].map(name => dairy.add_farm(name, "2026-06-01")) == [1, 2]
+    steps(dairy)
+  })
+}
+
+fn farms_counting_the_sample(dairy: Dairy) -> List<Int> {
+  [1, 2].filter(farm => dairy.manager.get("/farms/{farm}/history").contains("2026-06-10"))
+}
+
+fn may_both_be_stored(a: Revision, b: Revision) -> Bool {
+  a.farm_id == b.farm_id or if a.number > b.number { a.changes_farm } else { b.changes_farm }
+}
+
+fn names(reply: Reply, other: Revision) -> Bool {
+  reply.contains("Revision {other.number} ") and reply.contains("farm {other.farm_id}")
+}
+
+type Arrivals = List<Revision> where it.size <= 8
+
+test "in any order, no revision takes a sample from another farm unless it says so" (
+  kind: Kind,
+  arrivals: Arrivals,
+) {
+  with_two_farms(dairy => {
+    var stored = List<Revision>()
+    for sent in arrivals {
+      reply = kind.send(dairy, sent)
+      rivals = stored.filter(other => not may_both_be_stored(sent, other))
+      if stored.any(other => other.number == sent.number) {
+        expect reply.status() == if stored.has(sent) { 201 } else { 409 }
+      } else if rivals.is_empty() {
+        expect reply.status() == 201
+        stored.push(sent)
+      } else {
+        expect reply.status() == 409 and rivals.any(other => names(reply, other))
+      }
+    }
+
+    highest = stored.max_by(each => each.number) else return
+    expect farms_counting_the_sample(dairy)
+      == [1, 2].filter(farm => farm == highest.farm_id and not highest.is_withdrawn)
+    expect highest.changes_farm or stored.all(each => each.farm_id == highest.farm_id)
+  })
+}
+
+test "of two revisions for different farms, sent at once, one is refused" {
+  kind = each(Kind.all)
+  with_two_farms(dairy => {
+    rivals = [Revision { number: 1, farm_id: 1 }, Revision { number: 2, farm_id: 2 }]
+    statuses =
+      simulate(only: [], () => tasks.map_index(2, i => kind.send(dairy, rivals[i]).status()))
+    expect statuses.sorted() == [201, 409]
+  })
+}
