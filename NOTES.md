@@ -26,6 +26,7 @@ SPEC.md is silent on these. Each has the answer that the program gives today.
 18. A pickup's correction changes nothing but that pickup's liters and docket, and so no farm's standing or hold.
 19. A report that has a corrected pickup counts it once, with its latest liters and in its latest load.
 20. A negative test never clears milk collected on its own day, before it was reported.
+21. In any order of arrival, no new correction takes a sample from another farm unless it says so.
 
 ## Other rules
 - Days are Irish calendar days, in the years 2000 to 2099.
@@ -46,6 +47,8 @@ SPEC.md is silent on these. Each has the answer that the program gives today.
 - A reference or a docket has only capital letters, digits and `-/._`.
 - A supplier number has no format. It's compared exactly, so `1042` with a space after it is another farm.
 - A result or a pickup that's sent again is stored once. One with other values for the same revision, or for the same farm and time, gets 409.
+- Once a reference's revisions name two farms, every higher one needs `changes_farm`, even if it leaves the sample where it is. Any revision may have it, whether or not it's needed.
+- Revisions that were stored before there was `changes_farm` have it false. They count, and can be repeated, even if they name different farms.
 - A result's repeat may leave out `reported_at`. If it gives one, that has to be the time that replies show, or it gets 409.
 - A `reported_at` gets 400 if it's before the Irish day of its sample, or in the future by any amount. Each revision has its own, and a correction's may be earlier than its original's. It changes no history, collection list or liters.
 - A canceled pickup gets 409 whatever docket it's sent with.

@@ -234,5 +234,37 @@ pub Migrations is db.Schema {
         """,
       message: "That pickup was canceled.",
     ).ignorable(),
+    db.step(
+      "add_result_changes_farm",
+      "alter table lab_result add column changes_farm boolean not null default false",
+    ),
+    db.step(
+      "add_test_changes_farm",
+      "alter table residue_test add column changes_farm boolean not null default false",
+    ),
+    // These are only for new rows, since a stored correction may have moved a sample without
+    // saying.
+    db_rules.on_insert(
+      "result_keeps_its_farm",
+      "lab_result",
+      """
+        not exists (select 1 from lab_result other
+          where other.reference = new.reference and other.farm_id <> new.farm_id
+            and (other.revision < new.revision and not new.changes_farm
+              or other.revision > new.revision and not other.changes_farm))
+        """,
+      message: "Another revision of that reference names another farm.",
+    ),
+    db_rules.on_insert(
+      "test_keeps_its_farm",
+      "residue_test",
+      """
+        not exists (select 1 from residue_test other
+          where other.reference = new.reference and other.farm_id <> new.farm_id
+            and (other.revision < new.revision and not new.changes_farm
+              or other.revision > new.revision and not other.changes_farm))
+        """,
+      message: "Another revision of that reference names another farm.",
+    ),
   ]
 }

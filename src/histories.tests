@@ -17,7 +17,7 @@ fn tangled_results() -> List<Text> {
     result_body("B", 1, "2027-02-05", 90),
     result_body("B", 1, "2027-02-04", 900, revision: 2),
     result_body("C", 2, "2027-02-08", 200),
-    result_body("C", 1, "2027-02-08", 200, revision: 2),
+    result_body("C", 1, "2027-02-08", 200, revision: 2, changes_farm: true),
     result_body("D", 1, "2027-02-09", 900),
     result_body("D", 1, "2027-02-09", 900, revision: 2, is_withdrawn: true),
     result_body("E", 1, "2027-02-10", 200),
@@ -222,7 +222,7 @@ test "a farm's holds follow the corrections to its residue tests" {
     expect outline_holds(dairy, a) == [first_hold, "R5 from 2026-06-15"]
     expect outline_holds(dairy, b).is_empty()
 
-    dairy.enter_tests([SentTest { ..last, revision: 2, farm_id: b }])
+    dairy.enter_tests([SentTest { ..last, revision: 2, farm_id: b, changes_farm: true }])
     expect outline_holds(dairy, a) == [first_hold]
     expect outline_holds(dairy, b) == ["R5 from 2026-06-15"]
 

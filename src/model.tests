@@ -43,8 +43,24 @@ type DocketChange = left_out | removed | set(Docket)
 
 type Action =
   | sample(farm: Farm, ago: DaysAgo, passes: Bool, delay: Few?)
-  | correct(which: Few, revision: Few, farm: Farm, ago: DaysAgo, passes: Bool?, delay: Few?)
-  | screen(which: Few, revision: Few, farm: Farm, ago: DaysAgo, is_positive: Bool?, delay: Few?)
+  | correct(
+    which: Few,
+    revision: Few,
+    moves: Bool,
+    farm: Farm,
+    ago: DaysAgo,
+    passes: Bool?,
+    delay: Few?,
+  )
+  | screen(
+    which: Few,
+    revision: Few,
+    moves: Bool,
+    farm: Farm,
+    ago: DaysAgo,
+    is_positive: Bool?,
+    delay: Few?,
+  )
   | end_hold(which: Few, delay: Few?)
   | collect(farm: Farm, arrival: Arrival, docket: Docket?)
   | amend(which: Few, has_liters: Bool, docket: DocketChange)
@@ -62,7 +78,15 @@ type Actions = List<Action> where 42 <= it.size <= 52
 // ## The model
 
 // A result with no `cells` withdraws its sample.
-data Result { sample: Int, revision: Int, farm: Farm, day: Int, cells: Int?, reported_at: Moment }
+data Result {
+  sample: Int,
+  revision: Int,
+  farm: Farm,
+  day: Int,
+  cells: Int?,
+  reported_at: Moment,
+  changes_farm: Bool = false,
+}
 
 // A residue test with no `is_positive` is a withdrawal too.
 data Screening {
@@ -72,6 +96,7 @@ data Screening {
   day: Int,
   is_positive: Bool?,
   reported_at: Moment,
+  changes_farm: Bool = false,
 }
 
 data Collection {
@@ -169,9 +194,13 @@ fn Model.enter(edit self, dairy: Dairy, entry: Result, says_when: Bool) {
     revision,
     is_withdrawn: cells is none,
     reported_at: if says_when { reported_at } else { none },
+    changes_farm: entry.changes_farm,
   )
-  expect dairy.enter(body).status() == 201
-  @results.push(entry)
+  is_allowed = @results
+    .filter(other => other.sample == sample and other.farm != farm)
+    .all(other => if other.revision > revision { other.changes_farm } else { entry.changes_farm })
+  expect dairy.enter(body).status() == if is_allowed { 201 } else { 409 }
+  if is_allowed { @results.push(entry) }
 }
 
 fn Model.screen(edit self, dairy: Dairy, entry: Screening, says_when: Bool) {
@@ -185,11 +214,15 @@ fn Model.screen(edit self, dairy: Dairy, entry: Screening, says_when: Bool) {
     sampled_on: "{date(day)}",
     is_positive: is_positive else true,
     is_withdrawn: is_positive is none,
+    changes_farm: entry.changes_farm,
     reported_at: if says_when { time.format(entry.reported_at) } else { none },
   }
 
-  dairy.enter_tests([sent])
-  @screenings.push(entry)
+  is_allowed = @screenings
+    .filter(other => other.sample == sample and other.farm != farm)
+    .all(other => if other.revision > revision { other.changes_farm } else { entry.changes_farm })
+  expect dairy.send_test(sent).status() == if is_allowed { 201 } else { 409 }
+  if is_allowed { @screenings.push(entry) }
 }
 
 // Tests seldom end a hold on the very day of a pickup by chance. `screen` may revise the negative.
@@ -302,11 +335,12 @@ fn Model.act(edit self, dairy: Dairy, step: Int, action: Action) {
       },
       says_when: delay is not none,
     )
-    :correct(which, revision, farm, ago, passes, delay) => @enter(
+    :correct(which, revision, moves, farm, ago, passes, delay) => @enter(
       dairy,
       Result {
         sample: @results.get(@results.size - 1 - which)?.sample else step,
         revision: revision + 1,
+        changes_farm: moves,
         farm,
         day: @today - ago,
         cells: passes.map(cells_for),
@@ -314,11 +348,12 @@ fn Model.act(edit self, dairy: Dairy, step: Int, action: Action) {
       },
       says_when: delay is not none,
     )
-    :screen(which, revision, farm, ago, is_positive, delay) => @screen(
+    :screen(which, revision, moves, farm, ago, is_positive, delay) => @screen(
       dairy,
       Screening {
         sample: which,
         revision: revision + 1,
+        changes_farm: moves,
         farm,
         day: @today - ago,
         is_positive,

@@ -11,7 +11,7 @@ import ./farms { Farm }
 import ./inputs { DairyDate, Paging, Reference }
 import ./quality/holds { ResidueRecords, ResidueReport, ResidueTest }
 import ./quality/policy { Positive }
-import ./results
+import ./results { Naming }
 
 pub fn add_routes(edit router: http.Router<Text>) {
   router.change("POST /residue-tests", enter_test)
@@ -29,8 +29,8 @@ data Entry is Json, Row {
 Entry is row_ids.Searchable { skip result }
 
 const entry_columns: sql.Sql = """
-  id, reference, revision, farm_id, sampled_on, is_positive, is_withdrawn, entered_by,
-  received_at, coalesce(reported_at, received_at) as reported_at
+  id, reference, revision, farm_id, sampled_on, is_positive, is_withdrawn, changes_farm,
+  entered_by, received_at, coalesce(reported_at, received_at) as reported_at
   """
 
 data NewTest is Json {
@@ -40,28 +40,55 @@ data NewTest is Json {
   sampled_on: DairyDate,
   is_positive: Bool,
   is_withdrawn: Bool = false,
+  changes_farm: Bool = false,
   reported_at: Moment? = none,
 }
 
 // A test that's sent twice is stored once.
 fn enter_test(analyst: Analyst, edit tx: Tx, new: NewTest) -> Created<Entry> {
-  NewTest { reference, revision, farm_id, sampled_on, is_positive, is_withdrawn, .. } = new
+  NewTest {
+    reference,
+    revision,
+    farm_id,
+    sampled_on,
+    is_positive,
+    is_withdrawn,
+    changes_farm,
+    ..,
+  } = new
+
   _ = farms.find(edit tx, farm_id)
   results.check_dates(sampled_on, new.reported_at)
 
   added = tx.execute_one<Entry>("""
     insert into {access.writable_residue_tests(analyst)}
-      (reference, revision, farm_id, sampled_on, is_positive, is_withdrawn, entered_by, reported_at)
+      (reference, revision, farm_id, sampled_on, is_positive, is_withdrawn, changes_farm,
+        entered_by, reported_at)
     values ({reference}, {revision}, {farm_id}, {sampled_on}, {is_positive}, {is_withdrawn},
-      {analyst.id}, {new.reported_at})
+      {changes_farm}, {analyst.id}, {new.reported_at})
     on conflict (reference, revision) do nothing returning {entry_columns}
     """)
+  if added is not none {
+    results.check_farm(Naming { revision, farm_id, changes_farm }, tx.all<Naming>("""
+      select * from {access.residue_tests()} where reference = {reference} order by revision
+      """))
+  }
+
   entry = added else row.required(tx.one<Entry>("""
     select {entry_columns} from {access.residue_tests()}
     where reference = {reference} and revision = {revision}
     """))
 
-  sent = ResidueTest { reference, revision, farm_id, sampled_on, is_positive, is_withdrawn }
+  sent = ResidueTest {
+    reference,
+    revision,
+    farm_id,
+    sampled_on,
+    is_positive,
+    is_withdrawn,
+    changes_farm,
+  }
+
   results.check_repeat(sent, new.reported_at, entry.result, entry.reported_at)
   Created(entry)
 }

@@ -98,7 +98,7 @@ test "a farm's residue tests are paged by day, with any correction that moved on
     (farm, neighbor) = (dairy.add_farm("Ardmore"), dairy.add_farm("Bandon"))
     dairy.enter_tests([
       positive("R1", farm, "2027-02-03"),
-      SentTest { ..positive("R1", neighbor, "2027-02-03"), revision: 2 },
+      SentTest { ..positive("R1", neighbor, "2027-02-03"), revision: 2, changes_farm: true },
       SentTest { ..negative("R2", farm, "2027-02-02"), reported_at: none },
       negative("R3", neighbor, "2027-02-01"),
     ])
@@ -133,5 +133,10 @@ test "a correction with a mistyped reference doesn't free another farm" {
     mistyped = SentTest { ..negative("T12", b, "2026-06-09"), revision: 2 }
     expect dairy.send_test(mistyped).status() == 409
     expect visited_and_spoiled(dairy) == (1, 5000)
+
+    meant = dairy.send_test(SentTest { ..mistyped, changes_farm: true })
+    expect meant.status() == 201 and meant.json_at("result.changes_farm") == "true"
+    expect visited_and_spoiled(dairy) == (2, 0)
+    expect dairy.send_test(mistyped).status() == 409
   })
 }

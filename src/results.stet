@@ -33,8 +33,8 @@ data Entry is Json, Row {
 Entry is row_ids.Searchable { skip result }
 
 const entry_columns: sql.Sql = """
-  id, reference, revision, farm_id, sampled_on, cells, bacteria, is_withdrawn, entered_by,
-  received_at, coalesce(reported_at, received_at) as reported_at
+  id, reference, revision, farm_id, sampled_on, cells, bacteria, is_withdrawn, changes_farm,
+  entered_by, received_at, coalesce(reported_at, received_at) as reported_at
   """
 
 data NewResult is Json {
@@ -45,29 +45,57 @@ data NewResult is Json {
   cells: Count,
   bacteria: Count,
   is_withdrawn: Bool = false,
+  changes_farm: Bool = false,
   reported_at: Moment? = none,
 }
 
 // A result that's sent twice is stored once.
 fn enter_result(analyst: Analyst, edit tx: Tx, new: NewResult) -> Created<Entry> {
-  NewResult { reference, revision, farm_id, sampled_on, cells, bacteria, is_withdrawn, .. } = new
+  NewResult {
+    reference,
+    revision,
+    farm_id,
+    sampled_on,
+    cells,
+    bacteria,
+    is_withdrawn,
+    changes_farm,
+    ..,
+  } = new
+
   _ = farms.find(edit tx, farm_id)
   check_dates(sampled_on, new.reported_at)
 
   added = tx.execute_one<Entry>("""
     insert into {access.writable_results(analyst)}
-      (reference, revision, farm_id, sampled_on, cells, bacteria, is_withdrawn, entered_by,
-        reported_at)
+      (reference, revision, farm_id, sampled_on, cells, bacteria, is_withdrawn, changes_farm,
+        entered_by, reported_at)
     values ({reference}, {revision}, {farm_id}, {sampled_on}, {cells}, {bacteria}, {is_withdrawn},
-      {analyst.id}, {new.reported_at})
+      {changes_farm}, {analyst.id}, {new.reported_at})
     on conflict (reference, revision) do nothing returning {entry_columns}
     """)
+  if added is not none {
+    check_farm(Naming { revision, farm_id, changes_farm }, tx.all<Naming>("""
+      select * from {access.results()} where reference = {reference} order by revision
+      """))
+  }
+
   entry = added else row.required(tx.one<Entry>("""
     select {entry_columns} from {access.results()}
     where reference = {reference} and revision = {revision}
     """))
 
-  sent = LabResult { reference, revision, farm_id, sampled_on, cells, bacteria, is_withdrawn }
+  sent = LabResult {
+    reference,
+    revision,
+    farm_id,
+    sampled_on,
+    cells,
+    bacteria,
+    is_withdrawn,
+    changes_farm,
+  }
+
   check_repeat(sent, new.reported_at, entry.result, entry.reported_at)
   Created(entry)
 }
@@ -84,6 +112,22 @@ pub fn check_dates(sampled_on: Date, reported_at: Moment?) {
 
     if irish_time.date_of(moment) < sampled_on {
       fail error.bad_request("A result can't be reported before the day of its sample.")
+    }
+  }
+}
+
+// What one revision says of whose sample it is.
+pub data Naming is Row { revision: Int, farm_id: Int, changes_farm: Bool }
+
+// A mistyped reference mustn't take another farm's sample, whichever revision arrives first. The
+// database has this rule too, but can't say which revision is in the way.
+pub fn check_farm(new: Naming, revisions: [Naming]) {
+  for other in revisions {
+    higher = if other.revision > new.revision { other } else { new }
+    if other.farm_id != new.farm_id and not higher.changes_farm {
+      fail error.conflict(
+        "Revision {other.revision} names farm {other.farm_id}. Check the reference. A sample only changes farm if the higher revision has changes_farm."
+      )
     }
   }
 }

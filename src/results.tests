@@ -15,7 +15,8 @@ test "a correction is kept beside the result that it corrects, even at another f
   with_dairy(dairy => {
     (farm, neighbor) = (dairy.add_farm("Ardmore"), dairy.add_farm("Bandon"))
     expect dairy.enter(result_body("A1", farm, "2027-02-03", 900)).status() == 201
-    expect dairy.enter(result_body("A1", neighbor, "2027-02-03", 900, revision: 2)).status() == 201
+    moved = result_body("A1", neighbor, "2027-02-03", 900, revision: 2, changes_farm: true)
+    expect dairy.enter(moved).status() == 201
     expect dairy.enter(result_body("B1", neighbor, "2027-02-04", 200)).status() == 201
 
     listed = dairy.manager.get("/farms/{farm}/results")
@@ -82,7 +83,8 @@ test "a sample that was put down to the wrong farm doesn't lock that farm's join
     (farm, neighbor) = (dairy.add_farm("Ardmore", "2026-02-20"), dairy.add_farm("Bandon"))
     dairy.sample_in_february(farm, 20, 200)
     expect dairy.enter(result_body("B1", farm, "2027-02-03", 200)).status() == 201
-    expect dairy.enter(result_body("B1", neighbor, "2027-02-03", 200, revision: 2)).status() == 201
+    moved = result_body("B1", neighbor, "2027-02-03", 200, revision: 2, changes_farm: true)
+    expect dairy.enter(moved).status() == 201
 
     expect dairy.manager.put("/farms/{farm}", farm_body("Ardmore", "2027-02-20")).status() == 200
     expect dairy.manager.get("/farms/{farm}/history").text_at("today.standing") == "good"
@@ -95,7 +97,8 @@ type Version = early | on_the_tenth | early_elsewhere | early_but_withdrawn
 fn Version.body(self, revision: Int) -> Text {
   farm_id = if self == :early_elsewhere { 2 } else { 1 }
   day = if self == :on_the_tenth { "2027-02-10" } else { "2027-02-09" }
-  result_body("A1", farm_id, day, 200, revision, is_withdrawn: self == :early_but_withdrawn)
+  is_withdrawn = self == :early_but_withdrawn
+  result_body("A1", farm_id, day, 200, revision, is_withdrawn, changes_farm: true)
 }
 
 test "a write is refused just if a sample that counts would come before its farm joined" {
@@ -312,5 +315,77 @@ test "of two revisions for different farms, sent at once, one is refused" {
     statuses =
       simulate(only: [], () => tasks.map_index(2, i => kind.send(dairy, rivals[i]).status()))
     expect statuses.sorted() == [201, 409]
+  })
+}
+
+test "corrections that say so move a sample, in any order" {
+  kind = each(Kind.all)
+  order = each([1, 2, 3], [1, 3, 2], [2, 1, 3], [2, 3, 1], [3, 1, 2], [3, 2, 1])
+  with_two_farms(dairy => {
+    for number in order {
+      changes_farm = number > 1
+      reply = kind.send(dairy, Revision { number, farm_id: min(number, 2), changes_farm })
+      expect reply.status() == 201 and reply.json_at("result.changes_farm") == "{changes_farm}"
+    }
+
+    expect farms_counting_the_sample(dairy) == [2]
+  })
+}
+
+test "a correction or a withdrawal that doesn't say so can't be stored with the original" {
+  (kind, is_withdrawn) = (each(Kind.all), each(false, true))
+  original = Revision { number: 1, farm_id: 1 }
+  correction = Revision { number: 2, farm_id: 2, is_withdrawn }
+  (first, second) = each((original, correction), (correction, original))
+  with_two_farms(dairy => {
+    expect kind.send(dairy, first).status() == 201
+    refusal = kind.send(dairy, second)
+    expect refusal.status() == 409 and names(refusal, first)
+    expect dairy.manager.get("/farms/{second.farm_id}/{kind.path}").int_at("items.size") == 0
+  })
+}
+
+test "a sample that was moved before the upgrade stays moved, and its revisions can be repeated" {
+  kind = each(Kind.all)
+  stored: sql.Sql = """
+    insert into farm values (1, 'A', 'A', '2026-06-01'), (2, 'B', 'B', '2026-06-01');
+    insert into lab_result values
+      (default, 'S1', 1, 1, '2026-06-10', 150000, 20000, false, 1),
+      (default, 'S1', 2, 2, '2026-06-10', 150000, 20000, false, 1);
+    insert into residue_test values
+      (default, 'S1', 1, 1, '2026-06-10', true, false, 1),
+      (default, 'S1', 2, 2, '2026-06-10', true, false, 1)
+    """
+  test_db.run(main.main, database.Migrations.steps[..25], inserts: [stored], () => {
+    dairy = scene.hire_staff()
+    for number in 1..=2 {
+      reply = kind.send(dairy, Revision { number, farm_id: number })
+      expect reply.status() == 201 and reply.json_at("result.changes_farm") == "false"
+    }
+
+    expect kind.send(dairy, Revision { number: 3, farm_id: 2 }).status() == 409
+    expect farms_counting_the_sample(dairy) == [2]
+  })
+}
+
+test "the database itself refuses a change of farm that isn't declared" {
+  revision = each(1, 3)
+  with_two_farms(dairy => {
+    for kind in Kind.all {
+      expect kind.send(dairy, Revision { number: 2, farm_id: 1 }).status() == 201
+    }
+
+    with db.Pool = db.new_pool(), db.Db = test_db.of_scene() {
+      expect db.transaction(
+        tx => tx.execute(
+          "insert into lab_result values (default, 'S1', {revision}, 2, '2026-06-10', 1, 1, false, 1)"
+        )
+      ) fails error.Error { status: 409, .. }
+      expect db.transaction(
+        tx => tx.execute(
+          "insert into residue_test values (default, 'S1', {revision}, 2, '2026-06-10', true, true, 1)"
+        )
+      ) fails error.Error { status: 409, .. }
+    }
   })
 }

@@ -67,6 +67,7 @@ pub fn result_body(
   is_withdrawn: Bool = false,
   bacteria: Int = 20,
   reported_at: Str? = none,
+  changes_farm: Bool = false,
 ) -> Text {
   body = json.object()
     .put("reference", reference)
@@ -76,6 +77,7 @@ pub fn result_body(
     .put("cells", cells)
     .put("bacteria", bacteria)
     .put("is_withdrawn", is_withdrawn)
+    .put("changes_farm", changes_farm)
   if reported_at is some(moment) { body.put("reported_at", moment).finish() } else { body.finish() }
 }
 
@@ -126,6 +128,7 @@ pub data SentTest is Json {
   sampled_on: Text,
   is_positive: Bool,
   is_withdrawn: Bool = false,
+  changes_farm: Bool? = none,
   reported_at: Text?,
 }
 

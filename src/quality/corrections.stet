@@ -6,7 +6,7 @@ import ./averages { Count }
 import ./policy { Positive }
 
 // The laboratory gives each sample a reference. A correction is the whole result again, with a
-// higher revision, and it may change anything else, including the farm.
+// higher revision, and it may change anything else. It has to say so if it changes the farm.
 pub data LabResult is Json, Row {
   reference: Text,
   revision: Positive,
@@ -15,6 +15,7 @@ pub data LabResult is Json, Row {
   cells: Count,
   bacteria: Count,
   is_withdrawn: Bool,
+  changes_farm: Bool = false,
 }
 
 // Anything that the laboratory corrects in that way.

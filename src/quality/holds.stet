@@ -13,6 +13,7 @@ pub data ResidueTest is Json, Row {
   sampled_on: Date,
   is_positive: Bool,
   is_withdrawn: Bool,
+  changes_farm: Bool = false,
 }
 
 pub ResidueTest is Revised {
