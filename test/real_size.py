@@ -1,66 +1,14 @@
 #!/usr/bin/env python3
 """Runs the built server on a whole dairy's records, and on the longest history of one farm."""
-import json
 import os
-import subprocess
 import time
-import urllib.error
-import urllib.request
 from concurrent.futures import ThreadPoolExecutor
 
+from client import call, conflict, hire, load, running_server, timed
+
 FARMS = int(os.environ.get("FARMS", 1000))
-ADMIN = "the-admin-token-for-this-script"
 POLICY = dict(mean="geometric", cell_limit=400_000, cell_window_days=366, bacteria_limit=100_000,
               bacteria_window_days=366, warning_days=30, recovery_samples=3, max_gap_days=31)
-
-
-def call(token, method, path, body=None):
-    request = urllib.request.Request(
-        os.environ["URL"] + path, method=method,
-        data=None if body is None else json.dumps(body).encode(),
-        headers={"authorization": f"Bearer {token}", "content-type": "application/json"})
-    with urllib.request.urlopen(request, timeout=150) as reply:
-        return json.loads(reply.read() or "null")
-
-
-def timed(token, method, path, body=None):
-    started = time.monotonic()
-    try:
-        return call(token, method, path, body)
-    finally:
-        print(f"{time.monotonic() - started:6.2f} s  {method} {path}", flush=True)
-
-
-def conflict(token, method, path, body):
-    """Returns the message of the 409 that this request has to get."""
-    try:
-        timed(token, method, path, body)
-    except urllib.error.HTTPError as refusal:
-        assert refusal.code == 409
-        return json.load(refusal)["error"]
-    raise SystemExit(f"{method} {path} was accepted")
-
-
-def load(statements):
-    """Adds rows without the database's rules, which would add half to this script's time."""
-    tables = ["lab_result", "residue_test", "pickup"]
-    triggers = "; ".join(f"alter table {table} {{0}} trigger user" for table in tables)
-    script = "; ".join([triggers.format("disable"), statements, "commit", triggers.format("enable")])
-    subprocess.run(["psql", "-q", os.environ["DATABASE_URL"], "-c", f"begin; {script}"], check=True)
-
-
-def wait_for_server():
-    for _ in range(300):
-        try:
-            return call(ADMIN, "GET", "/policies")
-        except OSError:
-            time.sleep(0.1)
-    raise SystemExit("the server didn't start")
-
-
-def hire(role):
-    account = call(ADMIN, "POST", "/accounts", dict(name=role, role=role))
-    return call(ADMIN, "POST", f"/accounts/{account['id']}/token")["token"]
 
 
 def whole_dairy(manager, driver):
@@ -220,9 +168,7 @@ def most_corrections(manager, driver, farm):
     assert "was canceled" in conflict(driver, "POST", "/pickups", sent)
 
 
-server = subprocess.Popen([os.environ["PROGRAM"]], env={**os.environ, "ADMIN_TOKEN": ADMIN})
-try:
-    wait_for_server()
+with running_server():
     staff = hire("manager"), hire("driver")
     laboratory = hire("laboratory")
     whole_dairy(*staff)
@@ -232,6 +178,3 @@ try:
     most_results(laboratory, oldest)
     most_residue_tests(*staff, laboratory, oldest)
     most_corrections(*staff, oldest)
-finally:
-    server.terminate()
-    server.wait()
