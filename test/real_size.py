@@ -120,7 +120,10 @@ def most_results(laboratory, farm):
 
 
 def most_residue_tests(manager, driver, laboratory, farm):
-    """A test every day for 26 years. Every other one is positive, and half of those are late."""
+    """A test every day for 26 years. Every other one is positive, and half of each kind are late.
+
+    A late negative leaves its own morning's milk held.
+    """
     load(f"""
         insert into residue_test
             (reference, revision, farm_id, sampled_on, is_positive, is_withdrawn, entered_by,
@@ -135,7 +138,7 @@ def most_residue_tests(manager, driver, laboratory, farm):
     assert len(timed(manager, "GET", f"/farms/{farm}/history")["holds"]) == 4748
 
     scope = f"from=2000-01-01&to=2025-12-31&farm_id={farm}"
-    assert len(timed(manager, "GET", f"/reports/spoiled-loads?{scope}")["loads"]) == 4748
+    assert len(timed(manager, "GET", f"/reports/spoiled-loads?{scope}")["loads"]) == 4748 + 2374
     pickup = dict(farm_id=farm, collected_at="2025-12-29T19:00:00Z", liters=1, load="D" * 100)
     assert timed(driver, "POST", "/pickups", pickup)["held_at_the_time"]
 
@@ -143,7 +146,7 @@ def most_residue_tests(manager, driver, laboratory, farm):
     call(manager, "PUT", "/policies/2000-01-01", dict(POLICY, warning_days=10_000))
     stopped = timed(manager, "GET", f"/reports/stopped-pickups?{scope}")
     sizes = {name: len(pickups) for name, pickups in stopped.items()}
-    assert sizes == dict(found_late=2374, already_suspended=1, found_otherwise=2374)
+    assert sizes == dict(found_late=2374, already_suspended=1, found_otherwise=2374 + 2374)
 
 
 def most_corrections(manager, driver, farm):
