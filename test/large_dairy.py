@@ -1,14 +1,17 @@
 #!/usr/bin/env python3
 """Asks for a day's list and reports, at a dairy that's been tested every second day for five years.
 
-slow/large_dairy.sh runs it with 4,000 farms, where each request has to beat the server's 30 s.
+slow/large_dairy.sh runs it with 4,000 farms, where each request has to beat the server's 30 s. At
+any size, it checks that Postgres doesn't visit the tables for each of a farm's records.
 """
 import os
 import subprocess
+import time
 
 from client import call, hire, load, running_server, timed
 
 FARMS = int(os.environ.get("FARMS", 250))
+TESTS_PER_FARM = 913
 SUSPENDED = list(range(100, FARMS + 1, 100))
 DAY = "from=2026-12-31&to=2026-12-31"
 
@@ -43,6 +46,22 @@ def load_dairy(manager):
         call(manager, "POST", "/routes", plan)
 
 
+def make_untidy():
+    """Corrects one record in 25, which changes no answer.
+
+    Every average then has a count that's over its limit, and every farm has had holds.
+    """
+    load("""
+        insert into lab_result
+            (reference, revision, farm_id, sampled_on, cells, bacteria, is_withdrawn, entered_by)
+          select reference, 2, farm_id, sampled_on, cells + 500000, 300000, false, 1
+          from lab_result where (sampled_on - '2022-01-01') % 50 = 20;
+        insert into residue_test
+            (reference, revision, farm_id, sampled_on, is_positive, is_withdrawn, entered_by)
+          select reference, 2, farm_id, sampled_on, true, false, 1
+          from residue_test where (sampled_on - '2022-01-01') % 50 = 20""")
+
+
 def skipped_farms(manager):
     lists = timed(manager, "GET", "/collection-lists/2027-01-08")
     skipped = [stop["farm_id"] for route in lists for stop in route["skip"]]
@@ -65,8 +84,46 @@ def check_answers(manager):
     assert [(each["liters"], each["held_farm_ids"]) for each in spoiled] == [(50_000, [1])]
 
 
-with running_server():
-    manager = hire("manager")
-    load_dairy(manager)
+def table_rows_read():
+    """Postgres only has a connection's counts for certain once that has ended."""
+    others = """
+        select count(*) from pg_stat_activity
+        where datname = current_database() and usename = current_user and pid <> pg_backend_pid()"""
+    for _ in range(300):
+        if int(ask(others)) == 0:
+            return int(ask("""
+                select sum(seq_tup_read + idx_tup_fetch) from pg_stat_user_tables
+                where relname in ('lab_result', 'residue_test')"""))
+        time.sleep(0.1)
+    raise SystemExit("the server's connections didn't end")
+
+
+def check_answers_and_work(manager):
+    """A farm's rows are scattered, so each that's read from a table costs a page of its own."""
     ask("vacuum analyze lab_result, residue_test, pickup, farm")
-    check_answers(manager)
+    before = table_rows_read()
+    with running_server():
+        check_answers(manager)
+    per_farm = (table_rows_read() - before) // FARMS
+    assert per_farm < TESTS_PER_FARM // 10, f"Postgres read {per_farm} table rows for each farm"
+
+
+def late_results_show_at_once(manager, laboratory):
+    for day in range(1, 29):
+        call(laboratory, "POST", "/results",
+             dict(reference=f"LATE/{day}", farm_id=2, sampled_on=f"2026-12-{day:02}",
+                  cells=1_000_000_000, bacteria=1_000_000_000))
+    call(laboratory, "POST", "/residue-tests",
+         dict(reference="1/1824", revision=2, farm_id=3, sampled_on="2026-12-30", is_positive=True,
+              changes_farm=True))
+    assert skipped_farms(manager) == [2, 3] + SUSPENDED
+
+
+with running_server():
+    manager, laboratory = hire("manager"), hire("laboratory")
+    load_dairy(manager)
+check_answers_and_work(manager)
+make_untidy()
+check_answers_and_work(manager)
+with running_server():
+    late_results_show_at_once(manager, laboratory)
