@@ -73,7 +73,10 @@ def whole_dairy_tested(manager, driver):
 
 
 def longest_history(manager, driver):
-    """A sample every day for 26 years, under the widest windows that a policy may have."""
+    """A sample every day for 26 years, under the widest windows that a policy may have.
+
+    For 1,000 days, only the geometric mean of its cells is within the limit.
+    """
     call(manager, "PUT", "/policies/2000-01-01", POLICY)
     farm = call(manager, "POST", "/farms",
                 dict(supplier_number="oldest", name="Oldest", joined_on="2000-01-01"))["id"]
@@ -81,7 +84,8 @@ def longest_history(manager, driver):
         insert into lab_result
             (reference, revision, farm_id, sampled_on, cells, bacteria, is_withdrawn, entered_by)
           select 'OLD/' || n, 1, {farm}, date '2000-01-01' + n,
-            390000 + n % 3 * 9000, 90000 + n % 3 * 9000, false, 1
+            case when n < 1000 then 200000 + n % 2 * 590000 else 390000 + n % 3 * 9000 end,
+            90000 + n % 3 * 9000, false, 1
           from generate_series(0, 9496) n""")
 
     periods = timed(manager, "GET", f"/farms/{farm}/history")["periods"]

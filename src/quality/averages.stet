@@ -29,8 +29,12 @@ pub spec fn Mean.is_over(self, counts: [Count], limit: Count) -> Bool {
 pub fn Mean.exceeds(self, counts: [Count], limit: Count) -> Bool {
   claim result == @is_over(counts, limit)
 
+  // A geometric mean is never above the arithmetic one, so clean milk needs no long multiplication.
+  proof geometric_is_no_higher(counts, limit)
+  if counts.sum() <= limit * counts.size { return false }
+
   match self {
-    :arithmetic => counts.sum() > limit * counts.size
+    :arithmetic => true
     :geometric => multiply(counts).compare(Integer.from_int(limit).pow(counts.size)) > 0
   }
 }
@@ -69,3 +73,74 @@ expect not Mean.geometric.exceeds([200_000, 800_000], 400_000)
 expect Mean.geometric.exceeds([200_000, 800_000], 399_999)
 expect not Mean.arithmetic.exceeds([200_000, 800_000], 500_000)
 expect Mean.arithmetic.exceeds([200_000, 800_000], 499_999)
+
+// ## The proofs
+
+proof fn geometric_is_no_higher(counts: [Count], limit: Count) {
+  claim if Mean.geometric.is_over(counts, limit) { Mean.arithmetic.is_over(counts, limit) }
+
+  n = counts.size
+  if counts.sum() <= limit * n {
+    product_is_bounded_by_sum(counts)
+    power_grows_with_base(counts.sum(), limit * n, n)
+    power_of_product(limit, n, n)
+    powers_agree(limit, n)
+    powers_agree(n, n)
+    prove n.power(n) > 0
+    prove product(counts) <= Int(limit).power(n)
+  }
+}
+
+proof fn powers_agree(base: Int, n: Int) {
+  claim power(base, n) == base.power(n)
+
+  if n > 0 { powers_agree(base, n - 1) }
+}
+
+proof fn product_is_bounded_by_sum(counts: [Count]) {
+  claim counts.sum() >= 0
+  claim product(counts) * counts.size.power(counts.size) <= counts.sum().power(counts.size)
+
+  if counts.size > 0 {
+    n = counts.size - 1
+    product_is_bounded_by_sum(counts[..n])
+    prove counts.sum() == counts[..n].sum() + counts[n]
+    prove product(counts) == product(counts[..n]) * counts[n]
+    if n > 0 {
+      bound_takes_another_count(product(counts[..n]), counts[..n].sum(), n, counts[n])
+    }
+  }
+}
+
+proof fn bound_takes_another_count(multiplied: Int, sum: Int, n: Int, count: Int) {
+  require n > 0, sum >= 0, count > 0, multiplied * n.power(n) <= sum.power(n)
+  claim multiplied * count * (n + 1).power(n + 1) <= (sum + count).power(n + 1)
+
+  (x, y) = (n * (sum + count), (n + 1) * sum)
+  power_is_above_its_tangent(x, y, n)
+  prove (n + 1) * x - n * y == n * (n + 1) * count
+  power_of_product(n, sum + count, n + 1)
+  power_of_product(n + 1, sum, n)
+  powers_agree(n, n)
+  powers_agree(n + 1, n)
+  prove n.power(n + 1) == n * n.power(n)
+  prove (n + 1).power(n + 1) == (n + 1) * (n + 1).power(n)
+  prove n * n.power(n) * (sum + count).power(n + 1)
+    >= (n + 1).power(n) * sum.power(n) * (n * (n + 1) * count)
+  prove n.power(n) * (sum + count).power(n + 1) >= count * (n + 1).power(n + 1) * sum.power(n)
+  prove count * (n + 1).power(n + 1) * sum.power(n)
+    >= count * (n + 1).power(n + 1) * (multiplied * n.power(n))
+}
+
+proof fn power_is_above_its_tangent(x: Int, y: Int, n: Int) {
+  require x >= 0, y >= 0, n >= 0
+  claim x.power(n + 1) >= y.power(n) * ((n + 1) * x - n * y)
+
+  if n > 0 {
+    power_is_above_its_tangent(x, y, n - 1)
+    power_grows_with_base(y, y, n - 1)
+    prove x * x.power(n) >= x * (y.power(n - 1) * (n * x - (n - 1) * y))
+    prove y.power(n - 1) * n * ((x - y) * (x - y)) >= 0
+    prove x.power(n + 1) == x * x.power(n) and y.power(n) == y * y.power(n - 1)
+  }
+}
