@@ -80,7 +80,22 @@ Bodies are JSON, and callers send a bearer token. A paged list takes `limit`, an
 | manager, laboratory | `GET /reports/spoiled-loads?from=&to=` | The `loads` with a pickup of held milk on those days, in the order of their first pickups, and their total `liters`. Each has its `load`, all of its `pickups` from any farm or day, their `liters`, and `held_farm_ids` |
 | anyone | `GET /healthz` | |
 
-Each report also takes a `farm_id`. With five years of weekly samples, a whole dairy's list or report takes about a second for every thousand farms, and one route's list about 50 ms. The report of stopped pickups takes about a second more for every 6,000 that it lists, since it replays their farms' histories. It gets 500 if one farm takes over 5 s, as one with decades of daily samples can, so then ask for fewer days.
+Each report also takes a `farm_id`.
+
+## How large a dairy fits
+A request has 30 s, and then gets 504. slow/large_dairy.sh measured these times on four cores that were shared with Postgres, for 4,000 farms with a sample and a residue test every second day for five years.
+
+| Request | One farm has ever had a positive | Every farm has, and one record in 25 is corrected |
+|-|-|-|
+| The day's list | 12 s | 19 s |
+| One route's list, of 25 farms | 0.1 s | 0.2 s |
+| A day's liters | 12 s | 12 s |
+| A day's stopped pickups | 14 s | 23 s |
+| A day's spoiled loads | 0.4 s | 9 s |
+
+The time grows with the number of results, and with the residue tests of farms that have ever had a positive. So on that machine about 8,000 such farms no longer fit, or 4,000 after ten years, or 5,000 if every one has had a positive. Then ask for each route's list, and for each farm's report by its `farm_id`. Fewer days won't help, since a farm's whole history is read for any day. These times rely on Postgres having vacuumed the tables, so run `vacuum analyze` after loading old records.
+
+The report of stopped pickups also takes about a second for every 6,000 that it lists, with weekly samples, since it replays their farms' histories. It fails if one farm takes over 3 s, as one with decades of daily samples can, so then ask for fewer days.
 
 A server runs four reports or whole-dairy lists at a time, so that they can't hold up other requests. The rest wait, and get 503 after 25 s.
 
@@ -117,7 +132,7 @@ A farm's new cause is true of the day on which it's given. The rule for choosing
 **Checked at run time.** At each write, the database checks that no sample, residue test or pickup that counts comes before its farm joined, that none is stored twice, that a new revision breaks no rule on `changes_farm`, that a canceled pickup's driver doesn't store it again with any liters that it has had, and that the first policy stays. The server checks that policies are in order as it loads them.
 
 **Only tested.**
-- All of the SQL, and putting what it returns into a farm's records. So finding the right policies, dry periods, results, residue tests, pickups, farms and routes is only tested, as are a pickup's Irish day, its `standing_at_the_time` and its `held_at_the_time`. These have examples, and src/model.tests compares the whole server with a plain model.
+- All of the SQL, and putting what it returns into a farm's records. So finding the right policies, dry periods, results, residue tests, pickups, farms and routes is only tested, as are a pickup's Irish day, its `standing_at_the_time` and its `held_at_the_time`. That includes finding the corrections that moved a sample away, and finding no residue tests for a farm that has never had a positive. These have examples, and src/model.tests compares the whole server with a plain model.
 - That a dry period can't newly cover a pickup, and what a result's `reported_at` may be and defaults to.
 - That a list or a report is for the dates that were asked for, and reading and writing JSON.
 - That a list keeps its route's order, and that the whole dairy's has every route that runs that day.

@@ -165,6 +165,14 @@ pub fn writable_residue_tests(_: Analyst) -> sql.Writable<ResidueTests, sql.Ever
   ResidueTests.rows()
 }
 
+pub type MovedSamples {}
+MovedSamples is tables.Shared { name = "moved_sample" }
+
+// The references that have named both this farm and another. Only the database writes these.
+pub fn moved_samples(farm_id: Int) -> sql.Rows<MovedSamples> {
+  MovedSamples.rows().where("farm_id = {farm_id}").read_only()
+}
+
 pub type TankerRoutes {}
 TankerRoutes is tables.Shared { name = "tanker_route" }
 

@@ -266,5 +266,81 @@ pub Migrations is db.Schema {
         """,
       message: "Another revision of that reference names another farm.",
     ),
+    // A farm's rows are scattered through the tables, a page for each. These keep them together.
+    db.step(
+      "index_reports_of_results",
+      """
+        create index concurrently if not exists lab_result_reports
+          on lab_result (farm_id, reference)
+          include (revision, sampled_on, cells, bacteria, is_withdrawn,
+            changes_farm, received_at, reported_at)
+        """,
+    ),
+    db.step(
+      "index_reports_of_tests",
+      """
+        create index concurrently if not exists residue_test_reports
+          on residue_test (farm_id, reference)
+          include (revision, sampled_on, is_positive, is_withdrawn,
+            changes_farm, received_at, reported_at)
+        """,
+    ),
+    db.step(
+      "index_positive_tests",
+      """
+        create index concurrently if not exists residue_test_positives
+          on residue_test (farm_id) where is_positive
+        """,
+    ),
+    // If a reference's revisions name several farms, this has a row for each. Results and residue
+    // tests share it, since a needless row only finds revisions that don't count for its farm.
+    db.step(
+      "create_moved_sample",
+      """
+        create table moved_sample (farm_id bigint, reference text, primary key (farm_id, reference));
+        create function note_moved_samples() returns trigger language plpgsql as $$ begin
+          execute format('
+            insert into moved_sample
+            select unnest(array[added.farm_id, other.farm_id]), reference
+            from added join %I other using (reference) where other.farm_id <> added.farm_id
+            on conflict do nothing', tg_table_name);
+          return null;
+        end $$
+        """,
+    ).ignorable(),
+    db.step(
+      "note_moved_results",
+      """
+        create trigger note_moved_samples after insert on lab_result
+          referencing new table as added execute function note_moved_samples()
+        """,
+    ).ignorable(),
+    db.step(
+      "fill_moved_results",
+      """
+        insert into moved_sample
+        select unnest(array[later.farm_id, other.farm_id]), reference
+        from lab_result later join lab_result other using (reference)
+        where later.revision > 1 and other.farm_id <> later.farm_id
+        on conflict do nothing
+        """,
+    ).ignorable(),
+    db.step(
+      "note_moved_tests",
+      """
+        create trigger note_moved_samples after insert on residue_test
+          referencing new table as added execute function note_moved_samples()
+        """,
+    ).ignorable(),
+    db.step(
+      "fill_moved_tests",
+      """
+        insert into moved_sample
+        select unnest(array[later.farm_id, other.farm_id]), reference
+        from residue_test later join residue_test other using (reference)
+        where later.revision > 1 and other.farm_id <> later.farm_id
+        on conflict do nothing
+        """,
+    ).ignorable(),
   ]
 }

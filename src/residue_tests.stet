@@ -101,9 +101,28 @@ fn concerning(farm_id: Int) -> sql.Rows<ResidueTests> {
     """)
 }
 
+// An index has all of these, so that `load` needn't visit the table.
+const report_columns: sql.Sql = """
+  reference, revision, farm_id, sampled_on, is_positive, is_withdrawn, changes_farm,
+  coalesce(reported_at, received_at) as reported_at
+  """
+
+// This finds tests as `results.load` does results. But it finds none if no positive has ever named
+// the farm, since negatives alone hold nothing.
 pub fn load(edit tx: Tx, farm: Farm) -> ResidueRecords {
   farm_id = farm.id.value
-  reports = tx.all<ResidueReport>("select {entry_columns} from {concerning(farm_id)}")
+  reports = tx.all<ResidueReport>("""
+    select * from (
+      select {report_columns} from {access.residue_tests()} where farm_id = {farm_id}
+      union all
+      select {report_columns} from {access.residue_tests()}
+      where farm_id <> {farm_id}
+        and reference = any(array(select moved.reference from {access.moved_samples(farm_id)} moved))
+    ) report
+    where exists (
+      select 1 from {access.residue_tests()} found
+      where found.farm_id = {farm_id} and found.is_positive)
+    """)
   ResidueRecords { farm_id, joined_on: farm.joined_on, reports }
 }
 

@@ -151,8 +151,21 @@ fn concerning(farm_id: Int) -> sql.Rows<Results> {
   )
 }
 
+// An index has all of these, so that `load` needn't visit the table.
+const report_columns: sql.Sql = """
+  reference, revision, farm_id, sampled_on, cells, bacteria, is_withdrawn, changes_farm,
+  coalesce(reported_at, received_at) as reported_at
+  """
+
+// It finds the same rows as `concerning`, but only looks up the references of samples that moved.
 pub fn load(edit tx: Tx, farm_id: Int) -> List<LabReport> {
-  tx.all<LabReport>("select {entry_columns} from {concerning(farm_id)}")
+  tx.all<LabReport>("""
+    select {report_columns} from {access.results()} where farm_id = {farm_id}
+    union all
+    select {report_columns} from {access.results()}
+    where farm_id <> {farm_id}
+      and reference = any(array(select moved.reference from {access.moved_samples(farm_id)} moved))
+    """)
 }
 
 fn list_results(_: QualityStaff, edit tx: Tx, id: Int, paging: Paging) -> Page<Entry> {

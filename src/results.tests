@@ -318,6 +318,18 @@ test "of two revisions for different farms, sent at once, one is refused" {
   })
 }
 
+test "a sample moves, though its correction is sent at the same time as the original" {
+  kind = each(Kind.all)
+  with_two_farms(dairy => {
+    sent = [
+      Revision { number: 1, farm_id: 1 },
+      Revision { number: 2, farm_id: 2, changes_farm: true },
+    ]
+    statuses = simulate(only: [], () => tasks.map_index(2, i => kind.send(dairy, sent[i]).status()))
+    expect statuses == [201, 201] and farms_counting_the_sample(dairy) == [2]
+  })
+}
+
 test "corrections that say so move a sample, in any order" {
   kind = each(Kind.all)
   order = each([1, 2, 3], [1, 3, 2], [2, 1, 3], [2, 3, 1], [3, 1, 2], [3, 2, 1])

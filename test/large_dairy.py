@@ -84,6 +84,19 @@ def check_answers(manager):
     assert [(each["liters"], each["held_farm_ids"]) for each in spoiled] == [(50_000, [1])]
 
 
+def vacuum():
+    """Vacuuming leaves new rows alone while an older transaction runs, even in another database."""
+    unfinished = """
+        select count(*) from pg_class
+        where relname in ('lab_result', 'residue_test') and relallvisible < relpages"""
+    for _ in range(120):
+        ask("vacuum analyze lab_result, residue_test, pickup, farm")
+        if int(ask(unfinished)) == 0:
+            return
+        time.sleep(2)
+    raise SystemExit("the tables couldn't be vacuumed")
+
+
 def table_rows_read():
     """Postgres only has a connection's counts for certain once that has ended."""
     others = """
@@ -100,7 +113,7 @@ def table_rows_read():
 
 def check_answers_and_work(manager):
     """A farm's rows are scattered, so each that's read from a table costs a page of its own."""
-    ask("vacuum analyze lab_result, residue_test, pickup, farm")
+    vacuum()
     before = table_rows_read()
     with running_server():
         check_answers(manager)

@@ -30,7 +30,7 @@ pub data ResidueReport is Row { result: ResidueTest, reported_at: Moment }
 pub data ResidueRecords {
   farm_id: Int,
   joined_on: Date,
-  reports: List<ResidueReport>,  // Every revision of each test that has ever named this farm.
+  reports: List<ResidueReport>,  // Every revision that could bear on this farm's holds.
 }
 
 // Both ends are included, and `reference` is that of the positive test that began it.
