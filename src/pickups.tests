@@ -433,6 +433,22 @@ test "a pickup that's corrected and then canceled isn't brought back by any amou
   })
 }
 
+test "canceled liters don't come back under the next shift's driver" {
+  with_dairy(dairy => {
+    farm = dairy.add_passing_farm("A")
+    id = dairy.collect(farm, june_10, 24_000).int_at("id")
+    dairy.correct(id, `{"liters":2500}`)
+    expect dairy.manager.delete("/pickups/{id}").status() == 204
+
+    relief = Dairy { ..dairy, driver: scene.hire(:driver) }
+    for liters in [24_000, 2500] { expect says_canceled(relief.collect(farm, june_10, liters)) }
+    expect liters_in_june(dairy) == 0
+
+    expect relief.collect(farm, june_10, 2400).status() == 201
+    expect liters_in_june(dairy) == 2400
+  })
+}
+
 test "a canceled pickup's earlier amounts don't refuse any other pickup" {
   with_dairy(dairy => {
     (farm, neighbor) = (dairy.add_farm("Ardmore"), dairy.add_farm("Bandon"))
