@@ -284,11 +284,16 @@ fn Model.amend(edit self, dairy: Dairy, which: Int, liters: Int?, change: Docket
   dairy.correct(pickup.id, "\{{fields.join(",")}}")
 }
 
-// This sends it with all of the values that it has had, and never changes what counts.
+// Its driver and another send it with all of the values that it has had, which never changes what
+// counts.
 fn Model.resend(self, dairy: Dairy, pickup: Collection) {
+  relief = Dairy { ..dairy, driver: scene.hire(:driver) }
   for sent in @replaced.filter(each => each.id == pickup.id) + [pickup] {
     reply = dairy.collect(sent.farm.id, time.format(sent.at), sent.liters, sent.docket)
     expect reply.status() == if @canceled.has(pickup) { 409 } else { 201 }
+
+    relayed = relief.collect(sent.farm.id, time.format(sent.at), sent.liters, sent.docket)
+    expect relayed.status() == 409
   }
 }
 
@@ -538,7 +543,7 @@ data SpoiledLoad is Json {
 
 data SpoiledLoads is Json { liters: Int, loads: List<SpoiledLoad> }
 
-// There's one driver, so a day's pickups with no docket are one load.
+// One driver records them all, so a day's pickups with no docket are one load.
 fn Model.expect_spoiled_loads(self, dairy: Dairy, query: Str, covered: [Collection]) {
   in_order = @pickups.sorted_by(each => (each.at, each.id))
   var loads = List<SpoiledLoad>()

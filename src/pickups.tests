@@ -133,16 +133,16 @@ test "a tanker's retry doesn't bring back canceled liters" {
   })
 }
 
-type Difference = nothing | spelling | farm | moment | liters | driver
+type Difference = nothing | spelling | farm | moment | liters
 
-test "a pickup is refused as canceled just if nothing about it differs" {
-  difference = each(Difference.all)
+test "a pickup is refused as canceled just if nothing about it differs, whoever sends it" {
+  (difference, is_relief) = (each(Difference.all), each(false, true))
   with_dairy(dairy => {
     (farm, neighbor) = (dairy.add_farm("Ardmore"), dairy.add_farm("Bandon"))
     id = dairy.collect(farm, "2027-02-10T07:30:00.1234567Z", 2400).int_at("id")
     expect dairy.manager.delete("/pickups/{id}").status() == 204
 
-    sender = if difference == :driver { scene.hire(:driver) } else { copy dairy.driver }
+    sender = if is_relief { scene.hire(:driver) } else { copy dairy.driver }
     farm_id = if difference == :farm { neighbor } else { farm }
     liters = if difference == :liters { 2401 } else { 2400 }
     at = match difference {
@@ -171,14 +171,16 @@ test "a retry is told of its cancellation, even if the joining date has since mo
 }
 
 test "a pickup stays canceled when its retry races the manager" {
+  is_relief = each(false, true)
   with_dairy(dairy => {
+    sender = if is_relief { scene.hire(:driver) } else { copy dairy.driver }
     farm = dairy.add_farm("Ardmore")
     id = dairy.collect(farm, morning, 24_000).int_at("id")
     statuses = simulate(
       only: [],
       () => tasks.all(
         () => dairy.manager.delete("/pickups/{id}").status(),
-        () => dairy.collect(farm, morning, 24_000).status(),
+        () => Dairy { ..dairy, driver: sender }.collect(farm, morning, 24_000).status(),
       ),
     )
 
@@ -203,7 +205,8 @@ test "a canceled pickup's first idempotency key gets the first reply, and stores
   })
 }
 
-test "the database itself refuses to store a canceled pickup again" {
+test "the database itself refuses to store a canceled pickup again, under any account" {
+  account_id = each(1..=4)
   with_dairy(dairy => {
     farm = dairy.add_farm("Ardmore")
     id = dairy.collect(farm, morning, 24_000).int_at("id")
@@ -211,7 +214,7 @@ test "the database itself refuses to store a canceled pickup again" {
     with db.Pool = db.new_pool(), db.Db = test_db.of_scene() {
       expect db.transaction(tx => tx.execute("""
         insert into pickup (farm_id, collected_at, day, liters, driver_id, standing_at_the_time)
-        select farm_id, collected_at, day, liters, driver_id, 'good' from pickup
+        select farm_id, collected_at, day, liters, {account_id}, 'good' from pickup
         """)) fails error.Error { status: 409, .. }
     }
   })
@@ -225,6 +228,19 @@ test "an upgrade keeps a pickup that was recorded again after it was canceled" {
       (2, 1, '2027-02-10 07:30Z', '2027-02-10', 2400, 1, 'warning', null)
     """
   test_db.run(main.main, database.Migrations.steps[..15], inserts: [recorded_twice], () => {
+    expect liters_from(scene.hire_staff(), 1) == [2400]
+  })
+}
+
+test "an upgrade keeps a canceled pickup that another driver recorded again" {
+  recorded_twice: sql.Sql = """
+    insert into account (name, role) values ('Pat', 'driver');
+    insert into farm values (1, '1042', 'Ardmore', '2027-02-01');
+    insert into pickup values
+      (1, 1, '2027-02-10 07:30Z', '2027-02-10', 2400, 1, 'warning', now()),
+      (2, 1, '2027-02-10 07:30Z', '2027-02-10', 2400, 2, 'warning', null)
+    """
+  test_db.run(main.main, database.Migrations.steps[..25], inserts: [recorded_twice], () => {
     expect liters_from(scene.hire_staff(), 1) == [2400]
   })
 }
@@ -459,7 +475,7 @@ test "a canceled pickup's earlier amounts don't refuse any other pickup" {
       expect dairy.manager.delete("/pickups/{id}").status() == 204
     }
 
-    expect relief.collect(farm, morning, 24_000).status() == 201
+    expect relief.collect(farm, morning, 24_001).status() == 201
     expect dairy.collect(farm, "2027-02-10T07:30:01Z", 24_000).status() == 201
   })
 }
@@ -504,6 +520,7 @@ test "a correction never forgets what was recorded, whatever fails" {
 }
 
 test "a pickup from before the upgrade can be corrected, and then stays canceled" {
+  account_id = each(1..=4)
   stored: sql.Sql = """
     insert into farm values (1, '1042', 'Ardmore', '2027-02-01');
     insert into pickup values (default, 1, '2027-02-10 07:30Z', '2027-02-10', 24000, 1, 'warning')
@@ -518,7 +535,7 @@ test "a pickup from before the upgrade can be corrected, and then stays canceled
     with db.Pool = db.new_pool(), db.Db = test_db.of_scene() {
       expect db.transaction(tx => tx.execute("""
         insert into pickup (farm_id, collected_at, day, liters, driver_id, standing_at_the_time)
-        select farm_id, collected_at, day, 24000, driver_id, 'good' from pickup
+        select farm_id, collected_at, day, 24000, {account_id}, 'good' from pickup
         """)) fails error.Error { status: 409, .. }
     }
   })
