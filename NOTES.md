@@ -19,7 +19,7 @@ SPEC.md is silent on these. Each has the answer that the program gives today.
 11. Reports and lists for the whole dairy never take all of the database's connections.
 12. No change to a farm's dry periods turns a day that has a pickup into a dry one.
 13. One more sample on a day that already has one never lowers the farm's averages on that day.
-14. A canceled pickup never counts again because it was sent again.
+14. A canceled pickup never counts again because it was sent again, by anyone.
 15. After a positive residue test that counts, the tanker is never sent to that farm until it tests clear on a later day.
 16. Residue tests give the same holds in any order of arrival, and never change a farm's standing.
 17. A report of spoiled loads that covers a held pickup lists every liter that shared its load, exactly once.

@@ -66,10 +66,10 @@ Bodies are JSON, and callers send a bearer token. A paged list takes `limit`, an
 | manager | `PUT`, `DELETE /farms/:id/dry-periods/:first_day` | `last_day`, left out while it isn't known. It gets 409, naming the earliest day, if it would cover a pickup on a day that isn't dry already. A canceled pickup doesn't count |
 | manager | `POST /routes`, and `PUT`, `DELETE /routes/:id` | `name`, `weekdays` (1 is Monday), `farm_ids` in driving order |
 | manager | `PATCH /pickups/:id` | Corrects its `liters`, its `load` or both, and replies with the pickup. A field that's left out stays as it is, and a null `load` removes the docket. Any other field gets 400, and a canceled pickup gets 404 |
-| manager | `DELETE /pickups/:id` | Cancels one that was entered wrongly. A wrong cancellation is undone by recording the pickup with a time one second later |
+| manager | `DELETE /pickups/:id` | Cancels one that was entered wrongly. A wrong cancellation is undone by recording the pickup with a time one second later, which is also how it's put under another driver |
 | laboratory | `POST /results` | `reference`, `farm_id`, `sampled_on`, `cells`, `bacteria`. A correction sends them all again with a higher `revision` (the first is 1), and may set `is_withdrawn`. Any two revisions, including withdrawals, may name different farms only if the higher has `changes_farm` true. Otherwise the second to arrive gets 409, naming the other's farm and revision. Any revision may give `reported_at`, a time like a pickup's `collected_at`. Replies show it beside `received_at`, which is its default |
 | laboratory | `POST /residue-tests` | Like a result, with `is_positive` in place of both counts. Its references are separate |
-| driver | `POST /pickups` | `farm_id`, `collected_at`, `liters`, and perhaps `load`, its docket. Replies add `standing_at_the_time` and `held_at_the_time`. A repeat that changes, adds or drops its docket gets 409. So does one with the same farm, time, liters and driver as a canceled one. A corrected pickup is also known by the values that it had before: its repeat gets it as it now is, or 409 once it's canceled |
+| driver | `POST /pickups` | `farm_id`, `collected_at`, `liters`, and perhaps `load`, its docket. Replies add `standing_at_the_time` and `held_at_the_time`. A repeat that changes, adds or drops its docket gets 409. So does any driver's pickup with the same farm, time and liters as a canceled one. A corrected pickup is also known by the values that it had before: its repeat gets it as it now is, or 409 once it's canceled |
 | any role | `GET /collection-lists/:day`, `/routes/:id/collection-lists/:day` | The farms to `visit` and to `skip`, on every route or on one. Each has its `standing`, `is_dry` and `is_held` |
 | any role | `GET /farms`, `/routes` | Paged |
 | any role | `GET /policies`, `/farms/:id/dry-periods` | |
@@ -129,7 +129,7 @@ A farm's new cause is true of the day on which it's given. The rule for choosing
 
 **A pickup's correction.** It's proved that the reply has the liters and docket that were asked for, and is otherwise the pickup that was found. That this is what's saved, and that no other record changes, is only tested.
 
-**Checked at run time.** At each write, the database checks that no sample, residue test or pickup that counts comes before its farm joined, that none is stored twice, that a new revision breaks no rule on `changes_farm`, that a canceled pickup's driver doesn't store it again with any liters that it has had, and that the first policy stays. The server checks that policies are in order as it loads them.
+**Checked at run time.** At each write, the database checks that no sample, residue test or pickup that counts comes before its farm joined, that none is stored twice, that a new revision breaks no rule on `changes_farm`, that nobody stores a canceled pickup again with any liters that it has had, and that the first policy stays. The server checks that policies are in order as it loads them.
 
 **Only tested.**
 - All of the SQL, and putting what it returns into a farm's records. So finding the right policies, dry periods, results, residue tests, pickups, farms and routes is only tested, as are a pickup's Irish day, its `standing_at_the_time` and its `held_at_the_time`. That includes finding the corrections that moved a sample away, and finding no residue tests for a farm that has never had a positive. These have examples, and src/model.tests compares the whole server with a plain model.

@@ -204,8 +204,8 @@ pub fn pickups_to_change(_: Manager) -> sql.Writable<Pickups, sql.Everyone> {
   Pickups.rows().where("canceled_at is null")
 }
 
-pub fn canceled_pickups(driver: Driver) -> sql.Rows<Pickups> {
-  Pickups.rows().where("canceled_at is not null and driver_id = {driver.id}").read_only()
+pub fn canceled_pickups(_: Driver) -> sql.Rows<Pickups> {
+  Pickups.rows().where("canceled_at is not null").read_only()
 }
 
 pub type FormerValues {}

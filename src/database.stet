@@ -342,5 +342,33 @@ pub Migrations is db.Schema {
         on conflict do nothing
         """,
     ).ignorable(),
+    // These replace two rules that only applied to the canceled pickup's own driver.
+    db_rules.on_insert(
+      "canceled_for_all_drivers",
+      "pickup",
+      """
+        not exists (select 1 from pickup earlier
+          where earlier.farm_id = new.farm_id and earlier.day = new.day
+            and earlier.collected_at = new.collected_at and earlier.liters = new.liters
+            and earlier.id < new.id and earlier.canceled_at is not null)
+        """,
+      message: "That pickup was canceled.",
+    ).ignorable(),
+    db_rules.on_insert(
+      "corrected_canceled_for_all_drivers",
+      "pickup",
+      """
+        not exists (select 1 from pickup earlier
+          join former_value former on former.pickup_id = earlier.id
+          where earlier.farm_id = new.farm_id and earlier.day = new.day
+            and earlier.collected_at = new.collected_at
+            and former.farm_id = new.farm_id and former.collected_at = new.collected_at
+            and former.liters = new.liters
+            and earlier.id < new.id and earlier.canceled_at is not null)
+        """,
+      message: "That pickup was canceled.",
+    ).ignorable(),
+    db_rules.drop("canceled_stays_canceled").ignorable(),
+    db_rules.drop("corrected_stays_canceled").ignorable(),
   ]
 }

@@ -101,7 +101,7 @@ fn has_had_values(edit tx: Tx, pickup: Pickup, sent: NewPickup) -> Bool {
     is not none
 }
 
-// The docket isn't compared, so a retry can't bring liters back by adding one.
+// Neither the docket nor the driver is compared, so a retry can't bring liters back with another.
 fn was_canceled(driver: Driver, edit tx: Tx, sent: NewPickup) -> Bool {
   // No pickup is stored from outside the dairy's years, and Postgres would refuse the year 0.
   day = DairyDate.of(irish_time.date_of(sent.collected_at)) else return false
@@ -152,7 +152,7 @@ fn correct_pickup(manager: Manager, edit tx: Tx, id: Int, correction: Correction
   corrected
 }
 
-// For a pickup that was entered wrongly. Its driver can then record the right one.
+// For a pickup that was entered wrongly. A driver can then record the right one.
 fn cancel_pickup(manager: Manager, edit tx: Tx, id: Int) {
   tx.must_change(
     "update {access.pickups_to_change(manager)} set canceled_at = now() where id = {id}"
