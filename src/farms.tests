@@ -34,3 +34,24 @@ test "a mistyped date is refused" {
     }
   })
 }
+
+fn numbered(supplier_number: Str, name: Str = "Ardmore") -> Text {
+  json.object()
+    .put("supplier_number", supplier_number)
+    .put("name", name)
+    .put("joined_on", "2026-03-01")
+    .finish()
+}
+
+test "a held farm can't be entered again with a space after its number" {
+  with_dairy(dairy => {
+    farm = dairy.manager.post("/farms", numbered("1042")).int_at("id")
+    dairy.enter_tests([scene.positive("R1", farm, "2026-06-10")])
+    for number in ["1042 ", " 1042", "k1042"] {
+      expect dairy.manager.post("/farms", numbered(number)).status() == 400
+    }
+
+    expect dairy.manager.post("/farms", numbered("K1042")).status() == 201
+    expect dairy.manager.put("/farms/{dairy.add_farm("A")}", numbered("1042 ")).status() == 400
+  })
+}
