@@ -1,5 +1,9 @@
 import keys
+import server/db { Schema }
 import server/scenarios
+import server/test_db
+import ./database
+import ./main
 import ./scene { farm_body, with_dairy }
 
 with scenarios
@@ -53,5 +57,50 @@ test "a held farm can't be entered again with a space after its number" {
 
     expect dairy.manager.post("/farms", numbered("K1042")).status() == 201
     expect dairy.manager.put("/farms/{dairy.add_farm("A")}", numbered("1042 ")).status() == 400
+  })
+}
+
+// Some of these can't be seen, or look like another.
+const characters: List<Text> = [
+  "1",
+  "K",
+  "-",
+  "/",
+  ".",
+  "_",
+  "k",
+  " ",
+  "\t",
+  "\u{a0}",
+  "\u{200b}",
+  "\u{41a}",
+]
+
+test "a new or changed supplier number is accepted just if it would do for a docket" {
+  with_dairy(dairy => {
+    farm = dairy.add_farm("A")
+    numbers = characters.flat_map(each => ["{each}42", "4{each}2", "42{each}"])
+      + ["", "9".repeat(100), "9".repeat(101)]
+    for at, number in numbers {
+      pickup = dairy.collect(farm, "2027-02-10T07:{at.zero_pad(2)}:00Z", 900, number)
+      changed = dairy.manager.put("/farms/{farm}", numbered(number))
+      expect dairy.manager.put("/farms/{farm}", numbered("A")).status() == 200
+      added = dairy.manager.post("/farms", numbered(number))
+      expect [pickup.status(), changed.status(), added.status()] is [201, 200, 201]
+        | [400, 400, 400]
+    }
+  })
+}
+
+test "a number from before the upgrade can be kept, but not replaced by another like it" {
+  stored: sql.Sql = "insert into farm values (default, 'old 7', 'Ardmore', '2026-03-01')"
+  test_db.run(main.main, database.Migrations.steps[..25], inserts: [stored], () => {
+    manager = scene.hire(:manager)
+    renamed = manager.put("/farms/1", numbered("old 7", name: "Bandon"))
+    expect renamed.text_at("name") == "Bandon" and renamed.text_at("supplier_number") == "old 7"
+
+    statuses =
+      ["old 8", "OLD7", "old 7"].map(number => manager.put("/farms/1", numbered(number)).status())
+    expect statuses == [400, 200, 400]
   })
 }
