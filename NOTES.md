@@ -45,7 +45,6 @@ SPEC.md is silent on these. Each has the answer that the program gives today.
 - Dry periods may overlap. A farm that leaves the dairy is given one with no end.
 - A count is from 1 to 1,000,000,000, so the laboratory enters its detection limit and never 0.
 - A reference or a docket has only capital letters, digits and `-/._`.
-- A supplier number has no format. It's compared exactly, so `1042` with a space after it is another farm.
 - A result or a pickup that's sent again is stored once. One with other values for the same revision, or for the same farm and time, gets 409.
 - Once a reference's revisions name two farms, every higher one needs `changes_farm`, even if it leaves the sample where it is. Any revision may have it, whether or not it's needed.
 - Revisions that were stored before there was `changes_farm` have it false. They count, and can be repeated, even if they name different farms.

@@ -61,7 +61,7 @@ Bodies are JSON, and callers send a bearer token. A paged list takes `limit`, an
 |-|-|-|
 | admin | `POST /accounts` | `name`, and a `role` of driver, laboratory, manager or admin |
 | admin | `POST`, `DELETE /accounts/:id/token` | Replaces or ends the account's token. Account 1 gets 409, since its token is ADMIN_TOKEN |
-| manager | `POST /farms`, `PUT /farms/:id` | `supplier_number`, `name`, `joined_on` |
+| manager | `POST /farms`, `PUT /farms/:id` | `supplier_number`, `name`, `joined_on`. A new or changed number gets 400 unless it has the form of a docket: 1 to 100 capital letters, digits or `-/._`. A farm may keep any that's already stored. The same farm under a different number can't be detected, and escapes its holds and suspensions |
 | manager | `PUT`, `DELETE /policies/:first_day` | A policy, which applies until the next one |
 | manager | `PUT`, `DELETE /farms/:id/dry-periods/:first_day` | `last_day`, left out while it isn't known. It gets 409, naming the earliest day, if it would cover a pickup on a day that isn't dry already. A canceled pickup doesn't count |
 | manager | `POST /routes`, and `PUT`, `DELETE /routes/:id` | `name`, `weekdays` (1 is Monday), `farm_ids` in driving order |

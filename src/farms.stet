@@ -8,7 +8,7 @@ import server/http { Created, SignedIn }
 import server/row_ids { Id }
 import server/verbs { Verbs }
 import ./access { Farms, Manager }
-import ./inputs { DairyDate, Name, Paging }
+import ./inputs { DairyDate, Name, Paging, Reference }
 
 pub fn add_routes(edit router: http.Router<Text>) {
   router.read("GET /farms", list_farms)
@@ -17,6 +17,9 @@ pub fn add_routes(edit router: http.Router<Text>) {
 }
 
 pub data Farm is Json, Row { id: Id<Farms>, supplier_number: Text, name: Text, joined_on: Date }
+data NewFarm is Json { supplier_number: Reference, name: Name, joined_on: DairyDate }
+
+// A farm may keep a number that was stored before they had to be references.
 data FarmDetails is Json { supplier_number: Name, name: Name, joined_on: DairyDate }
 
 // Fails with 404 if there's no such farm.
@@ -28,7 +31,7 @@ fn list_farms(_: SignedIn<Text>, paging: Paging) -> Page<Farm> {
   db.page<Farm>(access.farms(), "id", paging.page())
 }
 
-fn add_farm(manager: Manager, edit tx: Tx, new: FarmDetails) -> Created<Farm> {
+fn add_farm(manager: Manager, edit tx: Tx, new: NewFarm) -> Created<Farm> {
   added = tx.execute_one<Farm>("""
     insert into {access.writable_farms(manager)} (supplier_number, name, joined_on)
     values ({new.supplier_number}, {new.name}, {new.joined_on})
@@ -38,6 +41,14 @@ fn add_farm(manager: Manager, edit tx: Tx, new: FarmDetails) -> Created<Farm> {
 }
 
 fn change_farm(manager: Manager, edit tx: Tx, id: Int, new: FarmDetails) -> Farm {
+  if new.supplier_number != error.found(tx.find<Farm>(access.farms(), id)).supplier_number {
+    _ = error.check_field(
+      "supplier_number",
+      Reference.of(new.supplier_number),
+      "must be 1 to 100 capital letters, digits or -/._",
+    )
+  }
+
   error.found(tx.execute_one<Farm>("""
     update {access.writable_farms(manager)}
     set supplier_number = {new.supplier_number}, name = {new.name}, joined_on = {new.joined_on}

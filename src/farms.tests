@@ -12,7 +12,7 @@ with Keys, keys.KeyChecks = scene.test_keys()
 test "a manager adds a farm and corrects its details" {
   with_dairy(dairy => {
     id = dairy.add_farm("Ardmore")
-    corrected = farm_body("Ardmór", "2027-01-05")
+    corrected = `{"supplier_number":"1042","name":"Ardmór","joined_on":"2027-01-05"}`
     expect dairy.manager.put("/farms/{id}", corrected).status() == 200
     expect dairy.manager.put("/farms/99", corrected).status() == 404
 

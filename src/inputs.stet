@@ -4,8 +4,8 @@ import server/owned
 
 pub type Name = Text where 1 <= it.char_count() <= 100
 
-// It has one spelling, so that a correction can't miss its sample by a space or a lower-case
-// letter.
+// It has one spelling, so that a space or a lower-case letter can't make one sample, load or farm
+// into two.
 pub type Reference = Text
   where 1 <= it.size <= 100
       and it.bytes.all(byte => byte is 'A'..='Z' | '0'..='9' | '-' | '/' | '.' | '_'),

@@ -44,7 +44,12 @@ pub fn hire_staff() -> Dairy {
 pub fn with_dairy(scene: fn(Dairy)) { with_server(() => scene(hire_staff())) }
 
 pub fn farm_body(name: Str, joined_on: Str) -> Text {
-  json.object().put("supplier_number", name).put("name", name).put("joined_on", joined_on).finish()
+  number = name.upper_ascii().replace(" ", "-")
+  json.object()
+    .put("supplier_number", number)
+    .put("name", name)
+    .put("joined_on", joined_on)
+    .finish()
 }
 
 pub fn Dairy.add_farm(self, name: Str, joined_on: Str = "2027-02-01") -> Int {
