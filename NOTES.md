@@ -3,7 +3,7 @@
 ## Open questions
 SPEC.md is silent on these. Each has the answer that the program gives today.
 
-- **What does a tanker's retry get once a manager has corrected its pickup?** 201, with the pickup as it now is. A repeat may have the liters and docket that were recorded, or those that any correction left, and never undoes a correction. If the pickup is then canceled, rule 14 refuses every amount that it has had.
+- **Does a negative still clear a pickup if it's corrected afterward, and stays a negative of that day?** Only if the correction gives a `reported_at` no later than the pickup, such as the original's. The reports go by the revision that counts, so otherwise they list the pickup as `found_late`, and its load as spoiled.
 
 ## Rules that must always hold
 1. The tanker is never sent to a farm that is suspended, held or dry.
@@ -53,7 +53,8 @@ SPEC.md is silent on these. Each has the answer that the program gives today.
 - A canceled pickup gets 409 whatever docket it's sent with.
 - Any pickup that counts can be corrected, any number of times, even if its farm was suspended, held or dry.
 - A stored pickup that repeats a canceled one, as a correction or an older build can leave it, counts until a manager cancels it. Sending it once more gets the 409 of a canceled pickup.
-- A canceled pickup that's retried within a day under its first `idempotency-key` gets its first reply, and stays canceled.
+- A tanker's retry of a pickup that a manager has corrected gets 201, with the pickup as it now is. It may have the liters and docket that were recorded, or those that any correction left, and never undoes a correction. If the pickup is then canceled, rule 14 refuses every amount that it has had.
+- A retry within a day under its first `idempotency-key` gets its first reply, even after a correction or a cancellation, and undoes neither.
 - A sample or a pickup can't be from before its farm joined, or from the future. A tanker's clock may be five minutes fast.
 - A farm's joining date can't be moved past a pickup, or past a sample that counts. A revision that's withdrawn or has been corrected doesn't, and may be from before the farm joined.
 - A pickup is 1 to 1,000,000 whole liters, and is recorded even if its farm is suspended, held or dry.

@@ -11,6 +11,11 @@ It stores no history, but works each one out again whenever it's needed. So a la
     export ADMIN_TOKEN=$(openssl rand -hex 16)
     tmp/main &
 
+Take care with these:
+- **Don't run a build from before holds.** It still starts on today's database, but ignores them, and so sends the tanker to held farms.
+- **`/healthz` doesn't check the database.** It says `ok` even while that can't be reached.
+- **A farm's `joined_on` should be the day when its records begin.** With an earlier one, it's warned and then suspended for the time without samples.
+
 In this example, a farm fails its first sample, and a tanker calls after its warning has run out.
 
 ```sh
@@ -95,7 +100,7 @@ A request has 30 s, and then gets 504. slow/large_dairy.sh measured these times 
 
 The time grows with the number of results, and with the residue tests of farms that have ever had a positive. So on that machine about 8,000 such farms no longer fit, or 4,000 after ten years, or 5,000 if every one has had a positive. Then ask for each route's list, and for each farm's report by its `farm_id`. Fewer days won't help, since a farm's whole history is read for any day. These times rely on Postgres having vacuumed the tables, so run `vacuum analyze` after loading old records.
 
-The report of stopped pickups also takes about a second for every 6,000 that it lists, with weekly samples, since it replays their farms' histories. It fails if one farm takes over 3 s, as one with decades of daily samples can, so then ask for fewer days.
+The report of stopped pickups also takes about a second for every 6,000 that it lists, with weekly samples, since it replays their farms' histories. It may fail if one farm takes over 3 s, as one with decades of daily samples can, so then ask for fewer days.
 
 A server runs four reports or whole-dairy lists at a time, so that they can't hold up other requests. The rest wait, and get 503 after 25 s.
 

@@ -434,6 +434,17 @@ test "a retry of a corrected pickup gets it as it now is, and undoes nothing" {
   })
 }
 
+test "a corrected pickup's first idempotency key gets the first reply, and undoes nothing" {
+  with_dairy(dairy => {
+    farm = dairy.add_farm("Ardmore")
+    tanker = Dairy { ..dairy, driver: dairy.driver.with_header("idempotency-key", "first") }
+    first = tanker.collect(farm, morning, 24_000)
+    dairy.correct(first.int_at("id"), `{"liters":2400}`)
+    expect tanker.collect(farm, morning, 24_000).body == first.body
+    expect liters_from(dairy, farm) == [2400]
+  })
+}
+
 test "a pickup that's corrected and then canceled isn't brought back by any amount that it had" {
   with_dairy(dairy => {
     farm = dairy.add_farm("Ardmore")
