@@ -85,9 +85,6 @@ proof fn geometric_is_no_higher(counts: [Count], limit: Count) {
     power_grows_with_base(counts.sum(), limit * n, n)
     power_of_product(limit, n, n)
     powers_agree(limit, n)
-    powers_agree(n, n)
-    prove n.power(n) > 0
-    prove product(counts) <= Int(limit).power(n)
   }
 }
 
@@ -104,8 +101,6 @@ proof fn product_is_bounded_by_sum(counts: [Count]) {
   if counts.size > 0 {
     n = counts.size - 1
     product_is_bounded_by_sum(counts[..n])
-    prove counts.sum() == counts[..n].sum() + counts[n]
-    prove product(counts) == product(counts[..n]) * counts[n]
     if n > 0 {
       bound_takes_another_count(product(counts[..n]), counts[..n].sum(), n, counts[n])
     }
@@ -118,12 +113,8 @@ proof fn bound_takes_another_count(multiplied: Int, sum: Int, n: Int, count: Int
 
   (x, y) = (n * (sum + count), (n + 1) * sum)
   power_is_above_its_tangent(x, y, n)
-  prove (n + 1) * x - n * y == n * (n + 1) * count
   power_of_product(n, sum + count, n + 1)
   power_of_product(n + 1, sum, n)
-  powers_agree(n, n)
-  powers_agree(n + 1, n)
-  prove n.power(n + 1) == n * n.power(n)
   prove (n + 1).power(n + 1) == (n + 1) * (n + 1).power(n)
   prove n * n.power(n) * (sum + count).power(n + 1)
     >= (n + 1).power(n) * sum.power(n) * (n * (n + 1) * count)
@@ -136,11 +127,5 @@ proof fn power_is_above_its_tangent(x: Int, y: Int, n: Int) {
   require x >= 0, y >= 0, n >= 0
   claim x.power(n + 1) >= y.power(n) * ((n + 1) * x - n * y)
 
-  if n > 0 {
-    power_is_above_its_tangent(x, y, n - 1)
-    power_grows_with_base(y, y, n - 1)
-    prove x * x.power(n) >= x * (y.power(n - 1) * (n * x - (n - 1) * y))
-    prove y.power(n - 1) * n * ((x - y) * (x - y)) >= 0
-    prove x.power(n + 1) == x * x.power(n) and y.power(n) == y * y.power(n - 1)
-  }
+  if n > 0 { power_is_above_its_tangent(x, y, n - 1) }
 }

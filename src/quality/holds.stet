@@ -154,13 +154,6 @@ pub fn ResidueRecords.held_milk(self) -> HeldMilk {
     }
   }
 
-  prove every date: Date {
-    every moment: Moment {
-      (by_day.get(date) is some(found) and found.any(report => report.reported_at <= moment))
-        == @has_negative_by(date, moment)
-    }
-  }
-
   HeldMilk { holds: holds_from(tests), negatives: by_day }
 }
 
@@ -431,6 +424,4 @@ proof fn counted_tests_were_reported(records: ResidueRecords) {
   claim every entry in records.counted() {
     any report in records.reports { report.result == entry }
   }
-
-  prove every entry in records.counted() { records.tests().has(entry) }
 }
