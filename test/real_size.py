@@ -79,7 +79,7 @@ def longest_history(manager, driver):
     """
     call(manager, "PUT", "/policies/2000-01-01", POLICY)
     farm = call(manager, "POST", "/farms",
-                dict(supplier_number="oldest", name="Oldest", joined_on="2000-01-01"))["id"]
+                dict(supplier_number="OLDEST", name="Oldest", joined_on="2000-01-01"))["id"]
     load(f"""
         insert into lab_result
             (reference, revision, farm_id, sampled_on, cells, bacteria, is_withdrawn, entered_by)
