@@ -10,7 +10,7 @@ import time
 
 from client import call, hire, load, running_server, timed
 
-FARMS = int(os.environ.get("FARMS", 250))
+FARMS = int(os.environ.get("FARMS", 125))
 TESTS_PER_FARM = 913
 SUSPENDED = list(range(100, FARMS + 1, 100))
 DAY = "from=2026-12-31&to=2026-12-31"

@@ -1,12 +1,15 @@
 #!/usr/bin/env python3
-"""Runs the built server on a whole dairy's records, and on the longest history of one farm."""
+"""Runs the built server on a whole dairy's records, and on the longest history of one farm.
+
+slow/real_size.sh runs it with 1,000 farms.
+"""
 import os
 import time
 from concurrent.futures import ThreadPoolExecutor
 
 from client import call, conflict, hire, load, running_server, timed
 
-FARMS = int(os.environ.get("FARMS", 1000))
+FARMS = int(os.environ.get("FARMS", 250))
 POLICY = dict(mean="geometric", cell_limit=400_000, cell_window_days=366, bacteria_limit=100_000,
               bacteria_window_days=366, warning_days=30, recovery_samples=3, max_gap_days=31)
 
