@@ -38,7 +38,9 @@ api $manager '/reports/liters?from=2026-03-01&to=2026-04-30'      # 2,400 under 
 ```
 
 ## The policy
-A sample passes if its somatic cells and its bacteria, per milliliter, are both within their limits. Days are *supplying days*: a dry period stops all of a farm's clocks.
+A sample passes if its somatic cells and its bacteria, per milliliter, are both within their limits.
+
+A **dry period** is a stretch of days on which a farm supplies no milk, as most Irish herds don't in the winter before calving. A manager enters it, and it's never inferred from missing pickups. The tanker skips a dry farm, and all of the farm's clocks stop. So the days below are *supplying days*, which leave out the dry ones.
 
 Each day with samples counts once in a rolling average. It counts with its highest cell count and its highest bacteria count, even if those come from different samples.
 
@@ -57,7 +59,7 @@ A positive test for antibiotic residues **holds** its farm from the day of the s
 
 A negative may be of later milk than a pickup on its day. So the reports of stopped pickups and spoiled loads treat a pickup as **held milk** if its farm was held that day, and also on the day after a hold's `last_day`, if none of that day's negatives that count had been reported by then. That can list clean milk, as when a negative gives no `reported_at`, and so counts as reported when it was received. Histories, collection lists and `held_at_the_time` go by the holds alone.
 
-Pickups with the same docket are one **load**. Those with none make one for each driver and day, and a canceled pickup is in no load. A load is spoiled if it has a pickup that's now known to be of held milk.
+Pickups with the same docket are one **load**, whatever their day or driver, so a docket that's used again joins its old load. Those with none make one for each driver and day, and a canceled pickup is in no load. A load is spoiled if it has a pickup that's now known to be of held milk. A suspension alone spoils nothing.
 
 ## Routes
 Bodies are JSON, and callers send a bearer token. A paged list takes `limit`, and the last page's `next` as `after`.
@@ -72,7 +74,7 @@ Bodies are JSON, and callers send a bearer token. A paged list takes `limit`, an
 | manager | `POST /routes`, and `PUT`, `DELETE /routes/:id` | `name`, `weekdays` (1 is Monday), `farm_ids` in driving order |
 | manager | `PATCH /pickups/:id` | Corrects its `liters`, its `load` or both, and replies with the pickup. A field that's left out stays as it is, and a null `load` removes the docket. Any other field gets 400, and a canceled pickup gets 404 |
 | manager | `DELETE /pickups/:id` | Cancels one that was entered wrongly. A wrong cancellation is undone by recording the pickup with a time one second later, which is also how it's put under another driver |
-| laboratory | `POST /results` | `reference`, `farm_id`, `sampled_on`, `cells`, `bacteria`. A correction sends them all again with a higher `revision` (the first is 1), and may set `is_withdrawn`. Any two revisions, including withdrawals, may name different farms only if the higher has `changes_farm` true. Otherwise the second to arrive gets 409, naming the other's farm and revision. Any revision may give `reported_at`, a time like a pickup's `collected_at`. Replies show it beside `received_at`, which is its default |
+| laboratory | `POST /results` | `reference` (in the form of a docket), `farm_id`, `sampled_on`, `cells`, `bacteria`. A correction sends them all again with a higher `revision` (the first is 1), and may set `is_withdrawn`. Any two revisions, including withdrawals, may name different farms only if the higher has `changes_farm` true. Otherwise the second to arrive gets 409, naming the other's farm and revision. Any revision may give `reported_at`, a time like a pickup's `collected_at`. Replies show it beside `received_at`, which is its default |
 | laboratory | `POST /residue-tests` | Like a result, with `is_positive` in place of both counts. Its references are separate |
 | driver | `POST /pickups` | `farm_id`, `collected_at`, `liters`, and perhaps `load`, its docket. Replies add `standing_at_the_time` and `held_at_the_time`. A repeat that changes, adds or drops its docket gets 409. So does any driver's pickup with the same farm, time and liters as a canceled one. A corrected pickup is also known by the values that it had before: its repeat gets it as it now is, or 409 once it's canceled |
 | any role | `GET /collection-lists/:day`, `/routes/:id/collection-lists/:day` | The farms to `visit` and to `skip`, on every route or on one. Each has its `standing`, `is_dry` and `is_held` |
@@ -146,4 +148,4 @@ A farm's new cause is true of the day on which it's given. The rule for choosing
 - That a history shows the farm's holds, in order, each in one piece and with the right `reference`. Also a load's `held_farm_ids`, and the order of loads and their pickups.
 - The roles, that no reply tells a driver a farm's counts or residue tests, and retries, races and heavy load.
 
-The rules are in src/quality/, and the routes beside it. NOTES.md has the open questions and the smaller rules.
+The rules are in src/quality/, and the routes beside it. NOTES.md has the rules that must always hold, and the smaller ones.
