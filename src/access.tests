@@ -8,7 +8,7 @@ import server/scenarios { anonymous, set_peer, wait }
 import server/two_worlds
 import ./quality/examples { short_policy }
 import ./scene {
-  Dairy, admin, farm_body, hire_staff, positive, result_body, with_dairy, with_server,
+  Dairy, SentResult, admin, farm_body, hire_staff, positive, sample, with_dairy, with_server,
 }
 
 with scenarios
@@ -48,7 +48,7 @@ fn requests() -> List<(Audience, Text, Text, Text)> {
     (:quality_staff, "GET", "/reports/liters?from=2027-02-01&to=2027-02-28", ""),
     (:quality_staff, "GET", "/reports/stopped-pickups?from=2027-02-01&to=2027-02-28", ""),
     (:quality_staff, "GET", "/reports/spoiled-loads?from=2027-02-01&to=2027-02-28", ""),
-    (:analysts, "POST", "/results", result_body("A1", 1, "2027-02-03", 200)),
+    (:analysts, "POST", "/results", json.encode(sample("A1", 1, "2027-02-03", 200))),
     (:analysts, "POST", "/residue-tests", json.encode(positive("A1", 1, "2027-02-03"))),
     (
       :drivers,
@@ -115,13 +115,13 @@ test "a driver learns a farm's standing, but not its counts or why it has that s
     farm = dairy.add_farm("Ardmore", "2027-02-28")
     _ = dairy.add_route("Ardmore", [farm])
 
-    high_cells = result_body("A1", farm, "2027-02-28", 900)
-    high_bacteria = result_body("A1", farm, "2027-02-28", 200, bacteria: 700)
+    high_cells = sample("A1", farm, "2027-02-28", 900)
+    high_bacteria = SentResult { ..sample("A1", farm, "2027-02-28", 200), bacteria: 700 }
     _ = worlds.secretly_either(
       owner: dairy.laboratory,
       outsiders: [dairy.driver, anonymous()],
-      () => dairy.enter(high_cells),
-      () => dairy.enter(high_bacteria),
+      () => dairy.send_result(high_cells),
+      () => dairy.send_result(high_bacteria),
     )
 
     // These are a pickup and a list during the warning, and a list during the suspension.

@@ -1,7 +1,7 @@
 import keys
 import tasks
 import server/scenarios { set_peer, wait }
-import ./scene { Dairy, negative, positive, with_dairy }
+import ./scene { Dairy, SentResult, negative, positive, sample, with_dairy }
 
 with scenarios
 with Keys, keys.KeyChecks = scene.test_keys()
@@ -120,7 +120,8 @@ test "a dry period doesn't end a hold, and a residue test doesn't make a dry day
   with_dairy(dairy => {
     farm = dairy.add_farm("Ardmore", "2026-03-01")
     _ = dairy.add_route("Coast", [farm])
-    dairy.report_sample(farm, "2026-03-01", 900_000, reported_on: "2026-03-01")
+    failing = sample("A", farm, "2026-03-01", 900_000)
+    dairy.enter_results([SentResult { ..failing, reported_at: "2026-03-01T06:00:00Z" }])
     expect dairy.set_dry(farm, "2026-03-06", "2026-03-10").status() == 204
     periods = dairy.outline(farm)
     expect periods

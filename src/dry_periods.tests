@@ -1,7 +1,7 @@
 import keys
 import tasks
 import server/scenarios
-import ./scene { with_dairy }
+import ./scene { sample, with_dairy }
 
 with scenarios
 with Keys, keys.KeyChecks = scene.test_keys()
@@ -35,7 +35,7 @@ test "a dry period needs a farm, and at least one day" {
 test "a mistyped dry period can't hide suspended milk" {
   with_dairy(dairy => {
     farm = dairy.add_farm("Ardmore", "2026-03-01")
-    dairy.sample("A", farm, "2026-03-01", 900_000)
+    dairy.enter_results([sample("A", farm, "2026-03-01", 900_000)])
     for day in ["2026-03-05", "2026-04-02"] {
       expect dairy.collect(farm, "{day}T07:00:00Z", 2000).status() == 201
     }

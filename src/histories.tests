@@ -4,24 +4,24 @@ import tasks
 import server/scenarios { day, kill, start, wait }
 import ./quality/averages { Count }
 import ./quality/policy { Policy }
-import ./scene { Dairy, SentTest, negative, positive, result_body, scene_policy, with_dairy }
+import ./scene { Dairy, SentResult, SentTest, negative, positive, sample, scene_policy, with_dairy }
 
 with scenarios
 with Keys, keys.KeyChecks = scene.test_keys()
 
 // Farm 1's failure is a corrected count, its next sample was first put down to farm 2, and the one
 // that would have broken its run was withdrawn.
-fn tangled_results() -> List<Text> {
+fn tangled_results() -> List<SentResult> {
   [
-    result_body("A", 1, "2027-02-01", 200),
-    result_body("B", 1, "2027-02-05", 90),
-    result_body("B", 1, "2027-02-04", 900, revision: 2),
-    result_body("C", 2, "2027-02-08", 200),
-    result_body("C", 1, "2027-02-08", 200, revision: 2, changes_farm: true),
-    result_body("D", 1, "2027-02-09", 900),
-    result_body("D", 1, "2027-02-09", 900, revision: 2, is_withdrawn: true),
-    result_body("E", 1, "2027-02-10", 200),
-    result_body("F", 1, "2027-02-12", 200),
+    sample("A", 1, "2027-02-01", 200),
+    sample("B", 1, "2027-02-05", 90),
+    SentResult { ..sample("B", 1, "2027-02-04", 900), revision: 2 },
+    sample("C", 2, "2027-02-08", 200),
+    SentResult { ..sample("C", 1, "2027-02-08", 200), revision: 2, changes_farm: true },
+    sample("D", 1, "2027-02-09", 900),
+    SentResult { ..sample("D", 1, "2027-02-09", 900), revision: 2, is_withdrawn: true },
+    sample("E", 1, "2027-02-10", 200),
+    sample("F", 1, "2027-02-12", 200),
   ]
 }
 
@@ -45,15 +45,13 @@ fn expect_untangled(send: fn(Dairy)) {
 test "results give the same history in any order" {
   var bodies = tangled_results(), rng = random.new(each(0..8))
   rng.shuffle(edit bodies)
-  expect_untangled(dairy => {
-    for body in bodies { expect dairy.enter(body).status() == 201 }
-  })
+  expect_untangled(dairy => dairy.enter_results(bodies))
 }
 
 test "results give the same history when they all arrive at once" {
   bodies = tangled_results()
   expect_untangled(dairy => {
-    statuses = tasks.map_index(bodies.size, i => dairy.enter(bodies[i]).status())
+    statuses = tasks.map_index(bodies.size, i => dairy.send_result(bodies[i]).status())
     expect statuses.all(status => status == 201)
   })
 }
@@ -151,8 +149,10 @@ fn outline_under_limit(dairy: Dairy, farm_id: Int, cell_limit: Count) -> List<Te
 test "testing one tank many times doesn't lift a warning" {
   with_dairy(dairy => {
     farm = dairy.add_farm("Ardmore", "2026-03-01")
-    dairy.sample("A", farm, "2026-03-01", 3_000_000)
-    for n in 1..=8 { dairy.sample("B{n}", farm, "2026-03-08", 300_000) }
+    dairy.enter_results([sample("A", farm, "2026-03-01", 3_000_000)])
+    for n in 1..=8 {
+      dairy.enter_results([sample("B{n}", farm, "2026-03-08", 300_000)])
+    }
 
     suspended: List<Text> = [
       "2026-03-01 warning high_cell_average",
@@ -167,8 +167,10 @@ test "testing one tank many times doesn't lift a warning" {
 test "testing one tank many times doesn't bring a warning" {
   with_dairy(dairy => {
     farm = dairy.add_farm("Ardmore", "2026-03-01")
-    dairy.sample("A", farm, "2026-03-01", 100_000)
-    for n in 1..=3 { dairy.sample("B{n}", farm, "2026-03-08", 800_000) }
+    dairy.enter_results([sample("A", farm, "2026-03-01", 100_000)])
+    for n in 1..=3 {
+      dairy.enter_results([sample("B{n}", farm, "2026-03-08", 800_000)])
+    }
 
     good: List<Text> = ["2026-03-01 good within_limits", "2026-04-09 warning no_recent_sample"]
     expect dairy.outline(farm)[..2] == good
@@ -180,20 +182,12 @@ test "testing one tank many times doesn't bring a warning" {
 test "a day counts with its highest cells and bacteria, from any samples that count" {
   with_dairy(dairy => {
     farm = dairy.add_farm("Ardmore", "2026-03-01")
-    dairy.sample("A", farm, "2026-03-01", 100_000, bacteria: 150_000)
-    dairy.sample("B", farm, "2026-03-01", 300_000, bacteria: 10_000)
+    first = SentResult { ..sample("A", farm, "2026-03-01", 100_000), bacteria: 150_000 }
+    second = SentResult { ..sample("B", farm, "2026-03-01", 300_000), bacteria: 10_000 }
+    dairy.enter_results([first, second])
     expect dairy.outline(farm)[0] == "2026-03-01 warning high_bacteria_average"
 
-    withdrawal = result_body(
-      "A",
-      farm,
-      "2026-03-01",
-      100_000,
-      revision: 2,
-      is_withdrawn: true,
-      bacteria: 150_000,
-    )
-    expect dairy.enter(withdrawal).status() == 201
+    dairy.enter_results([SentResult { ..first, revision: 2, is_withdrawn: true }])
     expect dairy.outline(farm)[0] == "2026-03-01 good within_limits"
   })
 }

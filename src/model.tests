@@ -12,7 +12,7 @@ import ./quality/replay
 import ./quality/standing { Standing, Status }
 import ./quality/totals { Totals }
 import ./quality/visits { Stop }
-import ./scene { Dairy, SentTest, result_body, scene_policy, with_dairy }
+import ./scene { Dairy, SentResult, SentTest, scene_policy, with_dairy }
 
 with scenarios
 with Keys, keys.KeyChecks = scene.test_keys()
@@ -185,21 +185,21 @@ fn Model.enter(edit self, dairy: Dairy, entry: Result, says_when: Bool) {
   Result { sample, revision, farm, day, cells, .. } = entry
   if @results.any(other => other.sample == sample and other.revision == revision) { return }
 
-  reported_at = time.format(entry.reported_at)
-  body = result_body(
-    "S{sample}",
-    farm.id,
-    "{date(day)}",
-    cells else 900,
+  body = SentResult {
+    reference: "S{sample}",
     revision,
+    farm_id: farm.id,
+    sampled_on: "{date(day)}",
+    cells: cells else 900,
     is_withdrawn: cells is none,
-    reported_at: if says_when { reported_at } else { none },
     changes_farm: entry.changes_farm,
-  )
+    reported_at: if says_when { time.format(entry.reported_at) } else { none },
+  }
+
   is_allowed = @results
     .filter(other => other.sample == sample and other.farm != farm)
     .all(other => if other.revision > revision { other.changes_farm } else { entry.changes_farm })
-  expect dairy.enter(body).status() == if is_allowed { 201 } else { 409 }
+  expect dairy.send_result(body).status() == if is_allowed { 201 } else { 409 }
   if is_allowed { @results.push(entry) }
 }
 

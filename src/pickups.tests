@@ -5,7 +5,7 @@ import server/scenarios { Reply, wait }
 import server/test_db
 import ./database
 import ./main
-import ./scene { Dairy, farm_body, with_dairy }
+import ./scene { Dairy, SentResult, farm_body, sample, with_dairy }
 
 with scenarios
 with Keys, keys.KeyChecks = scene.test_keys()
@@ -344,7 +344,8 @@ test "a correction keeps what was known at the time, though the farm has since b
     expect liters_in_june(dairy, "suspended") == 2100
 
     for day in 1..=3 {
-      dairy.report_sample(farm, "2026-06-0{day}", 150_000, "2026-06-04")
+      passing = sample("A{day}", farm, "2026-06-0{day}", 150_000)
+      dairy.enter_results([SentResult { ..passing, reported_at: "2026-06-04T06:00:00Z" }])
     }
 
     dairy.enter_tests([scene.negative("R2", farm, "2026-06-09")])

@@ -2,7 +2,7 @@ import keys
 import time
 import server/scenarios { kill, start, wait }
 import ./quality/policy { Policy }
-import ./scene { Dairy, SentTest, negative, positive, result_body, scene_policy, with_dairy }
+import ./scene { Dairy, SentResult, SentTest, negative, positive, sample, scene_policy, with_dairy }
 
 with scenarios
 with Keys, keys.KeyChecks = scene.test_keys()
@@ -37,8 +37,8 @@ test "every liter is under one standing, and a correction moves it to another" {
     expect liters(dairy, "from=2027-02-04&to=2027-02-05").liters.total == 110
     expect liters(dairy, "{this_year}&farm_id={dry}").liters.total == 20_000
 
-    correction = result_body("{farm}/4", farm, "2027-02-04", 90, revision: 2)
-    expect dairy.enter(correction).status() == 201
+    correction = SentResult { ..sample("{farm}/4", farm, "2027-02-04", 90), revision: 2 }
+    expect dairy.send_result(correction).status() == 201
     expect liters(dairy, this_year).liters
       == Totals { good: 21_111, warning: 0, suspended: 0, total: 21_111 }
   })
@@ -100,14 +100,19 @@ test "a late result shows the pickups that it would have stopped, until it's wit
     expect stopped(dairy) == ([], [], [])
 
     // This suspends the farm from March 3.
-    expect dairy.enter(result_body("LATE", farm, "2027-03-01", 900)).status() == 201
+    expect dairy.send_result(sample("LATE", farm, "2027-03-01", 900)).status() == 201
     expect stopped(dairy) == ([3, 4], [], [])
 
     collect_tomorrow(dairy, farm, 5)
     expect stopped(dairy) == ([3, 4], [5], [])
 
-    withdrawal = result_body("LATE", farm, "2027-03-01", 900, revision: 2, is_withdrawn: true)
-    expect dairy.enter(withdrawal).status() == 201
+    withdrawal = SentResult {
+      ..sample("LATE", farm, "2027-03-01", 900),
+      revision: 2,
+      is_withdrawn: true,
+    }
+
+    expect dairy.send_result(withdrawal).status() == 201
     expect stopped(dairy) == ([], [], [])
   })
 }
@@ -162,7 +167,7 @@ test "a late result's pickup is found, though a dry period was entered after it"
   with_dairy(dairy => {
     dairy.use_short_policy()
     farm = dairy.add_farm("Ardmore", "2026-11-01")
-    expect dairy.enter(result_body("A1", farm, "2026-11-01", 200)).status() == 201
+    expect dairy.send_result(sample("A1", farm, "2026-11-01", 200)).status() == 201
     collect_tomorrow(dairy, farm, 900)
     expect dairy.set_dry(farm, "2026-11-10", "2027-02-20").status() == 204
     expect liters(dairy, this_year).liters.good == 900
@@ -181,16 +186,9 @@ fn enter_last_springs_results(dairy: Dairy, farm_id: Int, says_when: Bool) {
     ("A", 2, "2026-03-01", 900_000, "2026-04-05T15:00:00Z"),
   ] {
     given = if says_when { some(reported_at) } else { none }
-    body = result_body(
-      reference,
-      farm_id,
-      sampled_on,
-      cells,
-      revision,
-      bacteria: 20_000,
-      reported_at: given,
-    )
-    expect dairy.enter(body).status() == 201
+    dairy.enter_results([
+      SentResult { ..sample(reference, farm_id, sampled_on, cells), revision, reported_at: given },
+    ])
   }
 }
 
@@ -293,7 +291,8 @@ test "a pickup that's entered before a positive wasn't recorded under its hold" 
 test "a late positive doesn't excuse a pickup from a suspended farm, or list it twice" {
   with_dairy(dairy => {
     farm = dairy.add_farm("Ardmore", "2026-03-01")
-    dairy.report_sample(farm, "2026-03-01", 900_000, reported_on: "2026-03-02")
+    failing = sample("A", farm, "2026-03-01", 900_000)
+    dairy.enter_results([SentResult { ..failing, reported_at: "2026-03-02T06:00:00Z" }])
     expect dairy.collect(farm, "2026-04-02T07:00:00Z", 2000).status() == 201
     expect days_stopped_last_year(dairy) == [[], [2], []]
 

@@ -1,7 +1,7 @@
 import keys
 import tasks
 import server/scenarios
-import ./scene { Dairy, SentTest, farm_body, negative, positive, with_dairy }
+import ./scene { Dairy, SentTest, farm_body, negative, positive, sample, with_dairy }
 
 with scenarios
 with Keys, keys.KeyChecks = scene.test_keys()
@@ -35,7 +35,7 @@ test "a residue test that can't be right is refused" {
 test "one bottle may have both a result and a residue test, and each is stored once" {
   with_dairy(dairy => {
     farm = dairy.add_farm("Ardmore", "2026-03-01")
-    dairy.sample("A1", farm, "2026-06-10", 150_000)
+    dairy.enter_results([sample("A1", farm, "2026-06-10", 150_000)])
     results_before = dairy.manager.get("/farms/{farm}/results").body
 
     sent = positive("A1", farm, "2026-06-10")

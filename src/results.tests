@@ -6,7 +6,7 @@ import server/scenarios { Reply, move_clock }
 import server/test_db
 import ./database
 import ./main
-import ./scene { Dairy, farm_body, result_body, with_dairy }
+import ./scene { Dairy, SentResult, farm_body, sample, with_dairy }
 
 with scenarios
 with Keys, keys.KeyChecks = scene.test_keys()
@@ -14,10 +14,15 @@ with Keys, keys.KeyChecks = scene.test_keys()
 test "a correction is kept beside the result that it corrects, even at another farm" {
   with_dairy(dairy => {
     (farm, neighbor) = (dairy.add_farm("Ardmore"), dairy.add_farm("Bandon"))
-    expect dairy.enter(result_body("A1", farm, "2027-02-03", 900)).status() == 201
-    moved = result_body("A1", neighbor, "2027-02-03", 900, revision: 2, changes_farm: true)
-    expect dairy.enter(moved).status() == 201
-    expect dairy.enter(result_body("B1", neighbor, "2027-02-04", 200)).status() == 201
+    expect dairy.send_result(sample("A1", farm, "2027-02-03", 900)).status() == 201
+    moved = SentResult {
+      ..sample("A1", neighbor, "2027-02-03", 900),
+      revision: 2,
+      changes_farm: true,
+    }
+
+    expect dairy.send_result(moved).status() == 201
+    expect dairy.send_result(sample("B1", neighbor, "2027-02-04", 200)).status() == 201
 
     listed = dairy.manager.get("/farms/{farm}/results")
     expect listed.int_at("items.size") == 2 and listed.int_at("items.1.result.farm_id") == neighbor
@@ -27,9 +32,9 @@ test "a correction is kept beside the result that it corrects, even at another f
 test "a result that's sent again is stored once, even if a reply was lost" {
   with_dairy(dairy => {
     farm = dairy.add_farm("Ardmore")
-    body = result_body("A1", farm, "2027-02-03", 200)
-    _ = simulate(only: [:lost_reply], () => dairy.enter(body))
-    expect dairy.enter(body).status() == 201
+    body = sample("A1", farm, "2027-02-03", 200)
+    _ = simulate(only: [:lost_reply], () => dairy.send_result(body))
+    expect dairy.send_result(body).status() == 201
     expect dairy.manager.get("/farms/{farm}/results").int_at("items.size") == 1
   })
 }
@@ -38,7 +43,7 @@ test "of two different results for one revision, sent at once, one is refused" {
   with_dairy(dairy => {
     farm = dairy.add_farm("Ardmore")
     statuses =
-      tasks.map_index(2, i => dairy.enter(result_body("A1", farm, "2027-02-03", 200 + i)).status())
+      tasks.map_index(2, i => dairy.send_result(sample("A1", farm, "2027-02-03", 200 + i)).status())
     expect statuses.sorted() == [201, 409]
   })
 }
@@ -46,20 +51,20 @@ test "of two different results for one revision, sent at once, one is refused" {
 test "a result that can't be right is refused" {
   with_dairy(dairy => {
     farm = dairy.add_farm("Ardmore")
-    expect dairy.enter(result_body("A1", 99, "2027-02-03", 200)).status() == 404
-    expect dairy.enter(result_body("A1", farm, "2027-03-02", 200)).status() == 400
-    expect dairy.enter(result_body("A1", farm, "2027-02-03", 0)).status() == 400
-    expect dairy.enter(result_body("a1", farm, "2027-02-03", 200)).status() == 400
-    expect dairy.enter(result_body("A1 ", farm, "2027-02-03", 200)).status() == 400
-    expect dairy.enter(result_body("A1", farm, "2027-03-01", 200)).status() == 201
+    expect dairy.send_result(sample("A1", 99, "2027-02-03", 200)).status() == 404
+    expect dairy.send_result(sample("A1", farm, "2027-03-02", 200)).status() == 400
+    expect dairy.send_result(sample("A1", farm, "2027-02-03", 0)).status() == 400
+    expect dairy.send_result(sample("a1", farm, "2027-02-03", 200)).status() == 400
+    expect dairy.send_result(sample("A1 ", farm, "2027-02-03", 200)).status() == 400
+    expect dairy.send_result(sample("A1", farm, "2027-03-01", 200)).status() == 201
   })
 }
 
 test "no sample is left outside its farm's history" {
   with_dairy(dairy => {
     farm = dairy.add_farm("Ardmore", "2027-02-01")
-    expect dairy.enter(result_body("A1", farm, "2027-01-31", 200)).status() == 409
-    expect dairy.enter(result_body("A1", farm, "2027-02-01", 200)).status() == 201
+    expect dairy.send_result(sample("A1", farm, "2027-01-31", 200)).status() == 409
+    expect dairy.send_result(sample("A1", farm, "2027-02-01", 200)).status() == 201
     expect dairy.manager.put("/farms/{farm}", farm_body("Ardmore", "2027-02-02")).status() == 409
   })
 }
@@ -67,12 +72,12 @@ test "no sample is left outside its farm's history" {
 test "a summer day's samples are accepted and shown from midnight in Ireland" {
   with_dairy(dairy => {
     farm = dairy.add_farm("Ardmore", "2027-07-01")
-    body = result_body("A1", farm, "2027-07-01", 200)
+    body = sample("A1", farm, "2027-07-01", 200)
     move_clock((time.parse("2027-06-30T22:55:00Z") else panic("it's a time")) - Clock.now())
-    expect dairy.enter(body).status() == 400
+    expect dairy.send_result(body).status() == 400
 
     move_clock(10m)
-    expect dairy.enter(body).status() == 201
+    expect dairy.send_result(body).status() == 201
     expect dairy.manager.get("/farms/{farm}/history").text_at("today.standing") == "good"
   })
 }
@@ -82,9 +87,14 @@ test "a sample that was put down to the wrong farm doesn't lock that farm's join
     // Ardmore really joined on February 20.
     (farm, neighbor) = (dairy.add_farm("Ardmore", "2026-02-20"), dairy.add_farm("Bandon"))
     dairy.sample_in_february(farm, 20, 200)
-    expect dairy.enter(result_body("B1", farm, "2027-02-03", 200)).status() == 201
-    moved = result_body("B1", neighbor, "2027-02-03", 200, revision: 2, changes_farm: true)
-    expect dairy.enter(moved).status() == 201
+    expect dairy.send_result(sample("B1", farm, "2027-02-03", 200)).status() == 201
+    moved = SentResult {
+      ..sample("B1", neighbor, "2027-02-03", 200),
+      revision: 2,
+      changes_farm: true,
+    }
+
+    expect dairy.send_result(moved).status() == 201
 
     expect dairy.manager.put("/farms/{farm}", farm_body("Ardmore", "2027-02-20")).status() == 200
     expect dairy.manager.get("/farms/{farm}/history").text_at("today.standing") == "good"
@@ -94,11 +104,11 @@ test "a sample that was put down to the wrong farm doesn't lock that farm's join
 // What one revision says of a sample. Early is before February 10.
 type Version = early | on_the_tenth | early_elsewhere | early_but_withdrawn
 
-fn Version.body(self, revision: Int) -> Text {
+fn Version.body(self, revision: Int) -> SentResult {
   farm_id = if self == :early_elsewhere { 2 } else { 1 }
   day = if self == :on_the_tenth { "2027-02-10" } else { "2027-02-09" }
   is_withdrawn = self == :early_but_withdrawn
-  result_body("A1", farm_id, day, 200, revision, is_withdrawn, changes_farm: true)
+  SentResult { ..sample("A1", farm_id, day, 200), revision, is_withdrawn, changes_farm: true }
 }
 
 test "a write is refused just if a sample that counts would come before its farm joined" {
@@ -113,7 +123,7 @@ test "a write is refused just if a sample that counts would come before its farm
       status = if step == 0 {
         dairy.manager.put("/farms/1", farm_body("Ardmore", "2027-02-10")).status()
       } else {
-        dairy.enter(versions[step - 1].body(revision: step)).status()
+        dairy.send_result(versions[step - 1].body(revision: step)).status()
       }
 
       if (has_moved or step == 0) and versions.get(max(highest, step) - 1) == :early {
@@ -130,9 +140,12 @@ test "a write is refused just if a sample that counts would come before its farm
 test "of a restored sample and a later joining date, sent at once, just one is accepted" {
   with_dairy(dairy => {
     farm = dairy.add_farm("Ardmore")
-    expect dairy.enter(Version.early_but_withdrawn.body(revision: 1)).status() == 201
+    expect dairy.send_result(Version.early_but_withdrawn.body(revision: 1)).status() == 201
     statuses = simulate(only: [], () => tasks.map_index(2, i => {
-      if i == 0 { return dairy.enter(Version.early.body(revision: 2)).status() }
+      if i == 0 {
+        return dairy.send_result(Version.early.body(revision: 2)).status()
+      }
+
       dairy.manager.put("/farms/{farm}", farm_body("Ardmore", "2027-02-10")).status()
     }))
 
@@ -141,7 +154,7 @@ test "of a restored sample and a later joining date, sent at once, just one is a
 }
 
 fn report_june_sample(dairy: Dairy, farm_id: Int, reported_at: Str?) -> Reply {
-  dairy.enter(result_body("A1", farm_id, "2026-06-01", 200_000, reported_at: reported_at))
+  dairy.send_result(SentResult { ..sample("A1", farm_id, "2026-06-01", 200_000), reported_at })
 }
 
 test "a result is reported once, between the start of its sample's Irish day and now" {
@@ -220,8 +233,8 @@ test "a correction with a mistyped reference doesn't lift another farm's suspens
     dairy.sample_in_february(farm, 1, 200)
     dairy.sample_in_february(farm, 20, 900)
 
-    mistyped = result_body("{farm}/20", neighbor, "2027-02-20", 200, revision: 2)
-    expect dairy.enter(mistyped).status() == 409
+    mistyped = SentResult { ..sample("{farm}/20", neighbor, "2027-02-20", 200), revision: 2 }
+    expect dairy.send_result(mistyped).status() == 409
     expect dairy.manager.get("/farms/{farm}/history").text_at("today.standing") == "suspended"
   })
 }

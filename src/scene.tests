@@ -63,48 +63,34 @@ pub fn Dairy.set_dry(self, farm_id: Int, first_day: Str, last_day: Str) -> Reply
   )
 }
 
-pub fn result_body(
-  reference: Str,
-  farm_id: Int,
-  sampled_on: Str,
-  cells: Int,
+// The body of a result. Its bacteria are within the limit of every policy in these tests.
+pub data SentResult is Json {
+  reference: Text,
   revision: Int = 1,
-  is_withdrawn: Bool = false,
+  farm_id: Int,
+  sampled_on: Text,
+  cells: Int,
   bacteria: Int = 20,
-  reported_at: Str? = none,
+  is_withdrawn: Bool = false,
   changes_farm: Bool = false,
-) -> Text {
-  body = json.object()
-    .put("reference", reference)
-    .put("revision", revision)
-    .put("farm_id", farm_id)
-    .put("sampled_on", sampled_on)
-    .put("cells", cells)
-    .put("bacteria", bacteria)
-    .put("is_withdrawn", is_withdrawn)
-    .put("changes_farm", changes_farm)
-  if reported_at is some(moment) { body.put("reported_at", moment).finish() } else { body.finish() }
+  reported_at: Text? = none,
 }
 
-pub fn Dairy.enter(self, body: Str) -> Reply { @laboratory.post("/results", body) }
+pub fn sample(reference: Str, farm_id: Int, sampled_on: Str, cells: Int) -> SentResult {
+  SentResult { reference, farm_id, sampled_on, cells }
+}
+
+pub fn Dairy.send_result(self, sent: SentResult) -> Reply {
+  @laboratory.post("/results", json.encode(sent))
+}
+
+pub fn Dairy.enter_results(self, results: [SentResult]) {
+  for sent in results { expect @send_result(sent).status() == 201 }
+}
 
 // The sample's reference is its farm and its day, as in 1/4.
 pub fn Dairy.sample_in_february(self, farm_id: Int, day: Int, cells: Int) {
-  body = result_body("{farm_id}/{day}", farm_id, "2027-02-{day.zero_pad(2)}", cells)
-  expect @enter(body).status() == 201
-}
-
-// The default policy's limits are real ones, so this has a real count of bacteria.
-pub fn Dairy.sample(
-  self,
-  reference: Str,
-  farm_id: Int,
-  sampled_on: Str,
-  cells: Int,
-  bacteria: Int = 20_000,
-) {
-  expect @enter(result_body(reference, farm_id, sampled_on, cells, bacteria: bacteria)).status()
-    == 201
+  @enter_results([sample("{farm_id}/{day}", farm_id, "2027-02-{day.zero_pad(2)}", cells)])
 }
 
 // It joins on 2026-03-01, and passes every seventh day until June 28.
@@ -112,17 +98,11 @@ pub fn Dairy.add_passing_farm(self, name: Str) -> Int {
   farm = @add_farm(name, "2026-03-01")
   for week in 0..18 {
     day = Date { year: 2026, month: 3, day: 1 }.plus_days(7 * week) else panic("it's in 2026")
-    @report_sample(farm, "{day}", 150_000, reported_on: "{day}")
+    passing = sample("{farm}/{day}", farm, "{day}", 150_000)
+    @enter_results([SentResult { ..passing, bacteria: 20_000, reported_at: "{day}T06:00:00Z" }])
   }
 
   farm
-}
-
-pub fn Dairy.report_sample(self, farm_id: Int, sampled_on: Str, cells: Int, reported_on: Str) {
-  (reference, reported_at) = ("{farm_id}/{sampled_on}", "{reported_on}T06:00:00Z")
-  body =
-    result_body(reference, farm_id, sampled_on, cells, bacteria: 20_000, reported_at: reported_at)
-  expect @enter(body).status() == 201
 }
 
 // The body of a residue test.
