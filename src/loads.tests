@@ -36,7 +36,7 @@ fn Dairy.collect_in_june(self, farm_id: Int, at: Str, liters: Int, load: Str? = 
 fn with_three_farms(steps: fn(Dairy, Dairy)) {
   with_dairy(dairy => {
     expect ["A", "B", "C"].map(name => dairy.add_passing_farm(name)) == [1, 2, 3]
-    steps(dairy, Dairy { ..dairy, driver: scene.hire(:driver) })
+    steps(dairy, dairy.with_relief_driver())
   })
 }
 
@@ -168,14 +168,6 @@ fn retest(reported_at: Text?) -> SentTest {
   SentTest { ..negative("R2", 1, "2026-06-11"), reported_at }
 }
 
-// Returns a line for each stopped pickup.
-fn outline_stopped(dairy: Dairy) -> List<Text> {
-  reply = dairy.manager.get("/reports/stopped-pickups?{june}")
-  ["found_late", "already_suspended", "found_otherwise"].flat_map(list => {
-    json.decode<List<Pickup>>(reply.json_at(list)).map(pickup => "{pickup.liters} {list}")
-  })
-}
-
 test "an evening's negative doesn't clear that morning's milk" {
   with_three_farms((dairy, _) => {
     _ = dairy.add_route("Coast", [1, 2])
@@ -183,7 +175,7 @@ test "an evening's negative doesn't clear that morning's milk" {
     dairy.enter_tests([retest("2026-06-11T20:00:00Z")])
     dairy.collect_in_june(1, "11T20:00", 500, "D2")
     expect outline(dairy, june) == [morning_load]
-    expect outline_stopped(dairy) == ["2000 already_suspended"]
+    expect dairy.stopped(june).liters() == ([], [2000], [])
 
     expect dairy.manager.get("/farms/1/history").text_at("holds.0.last_day") == "2026-06-10"
     expect dairy.driver.get("/collection-lists/2026-06-11").int_at("0.visit.size") == 2
@@ -194,7 +186,8 @@ test "that morning's milk is found late if the positive was reported after it to
   with_three_farms((dairy, _) => {
     collect_after_positive(dairy, reported_at: "2026-06-11T12:00:00Z")
     dairy.enter_tests([retest("2026-06-11T20:00:00Z")])
-    expect outline(dairy, june) == [morning_load] and outline_stopped(dairy) == ["2000 found_late"]
+    expect outline(dairy, june) == [morning_load]
+    expect dairy.stopped(june).liters() == ([2000], [], [])
   })
 }
 
@@ -203,12 +196,14 @@ test "an earlier negative clears that morning's milk, until it's withdrawn" {
     collect_after_positive(dairy)
     early = negative("R3", 1, "2026-06-11")
     dairy.enter_tests([retest("2026-06-11T20:00:00Z"), early])
-    expect report(dairy, june) == nothing_spoiled and outline_stopped(dairy).is_empty()
+    expect report(dairy, june) == nothing_spoiled
+    expect dairy.stopped(june).liters() == ([], [], [])
 
     dairy.enter_tests([
       SentTest { ..early, revision: 2, is_withdrawn: true, reported_at: "2026-06-12T06:00:00Z" },
     ])
-    expect outline(dairy, june) == [morning_load] and outline_stopped(dairy) == ["2000 found_late"]
+    expect outline(dairy, june) == [morning_load]
+    expect dairy.stopped(june).liters() == ([2000], [], [])
   })
 }
 
@@ -220,6 +215,6 @@ test "a negative that's reported on a later day leaves just its own morning's mi
     dairy.enter_tests([retest(reported_at)])
     dairy.collect_in_june(1, "12T07:00", 500, "D3")
     expect outline(dairy, june) == [morning_load]
-    expect outline_stopped(dairy) == ["2000 already_suspended"]
+    expect dairy.stopped(june).liters() == ([], [2000], [])
   })
 }

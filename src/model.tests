@@ -287,7 +287,7 @@ fn Model.amend(edit self, dairy: Dairy, which: Int, liters: Int?, change: Docket
 // Its driver and another send it with all of the values that it has had, which never changes what
 // counts.
 fn Model.resend(self, dairy: Dairy, pickup: Collection) {
-  relief = Dairy { ..dairy, driver: scene.hire(:driver) }
+  relief = dairy.with_relief_driver()
   for sent in @replaced.filter(each => each.id == pickup.id) + [pickup] {
     reply = dairy.collect(sent.farm.id, time.format(sent.at), sent.liters, sent.docket)
     expect reply.status() == if @canceled.has(pickup) { 409 } else { 201 }
@@ -498,12 +498,6 @@ data Numbered is Json { id: Int }
 data FarmLiters is Json { farm: Numbered, liters: Totals }
 data LitersReport is Json { liters: Totals, farms: List<FarmLiters> }
 
-data StoppedPickups is Json {
-  found_late: List<Numbered>,
-  already_suspended: List<Numbered>,
-  found_otherwise: List<Numbered>,
-}
-
 fn Model.expect_reports(self, dairy: Dairy, from: Int, to: Int, only: Farm? = none) {
   var query = "from={date(from)}&to={date(to)}"
   if only is some(farm) { query.add("&farm_id={farm.id}") }
@@ -518,7 +512,7 @@ fn Model.expect_reports(self, dairy: Dairy, from: Int, to: Int, only: Farm? = no
     expect line.liters == @totals(pickups.filter(each => each.farm.id == line.farm.id))
   }
 
-  shown = json.decode<StoppedPickups>(dairy.manager.get("/reports/stopped-pickups?{query}").body)
+  shown = dairy.stopped(query)
   stopped =
     pickups.filter(each => @standing(each.farm, each.day) == :suspended or @is_milk_held(each))
 

@@ -103,7 +103,7 @@ test "another driver's pickup isn't taken for a repeat" {
   with_dairy(dairy => {
     farm = dairy.add_farm("Ardmore")
     expect dairy.collect(farm, morning, 2400).status() == 201
-    relief = Dairy { ..dairy, driver: scene.hire(:driver) }
+    relief = dairy.with_relief_driver()
     expect relief.collect(farm, morning, 2400).status() == 409
   })
 }
@@ -142,7 +142,7 @@ test "a pickup is refused as canceled just if nothing about it differs, whoever 
     id = dairy.collect(farm, "2027-02-10T07:30:00.1234567Z", 2400).int_at("id")
     expect dairy.manager.delete("/pickups/{id}").status() == 204
 
-    sender = if is_relief { scene.hire(:driver) } else { copy dairy.driver }
+    sender = if is_relief { dairy.with_relief_driver() } else { copy dairy }
     farm_id = if difference == :farm { neighbor } else { farm }
     liters = if difference == :liters { 2401 } else { 2400 }
     at = match difference {
@@ -151,7 +151,7 @@ test "a pickup is refused as canceled just if nothing about it differs, whoever 
       else => "2027-02-10T07:30:00.1234567Z"
     }
 
-    reply = Dairy { ..dairy, driver: sender }.collect(farm_id, at, liters)
+    reply = sender.collect(farm_id, at, liters)
     if difference is :nothing | :spelling {
       expect says_canceled(reply) and liters_from(dairy, farm_id).is_empty()
     } else {
@@ -173,14 +173,14 @@ test "a retry is told of its cancellation, even if the joining date has since mo
 test "a pickup stays canceled when its retry races the manager" {
   is_relief = each(false, true)
   with_dairy(dairy => {
-    sender = if is_relief { scene.hire(:driver) } else { copy dairy.driver }
+    sender = if is_relief { dairy.with_relief_driver() } else { copy dairy }
     farm = dairy.add_farm("Ardmore")
     id = dairy.collect(farm, morning, 24_000).int_at("id")
     statuses = simulate(
       only: [],
       () => tasks.all(
         () => dairy.manager.delete("/pickups/{id}").status(),
-        () => Dairy { ..dairy, driver: sender }.collect(farm, morning, 24_000).status(),
+        () => sender.collect(farm, morning, 24_000).status(),
       ),
     )
 
@@ -419,7 +419,7 @@ test "a retry of a corrected pickup gets it as it now is, and undoes nothing" {
     (farm, neighbor) = (dairy.add_farm("Ardmore"), dairy.add_farm("Bandon"))
     _ = record_and_correct(dairy, farm)
     listed = list_of(dairy, farm)
-    relief = Dairy { ..dairy, driver: scene.hire(:driver) }
+    relief = dairy.with_relief_driver()
     expect dairy.collect(neighbor, morning, 900).status() == 201
     for (liters, docket) in versions {
       reply = dairy.collect(farm, morning, liters, docket)
@@ -468,7 +468,7 @@ test "canceled liters don't come back under the next shift's driver" {
     dairy.correct(id, `{"liters":2500}`)
     expect dairy.manager.delete("/pickups/{id}").status() == 204
 
-    relief = Dairy { ..dairy, driver: scene.hire(:driver) }
+    relief = dairy.with_relief_driver()
     for liters in [24_000, 2500] { expect says_canceled(relief.collect(farm, june_10, liters)) }
     expect liters_in_june(dairy) == 0
 
@@ -480,7 +480,7 @@ test "canceled liters don't come back under the next shift's driver" {
 test "a canceled pickup's earlier amounts don't refuse any other pickup" {
   with_dairy(dairy => {
     (farm, neighbor) = (dairy.add_farm("Ardmore"), dairy.add_farm("Bandon"))
-    relief = Dairy { ..dairy, driver: scene.hire(:driver) }
+    relief = dairy.with_relief_driver()
     expect dairy.manager.delete("/pickups/{record_and_correct(dairy, farm)}").status() == 204
     for (farm_id, liters) in [(farm, 900), (neighbor, 900), (neighbor, 24_000)] {
       id = dairy.collect(farm_id, morning, liters).int_at("id")

@@ -2,7 +2,9 @@ import keys
 import time
 import server/scenarios { kill, start, wait }
 import ./quality/policy { Policy }
-import ./scene { Dairy, SentResult, SentTest, negative, positive, sample, scene_policy, with_dairy }
+import ./scene {
+  Dairy, SentResult, SentTest, StoppedReport, negative, positive, sample, scene_policy, with_dairy,
+}
 
 with scenarios
 with Keys, keys.KeyChecks = scene.test_keys()
@@ -70,17 +72,6 @@ test "a mistaken question isn't answered with an empty report" {
   })
 }
 
-// Returns the liters of the pickups that were found late, already suspended, and found otherwise.
-fn stopped(dairy: Dairy) -> (List<Int>, List<Int>, List<Int>) {
-  report =
-    json.decode<StoppedPickups>(dairy.manager.get("/reports/stopped-pickups?{this_year}").body)
-  (
-    report.found_late.map(pickup => Int(pickup.liters)),
-    report.already_suspended.map(pickup => Int(pickup.liters)),
-    report.found_otherwise.map(pickup => Int(pickup.liters)),
-  )
-}
-
 fn collect_tomorrow(dairy: Dairy, farm_id: Int, amount: Int) {
   kill()
   wait(24h)
@@ -97,14 +88,14 @@ test "a late result shows the pickups that it would have stopped, until it's wit
 
     // Each pickup's liters are its day in March.
     for day in 2..=4 { collect_tomorrow(dairy, farm, day) }
-    expect stopped(dairy) == ([], [], [])
+    expect dairy.stopped(this_year).liters() == ([], [], [])
 
     // This suspends the farm from March 3.
     expect dairy.send_result(sample("LATE", farm, "2027-03-01", 900)).status() == 201
-    expect stopped(dairy) == ([3, 4], [], [])
+    expect dairy.stopped(this_year).liters() == ([3, 4], [], [])
 
     collect_tomorrow(dairy, farm, 5)
-    expect stopped(dairy) == ([3, 4], [5], [])
+    expect dairy.stopped(this_year).liters() == ([3, 4], [5], [])
 
     withdrawal = SentResult {
       ..sample("LATE", farm, "2027-03-01", 900),
@@ -113,7 +104,7 @@ test "a late result shows the pickups that it would have stopped, until it's wit
     }
 
     expect dairy.send_result(withdrawal).status() == 201
-    expect stopped(dairy) == ([], [], [])
+    expect dairy.stopped(this_year).liters() == ([], [], [])
   })
 }
 
@@ -135,7 +126,7 @@ test "the report of stopped pickups has every farm's, of both kinds" {
       expect dairy.collect(farm, time.format(Clock.now()), 20 + at).status() == 201
     }
 
-    expect stopped(dairy) == ([10, 11], [20, 21], [])
+    expect dairy.stopped(this_year).liters() == ([10, 11], [20, 21], [])
   })
 }
 
@@ -147,7 +138,7 @@ test "a pickup that uses up a dry farm's warning is reported, though no result w
     expect dairy.set_dry(farm, "2027-02-03", "2027-03-31").status() == 204
 
     collect_tomorrow(dairy, farm, 900)
-    expect stopped(dairy) == ([], [], [900])
+    expect dairy.stopped(this_year).liters() == ([], [], [900])
   })
 }
 
@@ -159,7 +150,7 @@ test "a pickup that a backdated policy puts under a suspension isn't put down to
     collect_tomorrow(dairy, farm, 900)
 
     dairy.set_policy("2027-02-15", Policy { ..scene_policy, cell_limit: 250 })
-    expect stopped(dairy) == ([], [], [900])
+    expect dairy.stopped(this_year).liters() == ([], [], [900])
   })
 }
 
@@ -174,7 +165,7 @@ test "a late result's pickup is found, though a dry period was entered after it"
 
     wait(1m)
     dairy.sample_in_february(farm, 25, 900)
-    expect stopped(dairy) == ([900], [], [])
+    expect dairy.stopped(this_year).liters() == ([900], [], [])
   })
 }
 
@@ -200,15 +191,17 @@ fn enter_last_springs_pickups(dairy: Dairy, farm_id: Int) -> List<Text> {
 }
 
 // Each list has its pickups' days in April.
-fn expect_last_spring(dairy: Dairy, farm_id: Int, found_late: [Int], already_suspended: [Int]) {
+fn expect_last_spring(
+  dairy: Dairy,
+  farm_id: Int,
+  found_late: List<Int>,
+  already_suspended: List<Int>,
+) {
   expect dairy.outline(farm_id)
     == ["2026-03-01 warning high_cell_average", "2026-03-31 suspended warning_ran_out"]
 
-  reply = dairy.manager.get("/reports/stopped-pickups?from=2026-03-01&to=2026-04-30")
-  report = json.decode<StoppedPickups>(reply.body)
-  expect report.found_late.map(pickup => Int(pickup.day.day)) == found_late
-  expect report.already_suspended.map(pickup => Int(pickup.day.day)) == already_suspended
-  expect report.found_otherwise.is_empty()
+  expect dairy.stopped("from=2026-03-01&to=2026-04-30").days()
+    == (found_late, already_suspended, [])
 }
 
 test "old records don't blame the driver for a result that was reported late" {
@@ -256,21 +249,12 @@ fn enter_junes_pickups(dairy: Dairy, farm_id: Int) -> List<Int> {
   })
 }
 
-// The days of the pickups that were found late, already suspended, and found otherwise.
-fn days_stopped_last_year(dairy: Dairy) -> List<List<Int>> {
-  reply = dairy.manager.get("/reports/stopped-pickups?{last_year}")
-  report = json.decode<StoppedPickups>(reply.body)
-  [report.found_late, report.already_suspended, report.found_otherwise].map(
-    list => list.map(pickup => Int(pickup.day.day))
-  )
-}
-
 test "a pickup on a held day is found late if it came before the positive was reported" {
   with_dairy(dairy => {
     farm = dairy.add_passing_farm("Ardmore")
     enter_junes_tests(dairy, farm)
     expect enter_junes_pickups(dairy, farm) == [12]
-    expect days_stopped_last_year(dairy) == [[10], [12], []]
+    expect dairy.stopped(last_year).days() == ([10], [12], [])
     expect liters(dairy, last_year).liters
       == Totals { good: 8000, warning: 0, suspended: 0, total: 8000 }
   })
@@ -281,7 +265,7 @@ test "a pickup that's entered before a positive wasn't recorded under its hold" 
     farm = dairy.add_passing_farm("Ardmore")
     expect enter_junes_pickups(dairy, farm).is_empty()
     enter_junes_tests(dairy, farm)
-    expect days_stopped_last_year(dairy) == [[10], [], [12]]
+    expect dairy.stopped(last_year).days() == ([10], [], [12])
 
     // A repeat shows what was recorded.
     expect enter_junes_pickups(dairy, farm).is_empty()
@@ -294,7 +278,7 @@ test "a late positive doesn't excuse a pickup from a suspended farm, or list it 
     failing = sample("A", farm, "2026-03-01", 900_000)
     dairy.enter_results([SentResult { ..failing, reported_at: "2026-03-02T06:00:00Z" }])
     expect dairy.collect(farm, "2026-04-02T07:00:00Z", 2000).status() == 201
-    expect days_stopped_last_year(dairy) == [[], [2], []]
+    expect dairy.stopped(last_year).days() == ([], [2], [])
 
     // A suspension alone spoils nothing.
     spoiled_in_april = "/reports/spoiled-loads?from=2026-04-01&to=2026-04-30"
@@ -303,7 +287,7 @@ test "a late positive doesn't excuse a pickup from a suspended farm, or list it 
     dairy.enter_tests([
       SentTest { ..positive("R1", farm, "2026-04-02"), reported_at: "2026-04-03T06:00:00Z" },
     ])
-    expect days_stopped_last_year(dairy) == [[], [2], []]
+    expect dairy.stopped(last_year).days() == ([], [2], [])
     spoiled = dairy.manager.get(spoiled_in_april)
     expect spoiled.int_at("loads.size") == 1 and spoiled.int_at("liters") == 2000
   })
@@ -331,14 +315,15 @@ test "a corrected pickup stays in its list of stopped ones, and leaves the histo
     dairy.enter_tests([
       SentTest { ..positive("R1", farm, "2026-06-09"), reported_at: "2026-06-09T15:00:00Z" },
     ])
-    report = "/reports/stopped-pickups?from=2026-06-01&to=2026-06-30"
-    expect dairy.manager.get(report).json_at("found_otherwise") == json.encode([recorded])
+    june = "from=2026-06-01&to=2026-06-30"
+    expect dairy.manager.get("/reports/stopped-pickups?{june}").json_at("found_otherwise")
+      == json.encode([recorded])
     before = dairy.manager.get("/farms/{farm}/history").body
 
     dairy.correct(recorded.id, `{"liters":2100}`)
     corrected = Pickup { ..recorded, liters: 2100, held_at_the_time: false }
-    expect json.decode<StoppedPickups>(dairy.manager.get(report).body)
-      == StoppedPickups { found_late: [], already_suspended: [], found_otherwise: [corrected] }
+    expect dairy.stopped(june)
+      == StoppedReport { found_late: [], already_suspended: [], found_otherwise: [corrected] }
     expect dairy.manager.get("/farms/{farm}/history").body == before
   })
 }

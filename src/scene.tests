@@ -9,6 +9,7 @@ import server/test_db
 import ./access { Role }
 import ./database
 import ./main
+import ./pickups { Pickup }
 import ./quality/examples { short_policy }
 import ./quality/history { Period }
 import ./quality/policy { Policy }
@@ -40,6 +41,9 @@ pub data Dairy { manager: TestClient, laboratory: TestClient, driver: TestClient
 pub fn hire_staff() -> Dairy {
   Dairy { manager: hire(:manager), laboratory: hire(:laboratory), driver: hire(:driver) }
 }
+
+// The same dairy, with a new driver at the wheel.
+pub fn Dairy.with_relief_driver(self) -> Dairy { Dairy { ..self, driver: hire(:driver) } }
 
 pub fn with_dairy(scene: fn(Dairy)) { with_server(() => scene(hire_staff())) }
 
@@ -176,4 +180,24 @@ pub fn Dairy.correct(self, pickup_id: Int, body: Str) {
 pub fn Dairy.outline(self, farm_id: Int) -> List<Text> {
   periods = json.decode<List<Period>>(@manager.get("/farms/{farm_id}/history").json_at("periods"))
   periods.map(period => "{period.first_day} {period.standing} {period.cause}")
+}
+
+pub data StoppedReport is Json {
+  found_late: List<Pickup>,
+  already_suspended: List<Pickup>,
+  found_otherwise: List<Pickup>,
+}
+
+pub fn Dairy.stopped(self, query: Str) -> StoppedReport {
+  json.decode<StoppedReport>(@manager.get("/reports/stopped-pickups?{query}").body)
+}
+
+// A number for each pickup that was found late, already suspended, and found otherwise.
+pub type ByFinding = (List<Int>, List<Int>, List<Int>)
+
+pub fn StoppedReport.liters(self) -> ByFinding { @numbers(pickup => pickup.liters) }
+pub fn StoppedReport.days(self) -> ByFinding { @numbers(pickup => pickup.day.day) }
+
+fn StoppedReport.numbers(self, of: fn(Pickup) -> Int) -> ByFinding {
+  (@found_late.map(of), @already_suspended.map(of), @found_otherwise.map(of))
 }
