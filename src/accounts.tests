@@ -1,10 +1,7 @@
 import keys
-import server/db { Schema }
 import server/scenarios { TestClient, anonymous }
 import server/test_db
-import ./database
-import ./main
-import ./scene { admin, hire, with_server, with_token }
+import ./scene { admin, hire, with_server, with_token, with_upgrade_from }
 
 with scenarios
 with Keys, keys.KeyChecks = scene.test_keys()
@@ -63,8 +60,7 @@ test "every account's token works just while the admin's replies say that it doe
 }
 
 test "an upgrade ends a stored token of the first admin's" {
-  first_release = database.Migrations.steps[..12]
-  test_db.run(main.main, first_release, inserts: ["update account set token_hash = 'hash'"], () => {
+  with_upgrade_from(:first, "update account set token_hash = 'hash'", () => {
     expect test_db.rows("select role from account where token_hash is null") == [["admin"]]
   })
 }

@@ -1,10 +1,6 @@
 import keys
-import server/db { Schema }
 import server/scenarios
-import server/test_db
-import ./database
-import ./main
-import ./scene { farm_body, with_dairy }
+import ./scene { farm_body, with_dairy, with_upgrade_from }
 
 with scenarios
 with Keys, keys.KeyChecks = scene.test_keys()
@@ -94,7 +90,7 @@ test "a new or changed supplier number is accepted just if it would do for a doc
 
 test "a number from before the upgrade can be kept, but not replaced by another like it" {
   stored: sql.Sql = "insert into farm values (default, 'old 7', 'Ardmore', '2026-03-01')"
-  test_db.run(main.main, database.Migrations.steps[..25], inserts: [stored], () => {
+  with_upgrade_from(:before_changes_farm, stored, () => {
     manager = scene.hire(:manager)
     renamed = manager.put("/farms/1", numbered("old 7", name: "Bandon"))
     expect renamed.text_at("name") == "Bandon" and renamed.text_at("supplier_number") == "old 7"

@@ -1,11 +1,8 @@
 import keys
 import tasks
-import server/db { Schema }
 import server/scenarios { Reply, wait }
 import server/test_db
-import ./database
-import ./main
-import ./scene { Dairy, SentResult, farm_body, sample, with_dairy }
+import ./scene { Dairy, SentResult, farm_body, sample, with_dairy, with_upgrade_from }
 
 with scenarios
 with Keys, keys.KeyChecks = scene.test_keys()
@@ -227,7 +224,7 @@ test "an upgrade keeps a pickup that was recorded again after it was canceled" {
       (1, 1, '2027-02-10 07:30Z', '2027-02-10', 2400, 1, 'warning', now()),
       (2, 1, '2027-02-10 07:30Z', '2027-02-10', 2400, 1, 'warning', null)
     """
-  test_db.run(main.main, database.Migrations.steps[..15], inserts: [recorded_twice], () => {
+  with_upgrade_from(:before_reported_at, recorded_twice, () => {
     expect liters_from(scene.hire_staff(), 1) == [2400]
   })
 }
@@ -240,7 +237,7 @@ test "an upgrade keeps a canceled pickup that another driver recorded again" {
       (1, 1, '2027-02-10 07:30Z', '2027-02-10', 2400, 1, 'warning', now()),
       (2, 1, '2027-02-10 07:30Z', '2027-02-10', 2400, 2, 'warning', null)
     """
-  test_db.run(main.main, database.Migrations.steps[..25], inserts: [recorded_twice], () => {
+  with_upgrade_from(:before_changes_farm, recorded_twice, () => {
     expect liters_from(scene.hire_staff(), 1) == [2400]
   })
 }
@@ -283,7 +280,7 @@ test "a pickup from before the upgrade has no docket, and wasn't held at the tim
     insert into farm values (1, '1042', 'Ardmore', '2027-02-01');
     insert into pickup values (1, 1, '2027-02-10 07:30Z', '2027-02-10', 2400, 1, 'warning', null)
     """
-  test_db.run(main.main, database.Migrations.steps[..17], inserts: [stored], () => {
+  with_upgrade_from(:before_holds, stored, () => {
     dairy = scene.hire_staff()
     dairy.enter_tests([scene.positive("R1", 1, "2027-02-09")])
     listed = dairy.manager.get("/farms/1/pickups")
@@ -537,7 +534,7 @@ test "a pickup from before the upgrade can be corrected, and then stays canceled
     insert into farm values (1, '1042', 'Ardmore', '2027-02-01');
     insert into pickup values (default, 1, '2027-02-10 07:30Z', '2027-02-10', 24000, 1, 'warning')
     """
-  test_db.run(main.main, database.Migrations.steps[..23], inserts: [stored], () => {
+  with_upgrade_from(:before_pickup_corrections, stored, () => {
     dairy = scene.hire_staff()
     dairy.correct(1, `{"liters":2400,"load":"D1"}`)
     expect liters_from(dairy, 1) == [2400]

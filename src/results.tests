@@ -1,12 +1,9 @@
 import keys
 import tasks
 import time
-import server/db { Schema }
 import server/scenarios { Reply, move_clock }
 import server/test_db
-import ./database
-import ./main
-import ./scene { Dairy, SentResult, farm_body, sample, with_dairy }
+import ./scene { Dairy, SentResult, farm_body, sample, with_dairy, with_upgrade_from }
 
 with scenarios
 with Keys, keys.KeyChecks = scene.test_keys()
@@ -202,7 +199,7 @@ test "a result that was stored before the upgrade was reported when it was recei
     insert into farm values (1, '1042', 'Ardmore', '2027-02-01');
     insert into lab_result values (1, 'A1', 1, 1, '2027-02-01', 200, 20, false, 1, '2027-02-03 15:00Z')
     """
-  test_db.run(main.main, database.Migrations.steps[..15], inserts: [stored], () => {
+  with_upgrade_from(:before_reported_at, stored, () => {
     dairy = scene.hire_staff()
     listed = dairy.manager.get("/farms/1/results")
     expect listed.text_at("items.0.reported_at") == "2027-02-03T15:00:00.000Z"
@@ -381,7 +378,7 @@ test "a sample that was moved before the upgrade stays moved, and its revisions 
       (default, 'S1', 1, 1, '2026-06-10', true, false, 1),
       (default, 'S1', 2, 2, '2026-06-10', true, false, 1)
     """
-  test_db.run(main.main, database.Migrations.steps[..25], inserts: [stored], () => {
+  with_upgrade_from(:before_changes_farm, stored, () => {
     dairy = scene.hire_staff()
     for number in 1..=2 {
       reply = kind.send(dairy, Revision { number, farm_id: number })

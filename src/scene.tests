@@ -2,6 +2,7 @@
 // clock. The clock starts on Monday 2027-03-01, just after 09:00.
 import json { Json }
 import keys { FakeKeys }
+import sql
 import time { Date }
 import server/db { Schema }
 import server/scenarios { Reply, TestClient, as_user }
@@ -22,6 +23,20 @@ pub fn test_keys() -> FakeKeys {
 }
 
 pub fn with_server(scene: fn()) { test_db.run(main.main, database.Migrations.steps, scene) }
+
+// Earlier releases, and how many of the migrations each of them had.
+pub table Release           | migrations: Size {
+  first                     | 12
+  before_reported_at        | 15
+  before_holds              | 17
+  before_pickup_corrections | 23
+  before_changes_farm       | 25
+}
+
+// Starts today's server on that release's database, once `stored` has put rows in it.
+pub fn with_upgrade_from(release: Release, stored: sql.Sql, scene: fn()) {
+  test_db.run(main.main, database.Migrations.steps[..release.migrations], inserts: [stored], scene)
+}
 
 pub fn with_token(name: Str, token: Str) -> TestClient {
   as_user(name).with_header("authorization", "Bearer {token}")
