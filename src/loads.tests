@@ -119,11 +119,11 @@ test "a corrected docket moves its pickup to that load" {
     expect outline(dairy, june) == ["D12: 3000 + 2000 = 5000, held [1]"]
     expect total_liters(dairy) == 9000
 
-    dairy.correct(from_c, `{"load":"D12"}`)
+    dairy.correct_pickup(from_c, `{"load":"D12"}`)
     expect outline(dairy, june) == ["D12: 3000 + 2000 + 4000 = 9000, held [1]"]
     expect total_liters(dairy) == 9000
 
-    dairy.correct(from_a, `{"load":"D13"}`)
+    dairy.correct_pickup(from_a, `{"load":"D13"}`)
     expect outline(dairy, june) == ["D13: 2000 = 2000, held [1]"]
     expect total_liters(dairy) == 9000
   })
@@ -136,10 +136,10 @@ test "a pickup whose docket is removed joins its driver's load for the day" {
     from_b = dairy.collect(2, "2026-06-10T08:00:00Z", 3000, "D1").int_at("id")
     expect outline(dairy, june) == ["no docket: 2000 = 2000, held [1]"]
 
-    dairy.correct(from_b, `{"liters":3500,"load":null}`)
+    dairy.correct_pickup(from_b, `{"liters":3500,"load":null}`)
     expect outline(dairy, june) == ["no docket: 2000 + 3500 = 5500, held [1]"]
 
-    dairy.correct(from_a, `{"load":"D2"}`)
+    dairy.correct_pickup(from_a, `{"load":"D2"}`)
     expect outline(dairy, june) == ["D2: 2000 = 2000, held [1]"]
   })
 }

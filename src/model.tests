@@ -4,7 +4,7 @@
 import json { Json }
 import keys
 import time { Date }
-import server/scenarios { move_clock }
+import server/scenarios { Reply, move_clock }
 import ./quality/history { Period }
 import ./quality/holds { Hold }
 import ./quality/policy { Day, Policy, Sample }
@@ -37,33 +37,21 @@ table Farm | id: Int | joined: Int {
 
 type DaysAgo = Int where 0 <= it <= 6
 type Few = Int where 0 <= it <= 3
+type RevisionNumber = Int where 1 <= it <= 4
 type Arrival = just_after_midnight(DaysAgo) | just_before_midnight(DaysAgo) | now
 type Docket = first | second
 type DocketChange = left_out | removed | set(Docket)
 
+// What the laboratory puts on any revision, whether of a result or of a residue test.
+data Draft { revision: RevisionNumber, moves: Bool, farm: Farm, ago: DaysAgo, delay: Few? }
+
 type Action =
-  | sample(farm: Farm, ago: DaysAgo, passes: Bool, delay: Few?)
-  | correct(
-    which: Few,
-    revision: Few,
-    moves: Bool,
-    farm: Farm,
-    ago: DaysAgo,
-    passes: Bool?,
-    delay: Few?,
-  )
-  | screen(
-    which: Few,
-    revision: Few,
-    moves: Bool,
-    farm: Farm,
-    ago: DaysAgo,
-    is_positive: Bool?,
-    delay: Few?,
-  )
+  | add_result(farm: Farm, ago: DaysAgo, passes: Bool, delay: Few?)
+  | correct_result(which: Few, draft: Draft, passes: Bool?)
+  | enter_test(which: Few, draft: Draft, is_positive: Bool?)
   | end_hold(which: Few, delay: Few?)
   | collect(farm: Farm, arrival: Arrival, docket: Docket?)
-  | amend(which: Few, has_liters: Bool, docket: DocketChange)
+  | correct_pickup(which: Few, has_liters: Bool, docket: DocketChange)
   | cancel(which: Few)
   | resend(which: Few)
   | set_dry(farm: Farm, ago: DaysAgo, more_days: Few?)
@@ -77,26 +65,30 @@ type Actions = List<Action> where 42 <= it.size <= 52
 
 // ## The model
 
-// A result with no `cells` withdraws its sample.
-data Result {
+// A result's finding is its count of cells, and a residue test's is whether it's positive. A
+// revision with no finding withdraws its sample.
+data Revision<F> {
   sample: Int,
   revision: Int,
   farm: Farm,
   day: Int,
-  cells: Int?,
+  finding: F?,
   reported_at: Moment,
+  says_when: Bool,  // Whether the laboratory sends that time.
   changes_farm: Bool = false,
 }
 
-// A residue test with no `is_positive` is a withdrawal too.
-data Screening {
-  sample: Int,
-  revision: Int,
+// The farm's revisions of that day which had been reported by then, and not yet corrected.
+fn latest<F: Plain>(
+  stored: [Revision<F>],
   farm: Farm,
   day: Int,
-  is_positive: Bool?,
-  reported_at: Moment,
-  changes_farm: Bool = false,
+  known_at: Moment,
+) -> List<Revision<F>> {
+  known = stored.filter(entry => entry.reported_at <= known_at)
+  known
+    .filter(entry => entry.farm == farm and entry.day == day)
+    .filter(a => not known.any(b => b.sample == a.sample and b.revision > a.revision))
 }
 
 data Collection {
@@ -112,8 +104,8 @@ data Collection {
 
 data Model {
   today: Int = 8,
-  results: List<Result> = [],
-  screenings: List<Screening> = [],
+  results: List<Revision<Int>> = [],
+  tests: List<Revision<Bool>> = [],
   pickups: List<Collection> = [],
   canceled: List<Collection> = [],
   replaced: List<Collection> = [],            // Pickups as they were before each correction.
@@ -126,11 +118,7 @@ fn Model.is_dry(self, farm: Farm, day: Int) -> Bool {
 }
 
 fn Model.day(self, farm: Farm, day: Int, known_at: Moment) -> Day {
-  known = @results.filter(entry => entry.reported_at <= known_at)
-  cells = known
-    .filter(entry => entry.farm == farm and entry.day == day)
-    .filter(a => not known.any(b => b.sample == a.sample and b.revision > a.revision))
-    .filter_map(entry => entry.cells)
+  cells = latest(@results, farm, day, known_at).filter_map(entry => entry.finding)
   in_force = @policies.keys().filter(first => first <= day).max()
   Day {
     policy: if in_force is some(first) { @policies[first] } else { scene_policy },
@@ -151,13 +139,9 @@ fn Model.standing(self, farm: Farm, day: Int) -> Standing? {
 }
 
 fn Model.is_held(self, farm: Farm, day: Int, known_at: Moment) -> Bool {
-  known = @screenings.filter(entry => entry.reported_at <= known_at)
   var is_held = false
   for each_day in farm.joined..=day {
-    findings = known
-      .filter(entry => entry.farm == farm and entry.day == each_day)
-      .filter(a => not known.any(b => b.sample == a.sample and b.revision > a.revision))
-      .filter_map(entry => entry.is_positive)
+    findings = latest(@tests, farm, each_day, known_at).filter_map(entry => entry.finding)
     if not findings.is_empty() { is_held = findings.has(true) }
   }
 
@@ -167,10 +151,8 @@ fn Model.is_held(self, farm: Farm, day: Int, known_at: Moment) -> Bool {
 // On the day after a hold, milk is held until one of that day's negatives has been reported.
 fn Model.is_milk_held(self, pickup: Collection) -> Bool {
   Collection { farm, day, at, .. } = pickup
-  is_cleared = @screenings
-    .filter(entry => entry.farm == farm and entry.day == day and entry.is_positive == false)
-    .filter(a => not @screenings.any(b => b.sample == a.sample and b.revision > a.revision))
-    .any(entry => entry.reported_at <= at)
+  is_cleared = latest(@tests, farm, day, known_at: Clock.now())
+    .any(entry => entry.finding == false and entry.reported_at <= at)
   @is_held(farm, day, Clock.now()) or (@is_held(farm, day - 1, Clock.now()) and not is_cleared)
 }
 
@@ -181,51 +163,55 @@ fn Model.was_known_to_be_stopped(self, pickup: Collection) -> Bool {
 
 // ## Taking each action on both
 
-fn Model.enter(edit self, dairy: Dairy, entry: Result, says_when: Bool) {
-  Result { sample, revision, farm, day, cells, .. } = entry
-  if @results.any(other => other.sample == sample and other.revision == revision) { return }
+// It's refused if another revision names another farm, and the higher of the two doesn't say so.
+fn enter<F: Plain>(edit stored: List<Revision<F>>, entry: Revision<F>, send: fn() -> Reply) {
+  others = stored.filter(other => other.sample == entry.sample)
+  if others.any(other => other.revision == entry.revision) { return }
 
-  body = SentResult {
-    reference: "S{sample}",
-    revision,
-    farm_id: farm.id,
-    sampled_on: "{date(day)}",
-    cells: cells else 900,
-    is_withdrawn: cells is none,
-    changes_farm: entry.changes_farm,
-    reported_at: if says_when { time.format(entry.reported_at) } else { none },
-  }
+  is_allowed = others
+    .filter(other => other.farm != entry.farm)
+    .all(other => if other.revision > entry.revision {
+      other.changes_farm
+    } else {
+      entry.changes_farm
+    })
 
-  is_allowed = @results
-    .filter(other => other.sample == sample and other.farm != farm)
-    .all(other => if other.revision > revision { other.changes_farm } else { entry.changes_farm })
-  expect dairy.send_result(body).status() == if is_allowed { 201 } else { 409 }
-  if is_allowed { @results.push(entry) }
+  expect send().status() == if is_allowed { 201 } else { 409 }
+  if is_allowed { stored.push(entry) }
 }
 
-fn Model.screen(edit self, dairy: Dairy, entry: Screening, says_when: Bool) {
-  Screening { sample, revision, farm, day, is_positive, .. } = entry
-  if @screenings.any(other => other.sample == sample and other.revision == revision) { return }
-
-  sent = SentTest {
-    reference: "S{sample}",
-    revision,
-    farm_id: farm.id,
-    sampled_on: "{date(day)}",
-    is_positive: is_positive else true,
-    is_withdrawn: is_positive is none,
-    changes_farm: entry.changes_farm,
-    reported_at: if says_when { time.format(entry.reported_at) } else { none },
-  }
-
-  is_allowed = @screenings
-    .filter(other => other.sample == sample and other.farm != farm)
-    .all(other => if other.revision > revision { other.changes_farm } else { entry.changes_farm })
-  expect dairy.send_test(sent).status() == if is_allowed { 201 } else { 409 }
-  if is_allowed { @screenings.push(entry) }
+fn Revision.stated_time(self) -> Text? {
+  if @says_when { time.format(@reported_at) } else { none }
 }
 
-// Tests seldom end a hold on the very day of a pickup by chance. `screen` may revise the negative.
+fn Model.enter_result(edit self, dairy: Dairy, entry: Revision<Int>) {
+  enter(edit @results, entry, () => dairy.send_result(SentResult {
+    reference: "S{entry.sample}",
+    revision: entry.revision,
+    farm_id: entry.farm.id,
+    sampled_on: "{date(entry.day)}",
+    cells: entry.finding else 900,
+    is_withdrawn: entry.finding is none,
+    changes_farm: entry.changes_farm,
+    reported_at: entry.stated_time(),
+  }))
+}
+
+fn Model.enter_test(edit self, dairy: Dairy, entry: Revision<Bool>) {
+  enter(edit @tests, entry, () => dairy.send_test(SentTest {
+    reference: "S{entry.sample}",
+    revision: entry.revision,
+    farm_id: entry.farm.id,
+    sampled_on: "{date(entry.day)}",
+    is_positive: entry.finding else true,
+    is_withdrawn: entry.finding is none,
+    changes_farm: entry.changes_farm,
+    reported_at: entry.stated_time(),
+  }))
+}
+
+// Tests seldom end a hold on the very day of a pickup by chance. `enter_test` may revise the
+// negative.
 fn Model.end_hold(
   edit self,
   dairy: Dairy,
@@ -237,10 +223,18 @@ fn Model.end_hold(
   Collection { farm, day, .. } = pickup
   if day == farm.joined { return }
 
-  reported_at = @time_of_report(@today - day, delay)
-  retest = Screening { sample, revision: 2, farm, day, is_positive: false, reported_at }
-  found = Screening { ..retest, sample: 100 + step, day: day - 1, is_positive: true }
-  for entry in [found, retest] { @screen(dairy, entry, says_when: delay is not none) }
+  retest = Revision<Bool> {
+    sample,
+    revision: 2,
+    farm,
+    day,
+    finding: false,
+    reported_at: @time_of_report(@today - day, delay),
+    says_when: delay is not none,
+  }
+
+  found = Revision { ..retest, sample: 100 + step, day: day - 1, finding: true }
+  for entry in [found, retest] { @enter_test(dairy, entry) }
 }
 
 fn Model.collect(
@@ -267,7 +261,7 @@ fn Model.collect(
   }
 }
 
-fn Model.amend(edit self, dairy: Dairy, which: Int, liters: Int?, change: DocketChange) {
+fn Model.correct_pickup(edit self, dairy: Dairy, which: Int, liters: Int?, change: DocketChange) {
   @replaced.push(@pickups[which])
   edit pickup = @pickups[which]
   var fields = List<Text>()
@@ -281,7 +275,7 @@ fn Model.amend(edit self, dairy: Dairy, which: Int, liters: Int?, change: Docket
     fields.push("\"load\":{json.encode(pickup.docket)}")
   }
 
-  dairy.correct(pickup.id, "\{{fields.join(",")}}")
+  dairy.correct_pickup(pickup.id, "\{{fields.join(",")}}")
 }
 
 // Its driver and another send it with all of the values that it has had, which never changes what
@@ -326,46 +320,32 @@ fn Model.time_of_report(self, ago: Int, delay: Few?) -> Moment {
   min(irish(@today - ago + days, "00:30"), Clock.now())
 }
 
+fn Model.revision<F: Plain>(self, sample: Int, draft: Draft, finding: F?) -> Revision<F> {
+  Revision {
+    sample,
+    revision: draft.revision,
+    farm: draft.farm,
+    day: @today - draft.ago,
+    finding,
+    reported_at: @time_of_report(draft.ago, draft.delay),
+    says_when: draft.delay is not none,
+    changes_farm: draft.moves,
+  }
+}
+
 fn Model.act(edit self, dairy: Dairy, step: Int, action: Action) {
   match action {
-    :sample(farm, ago, passes, delay) => @enter(
-      dairy,
-      Result {
-        sample: step,
-        revision: 2,  // This leaves room for a lower one that arrives late.
-        farm,
-        day: @today - ago,
-        cells: cells_for(passes),
-        reported_at: @time_of_report(ago, delay),
-      },
-      says_when: delay is not none,
-    )
-    :correct(which, revision, moves, farm, ago, passes, delay) => @enter(
-      dairy,
-      Result {
-        sample: @results.get(@results.size - 1 - which)?.sample else step,
-        revision: revision + 1,
-        changes_farm: moves,
-        farm,
-        day: @today - ago,
-        cells: passes.map(cells_for),
-        reported_at: @time_of_report(ago, delay),
-      },
-      says_when: delay is not none,
-    )
-    :screen(which, revision, moves, farm, ago, is_positive, delay) => @screen(
-      dairy,
-      Screening {
-        sample: which,
-        revision: revision + 1,
-        changes_farm: moves,
-        farm,
-        day: @today - ago,
-        is_positive,
-        reported_at: @time_of_report(ago, delay),
-      },
-      says_when: delay is not none,
-    )
+    :add_result(farm, ago, passes, delay) => {
+      // This leaves room for a lower one that arrives late.
+      draft = Draft { revision: 2, moves: false, farm, ago, delay }
+      @enter_result(dairy, @revision(step, draft, some(cells_for(passes))))
+    }
+    :correct_result(which, draft, passes) => {
+      sample = @results.get(@results.size - 1 - which)?.sample else step
+      @enter_result(dairy, @revision(sample, draft, passes.map(cells_for)))
+    }
+    :enter_test(which, draft, is_positive) =>
+      @enter_test(dairy, @revision(which, draft, is_positive))
     :end_hold(which, delay) => if not @pickups.is_empty() {
       @end_hold(dairy, @pickups[which % @pickups.size], step, which, delay)
     }
@@ -385,8 +365,13 @@ fn Model.act(edit self, dairy: Dairy, step: Int, action: Action) {
         docket: docket.map(which => "D{Int(which)}"),
       )
     }
-    :amend(which, has_liters, docket) => if not @pickups.is_empty() {
-      @amend(dairy, which % @pickups.size, if has_liters { 100 + step } else { none }, docket)
+    :correct_pickup(which, has_liters, docket) => if not @pickups.is_empty() {
+      @correct_pickup(
+        dairy,
+        which % @pickups.size,
+        if has_liters { 100 + step } else { none },
+        docket,
+      )
     }
     :cancel(which) => if which < @pickups.size {
       pickup = @pickups.remove(which)

@@ -314,7 +314,7 @@ test "a correction of liters changes nothing else, and can be repeated" {
       expect liters_in_june(dairy, "good") == 2400 and liters_in_june(dairy) == 2400
     }
 
-    dairy.correct(id, `{"liters":2450}`)
+    dairy.correct_pickup(id, `{"liters":2450}`)
     expect liters_in_june(dairy) == 2450
   })
 }
@@ -325,7 +325,7 @@ test "a dry farm's pickup can be corrected, to either limit" {
     expect dairy.set_dry(farm, "2026-06-08", "2026-06-12").status() == 204
     id = dairy.collect(farm, june_10, 2000).int_at("id")
     for liters in [1, 1_000_000] {
-      dairy.correct(id, json.object().put("liters", liters).finish())
+      dairy.correct_pickup(id, json.object().put("liters", liters).finish())
       expect liters_in_june(dairy) == liters
     }
   })
@@ -337,7 +337,7 @@ test "a correction keeps what was known at the time, though the farm has since b
     dairy.enter_tests([scene.positive("R1", farm, "2026-06-08")])
     recorded = json.decode<Pickup>(dairy.collect(farm, june_10, 2000).body)
     expect recorded.standing_at_the_time == :suspended and recorded.held_at_the_time
-    dairy.correct(recorded.id, `{"liters":2100}`)
+    dairy.correct_pickup(recorded.id, `{"liters":2100}`)
     expect liters_in_june(dairy, "suspended") == 2100
 
     for day in 1..=3 {
@@ -346,7 +346,7 @@ test "a correction keeps what was known at the time, though the farm has since b
     }
 
     dairy.enter_tests([scene.negative("R2", farm, "2026-06-09")])
-    dairy.correct(recorded.id, `{"load":"D1"}`)
+    dairy.correct_pickup(recorded.id, `{"load":"D1"}`)
     expect liters_in_june(dairy, "good") == 2100
     expect list_of(dairy, farm) == json.encode([Pickup { ..recorded, liters: 2100, load: "D1" }])
   })
@@ -396,7 +396,10 @@ test "corrections of the liters and of the docket, sent at once, are both kept" 
     farm = dairy.add_farm("Ardmore")
     recorded = json.decode<Pickup>(dairy.collect(farm, morning, 24_000, "D21").body)
     bodies = [`{"liters":2400}`, `{"load":"D12"}`]
-    _ = simulate(only: [], () => tasks.map_index(2, i => dairy.correct(recorded.id, bodies[i])))
+    _ = simulate(
+      only: [],
+      () => tasks.map_index(2, i => dairy.correct_pickup(recorded.id, bodies[i])),
+    )
     expect list_of(dairy, farm) == json.encode([Pickup { ..recorded, liters: 2400, load: "D12" }])
   })
 }
@@ -406,8 +409,8 @@ const versions: List<(Int, Text?)> = [(24_000, "D21"), (2400, none), (2450, "D12
 
 fn record_and_correct(dairy: Dairy, farm_id: Int) -> Int {
   id = dairy.collect(farm_id, morning, 24_000, "D21").int_at("id")
-  dairy.correct(id, `{"liters":2400,"load":null}`)
-  dairy.correct(id, `{"liters":2450,"load":"D12"}`)
+  dairy.correct_pickup(id, `{"liters":2400,"load":null}`)
+  dairy.correct_pickup(id, `{"liters":2450,"load":"D12"}`)
   id
 }
 
@@ -437,7 +440,7 @@ test "a corrected pickup's first idempotency key gets the first reply, and undoe
     farm = dairy.add_farm("Ardmore")
     tanker = Dairy { ..dairy, driver: dairy.driver.with_header("idempotency-key", "first") }
     first = tanker.collect(farm, morning, 24_000)
-    dairy.correct(first.int_at("id"), `{"liters":2400}`)
+    dairy.correct_pickup(first.int_at("id"), `{"liters":2400}`)
     expect tanker.collect(farm, morning, 24_000).body == first.body
     expect liters_from(dairy, farm) == [2400]
   })
@@ -462,7 +465,7 @@ test "canceled liters don't come back under the next shift's driver" {
   with_dairy(dairy => {
     farm = dairy.add_passing_farm("A")
     id = dairy.collect(farm, june_10, 24_000).int_at("id")
-    dairy.correct(id, `{"liters":2500}`)
+    dairy.correct_pickup(id, `{"liters":2500}`)
     expect dairy.manager.delete("/pickups/{id}").status() == 204
 
     relief = dairy.with_relief_driver()
@@ -494,7 +497,7 @@ test "a pickup can be corrected to the liters of the canceled one that it replac
     farm = dairy.add_farm("Ardmore")
     canceled = dairy.collect(farm, morning, 2400).int_at("id")
     expect dairy.manager.delete("/pickups/{canceled}").status() == 204
-    dairy.correct(dairy.collect(farm, morning, 2500).int_at("id"), `{"liters":2400}`)
+    dairy.correct_pickup(dairy.collect(farm, morning, 2500).int_at("id"), `{"liters":2400}`)
     expect says_canceled(dairy.collect(farm, morning, 2400))
     expect dairy.collect(farm, morning, 2500).int_at("liters") == 2400
     expect liters_from(dairy, farm) == [2400]
@@ -522,7 +525,7 @@ test "a correction never forgets what was recorded, whatever fails" {
     farm = dairy.add_farm("Ardmore")
     id = dairy.collect(farm, morning, 24_000).int_at("id")
     _ = simulate(() => dairy.manager.patch("/pickups/{id}", `{"liters":2400}`))
-    dairy.correct(id, `{"liters":2400}`)
+    dairy.correct_pickup(id, `{"liters":2400}`)
     expect dairy.collect(farm, morning, 24_000).status() == 201
     expect liters_from(dairy, farm) == [2400]
   })
@@ -536,7 +539,7 @@ test "a pickup from before the upgrade can be corrected, and then stays canceled
     """
   with_upgrade_from(:before_pickup_corrections, stored, () => {
     dairy = scene.hire_staff()
-    dairy.correct(1, `{"liters":2400,"load":"D1"}`)
+    dairy.correct_pickup(1, `{"liters":2400,"load":"D1"}`)
     expect liters_from(dairy, 1) == [2400]
     expect dairy.manager.delete("/pickups/1").status() == 204
 

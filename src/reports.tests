@@ -320,7 +320,7 @@ test "a corrected pickup stays in its list of stopped ones, and leaves the histo
       == json.encode([recorded])
     before = dairy.manager.get("/farms/{farm}/history").body
 
-    dairy.correct(recorded.id, `{"liters":2100}`)
+    dairy.correct_pickup(recorded.id, `{"liters":2100}`)
     corrected = Pickup { ..recorded, liters: 2100, held_at_the_time: false }
     expect dairy.stopped(june)
       == StoppedReport { found_late: [], already_suspended: [], found_otherwise: [corrected] }

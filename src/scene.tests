@@ -187,7 +187,7 @@ pub fn Dairy.collect(
   @driver.post("/pickups", body)
 }
 
-pub fn Dairy.correct(self, pickup_id: Int, body: Str) {
+pub fn Dairy.correct_pickup(self, pickup_id: Int, body: Str) {
   expect @manager.patch("/pickups/{pickup_id}", body).status() == 200
 }
 
