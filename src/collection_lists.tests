@@ -141,6 +141,23 @@ test "a dry period doesn't end a hold, and a residue test doesn't make a dry day
   })
 }
 
+test "two routes may share farms, each in its own order, and a hold applies to both" {
+  with_dairy(dairy => {
+    (a, b) = (dairy.add_passing_farm("A"), dairy.add_passing_farm("B"))
+    _ = (
+      dairy.add_route("Out", [a, b], weekdays: [5]),
+      dairy.add_route("Back", [b, a], weekdays: [5]),
+    )
+    expect lists_on(dairy, "2026-06-12").map(list => list.visit.map(stop => stop.farm_id))
+      == [[a, b], [b, a]]
+
+    dairy.enter_tests([positive("R1", a, "2026-06-10")])
+    lists = lists_on(dairy, "2026-06-12")
+    expect lists.map(list => list.visit.map(stop => stop.farm_id)) == [[b], [b]]
+    expect lists.map(list => list.skip.map(stop => stop.farm_id)) == [[a], [a]]
+  })
+}
+
 test "a route has a list only on its own days of the week" {
   with_dairy(dairy => {
     (coast, hills) = (dairy.add_route("Coast", [], [1, 4]), dairy.add_route("Hills", [], [7]))

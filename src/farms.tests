@@ -56,6 +56,18 @@ test "a held farm can't be entered again with a space after its number" {
   })
 }
 
+test "a new and a changed supplier number are refused in the same words" {
+  with_dairy(dairy => {
+    (farm, body) = (dairy.add_passing_farm("A"), numbered("k1042"))
+    for reply in [dairy.manager.post("/farms", body), dairy.manager.put("/farms/{farm}", body)] {
+      expect reply.status() == 400
+      expect reply.contains("must be 1 to 100 capital letters, digits or -/._")
+    }
+
+    expect dairy.manager.put("/farms/99", body).status() == 404
+  })
+}
+
 // Some of these can't be seen, or look like another.
 const characters: List<Text> = [
   "1",

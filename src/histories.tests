@@ -224,3 +224,49 @@ test "a farm's holds follow the corrections to its residue tests" {
     expect outline_holds(dairy, a) == ["R10 from 2026-06-10"]
   })
 }
+
+test "moving a result leaves the residue test that has its reference where it is" {
+  with_dairy(dairy => {
+    (a, b) = (dairy.add_passing_farm("A"), dairy.add_passing_farm("B"))
+    found = positive("S1", a, "2026-06-10")
+    passing = SentResult {
+      ..sample("S1", a, "2026-06-10", 150_000),
+      reported_at: found.reported_at,
+    }
+
+    dairy.enter_tests([found])
+    dairy.enter_results([
+      passing,
+      SentResult { ..passing, revision: 2, farm_id: b, changes_farm: true },
+    ])
+    expect outline_holds(dairy, a) == ["S1 from 2026-06-10"] and outline_holds(dairy, b).is_empty()
+
+    // Fifteen of B's own samples come first.
+    listed = dairy.manager.get("/farms/{b}/results")
+    for revision in 1..=2 {
+      expect listed.text_at("items.{14 + revision}.result.reference") == "S1"
+      expect listed.int_at("items.{14 + revision}.result.revision") == revision
+    }
+
+    expect dairy.manager.get("/farms/{b}/residue-tests").int_at("items.size") == 0
+
+    dairy.enter_tests([SentTest { ..positive("S1", a, "2026-06-09"), revision: 2 }])
+    expect outline_holds(dairy, a) == ["S1 from 2026-06-09"]
+  })
+}
+
+test "a hold goes on while its negative is moved to a farm that has never had a positive" {
+  with_dairy(dairy => {
+    (a, b) = (dairy.add_passing_farm("A"), dairy.add_passing_farm("B"))
+    (clear, ended) = (negative("R2", a, "2026-06-13"), "R1 from 2026-06-10 to 2026-06-12")
+    dairy.enter_tests([positive("R1", a, "2026-06-10"), clear])
+    expect outline_holds(dairy, a) == [ended]
+
+    dairy.enter_tests([SentTest { ..clear, revision: 2, farm_id: b, changes_farm: true }])
+    expect outline_holds(dairy, a) == ["R1 from 2026-06-10"] and outline_holds(dairy, b).is_empty()
+
+    expect dairy.send_test(SentTest { ..clear, revision: 3 }).status() == 409
+    dairy.enter_tests([SentTest { ..clear, revision: 3, changes_farm: true }])
+    expect outline_holds(dairy, a) == [ended]
+  })
+}

@@ -218,3 +218,39 @@ test "a negative that's reported on a later day leaves just its own morning's mi
     expect dairy.stopped(june).liters() == ([], [2000], [])
   })
 }
+
+test "a corrected negative clears that morning's milk just if it says that it was reported first" {
+  with_three_farms((dairy, _) => {
+    collect_after_positive(dairy, reported_at: "2026-06-10T06:00:00Z")
+    for (revision, reported_on, is_cleared) in [(1, 11, true), (2, 12, false), (3, 11, true)] {
+      dairy.enter_tests([SentTest { ..retest("2026-06-{reported_on}T06:00:00Z"), revision }])
+      if is_cleared {
+        expect report(dairy, june) == nothing_spoiled
+        expect dairy.stopped(june).liters() == ([], [], [])
+      } else {
+        expect outline(dairy, june) == [morning_load]
+        expect dairy.stopped(june).liters() == ([2000], [], [])
+      }
+
+      expect dairy.manager.get("/farms/1/history").json_at("holds")
+        == `[{"first_day":"2026-06-10","last_day":"2026-06-10","reference":"R1"}]`
+    }
+  })
+}
+
+test "a positive that's later corrected to a negative leaves no held milk" {
+  with_three_farms((dairy, _) => {
+    mistake = positive("R1", 1, "2026-06-10")
+    dairy.enter_tests([mistake])
+    dairy.collect_in_june(1, "10T07:00", 2000)
+    expect outline(dairy, june) == ["no docket: 2000 = 2000, held [1]"]
+    expect dairy.stopped(june).liters() == ([], [2000], [])
+
+    dairy.enter_tests([
+      SentTest { ..mistake, revision: 2, is_positive: false, reported_at: "2026-06-12T06:00:00Z" },
+    ])
+    expect dairy.manager.get("/farms/1/history").json_at("holds") == "[]"
+    expect report(dairy, june) == nothing_spoiled and dairy.stopped(june).liters() == ([], [], [])
+    expect dairy.manager.get("/farms/1/pickups").json_at("items.0.held_at_the_time") == "true"
+  })
+}

@@ -254,12 +254,18 @@ data Revision {
 }
 
 // It's a passing result or a positive test, either of which shows in its farm's history.
-fn Kind.send(self, dairy: Dairy, sent: Revision) -> Reply {
+fn Kind.send(
+  self,
+  dairy: Dairy,
+  sent: Revision,
+  sampled_on: Str = "2026-06-10",
+  reference: Str = "S1",
+) -> Reply {
   var body = json.object()
-    .put("reference", "S1")
+    .put("reference", reference)
     .put("revision", sent.number)
     .put("farm_id", sent.farm_id)
-    .put("sampled_on", "2026-06-10")
+    .put("sampled_on", sampled_on)
     .put("is_withdrawn", sent.is_withdrawn)
   if sent.changes_farm { body = body.put("changes_farm", true) }
   body = match self {
@@ -364,6 +370,27 @@ test "a correction or a withdrawal that doesn't say so can't be stored with the 
     refusal = kind.send(dairy, second)
     expect refusal.status() == 409 and names(refusal, first)
     expect dairy.manager.get("/farms/{second.farm_id}/{kind.path}").int_at("items.size") == 0
+  })
+}
+
+test "a revision that's wrong in two ways is refused for the first of them" {
+  kind = each(Kind.all)
+  with_dairy(dairy => {
+    original = Revision { number: 1, farm_id: dairy.add_passing_farm("A") }
+    expect kind.send(dairy, original).status() == 201
+
+    // Farm 2 doesn't exist yet.
+    (repeat, correction) = (Revision { number: 1, farm_id: 2 }, Revision { number: 2, farm_id: 2 })
+    expect kind.send(dairy, repeat, "2099-06-10", reference: "S2").status() == 404
+
+    expect dairy.add_passing_farm("B") == 2
+    expect kind.send(dairy, correction, "2099-06-10").status() == 400
+
+    changed = kind.send(dairy, repeat)
+    expect changed.status() == 409 and changed.contains("has other values")
+
+    before_joining = kind.send(dairy, correction, "2026-02-28")
+    expect before_joining.status() == 409 and names(before_joining, original)
   })
 }
 
