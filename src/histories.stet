@@ -49,6 +49,6 @@ fn show_history(_: QualityStaff, edit tx: Tx, id: Int) -> History {
   History {
     today: records.status_on(today),
     periods: records.periods_through(today),
-    holds: residue_tests.load(edit tx, farm).holds(),
+    holds: residue_tests.load_if_ever_positive(edit tx, farm).holds(),
   }
 }

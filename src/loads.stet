@@ -33,7 +33,7 @@ pub fn spoiled_by(edit tx: Tx, held: [Pickup]) -> SpoiledLoads {
   var by_farm: HeldMilkByFarm = Map()
   for farm_id in Set.of(found.map(pickup => pickup.farm_id)) {
     farm = farms.find(edit tx, farm_id)
-    by_farm[farm_id] = residue_tests.load(edit tx, farm).held_milk()
+    by_farm[farm_id] = residue_tests.load_if_ever_positive(edit tx, farm).held_milk()
   }
 
   SpoiledLoads.of(found, by_farm)

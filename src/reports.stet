@@ -195,11 +195,13 @@ fn screen(edit tx: Tx, farm: Farm, scope: Scope) -> ScreenedFarm {
   }
 
   claim if succeeds {
-    any residue_tests.load(_, of) returned residues { of == farm and result.residues == residues }
+    any residue_tests.load_if_ever_positive(_, of) returned residues {
+      of == farm and result.residues == residues
+    }
   }
 
   judged = judge_pickups(edit tx, farm, scope)
-  ScreenedFarm { judged, residues: residue_tests.load(edit tx, farm) }
+  ScreenedFarm { judged, residues: residue_tests.load_if_ever_positive(edit tx, farm) }
 }
 
 // Pickups that are now known to have been from a suspended farm, or of held milk. Each is in the
@@ -327,7 +329,7 @@ spec fn all_stopped(finding: Finding) -> [Pickup] {
 
 fn held_pickups(edit tx: Tx, farm: Farm, scope: Scope) -> List<Pickup> {
   claim if succeeds {
-    last residue_tests.load(_, tested) returned residues
+    last residue_tests.load_if_ever_positive(_, tested) returned residues
       and tested == farm
       and if last load_pickups(_, of, asked) returned found {
         of == farm
@@ -339,7 +341,7 @@ fn held_pickups(edit tx: Tx, farm: Farm, scope: Scope) -> List<Pickup> {
       }
   }
 
-  held_milk = residue_tests.load(edit tx, farm).held_milk()
+  held_milk = residue_tests.load_if_ever_positive(edit tx, farm).held_milk()
   if held_milk.holds.is_empty() { return [] }
   load_pickups(edit tx, farm, scope)
     .filter(pickup => held_milk.has(pickup.day, pickup.collected_at))

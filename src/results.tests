@@ -1,3 +1,4 @@
+import error
 import keys
 import tasks
 import time
@@ -391,6 +392,13 @@ test "a revision that's wrong in two ways is refused for the first of them" {
 
     before_joining = kind.send(dairy, correction, "2026-02-28")
     expect before_joining.status() == 409 and names(before_joining, original)
+  })
+}
+
+test "a body that lacks several fields is refused for the first of them" {
+  kind = each(Kind.all)
+  with_dairy(dairy => {
+    expect dairy.laboratory.post("/{kind.path}", `{}`).text_at("field") == "reference"
   })
 }
 

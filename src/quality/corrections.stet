@@ -1,13 +1,12 @@
 // Decides which of the laboratory's results count, whatever order they arrived in.
-import json { Json }
 import sql { Row }
 import time { Date }
 import ./averages { Count }
 import ./policy { Positive }
 
 // The laboratory gives each sample a reference. A correction is the whole result again, with a
-// higher revision, and it may change anything else. It has to say so if it changes the farm.
-pub data LabResult is Json, Row {
+// higher revision, and it may change anything else.
+pub data LabResult is Row {
   reference: Text,
   revision: Positive,
   farm_id: Int,
@@ -15,7 +14,6 @@ pub data LabResult is Json, Row {
   cells: Count,
   bacteria: Count,
   is_withdrawn: Bool,
-  changes_farm: Bool = false,
 }
 
 // Anything that the laboratory corrects in that way.

@@ -6,14 +6,13 @@ import ./corrections { Revised, has_distinct_revisions }
 import ./history { DayAsOf }
 import ./policy { Positive }
 
-pub data ResidueTest is Json, Row {
+pub data ResidueTest is Row {
   reference: Text,
   revision: Positive,
   farm_id: Int,
   sampled_on: Date,
   is_positive: Bool,
   is_withdrawn: Bool,
-  changes_farm: Bool = false,
 }
 
 pub ResidueTest is Revised {
