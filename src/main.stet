@@ -20,6 +20,7 @@ import ./histories
 import ./pickups
 import ./policies
 import ./reports
+import ./reports/spoiled_loads
 import ./residue_tests
 import ./results
 import ./tanker_routes
@@ -39,6 +40,7 @@ fn add_routes(edit router: http.Router<Text>) {
     collection_lists.add_routes(edit group)
     pickups.add_routes(edit group)
     reports.add_routes(edit group)
+    spoiled_loads.add_routes(edit group)
   })
 
   router.health("/healthz", () => true)

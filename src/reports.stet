@@ -1,28 +1,23 @@
 // Reports on past pickups, each judged by its farm's history as that's known now.
-import error
 import json { Json }
-import sql
-import time { Date }
 import server/db { Tx }
 import server/http
 import server/verbs { Verbs }
-import ./access { Pickups, QualityStaff }
+import ./access { QualityStaff }
 import ./farms { Farm }
 import ./histories
-import ./inputs { DairyDate }
-import ./loads { SpoiledLoads, spoiled_by }
 import ./long_reads
 import ./pickups { Pickup }
 import ./quality/history { DayAsOf, FarmRecords }
 import ./quality/holds { ResidueRecords }
 import ./quality/standing { Standing }
 import ./quality/totals { Load, Totals }
+import ./reports/scopes { Scope, farms_in, load_pickups }
 import ./residue_tests
 
 pub fn add_routes(edit router: http.Router<Text>) {
   router.read("GET /reports/liters", show_liters)
   router.read("GET /reports/stopped-pickups", show_stopped_pickups)
-  router.read("GET /reports/spoiled-loads", show_spoiled_loads)
 }
 
 fn show_liters(_: QualityStaff, scope: Scope) -> LitersReport {
@@ -33,37 +28,8 @@ fn show_stopped_pickups(_: QualityStaff, scope: Scope) -> StoppedPickups {
   long_reads.in_turn(() => db.snapshot(tx => report_stopped_pickups(edit tx, scope)))
 }
 
-fn show_spoiled_loads(_: QualityStaff, scope: Scope) -> SpoiledLoads {
-  long_reads.in_turn(() => db.snapshot(tx => report_spoiled_loads(edit tx, scope)))
-}
-
-// Both days are included.
-data Scope is http.Query { from: DairyDate, to: DairyDate, farm_id: Int? = none }
-
-fn Scope.pickups(self) -> sql.Rows<Pickups> {
-  access.pickups().where("day between {@from} and {@to}")
-}
-
-// The farm that was asked for, or else all that have a pickup on those days.
-fn farms_in(edit tx: Tx, scope: Scope) -> List<Farm> {
-  if scope.to < scope.from {
-    fail error.bad_request("A report can't end before it starts.")
-  }
-
-  if scope.farm_id is some(id) { return [farms.find(edit tx, id)] }
-
-  tx.all<Farm>("""
-    select * from {access.farms()}
-    where exists (select 1 from {scope.pickups()} where pickup.farm_id = farm.id) order by id
-    """)
-}
-
 data JudgedPickup { pickup: Pickup, standing: Standing }
 data JudgedFarm { records: FarmRecords, pickups: List<JudgedPickup> }
-
-fn load_pickups(edit tx: Tx, farm: Farm, scope: Scope) -> List<Pickup> {
-  tx.all<Pickup>("select * from {scope.pickups()} where farm_id = {farm.id} order by collected_at")
-}
 
 fn judge_pickups(edit tx: Tx, farm: Farm, scope: Scope) -> JudgedFarm {
   claim if succeeds {
@@ -325,54 +291,4 @@ spec fn StoppedPickups.lists_those_stopped(self) -> Bool {
 
 spec fn all_stopped(finding: Finding) -> [Pickup] {
   screen.calls.flat_map(call => if call.result is some(farm) { farm.stopped(finding) } else { [] })
-}
-
-fn held_pickups(edit tx: Tx, farm: Farm, scope: Scope) -> List<Pickup> {
-  claim if succeeds {
-    last residue_tests.load_if_ever_positive(_, tested) returned residues
-      and tested == farm
-      and if last load_pickups(_, of, asked) returned found {
-        of == farm
-          and asked == scope
-          and result
-            == found.filter(pickup => residues.is_milk_held(pickup.day, pickup.collected_at))
-      } else {
-        result.size == 0 and every date: Date { not residues.is_held_on(date) }
-      }
-  }
-
-  held_milk = residue_tests.load_if_ever_positive(edit tx, farm).held_milk()
-  if held_milk.holds.is_empty() { return [] }
-  load_pickups(edit tx, farm, scope)
-    .filter(pickup => held_milk.has(pickup.day, pickup.collected_at))
-}
-
-fn report_spoiled_loads(edit tx: Tx, scope: Scope) -> SpoiledLoads {
-  // It goes through the farms in turn, and then traces every held pickup that they have.
-  claim before held_pickups(_, farm, asked) {
-    asked == scope
-      and last farms_in(_, of) returned found
-      and of == scope
-      and found.get(held_pickups.calls.size) == farm
-  }
-
-  claim if succeeds {
-    last farms_in returned found and held_pickups.calls.size == found.size
-  }
-
-  claim if succeeds {
-    last spoiled_by(_, traced) returned spoiled
-      and result == spoiled
-      and traced == held_pickups.calls.flat_map(call => call.result else [])
-  }
-
-  var held = List<Pickup>()
-  listed = farms_in(edit tx, scope)
-  for farm in listed {
-    invariant held == held_pickups.calls.flat_map(call => call.result else [])
-
-    held.append(held_pickups(edit tx, farm, scope))
-  }
-
-  spoiled_by(edit tx, held)
 }

@@ -1,17 +1,25 @@
-// Traces the milk that shared a tanker with a held farm's.
+// The report of spoiled loads, which traces the milk that shared a tanker with a held farm's.
 import json { Json }
 import time { Date }
 import server/db { Tx }
-import ./access
-import ./farms
-import ./pickups { Pickup }
-import ./quality/holds { HeldMilk }
-import ./residue_tests
+import server/http
+import server/verbs { Verbs }
+import ../access { QualityStaff }
+import ../farms { Farm }
+import ../long_reads
+import ../pickups { Pickup }
+import ../quality/holds { HeldMilk }
+import ../residue_tests
+import ./scopes { Scope, farms_in, load_pickups }
 
-pub data SpoiledLoads is Json { liters: Int, loads: List<SpoiledLoad> }
+pub fn add_routes(edit router: http.Router<Text>) {
+  router.read("GET /reports/spoiled-loads", show_spoiled_loads)
+}
 
-pub data SpoiledLoad { load: Text?, pickups: List<Pickup>, liters: Int, held_farm_ids: List<Int> }
-pub SpoiledLoad is Json { writes_null = true }
+data SpoiledLoads is Json { liters: Int, loads: List<SpoiledLoad> }
+
+data SpoiledLoad { load: Text?, pickups: List<Pickup>, liters: Int, held_farm_ids: List<Int> }
+SpoiledLoad is Json { writes_null = true }
 
 // Pickups with no docket make one load for each driver and day.
 type LoadId = docket(Text) | round(driver_id: Int, day: Date)
@@ -22,7 +30,61 @@ fn load_of(pickup: Pickup) -> LoadId {
 
 type HeldMilkByFarm = Map<Int, HeldMilk>
 
-pub fn spoiled_by(edit tx: Tx, held: [Pickup]) -> SpoiledLoads {
+fn show_spoiled_loads(_: QualityStaff, scope: Scope) -> SpoiledLoads {
+  long_reads.in_turn(() => db.snapshot(tx => report_spoiled_loads(edit tx, scope)))
+}
+
+fn report_spoiled_loads(edit tx: Tx, scope: Scope) -> SpoiledLoads {
+  // It goes through the farms in turn, and then traces every held pickup that they have.
+  claim before held_pickups(_, farm, asked) {
+    asked == scope
+      and last farms_in(_, of) returned found
+      and of == scope
+      and found.get(held_pickups.calls.size) == farm
+  }
+
+  claim if succeeds {
+    last farms_in returned found and held_pickups.calls.size == found.size
+  }
+
+  claim if succeeds {
+    last spoiled_by(_, traced) returned spoiled
+      and result == spoiled
+      and traced == held_pickups.calls.flat_map(call => call.result else [])
+  }
+
+  var held = List<Pickup>()
+  listed = farms_in(edit tx, scope)
+  for farm in listed {
+    invariant held == held_pickups.calls.flat_map(call => call.result else [])
+
+    held.append(held_pickups(edit tx, farm, scope))
+  }
+
+  spoiled_by(edit tx, held)
+}
+
+fn held_pickups(edit tx: Tx, farm: Farm, scope: Scope) -> List<Pickup> {
+  claim if succeeds {
+    last residue_tests.load_if_ever_positive(_, tested) returned residues
+      and tested == farm
+      and if last load_pickups(_, of, asked) returned found {
+        of == farm
+          and asked == scope
+          and result
+            == found.filter(pickup => residues.is_milk_held(pickup.day, pickup.collected_at))
+      } else {
+        result.size == 0 and every date: Date { not residues.is_held_on(date) }
+      }
+  }
+
+  held_milk = residue_tests.load_if_ever_positive(edit tx, farm).held_milk()
+  if held_milk.holds.is_empty() { return [] }
+  load_pickups(edit tx, farm, scope)
+    .filter(pickup => held_milk.has(pickup.day, pickup.collected_at))
+}
+
+fn spoiled_by(edit tx: Tx, held: [Pickup]) -> SpoiledLoads {
   claim if succeeds {
     any pickups_loaded_with(_, of) returned found { of == held and result.lists_once(found) }
   }
@@ -94,7 +156,7 @@ spec fn are_one_load(a: Pickup, b: Pickup) -> Bool {
 }
 
 // Each pickup is listed with just those that shared its load, and no liter is counted twice.
-pub spec fn SpoiledLoads.lists_once(self, found: [Pickup]) -> Bool {
+spec fn SpoiledLoads.lists_once(self, found: [Pickup]) -> Bool {
   (every pickup in found {
     any load in @loads { load.pickups.has(pickup) }
   })

@@ -1,6 +1,6 @@
 import keys
 import server/scenarios
-import ./scene { Dairy, SentTest, negative, positive, with_dairy }
+import ../scene { Dairy, SentTest, negative, positive, with_dairy }
 
 with scenarios
 with Keys, keys.KeyChecks = scene.test_keys()
