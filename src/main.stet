@@ -19,8 +19,9 @@ import ./farms
 import ./histories
 import ./pickups
 import ./policies
-import ./reports
+import ./reports/liters
 import ./reports/spoiled_loads
+import ./reports/stopped_pickups
 import ./residue_tests
 import ./results
 import ./tanker_routes
@@ -39,7 +40,8 @@ fn add_routes(edit router: http.Router<Text>) {
     histories.add_routes(edit group)
     collection_lists.add_routes(edit group)
     pickups.add_routes(edit group)
-    reports.add_routes(edit group)
+    liters.add_routes(edit group)
+    stopped_pickups.add_routes(edit group)
     spoiled_loads.add_routes(edit group)
   })
 

@@ -14,6 +14,7 @@ import ./pickups { Pickup }
 import ./quality/examples { short_policy }
 import ./quality/history { Period }
 import ./quality/policy { Policy }
+import ./quality/totals { Totals }
 
 const admin_token: Str = "the admin's token for tests"
 
@@ -195,6 +196,10 @@ pub fn Dairy.correct_pickup(self, pickup_id: Int, body: Str) {
 pub fn Dairy.outline(self, farm_id: Int) -> List<Text> {
   periods = json.decode<List<Period>>(@manager.get("/farms/{farm_id}/history").json_at("periods"))
   periods.map(period => "{period.first_day} {period.standing} {period.cause}")
+}
+
+pub fn Dairy.liters(self, query: Str) -> Totals {
+  json.decode<Totals>(@manager.get("/reports/liters?{query}").json_at("liters"))
 }
 
 pub data StoppedReport is Json {

@@ -23,10 +23,6 @@ fn outline(dairy: Dairy, query: Str) -> List<Text> {
   })
 }
 
-fn total_liters(dairy: Dairy) -> Int {
-  dairy.manager.get("/reports/liters?{june}").int_at("liters.total")
-}
-
 // `at` is a day and a time in UTC, such as 10T07:00.
 fn Dairy.collect_in_june(self, farm_id: Int, at: Str, liters: Int, load: Str? = none) {
   expect @collect(farm_id, "2026-06-{at}:00Z", liters, load).status() == 201
@@ -117,15 +113,15 @@ test "a corrected docket moves its pickup to that load" {
     from_a = dairy.collect(1, "2026-06-10T08:00:00Z", 2000, "D12").int_at("id")
     from_c = dairy.collect(3, "2026-06-10T09:00:00Z", 4000, "D21").int_at("id")
     expect outline(dairy, june) == ["D12: 3000 + 2000 = 5000, held [1]"]
-    expect total_liters(dairy) == 9000
+    expect dairy.liters(june).total == 9000
 
     dairy.correct_pickup(from_c, `{"load":"D12"}`)
     expect outline(dairy, june) == ["D12: 3000 + 2000 + 4000 = 9000, held [1]"]
-    expect total_liters(dairy) == 9000
+    expect dairy.liters(june).total == 9000
 
     dairy.correct_pickup(from_a, `{"load":"D13"}`)
     expect outline(dairy, june) == ["D13: 2000 = 2000, held [1]"]
-    expect total_liters(dairy) == 9000
+    expect dairy.liters(june).total == 9000
   })
 }
 

@@ -1,153 +1,24 @@
-// Reports on past pickups, each judged by its farm's history as that's known now.
+// The report of pickups that a suspension or a hold should have stopped.
 import json { Json }
 import server/db { Tx }
 import server/http
 import server/verbs { Verbs }
-import ./access { QualityStaff }
-import ./farms { Farm }
-import ./histories
-import ./long_reads
-import ./pickups { Pickup }
-import ./quality/history { DayAsOf, FarmRecords }
-import ./quality/holds { ResidueRecords }
-import ./quality/standing { Standing }
-import ./quality/totals { Load, Totals }
-import ./reports/scopes { Scope, farms_in, load_pickups }
-import ./residue_tests
+import ../access { QualityStaff }
+import ../farms { Farm }
+import ../long_reads
+import ../pickups { Pickup }
+import ../quality/history { DayAsOf }
+import ../quality/holds { ResidueRecords }
+import ../residue_tests
+import ./judged_farms { JudgedFarm, has_judged_every_farm, is_next_farm, judge_pickups }
+import ./scopes { Scope, farms_in }
 
 pub fn add_routes(edit router: http.Router<Text>) {
-  router.read("GET /reports/liters", show_liters)
   router.read("GET /reports/stopped-pickups", show_stopped_pickups)
-}
-
-fn show_liters(_: QualityStaff, scope: Scope) -> LitersReport {
-  long_reads.in_turn(() => db.snapshot(tx => report_liters(edit tx, scope)))
 }
 
 fn show_stopped_pickups(_: QualityStaff, scope: Scope) -> StoppedPickups {
   long_reads.in_turn(() => db.snapshot(tx => report_stopped_pickups(edit tx, scope)))
-}
-
-data JudgedPickup { pickup: Pickup, standing: Standing }
-data JudgedFarm { records: FarmRecords, pickups: List<JudgedPickup> }
-
-fn judge_pickups(edit tx: Tx, farm: Farm, scope: Scope) -> JudgedFarm {
-  claim if succeeds {
-    any load_pickups(_, of, within_scope) returned found {
-      of == farm and within_scope == scope and result.pickups.map(each => each.pickup) == found
-    }
-  }
-
-  // Each has the standing that all of its farm's results now give for its day.
-  claim if succeeds {
-    any histories.load_records(_, of) returned records {
-      of == farm
-        and identical(result.records, records)
-        and result.pickups.all(each => each.standing == records.standing_on(each.pickup.day))
-    }
-  }
-
-  found = load_pickups(edit tx, farm, scope)
-  records = histories.load_records(edit tx, farm)
-  standings = records.standings_on(found.map(pickup => pickup.day))
-  judged =
-    List.filled_by(found.size, at => JudgedPickup { pickup: found[at], standing: standings[at] })
-  JudgedFarm { records, pickups: judged }
-}
-
-// Every pickup that has been judged so far.
-spec fn all_judged() -> [JudgedPickup] {
-  judge_pickups.calls.flat_map(call => call.result?.pickups else [])
-}
-
-// The farms in the scope have been listed, and this is the next that hasn't been judged.
-spec fn is_next_farm(farm: Farm, scope: Scope) -> Bool {
-  last farms_in(_, asked) returned listed
-    and asked == scope
-    and listed.get(judge_pickups.calls.size) == farm
-}
-
-spec fn has_judged_every_farm() -> Bool {
-  last farms_in returned listed and judge_pickups.calls.size == listed.size
-}
-
-spec fn liters_under(standing: Standing, judged: [JudgedPickup]) -> Int {
-  judged.filter(each => each.standing == standing).sum(each => each.pickup.liters)
-}
-
-spec fn adds_up(liters: Totals, judged: [JudgedPickup]) -> Bool {
-  liters.good == liters_under(:good, judged)
-    and liters.warning == liters_under(:warning, judged)
-    and liters.suspended == liters_under(:suspended, judged)
-    and liters.total == judged.sum(each => each.pickup.liters)
-}
-
-fn JudgedFarm.loads(self) -> List<Load> {
-  @pickups.map(each => Load { liters: each.pickup.liters, standing: each.standing })
-}
-
-fn JudgedFarm.totals(self) -> Totals {
-  claim adds_up(result, @pickups)
-
-  Totals.of(@loads())
-}
-
-proof fn loads_add_up(judged: [JudgedPickup]) {
-  spec loads = judged.map(each => Load { liters: each.pickup.liters, standing: each.standing })
-  claim every standing: Standing {
-    loads.filter(load => load.standing == standing).sum(load => load.liters)
-      == liters_under(standing, judged)
-  }
-
-  if judged.size > 0 { loads_add_up(judged[..judged.size - 1]) }
-}
-
-data FarmLiters is Json { farm: Farm, liters: Totals }
-data LitersReport is Json { liters: Totals, farms: List<FarmLiters> }
-
-spec fn are_lines_of_those_judged(lines: [FarmLiters]) -> Bool {
-  lines.size == judge_pickups.calls.size and every i in 0..lines.size {
-    judge_pickups.calls[i].result is some(farm) and adds_up(lines[i].liters, farm.pickups)
-  }
-}
-
-fn report_liters(edit tx: Tx, scope: Scope) -> LitersReport {
-  claim before judge_pickups(_, farm, asked) { asked == scope and is_next_farm(farm, scope) }
-  claim if succeeds { has_judged_every_farm() }
-
-  // Every liter is under its own standing, and no other.
-  claim if succeeds { adds_up(result.liters, all_judged()) }
-
-  // Each farm's line has its own liters.
-  claim if succeeds {
-    last farms_in returned found and result.farms.map(line => line.farm) == found
-  }
-
-  claim if succeeds { are_lines_of_those_judged(result.farms) }
-
-  var all_loads = List<Load>(), by_farm = List<FarmLiters>()
-  listed = farms_in(edit tx, scope)
-  for at, farm in listed {
-    invariant judge_pickups.calls.size == at
-    invariant by_farm.map(line => line.farm) == listed[..at]
-    invariant are_lines_of_those_judged(by_farm)
-    invariant all_loads
-      == all_judged().map(each => Load { liters: each.pickup.liters, standing: each.standing })
-
-    judged = judge_pickups(edit tx, farm, scope)
-    by_farm.push(FarmLiters { farm, liters: judged.totals() })
-    all_loads.append(judged.loads())
-  }
-
-  proof loads_add_up(all_judged())
-  prove all_loads.filter(load => load.standing == :suspended).sum(load => load.liters)
-    == liters_under(:suspended, all_judged())
-  prove all_loads.filter(load => load.standing == :warning).sum(load => load.liters)
-    == liters_under(:warning, all_judged())
-  prove all_loads.filter(load => load.standing == :good).sum(load => load.liters)
-    == liters_under(:good, all_judged())
-  prove all_loads.sum(load => load.liters) == all_judged().sum(each => each.pickup.liters)
-  LitersReport { liters: Totals.of(all_loads), farms: by_farm }
 }
 
 // The report of liters has no use for residue tests, so only this one reads them.

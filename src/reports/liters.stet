@@ -1,0 +1,101 @@
+// The report of the liters that were collected under each standing.
+import json { Json }
+import server/db { Tx }
+import server/http
+import server/verbs { Verbs }
+import ../access { QualityStaff }
+import ../farms { Farm }
+import ../long_reads
+import ../quality/standing { Standing }
+import ../quality/totals { Load, Totals }
+import ./judged_farms {
+  JudgedPickup, all_judged, has_judged_every_farm, is_next_farm, judge_pickups,
+}
+import ./scopes { Scope, farms_in }
+
+pub fn add_routes(edit router: http.Router<Text>) {
+  router.read("GET /reports/liters", show_liters)
+}
+
+fn show_liters(_: QualityStaff, scope: Scope) -> LitersReport {
+  long_reads.in_turn(() => db.snapshot(tx => report_liters(edit tx, scope)))
+}
+
+spec fn liters_under(standing: Standing, judged: [JudgedPickup]) -> Int {
+  judged.filter(each => each.standing == standing).sum(each => each.pickup.liters)
+}
+
+spec fn adds_up(liters: Totals, judged: [JudgedPickup]) -> Bool {
+  liters.good == liters_under(:good, judged)
+    and liters.warning == liters_under(:warning, judged)
+    and liters.suspended == liters_under(:suspended, judged)
+    and liters.total == judged.sum(each => each.pickup.liters)
+}
+
+fn loads_of(pickups: [JudgedPickup]) -> List<Load> {
+  pickups.map(each => Load { liters: each.pickup.liters, standing: each.standing })
+}
+
+fn totals_of(pickups: [JudgedPickup]) -> Totals {
+  claim adds_up(result, pickups)
+
+  Totals.of(loads_of(pickups))
+}
+
+proof fn loads_add_up(judged: [JudgedPickup]) {
+  spec loads = judged.map(each => Load { liters: each.pickup.liters, standing: each.standing })
+  claim every standing: Standing {
+    loads.filter(load => load.standing == standing).sum(load => load.liters)
+      == liters_under(standing, judged)
+  }
+
+  if judged.size > 0 { loads_add_up(judged[..judged.size - 1]) }
+}
+
+data FarmLiters is Json { farm: Farm, liters: Totals }
+data LitersReport is Json { liters: Totals, farms: List<FarmLiters> }
+
+spec fn are_lines_of_those_judged(lines: [FarmLiters]) -> Bool {
+  lines.size == judge_pickups.calls.size and every i in 0..lines.size {
+    judge_pickups.calls[i].result is some(farm) and adds_up(lines[i].liters, farm.pickups)
+  }
+}
+
+fn report_liters(edit tx: Tx, scope: Scope) -> LitersReport {
+  claim before judge_pickups(_, farm, asked) { asked == scope and is_next_farm(farm, scope) }
+  claim if succeeds { has_judged_every_farm() }
+
+  // Every liter is under its own standing, and no other.
+  claim if succeeds { adds_up(result.liters, all_judged()) }
+
+  // Each farm's line has its own liters.
+  claim if succeeds {
+    last farms_in returned found and result.farms.map(line => line.farm) == found
+  }
+
+  claim if succeeds { are_lines_of_those_judged(result.farms) }
+
+  var all_loads = List<Load>(), by_farm = List<FarmLiters>()
+  listed = farms_in(edit tx, scope)
+  for at, farm in listed {
+    invariant judge_pickups.calls.size == at
+    invariant by_farm.map(line => line.farm) == listed[..at]
+    invariant are_lines_of_those_judged(by_farm)
+    invariant all_loads
+      == all_judged().map(each => Load { liters: each.pickup.liters, standing: each.standing })
+
+    judged = judge_pickups(edit tx, farm, scope)
+    by_farm.push(FarmLiters { farm, liters: totals_of(judged.pickups) })
+    all_loads.append(loads_of(judged.pickups))
+  }
+
+  proof loads_add_up(all_judged())
+  prove all_loads.filter(load => load.standing == :suspended).sum(load => load.liters)
+    == liters_under(:suspended, all_judged())
+  prove all_loads.filter(load => load.standing == :warning).sum(load => load.liters)
+    == liters_under(:warning, all_judged())
+  prove all_loads.filter(load => load.standing == :good).sum(load => load.liters)
+    == liters_under(:good, all_judged())
+  prove all_loads.sum(load => load.liters) == all_judged().sum(each => each.pickup.liters)
+  LitersReport { liters: Totals.of(all_loads), farms: by_farm }
+}
