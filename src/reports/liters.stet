@@ -7,7 +7,7 @@ import ../access { QualityStaff }
 import ../farms { Farm }
 import ../long_reads
 import ../quality/standing { Standing }
-import ../quality/totals { Load, Totals }
+import ../quality/totals { Amount, Totals }
 import ./judged_farms {
   JudgedPickup, all_judged, has_judged_every_farm, is_next_farm, judge_pickups,
 }
@@ -32,24 +32,24 @@ spec fn adds_up(liters: Totals, judged: [JudgedPickup]) -> Bool {
     and liters.total == judged.sum(each => each.pickup.liters)
 }
 
-fn loads_of(pickups: [JudgedPickup]) -> List<Load> {
-  pickups.map(each => Load { liters: each.pickup.liters, standing: each.standing })
+fn amounts_of(pickups: [JudgedPickup]) -> List<Amount> {
+  pickups.map(each => Amount { liters: each.pickup.liters, standing: each.standing })
 }
 
 fn totals_of(pickups: [JudgedPickup]) -> Totals {
   claim adds_up(result, pickups)
 
-  Totals.of(loads_of(pickups))
+  Totals.of(amounts_of(pickups))
 }
 
-proof fn loads_add_up(judged: [JudgedPickup]) {
-  spec loads = judged.map(each => Load { liters: each.pickup.liters, standing: each.standing })
+proof fn amounts_add_up(judged: [JudgedPickup]) {
+  spec amounts = judged.map(each => Amount { liters: each.pickup.liters, standing: each.standing })
   claim every standing: Standing {
-    loads.filter(load => load.standing == standing).sum(load => load.liters)
+    amounts.filter(amount => amount.standing == standing).sum(amount => amount.liters)
       == liters_under(standing, judged)
   }
 
-  if judged.size > 0 { loads_add_up(judged[..judged.size - 1]) }
+  if judged.size > 0 { amounts_add_up(judged[..judged.size - 1]) }
 }
 
 data FarmLiters is Json { farm: Farm, liters: Totals }
@@ -75,27 +75,27 @@ fn report_liters(edit tx: Tx, scope: Scope) -> LitersReport {
 
   claim if succeeds { are_lines_of_those_judged(result.farms) }
 
-  var all_loads = List<Load>(), by_farm = List<FarmLiters>()
+  var all_amounts = List<Amount>(), by_farm = List<FarmLiters>()
   listed = farms_in(edit tx, scope)
   for at, farm in listed {
     invariant judge_pickups.calls.size == at
     invariant by_farm.map(line => line.farm) == listed[..at]
     invariant are_lines_of_those_judged(by_farm)
-    invariant all_loads
-      == all_judged().map(each => Load { liters: each.pickup.liters, standing: each.standing })
+    invariant all_amounts
+      == all_judged().map(each => Amount { liters: each.pickup.liters, standing: each.standing })
 
     judged = judge_pickups(edit tx, farm, scope)
     by_farm.push(FarmLiters { farm, liters: totals_of(judged.pickups) })
-    all_loads.append(loads_of(judged.pickups))
+    all_amounts.append(amounts_of(judged.pickups))
   }
 
-  proof loads_add_up(all_judged())
-  prove all_loads.filter(load => load.standing == :suspended).sum(load => load.liters)
+  proof amounts_add_up(all_judged())
+  prove all_amounts.filter(amount => amount.standing == :suspended).sum(amount => amount.liters)
     == liters_under(:suspended, all_judged())
-  prove all_loads.filter(load => load.standing == :warning).sum(load => load.liters)
+  prove all_amounts.filter(amount => amount.standing == :warning).sum(amount => amount.liters)
     == liters_under(:warning, all_judged())
-  prove all_loads.filter(load => load.standing == :good).sum(load => load.liters)
+  prove all_amounts.filter(amount => amount.standing == :good).sum(amount => amount.liters)
     == liters_under(:good, all_judged())
-  prove all_loads.sum(load => load.liters) == all_judged().sum(each => each.pickup.liters)
-  LitersReport { liters: Totals.of(all_loads), farms: by_farm }
+  prove all_amounts.sum(amount => amount.liters) == all_judged().sum(each => each.pickup.liters)
+  LitersReport { liters: Totals.of(all_amounts), farms: by_farm }
 }

@@ -22,9 +22,9 @@ fn show_stopped_pickups(_: QualityStaff, scope: Scope) -> StoppedPickups {
 }
 
 // The report of liters has no use for residue tests, so only this one reads them.
-data ScreenedFarm { judged: JudgedFarm, residues: ResidueRecords }
+data FarmWithResidues { judged: JudgedFarm, residues: ResidueRecords }
 
-fn screen(edit tx: Tx, farm: Farm, scope: Scope) -> ScreenedFarm {
+fn judge_with_residues(edit tx: Tx, farm: Farm, scope: Scope) -> FarmWithResidues {
   claim if succeeds {
     any judge_pickups(_, of, asked) returned judged {
       of == farm and asked == scope and identical(result.judged, judged)
@@ -38,7 +38,7 @@ fn screen(edit tx: Tx, farm: Farm, scope: Scope) -> ScreenedFarm {
   }
 
   judged = judge_pickups(edit tx, farm, scope)
-  ScreenedFarm { judged, residues: residue_tests.load_if_ever_positive(edit tx, farm) }
+  FarmWithResidues { judged, residues: residue_tests.load_if_ever_positive(edit tx, farm) }
 }
 
 // Pickups that are now known to have been from a suspended farm, or of held milk. Each is in the
@@ -51,7 +51,7 @@ data StoppedPickups is Json {
 
 spec type Finding = found_late | already_suspended | found_otherwise
 
-spec fn ScreenedFarm.finding(self, pickup: Pickup) -> Finding {
+spec fn FarmWithResidues.finding(self, pickup: Pickup) -> Finding {
   if @judged.records.standing_as_of(pickup.day, pickup.collected_at) != :suspended
       and not @residues.is_held_as_of(pickup.day, pickup.collected_at) {
     return :found_late
@@ -64,7 +64,7 @@ spec fn ScreenedFarm.finding(self, pickup: Pickup) -> Finding {
   }
 }
 
-spec fn ScreenedFarm.stopped(self, finding: Finding) -> [Pickup] {
+spec fn FarmWithResidues.stopped(self, finding: Finding) -> [Pickup] {
   @judged.pickups
     .filter(
       each => each.standing == :suspended
@@ -75,7 +75,7 @@ spec fn ScreenedFarm.stopped(self, finding: Finding) -> [Pickup] {
 }
 
 // The laboratory is never blamed for a pickup that came after all of its results and tests.
-pub proof fn found_late_needs_a_late_result(farm: ScreenedFarm, pickup: Pickup) {
+pub proof fn found_late_needs_a_late_result(farm: FarmWithResidues, pickup: Pickup) {
   require farm.judged.records.standing_on(pickup.day) == :suspended
     or farm.residues.is_milk_held(pickup.day, pickup.collected_at)
   require farm.judged.records.lab_reports.all(report => report.reported_at <= pickup.collected_at)
@@ -85,7 +85,7 @@ pub proof fn found_late_needs_a_late_result(farm: ScreenedFarm, pickup: Pickup) 
   holds.timely_tests_hold_no_more_milk(farm.residues, pickup.day, pickup.collected_at)
 }
 
-fn StoppedPickups.add(edit self, farm: ScreenedFarm) {
+fn StoppedPickups.add(edit self, farm: FarmWithResidues) {
   claim @found_late == old @found_late + farm.stopped(:found_late)
   claim @already_suspended == old @already_suspended + farm.stopped(:already_suspended)
   claim @found_otherwise == old @found_otherwise + farm.stopped(:found_otherwise)
@@ -141,7 +141,7 @@ fn StoppedPickups.add(edit self, farm: ScreenedFarm) {
 fn report_stopped_pickups(edit tx: Tx, scope: Scope) -> StoppedPickups {
   claim before judge_pickups(_, farm, asked) { asked == scope and is_next_farm(farm, scope) }
   claim if succeeds {
-    has_judged_every_farm() and screen.calls.size == judge_pickups.calls.size
+    has_judged_every_farm() and judge_with_residues.calls.size == judge_pickups.calls.size
   }
 
   // It has every farm's pickups during a suspension or a hold, each once, and no others.
@@ -149,7 +149,7 @@ fn report_stopped_pickups(edit tx: Tx, scope: Scope) -> StoppedPickups {
 
   var report = StoppedPickups { found_late: [], already_suspended: [], found_otherwise: [] }
   listed = farms_in(edit tx, scope)
-  for farm in listed { report.add(screen(edit tx, farm, scope)) }
+  for farm in listed { report.add(judge_with_residues(edit tx, farm, scope)) }
 
   report
 }
@@ -161,5 +161,9 @@ spec fn StoppedPickups.lists_those_stopped(self) -> Bool {
 }
 
 spec fn all_stopped(finding: Finding) -> [Pickup] {
-  screen.calls.flat_map(call => if call.result is some(farm) { farm.stopped(finding) } else { [] })
+  judge_with_residues.calls.flat_map(call => if call.result is some(farm) {
+    farm.stopped(finding)
+  } else {
+    []
+  })
 }
