@@ -97,7 +97,7 @@ fn stop_at(edit tx: Tx, farm_id: Int, day: Date) -> Stop {
     name: farm.name,
     standing: records.status_on(day)?.standing,
     is_dry: records.is_dry(day),
-    is_held: holds.is_held(residue_tests.load_if_ever_positive(edit tx, farm).holds(), day),
+    is_held: holds.covers_day(residue_tests.load_if_ever_positive(edit tx, farm).holds(), day),
   }
 }
 
@@ -113,7 +113,7 @@ spec fn records_say(farm_id: Int, day: Date, is_due: Bool) -> Bool {
             == (records.joined_on <= day
               and records.standing_on(day) != :suspended
               and not records.is_declared_dry(day)
-              and not residues.is_held_on(day))
+              and not residues.is_day_held(day))
       }
     }
   }
@@ -134,7 +134,7 @@ spec fn is_from_records(stop: Stop, day: Date) -> Bool {
 spec fn is_from_tests(stop: Stop, day: Date) -> Bool {
   any farms.find(_, id) returned farm {
     any residue_tests.load_if_ever_positive(_, tested) returned residues {
-      id == stop.farm_id and tested == farm and stop.is_held == residues.is_held_on(day)
+      id == stop.farm_id and tested == farm and stop.is_held == residues.is_day_held(day)
     }
   }
 }

@@ -70,7 +70,7 @@ fn record_pickup(driver: Driver, edit tx: Tx, new: NewPickup) -> Created<Pickup>
   known = histories.load_records(edit tx, farm).with_results_by(collected_at)
   status = known.status_on(day) else panic("the farm had joined")
   as_of = DayAsOf { date: day, moment: collected_at }
-  was_held = residue_tests.load_if_ever_positive(edit tx, farm).held_as_of([as_of])[0]
+  was_held = residue_tests.load_if_ever_positive(edit tx, farm).were_holds_known([as_of])[0]
   added = tx.execute_one<Pickup>("""
     insert into {access.pickups_to_record(driver)}
       (farm_id, collected_at, day, liters, driver_id, load, standing_at_the_time, held_at_the_time)

@@ -1,5 +1,8 @@
 // A farm's tests for antibiotic residues, and which of them count. Each part answers one question
-// from those, and has a spec function that says what its answer means.
+// from those, in code that's proved to agree with a spec function:
+// - days: which days are held. `holds` and `covers_day` agree with `is_day_held`.
+// - milk: which milk is held. `held_milk` and `covers_milk` agree with `is_milk_held`.
+// - known: what was known at the time. `were_holds_known` agrees with `was_hold_known`.
 part holds/days, holds/milk, holds/known
 
 import json { Json }

@@ -70,6 +70,7 @@ test "a farm was held just if the tests that had been reported give a hold" (rev
     holds = holds_day_by_day(known)
     days =
       march(1).through(march(10)).map(date => DayAsOf { date, moment: Moment.from_seconds(now) })
-    expect records_of(revisions).held_as_of(days) == days.map(day => is_held(holds, day.date))
+    expect records_of(revisions).were_holds_known(days)
+      == days.map(day => covers_day(holds, day.date))
   }
 }

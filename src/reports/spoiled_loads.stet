@@ -74,14 +74,14 @@ fn held_pickups(edit tx: Tx, farm: Farm, scope: Scope) -> List<Pickup> {
           and result
             == found.filter(pickup => residues.is_milk_held(pickup.day, pickup.collected_at))
       } else {
-        result.size == 0 and every date: Date { not residues.is_held_on(date) }
+        result.size == 0 and every date: Date { not residues.is_day_held(date) }
       }
   }
 
   held_milk = residue_tests.load_if_ever_positive(edit tx, farm).held_milk()
   if held_milk.holds.is_empty() { return [] }
   load_pickups(edit tx, farm, scope)
-    .filter(pickup => held_milk.has(pickup.day, pickup.collected_at))
+    .filter(pickup => held_milk.covers_milk(pickup.day, pickup.collected_at))
 }
 
 fn spoiled_by(edit tx: Tx, held: [Pickup]) -> SpoiledLoads {
@@ -142,7 +142,7 @@ fn SpoiledLoad.of(shared: [Pickup], by_farm: HeldMilkByFarm) -> SpoiledLoad {
   claim result.liters == shared.sum(pickup => pickup.liters)
 
   var held_farm_ids = shared
-    .filter(pickup => by_farm[pickup.farm_id].has(pickup.day, pickup.collected_at))
+    .filter(pickup => by_farm[pickup.farm_id].covers_milk(pickup.day, pickup.collected_at))
     .map(pickup => pickup.farm_id)
   held_farm_ids.sort()
   held_farm_ids.dedup()

@@ -53,7 +53,7 @@ spec type Finding = found_late | already_suspended | found_otherwise
 
 spec fn FarmWithResidues.finding(self, pickup: Pickup) -> Finding {
   if @judged.records.standing_as_of(pickup.day, pickup.collected_at) != :suspended
-      and not @residues.is_held_as_of(pickup.day, pickup.collected_at) {
+      and not @residues.was_hold_known(pickup.day, pickup.collected_at) {
     return :found_late
   }
 
@@ -104,7 +104,7 @@ fn StoppedPickups.add(edit self, farm: FarmWithResidues) {
   stopped = farm.judged.pickups
     .filter(
       each => each.standing == :suspended
-        or held_milk.has(each.pickup.day, each.pickup.collected_at)
+        or held_milk.covers_milk(each.pickup.day, each.pickup.collected_at)
     )
     .map(each => each.pickup)
   prove every finding: Finding {
@@ -115,7 +115,7 @@ fn StoppedPickups.add(edit self, farm: FarmWithResidues) {
   // changed too. So judge each pickup again, with just the late results and tests taken away.
   days = stopped.map(pickup => DayAsOf { date: pickup.day, moment: pickup.collected_at })
   without_late = farm.judged.records.standings_as_of(days)
-  held_without_late = farm.residues.held_as_of(days)
+  held_without_late = farm.residues.were_holds_known(days)
 
   for at, pickup in stopped {
     invariant @found_late

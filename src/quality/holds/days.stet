@@ -5,14 +5,14 @@ part of holds
 pub data Hold { first_day: Date, last_day: Date?, reference: Text }
 pub Hold is Json { writes_null = true }
 
-pub fn is_held(holds: [Hold], date: Date) -> Bool {
+pub fn covers_day(holds: [Hold], date: Date) -> Bool {
   claim result == is_in_a_hold(holds, date)
 
   holds.any(hold => hold.first_day <= date and date <= (hold.last_day else date))
 }
 
 pub fn ResidueRecords.holds(self) -> List<Hold> {
-  claim every date: Date { is_in_a_hold(result, date) == @is_held_on(date) }
+  claim every date: Date { is_in_a_hold(result, date) == @is_day_held(date) }
 
   holds_from(@tests_that_count())
 }
@@ -103,14 +103,14 @@ pub proof fn only_a_later_negative_frees_a_farm(
 ) {
   require records.tests().has(found), corrections.counts(found, records.farm_id, records.tests())
   require found.is_positive, records.joined_on <= found.sampled_on <= date
-  claim records.is_held_on(date) or any entry in records.counted() {
+  claim records.is_day_held(date) or any entry in records.counted() {
     not entry.is_positive and found.sampled_on < entry.sampled_on <= date
   }
 }
 
 // No farm loses its collection over a neighbor's positive, or one that was taken back.
 pub proof fn a_hold_needs_the_farms_own_positive(records: ResidueRecords, date: Date) {
-  require records.is_held_on(date)
+  require records.is_day_held(date)
   claim any entry in records.tests() {
     entry.is_positive
       and entry.sampled_on <= date
@@ -122,7 +122,7 @@ pub proof fn a_hold_needs_the_farms_own_positive(records: ResidueRecords, date: 
 
 // ## What it means
 
-pub spec fn ResidueRecords.is_held_on(self, date: Date) -> Bool { is_uncleared(@counted(), date) }
+pub spec fn ResidueRecords.is_day_held(self, date: Date) -> Bool { is_uncleared(@counted(), date) }
 
 // By this date there has been a positive test, and no clear day since.
 pub spec fn is_uncleared(tests: [ResidueTest], date: Date) -> Bool {

@@ -4,8 +4,8 @@ part of holds
 
 // A farm is held just if its latest day with a test had a positive. Looking for that test is far
 // quicker than deriving all of the holds again for each pickup.
-pub fn ResidueRecords.held_as_of(self, days: [DayAsOf]) -> List<Bool> {
-  claim result == days.map(day => @is_held_as_of(day.date, day.moment))
+pub fn ResidueRecords.were_holds_known(self, days: [DayAsOf]) -> List<Bool> {
+  claim result == days.map(day => @was_hold_known(day.date, day.moment))
 
   revisions = @reports.group_by(report => report.result.reference)
 
@@ -13,12 +13,12 @@ pub fn ResidueRecords.held_as_of(self, days: [DayAsOf]) -> List<Bool> {
   in_order = @reports
     .filter(report => @could_count(report.result))
     .sorted_by(report => (report.result.sampled_on, report.result.is_positive))
-  days.map(day => @was_held(day, in_order, revisions))
+  days.map(day => @search_for_known_hold(day, in_order, revisions))
 }
 
 type ByReference = Map<Text, List<ResidueReport>>
 
-fn ResidueRecords.was_held(
+fn ResidueRecords.search_for_known_hold(
   self,
   day: DayAsOf,
   in_order: [ResidueReport],
@@ -34,7 +34,7 @@ fn ResidueRecords.was_held(
     every j in 0..i { is_no_later(in_order[j].result, in_order[i].result) }
   }
 
-  claim result == @is_held_as_of(day.date, day.moment)
+  claim result == @was_hold_known(day.date, day.moment)
 
   spec known = ResidueRecords {
     ..self,
@@ -85,9 +85,9 @@ fn ResidueRecords.could_count(self, entry: ResidueTest) -> Bool {
 // ## What it means
 
 // That day would be held, had no test been reported after that moment.
-pub spec fn ResidueRecords.is_held_as_of(self, date: Date, moment: Moment) -> Bool {
+pub spec fn ResidueRecords.was_hold_known(self, date: Date, moment: Moment) -> Bool {
   in_time = @reports.filter(report => report.reported_at <= moment)
-  ResidueRecords { ..self, reports: in_time }.is_held_on(date)
+  ResidueRecords { ..self, reports: in_time }.is_day_held(date)
 }
 
 // ## The proofs

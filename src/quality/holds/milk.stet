@@ -6,9 +6,11 @@ part of holds
 pub type HeldMilk { pub readonly holds: List<Hold>, negatives: Map<Date, List<ResidueReport>> }
 
 pub fn ResidueRecords.held_milk(self) -> HeldMilk {
-  claim every date: Date { is_in_a_hold(result.holds, date) == @is_held_on(date) }
+  claim every date: Date { is_in_a_hold(result.holds, date) == @is_day_held(date) }
   claim every date: Date {
-    every moment: Moment { result.has(date, moment) == @is_milk_held(date, moment) }
+    every moment: Moment {
+      result.covers_milk(date, moment) == @is_milk_held(date, moment)
+    }
   }
 
   tests = @tests_that_count()
@@ -33,12 +35,12 @@ pub fn ResidueRecords.held_milk(self) -> HeldMilk {
   HeldMilk { holds: holds_from(tests), negatives: by_day }
 }
 
-pub fn HeldMilk.has(self, date: Date, collected_at: Moment) -> Bool {
-  if is_held(@holds, date) { return true }
+pub fn HeldMilk.covers_milk(self, date: Date, collected_at: Moment) -> Bool {
+  if covers_day(@holds, date) { return true }
 
   is_cleared = @negatives.get(date) is some(reports)
     and reports.any(report => report.reported_at <= collected_at)
-  not is_cleared and date.plus_days(-1) is some(eve) and is_held(@holds, eve)
+  not is_cleared and date.plus_days(-1) is some(eve) and covers_day(@holds, eve)
 }
 
 // A negative never clears milk that was collected on its own day, before it was reported.
@@ -66,18 +68,18 @@ pub proof fn a_later_report_clears_no_milk(
     prove date.plus_days(-1) is not none
     if date.plus_days(-1) is some(eve) {
       prove found.sampled_on <= eve < date
-      prove records.is_held_on(eve)
+      prove records.is_day_held(eve)
       prove not records.has_negative_by(date, moment)
     }
   } else {
-    prove records.is_held_on(date)
+    prove records.is_day_held(date)
   }
 }
 
 // Milk is only held outside a hold if a test was reported after it was collected.
 pub proof fn timely_tests_hold_no_more_milk(records: ResidueRecords, date: Date, moment: Moment) {
   require records.reports.all(report => report.reported_at <= moment)
-  claim records.is_milk_held(date, moment) == records.is_held_on(date)
+  claim records.is_milk_held(date, moment) == records.is_day_held(date)
 
   counted_tests_were_reported(records)
   if date.plus_days(-1) is some(eve) and not records.has_negative_by(date, moment) {
@@ -96,8 +98,10 @@ pub proof fn timely_tests_hold_no_more_milk(records: ResidueRecords, date: Date,
 
 // Whether the reports treat milk that was collected at that moment of that day as held.
 pub spec fn ResidueRecords.is_milk_held(self, date: Date, moment: Moment) -> Bool {
-  @is_held_on(date)
-    or (date.plus_days(-1) is some(eve) and @is_held_on(eve) and not @has_negative_by(date, moment))
+  @is_day_held(date)
+    or (date.plus_days(-1) is some(eve)
+      and @is_day_held(eve)
+      and not @has_negative_by(date, moment))
 }
 
 pub spec fn ResidueRecords.has_negative_by(self, date: Date, moment: Moment) -> Bool {
