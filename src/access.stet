@@ -198,14 +198,12 @@ Pickups is tables.Shared {
 
 // A canceled pickup stays in the table, but nothing reports it.
 pub fn pickups() -> sql.Rows<Pickups> { Pickups.rows().where("canceled_at is null").read_only() }
+
+// These include the canceled ones, so that a retry of one can be recognized.
 pub fn pickups_to_record(_: Driver) -> sql.Writable<Pickups, sql.Everyone> { Pickups.rows() }
 
 pub fn pickups_to_change(_: Manager) -> sql.Writable<Pickups, sql.Everyone> {
   Pickups.rows().where("canceled_at is null")
-}
-
-pub fn canceled_pickups(_: Driver) -> sql.Rows<Pickups> {
-  Pickups.rows().where("canceled_at is not null").read_only()
 }
 
 pub type FormerValues {}

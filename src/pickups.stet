@@ -9,7 +9,7 @@ import server/row
 import server/row_ids
 import server/verbs { Verbs }
 import ./access { Driver, Manager, QualityStaff }
-import ./farms
+import ./farms { Farm }
 import ./histories
 import ./inputs { DairyDate, Paging, Reference }
 import ./irish_time
@@ -54,66 +54,82 @@ data NewPickup is Json {
 // The milk is in the tanker by now, so it's recorded even if the farm is suspended, held or dry. A
 // pickup that's sent twice is stored once, and stays corrected or canceled if it has been.
 fn record_pickup(driver: Driver, edit tx: Tx, new: NewPickup) -> Created<Pickup> {
-  NewPickup { farm_id, collected_at, liters, load } = new
-  farm = farms.find(edit tx, farm_id)
-  if collected_at > Clock.now() + clock_drift {
+  farm = farms.find(edit tx, new.farm_id)
+  if new.collected_at > Clock.now() + clock_drift {
     fail error.bad_request("A pickup can't be in the future.")
   }
 
-  if was_canceled(driver, edit tx, new) { fail error.conflict("That pickup was canceled.") }
+  Created(find_original(driver, edit tx, new) else add_pickup(driver, edit tx, farm, new))
+}
 
+// A stored pickup with the same farm and time as one that's sent. A tanker doesn't hear of a
+// correction, so its retry is also compared with the values that the pickup had before each.
+data Earlier is Row {
+  pickup: Pickup,
+  is_canceled: Bool,
+  has_had_liters: Bool,
+  has_had_liters_and_load: Bool,
+}
+
+// Returns the pickup that this repeats, or none if it's new. It fails if it's neither.
+fn find_original(driver: Driver, edit tx: Tx, sent: NewPickup) -> Pickup? {
+  NewPickup { farm_id, collected_at, liters, load } = sent
+
+  // No pickup is stored from outside the dairy's years, and Postgres would refuse the year 0.
+  day = try DairyDate.of(irish_time.date_of(collected_at))
+  earlier = tx.all<Earlier>("""
+    select *, canceled_at is not null as is_canceled,
+      (liters = {liters} or exists (
+        select 1 from {access.former_values()} former
+        where former.pickup_id = pickup.id and former.liters = {liters})) as has_had_liters,
+      ((liters = {liters} and load is not distinct from {load}) or exists (
+        select 1 from {access.former_values()} former
+        where former.pickup_id = pickup.id and former.liters = {liters}
+          and former.load is not distinct from {load})) as has_had_liters_and_load
+    from {access.pickups_to_record(driver)}
+    where farm_id = {farm_id} and day = {day} and collected_at = {collected_at}
+    """)
+
+  // Neither the docket nor the driver is compared, so a retry can't bring liters back with another.
+  if earlier.any(each => each.is_canceled and each.has_had_liters) {
+    fail error.conflict("That pickup was canceled.")
+  }
+
+  counted = try earlier.first_where(each => not each.is_canceled)
+  if counted.pickup.driver_id != driver.id or not counted.has_had_liters_and_load {
+    fail error.conflict("That farm has a different pickup at that time.")
+  }
+
+  counted.pickup
+}
+
+fn add_pickup(driver: Driver, edit tx: Tx, farm: Farm, new: NewPickup) -> Pickup {
+  NewPickup { farm_id, collected_at, liters, load } = new
   day = irish_time.date_of(collected_at)
+
+  // The database has this rule too, but a farm has no standing to store before it joins.
   if day < farm.joined_on {
     fail error.conflict("A farm can't have a pickup from before it joined.")
   }
 
-  known = histories.load_records(edit tx, farm).with_results_by(collected_at)
-  status = known.status_on(day) else panic("the farm had joined")
-  as_of = DayAsOf { date: day, moment: collected_at }
-  was_held = residue_tests.load_if_ever_positive(edit tx, farm).were_holds_known([as_of])[0]
-  added = tx.execute_one<Pickup>("""
+  (standing, is_held) = known_at(edit tx, farm, DayAsOf { date: day, moment: collected_at })
+
+  // If another request has just stored this farm and time, `on conflict` has the transaction run
+  // again, and `find_original` then sees that pickup.
+  row.required(tx.execute_one<Pickup>("""
     insert into {access.pickups_to_record(driver)}
       (farm_id, collected_at, day, liters, driver_id, load, standing_at_the_time, held_at_the_time)
-    values ({farm_id}, {collected_at}, {day}, {liters}, {driver.id}, {load}, {status.standing},
-      {was_held})
+    values ({farm_id}, {collected_at}, {day}, {liters}, {driver.id}, {load}, {standing}, {is_held})
     on conflict (farm_id, collected_at) where canceled_at is null do nothing returning *
-    """)
-  pickup = added else row.required(tx.one<Pickup>("""
-    select * from {access.pickups()} where farm_id = {farm_id} and collected_at = {collected_at}
     """))
-
-  if pickup.driver_id != driver.id or not has_had_values(edit tx, pickup, new) {
-    fail error.conflict("That farm has a different pickup at that time.")
-  }
-
-  Created(pickup)
 }
 
-// A tanker doesn't hear of a correction, so its retry has the liters and docket from before it.
-fn has_had_values(edit tx: Tx, pickup: Pickup, sent: NewPickup) -> Bool {
-  if pickup.liters == sent.liters and pickup.load == sent.load { return true }
-  tx.one<Int>("""
-    select id from {access.former_values()}
-    where pickup_id = {pickup.id} and liters = {sent.liters}
-      and load is not distinct from {sent.load}
-    limit 1
-    """)
-    is not none
-}
-
-// Neither the docket nor the driver is compared, so a retry can't bring liters back with another.
-fn was_canceled(driver: Driver, edit tx: Tx, sent: NewPickup) -> Bool {
-  // No pickup is stored from outside the dairy's years, and Postgres would refuse the year 0.
-  day = DairyDate.of(irish_time.date_of(sent.collected_at)) else return false
-  tx.one<Int>("""
-    select id from {access.canceled_pickups(driver)}
-    where farm_id = {sent.farm_id} and day = {day} and collected_at = {sent.collected_at}
-      and (liters = {sent.liters} or {sent.liters} in (
-        select former.liters from {access.former_values()} former
-        where former.pickup_id = pickup.id))
-    limit 1
-    """)
-    is not none
+// The farm's standing and whether it was held, by what the laboratory had reported at that moment.
+fn known_at(edit tx: Tx, farm: Farm, day: DayAsOf) -> (Standing, Bool) {
+  records = histories.load_records(edit tx, farm).with_results_by(day.moment)
+  status = records.status_on(day.date) else panic("the farm had joined")
+  residues = residue_tests.load_if_ever_positive(edit tx, farm)
+  (status.standing, residues.were_holds_known([day])[0])
 }
 
 // A field that's left out is none. A null `load` is some(none), which removes the docket.

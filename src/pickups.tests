@@ -31,6 +31,23 @@ test "a pickup that's sent three times at once is stored once" {
   })
 }
 
+test "of pickups for one farm and time, sent at once, just one and its repeat are accepted" {
+  with_dairy(dairy => {
+    farm = dairy.add_farm("Ardmore")
+    amounts = [2400, 2400, 2500]
+    replies =
+      simulate(only: [], () => tasks.map_index(3, i => dairy.collect(farm, morning, amounts[i])))
+    [stored] = liters_from(dairy, farm) else panic("just one is stored")
+    for at, reply in replies {
+      if amounts[at] == stored {
+        expect reply.status() == 201 and "[{reply.body}]" == list_of(dairy, farm)
+      } else {
+        expect reply.status() == 409 and reply.contains("has a different pickup")
+      }
+    }
+  })
+}
+
 test "a wrong amount has to be canceled by a manager before it's recorded again" {
   with_dairy(dairy => {
     farm = dairy.add_farm("Ardmore")
