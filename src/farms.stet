@@ -40,13 +40,16 @@ fn add_farm(manager: Manager, edit tx: Tx, new: NewFarm) -> Created<Farm> {
   Created(added else fail error.conflict("Another farm has that supplier number."))
 }
 
-fn change_farm(manager: Manager, edit tx: Tx, id: Int, new: FarmDetails) -> Farm {
+fn change_farm(
+  manager: Manager,
+  edit tx: Tx,
+  id: Int,
+  as_new_farm: http.Later<NewFarm>,
+  new: FarmDetails,
+) -> Farm {
+  // A changed number has to be one that a new farm could have, and gets the same 400 if it isn't.
   if new.supplier_number != error.found(tx.find<Farm>(access.farms(), id)).supplier_number {
-    _ = error.check_field(
-      "supplier_number",
-      Reference.of(new.supplier_number),
-      "must be 1 to 100 capital letters, digits or -/._",
-    )
+    _ = as_new_farm.read()
   }
 
   error.found(tx.execute_one<Farm>("""
