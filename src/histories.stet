@@ -25,6 +25,7 @@ pub fn load_records(edit tx: Tx, farm: Farm) -> FarmRecords {
   FarmRecords {
     farm_id,
     joined_on: farm.joined_on,
+    // allow(slow-guard): The proofs need these in order, and only SQL sorts them. There are few.
     policies: policies.load(edit tx),
     dry_periods: dry_periods.load(edit tx, farm_id),
     collected_when_dry: days_collected_when_dry(edit tx, farm_id),
