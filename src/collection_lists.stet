@@ -43,52 +43,32 @@ fn running_on(day: Date) -> sql.Rows<access.TankerRoutes> {
 }
 
 fn collection_list(edit tx: Tx, route: TankerRoute, day: Date) -> CollectionList {
-  // The tanker is never sent to a farm that is suspended, held or dry.
-  claim if succeeds {
-    every stop in result.visit { records_say(stop.farm_id, day, is_due: true) }
-  }
-
-  // Nor is any other farm on the route left out.
-  claim if succeeds {
-    every farm_id in route.farm_ids {
-      result.visit.any(stop => stop.farm_id == farm_id) or records_say(farm_id, day, is_due: false)
-    }
-  }
-
-  // Each of the route's farms is on the list once, with the standing that its records give.
+  // Each of the route's farms is on the list once.
   claim if succeeds {
     is_permutation((result.visit + result.skip).map(stop => stop.farm_id), route.farm_ids)
   }
 
+  // Each has the standing, dryness and hold that its records give for that day.
   claim if succeeds {
     every stop in result.visit + result.skip { is_from_records(stop, day) }
   }
 
+  // The tanker is never sent to a farm that is suspended, held or dry, and skips no other that has
+  // joined.
   claim if succeeds {
-    every stop in result.visit + result.skip { is_from_tests(stop, day) }
+    (every stop in result.visit { is_due(stop) })
+      and (every stop in result.skip { not is_due(stop) })
   }
 
   stops = route.farm_ids.map(farm_id => stop_at(edit tx, farm_id, day))
   prove every stop in stops { is_from_records(stop, day) }
-  prove every stop in stops { is_from_tests(stop, day) }
   (visit, skip) = visits.divide(stops)
   prove every stop in visit + skip { stops.has(stop) }
   CollectionList { route_id: route.id.value, name: route.name, visit, skip }
 }
 
 fn stop_at(edit tx: Tx, farm_id: Int, day: Date) -> Stop {
-  claim if succeeds {
-    result.farm_id == farm_id
-      and records_say(
-        farm_id,
-        day,
-        is_due: result.standing is some(:good | :warning)
-          and not result.is_dry
-          and not result.is_held,
-      )
-  }
-
-  claim if succeeds { is_from_records(result, day) and is_from_tests(result, day) }
+  claim if succeeds { result.farm_id == farm_id and is_from_records(result, day) }
 
   farm = farms.find(edit tx, farm_id)
   records = histories.load_records(edit tx, farm)
@@ -101,40 +81,26 @@ fn stop_at(edit tx: Tx, farm_id: Int, day: Date) -> Stop {
   }
 }
 
-// The farm's records were loaded, and this is what they say of that day.
-spec fn records_say(farm_id: Int, day: Date, is_due: Bool) -> Bool {
-  any farms.find(_, id) returned farm {
-    any histories.load_records(_, loaded) returned records {
-      any residue_tests.load_if_ever_positive(_, tested) returned residues {
-        id == farm_id
-          and loaded == farm
-          and tested == farm
-          and is_due
-            == (records.joined_on <= day
-              and records.standing_on(day) != :suspended
-              and not records.is_declared_dry(day)
-              and not residues.is_day_held(day))
-      }
-    }
-  }
+spec fn is_due(stop: Stop) -> Bool {
+  stop.standing is some(standing)
+    and standing != :suspended
+    and not stop.is_dry
+    and not stop.is_held
 }
 
+// The farm's records and residue tests were loaded, and the stop has what they say of that day.
 spec fn is_from_records(stop: Stop, day: Date) -> Bool {
   any farms.find(_, id) returned farm {
     any histories.load_records(_, loaded) returned records {
-      id == stop.farm_id
-        and loaded == farm
-        and stop.is_dry == records.is_declared_dry(day)
-        and (stop.standing is none) == (day < records.joined_on)
-        and (if stop.standing is some(standing) { standing == records.standing_on(day) })
-    }
-  }
-}
-
-spec fn is_from_tests(stop: Stop, day: Date) -> Bool {
-  any farms.find(_, id) returned farm {
-    any residue_tests.load_if_ever_positive(_, tested) returned residues {
-      id == stop.farm_id and tested == farm and stop.is_held == residues.is_day_held(day)
+      any residue_tests.load_if_ever_positive(_, tested) returned residues {
+        id == stop.farm_id
+          and loaded == farm
+          and tested == farm
+          and (stop.standing is none) == (day < records.joined_on)
+          and (if stop.standing is some(standing) { standing == records.standing_on(day) })
+          and stop.is_dry == records.is_declared_dry(day)
+          and stop.is_held == residues.is_day_held(day)
+      }
     }
   }
 }
