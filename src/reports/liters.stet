@@ -39,7 +39,15 @@ fn amounts_of(pickups: [JudgedPickup]) -> List<Amount> {
 fn totals_of(pickups: [JudgedPickup]) -> Totals {
   claim adds_up(result, pickups)
 
-  Totals.of(amounts_of(pickups))
+  amounts = amounts_of(pickups)
+  proof amounts_add_up(pickups)
+  prove amounts.filter(amount => amount.standing == :good).sum(amount => amount.liters)
+    == liters_under(:good, pickups)
+  prove amounts.filter(amount => amount.standing == :warning).sum(amount => amount.liters)
+    == liters_under(:warning, pickups)
+  prove amounts.filter(amount => amount.standing == :suspended).sum(amount => amount.liters)
+    == liters_under(:suspended, pickups)
+  Totals.of(amounts)
 }
 
 proof fn amounts_add_up(judged: [JudgedPickup]) {
