@@ -63,6 +63,8 @@ fn collection_list(edit tx: Tx, route: TankerRoute, day: Date) -> CollectionList
   stops = route.farm_ids.map(farm_id => stop_at(edit tx, farm_id, day))
   prove every stop in stops { is_from_records(stop, day) }
   (visit, skip) = visits.divide(stops)
+
+  // Dividing the stops changes none of them.
   prove every stop in visit + skip { stops.has(stop) }
   CollectionList { route_id: route.id.value, name: route.name, visit, skip }
 }

@@ -40,6 +40,8 @@ fn totals_of(pickups: [JudgedPickup]) -> Totals {
   claim adds_up(result, pickups)
 
   amounts = amounts_of(pickups)
+
+  // Under each standing, the amounts have the same liters as the pickups that they came from.
   proof amounts_add_up(pickups)
   prove amounts.filter(amount => amount.standing == :good).sum(amount => amount.liters)
     == liters_under(:good, pickups)

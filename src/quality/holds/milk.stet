@@ -65,14 +65,7 @@ pub proof fn a_later_report_clears_no_milk(
   }
 
   if found.sampled_on < date {
-    prove date.plus_days(-1) is not none
-    if date.plus_days(-1) is some(eve) {
-      prove found.sampled_on <= eve < date
-      prove records.is_day_held(eve)
-      prove not records.has_negative_by(date, moment)
-    }
-  } else {
-    prove records.is_day_held(date)
+    if date.plus_days(-1) is some(eve) { prove found.sampled_on <= eve < date }
   }
 }
 
