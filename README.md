@@ -1,22 +1,24 @@
 # Which Farms the Tanker Visits
 
-An HTTP service on Postgres for a dairy. It derives each farm's periods of good standing, warning and suspension from its milk tests, and applies them to each day's tanker routes. It also holds a farm whose milk has antibiotics in it, and traces the loads that it spoiled.
+This program tells an Irish dairy which farms its tankers should collect milk from each day. It's an HTTP service, and keeps its data in Postgres.
 
-It stores no history, but works each one out again whenever it's needed. So a late result or a correction shows at once in every list and report.
+The laboratory enters the results of each farm's milk samples, managers set the quality policy and the tankers' routes, and drivers record their pickups. From those, the service works out when each farm is in good standing, on warning or suspended, and leaves suspended farms off the day's collection lists. It also holds a farm whose milk has antibiotics in it, and traces the loads that this milk spoiled.
+
+It stores no history, but works each one out again whenever it's needed. So a late result or a correction shows at once in every list and report, including the past pickups that it would have stopped.
 
 ## Running it
-`stet build` writes the program to tmp/main. It needs an empty database on Postgres 14 or later, and makes its own tables. It listens on 127.0.0.1:8080, unless HOST or PORT is set.
+You need Stet, curl, openssl and an empty database on Postgres 14 or later. The program makes its own tables. It listens on 127.0.0.1:8080, unless HOST or PORT is set. Put your own database's address in DATABASE_URL, and start it:
 
-    export DATABASE_URL=postgres://dairy:secret@localhost/dairy
-    export ADMIN_TOKEN=$(openssl rand -hex 16)
-    tmp/main &
+```sh
+stet build
+export DATABASE_URL=postgres://dairy:secret@localhost/dairy
+export ADMIN_TOKEN=$(openssl rand -hex 16)
+tmp/main &
+```
 
-Take care with these:
-- **Don't run a build from before holds.** It still starts on today's database, but ignores them, and so sends the tanker to held farms.
-- **`/healthz` doesn't check the database.** It says `ok` even while that can't be reached.
-- **A farm's `joined_on` should be the day when its records begin.** With an earlier one, it's warned and then suspended for the time without samples.
+To try it without making a database, leave DATABASE_URL unset, and replace the last line with `kit/bin/with-database tmp/main &`. That runs the installed Postgres for as long as the program does.
 
-In this example, a farm fails its first sample, and a tanker calls after its warning has run out.
+Run this example in the same shell. A farm fails its first sample, and a tanker calls after its warning has run out.
 
 ```sh
 api() { curl -s -w '\n' -H "Authorization: Bearer $1" "127.0.0.1:8080$2" ${3:+--json "$3"}; }
@@ -24,6 +26,7 @@ hire() {
   id=$(api "$ADMIN_TOKEN" /accounts "{\"name\": \"$1\", \"role\": \"$2\"}" | tr -dc 0-9)
   api "$ADMIN_TOKEN" "/accounts/$id/token" '{}' | cut -d '"' -f 4
 }
+until curl -s -o /dev/null 127.0.0.1:8080/healthz; do sleep 1; done
 manager=$(hire Aoife manager); lab=$(hire Niamh laboratory); driver=$(hire Pat driver)
 
 api $manager /farms '{"supplier_number": "1042", "name": "Ardmore", "joined_on": "2026-03-01"}'
@@ -31,18 +34,26 @@ api $manager /routes '{"name": "Coast", "weekdays": [1, 3, 5], "farm_ids": [1]}'
 api $driver /pickups '{"farm_id": 1, "collected_at": "2026-04-01T07:30:00+01:00", "liters": 2400}'
 api $lab /results '{"reference": "A1", "farm_id": 1, "sampled_on": "2026-03-01", "cells": 650000, "bacteria": 20000}'
 
-api $manager /farms/1/history                                     # Suspended from March 31.
-api $driver /collection-lists/2026-04-03                          # Ardmore is skipped.
-api $manager '/reports/stopped-pickups?from=2026-03-01&to=2026-04-30'
-api $manager '/reports/liters?from=2026-03-01&to=2026-04-30'      # 2,400 under "suspended".
+api $manager /farms/1/history                                          # Suspended from March 31.
+api $driver /collection-lists/2026-04-03                               # Ardmore is skipped.
+api $manager '/reports/stopped-pickups?from=2026-03-01&to=2026-04-30'  # The pickup of April 1.
+api $manager '/reports/liters?from=2026-03-01&to=2026-04-30'           # 2,400 under "suspended".
 ```
 
+Take care with these:
+- **Note each account's id when you add it, because accounts can't be listed.** Otherwise you need the database to find whose token to end, or who a `driver_id` is.
+- **No reply shows who corrected a pickup, or what it had before.** The database keeps the earlier liters and docket, but not who changed them or when.
+- **A farm's `joined_on` should be the day when its records begin.** With an earlier one, it's warned and then suspended for the time without samples.
+- **A farm that's entered again under a different supplier number escapes its holds and suspensions.** The service can't tell that it's the same farm.
+- **`/healthz` doesn't check the database.** It says `ok` even while that can't be reached.
+- **Don't run a build from before holds.** It still starts on today's database, but ignores them, and so sends the tanker to held farms.
+
 ## The policy
-A sample passes if its somatic cells and its bacteria, per milliliter, are both within their limits.
+A sample's **result** has two counts per milliliter: somatic cells, which rise when a cow's udder is infected, and bacteria. It passes if both are within their limits.
 
-A **dry period** is a stretch of days on which a farm supplies no milk, as most Irish herds don't in the winter before calving. A manager enters it, and it's never inferred from missing pickups. The tanker skips a dry farm, and all of the farm's clocks stop. So the days below are *supplying days*, which leave out the dry ones.
+A **dry period** is a stretch of days on which a farm supplies no milk, as is usual in the winter before a herd calves. A manager enters it, and it's never inferred from missing pickups. The tanker skips a dry farm, and all of the farm's clocks stop. So the days below are *supplying days*, which leave out the dry ones.
 
-Each day with samples counts once in a rolling average. It counts with its highest cell count and its highest bacteria count, even if those come from different samples.
+Each count has a rolling average over its own window of days, in which each day with samples counts once. It counts with its highest cell count and its highest bacteria count, even if those come from different samples. From the day that it joins, a farm has one of three **standings**:
 
 - **Warning** starts on the day of a sample that leaves either rolling average over its limit, or once the farm has gone more than `max_gap_days` without a sample. A new farm starts on warning. Its milk is still collected.
 - **Good standing** starts with a passing sample that leaves both averages within their limits.
@@ -59,35 +70,63 @@ A positive test for antibiotic residues **holds** its farm from the day of the s
 
 A negative may be of later milk than a pickup on its day. So the reports of stopped pickups and spoiled loads treat a pickup as **held milk** if its farm was held that day, and also on the day after a hold's `last_day`, if none of that day's negatives that count had been reported by then. That can list clean milk, as when a negative gives no `reported_at`, and so counts as reported when it was received. Histories, collection lists and `held_at_the_time` go by the holds alone.
 
-Pickups with the same docket are one **load**, whatever their day or driver, so a docket that's used again joins its old load. Those with none make one for each driver and day, and a canceled pickup is in no load. A load is spoiled if it has a pickup that's now known to be of held milk. A suspension alone spoils nothing.
+A **load** is the milk that shared a tanker, and a **docket** is the number that a driver may give it. Pickups with the same docket are one load, whatever their day or driver, so a docket that's used again joins its old load. Those with none make one for each driver and day, and a canceled pickup is in no load. A load is spoiled if it has a pickup that's now known to be of held milk. A suspension alone spoils nothing.
 
 ## Routes
-Bodies are JSON, and callers send a bearer token. A paged list takes `limit`, and the last page's `next` as `after`.
+Bodies are JSON, and callers send a bearer token. A paged list takes `limit`, and the last page's `next` as `after`. The sections below the table have the fields and the rules.
 
-| Who | Route | Notes |
+| Who | Route | What it does |
 |-|-|-|
-| admin | `POST /accounts` | `name`, and a `role` of driver, laboratory, manager or admin |
-| admin | `POST`, `DELETE /accounts/:id/token` | Replaces or ends the account's token. Account 1 gets 409, since its token is ADMIN_TOKEN |
-| manager | `POST /farms`, `PUT /farms/:id` | `supplier_number`, `name`, `joined_on`. A new or changed number gets 400 unless it has the form of a docket: 1 to 100 capital letters, digits or `-/._`. A farm may keep any that's already stored. The same farm under a different number can't be detected, and escapes its holds and suspensions |
-| manager | `PUT`, `DELETE /policies/:first_day` | A policy, which applies until the next one |
-| manager | `PUT`, `DELETE /farms/:id/dry-periods/:first_day` | `last_day`, left out while it isn't known. It gets 409, naming the earliest day, if it would cover a pickup on a day that isn't dry already. A canceled pickup doesn't count |
-| manager | `POST /routes`, and `PUT`, `DELETE /routes/:id` | `name`, `weekdays` (1 is Monday), `farm_ids` in driving order |
-| manager | `PATCH /pickups/:id` | Corrects its `liters`, its `load` or both, and replies with the pickup. A field that's left out stays as it is, and a null `load` removes the docket. Any other field gets 400, and a canceled pickup gets 404 |
-| manager | `DELETE /pickups/:id` | Cancels one that was entered wrongly. A wrong cancellation is undone by recording the pickup with a time one second later, which is also how it's put under another driver |
-| laboratory | `POST /results` | `reference` (in the form of a docket), `farm_id`, `sampled_on`, `cells`, `bacteria`. A correction sends them all again with a higher `revision` (the first is 1), and may set `is_withdrawn`. Any two revisions, including withdrawals, may name different farms only if the higher has `changes_farm` true. Otherwise the second to arrive gets 409, naming the other's farm and revision. Any revision may give `reported_at`, a time like a pickup's `collected_at`. Replies show it beside `received_at`, which is its default |
-| laboratory | `POST /residue-tests` | Like a result, with `is_positive` in place of both counts. Its references are separate |
-| driver | `POST /pickups` | `farm_id`, `collected_at`, `liters`, and perhaps `load`, its docket. Replies add `standing_at_the_time` and `held_at_the_time`. A repeat that changes, adds or drops its docket gets 409. So does any driver's pickup with the same farm, time and liters as a canceled one. A corrected pickup is also known by the values that it had before: its repeat gets it as it now is, or 409 once it's canceled |
-| any role | `GET /collection-lists/:day`, `/routes/:id/collection-lists/:day` | The farms to `visit` and to `skip`, on every route or on one. Each has its `standing`, `is_dry` and `is_held` |
-| any role | `GET /farms`, `/routes` | Paged |
-| any role | `GET /policies`, `/farms/:id/dry-periods` | |
-| manager, laboratory | `GET /farms/:id/history` | The `periods`, each with its cause, where the farm stands `today`, and its `holds`. A hold has `first_day`, `last_day` (null while it lasts) and the `reference` of the positive that began it, or the first of them in ASCII order |
-| manager, laboratory | `GET /farms/:id/results`, `/farms/:id/residue-tests`, `/farms/:id/pickups` | Paged |
-| manager, laboratory | `GET /reports/liters?from=&to=` | Liters under each standing, in all and by farm |
-| manager, laboratory | `GET /reports/stopped-pickups?from=&to=` | Pickups during a suspension, or of held milk. Those that only late results or tests would have stopped are `found_late`, going by `reported_at`. The rest are `already_suspended` if they were recorded under a suspension or a hold, and else `found_otherwise`, as after a backdated policy |
-| manager, laboratory | `GET /reports/spoiled-loads?from=&to=` | The `loads` with a pickup of held milk on those days, in the order of their first pickups, and their total `liters`. Each has its `load`, all of its `pickups` from any farm or day, their `liters`, and `held_farm_ids` |
-| anyone | `GET /healthz` | |
+| admin | `POST /accounts` | Adds an account. |
+| admin | `POST`, `DELETE /accounts/:id/token` | Replaces or ends its token. |
+| manager | `POST /farms`, `PUT /farms/:id` | Adds or changes a farm. |
+| manager | `PUT`, `DELETE /policies/:first_day` | Sets or removes a policy. |
+| manager | `PUT`, `DELETE /farms/:id/dry-periods/:first_day` | Sets or removes a dry period. |
+| manager | `POST /routes`, and `PUT`, `DELETE /routes/:id` | Adds, changes or removes a tanker's route. |
+| manager | `PATCH`, `DELETE /pickups/:id` | Corrects or cancels a pickup. |
+| laboratory | `POST /results`, `/residue-tests` | Enters or corrects a result or a residue test. |
+| driver | `POST /pickups` | Records a pickup. |
+| any role | `GET /collection-lists/:day` | Gives every route's list for the day. |
+| any role | `GET /routes/:id/collection-lists/:day` | Gives one route's list. |
+| any role | `GET /farms`, `/routes` | Lists them in pages. |
+| any role | `GET /policies`, `/farms/:id/dry-periods` | Lists them all. |
+| manager, laboratory | `GET /farms/:id/history` | Shows a farm's standings and holds. |
+| manager, laboratory | `GET /farms/:id/results`, `/farms/:id/residue-tests`, `/farms/:id/pickups` | Lists them in pages. |
+| manager, laboratory | `GET /reports/liters` | Adds up the liters under each standing. |
+| manager, laboratory | `GET /reports/stopped-pickups` | Lists the pickups that shouldn't have been made. |
+| manager, laboratory | `GET /reports/spoiled-loads` | Lists the loads that had held milk in them. |
+| anyone | `GET /healthz` | Says that the server is running. |
 
-Each report also takes a `farm_id`.
+### Setting up a dairy
+- An account has a `name`, and a `role` of driver, laboratory, manager or admin. Account 1's token is ADMIN_TOKEN, so a request to replace or end it gets 409.
+- A farm has a `supplier_number`, a `name` and a `joined_on`. A new or changed number gets 400 unless it has 1 to 100 capital letters, digits or `-/._`, though a farm may keep any that's already stored. A docket and a sample's reference have that form too.
+- A policy applies from its first day until the next one's.
+- A dry period has a `last_day`, which is left out while it isn't known. It gets 409, naming the earliest day, if it would cover a pickup on a day that isn't dry already. A canceled pickup doesn't count.
+- A route has a `name`, its `weekdays` (1 is Monday) and its `farm_ids` in driving order.
+
+### Results and residue tests
+A result has a `reference`, which names its sample, and a `farm_id`, `sampled_on`, `cells` and `bacteria`. A residue test has `is_positive` in place of both counts. It follows the same rules, but its references are separate.
+
+A correction sends all of those again with a higher `revision` (the first is 1), and may set `is_withdrawn`. Any two revisions, including withdrawals, may name different farms only if the higher has `changes_farm` true. Otherwise the second to arrive gets 409, naming the other's farm and revision.
+
+Any revision may give `reported_at`, a time like a pickup's `collected_at`. Replies show it beside `received_at`, which is its default.
+
+### Pickups
+A pickup has a `farm_id`, `collected_at` and `liters`, and perhaps `load`, which is its docket. Replies add `standing_at_the_time` and `held_at_the_time`. A repeat that changes, adds or drops the docket gets 409.
+
+A manager's correction gives `liters`, `load` or both, and its reply is the pickup. A field that's left out stays as it is, a null `load` removes the docket, and any other field gets 400. A corrected pickup is still known by the values that it had before, so a repeat with those gets it as it now is.
+
+A manager cancels a pickup that was entered wrongly, and correcting it then gets 404. Any driver's pickup with the same farm and time, and any liters that it has had, gets 409. So to undo a wrong cancellation, or to put a pickup under another driver, record it with a time one second later.
+
+### Lists, histories and reports
+A collection list has the farms to `visit` and those to `skip`, each with its `standing`, `is_dry` and `is_held`.
+
+A history has the farm's `periods`, each with its cause, where it stands `today`, and its `holds`. A hold has a `first_day`, a `last_day` (null while it lasts) and the `reference` of the positive that began it, or the first of them in ASCII order.
+
+Each report takes the dates `from` and `to`, and may take a `farm_id`.
+- **Liters** are given under each standing, in all and by farm.
+- **Stopped pickups** are those during a suspension, or of held milk. Those that only late results or tests would have stopped are `found_late`, going by `reported_at`. The rest are `already_suspended` if they were recorded under a suspension or a hold, and otherwise `found_otherwise`, as after a backdated policy.
+- **Spoiled loads** are the `loads` with a pickup of held milk on those days, in the order of their first pickups, and their total `liters`. Each has its `load`, all of its `pickups` from any farm or day, their `liters`, and `held_farm_ids`.
 
 ## How large a dairy fits
 A request has 30 s, and then gets 504. slow/large_dairy.sh measured these times in two runs, on four cores that were shared with Postgres and whose speed varied. They're for 4,000 farms with a sample and a residue test every second day for five years.
@@ -138,14 +177,14 @@ A farm's new cause is true of the day on which it's given. The rule for choosing
 
 **Checked at run time.** At each write, the database checks that no sample, residue test or pickup that counts comes before its farm joined, that none is stored twice, that a new revision breaks no rule on `changes_farm`, that nobody stores a canceled pickup again with any liters that it has had, and that the first policy stays. The server checks that policies are in order as it loads them.
 
-**Only tested.**
-- All of the SQL, and putting what it returns into a farm's records. So finding the right policies, dry periods, results, residue tests, pickups, farms and routes is only tested, as are a pickup's Irish day, its `standing_at_the_time` and its `held_at_the_time`. That includes finding the corrections that moved a sample away, and finding no residue tests for a farm that has never had a positive. These have examples, and src/model.tests compares the whole server with a plain model.
-- That a dry period can't newly cover a pickup, and what a result's `reported_at` may be and defaults to.
-- That a list or a report is for the dates that were asked for, and reading and writing JSON.
-- That a list keeps its route's order, and that the whole dairy's has every route that runs that day.
-- That lists and reports find a corrected pickup once, with its latest liters and docket, and that correcting it changes no standing or hold.
-- That residue tests change no standing. The records that a standing is worked out from don't have them.
-- That a history shows the farm's holds, in order, each in one piece and with the right `reference`. Also a load's `held_farm_ids`, and the order of loads and their pickups.
-- The roles, that no reply tells a driver a farm's counts or residue tests, and retries, races and heavy load.
+**Only tested.** Besides the tests' examples, src/model.tests compares the whole server with a plain model.
+- All of the SQL is only tested, and so is putting what it returns into a farm's records. That covers finding the right policies, dry periods, results, residue tests, pickups, farms and routes. It includes finding the corrections that moved a sample away, and skipping the residue tests of a farm that has never had a positive.
+- Tests check a pickup's Irish day, its `standing_at_the_time` and its `held_at_the_time`, and what a result's `reported_at` may be and defaults to.
+- Tests check that a dry period can't newly cover a pickup.
+- Tests check that a list or a report is for the dates that were asked for, that a list keeps its route's order, and that the whole dairy's has every route that runs that day.
+- Tests check that lists and reports find a corrected pickup once, with its latest liters and docket, and that correcting it changes no standing or hold.
+- Tests check that residue tests change no standing. The records that a standing is worked out from don't have them.
+- Tests check that a history shows the farm's holds in order, each in one piece and with the right `reference`. They also check a load's `held_farm_ids`, and the order of loads and their pickups.
+- The roles are only tested, as is the rule that no reply tells a driver a farm's counts or residue tests. So are reading and writing JSON, retries, races and heavy load.
 
-The rules are in src/quality/, and the routes beside it. NOTES.md has the rules that must always hold, and the smaller ones.
+To check all of this, run `stet prove --thorough` and then `stet test --thorough --scripts`. NOTES.md has the rules that must always hold, and the smaller ones. AGENTS.md says where things are in the code.

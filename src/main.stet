@@ -1,6 +1,6 @@
 // A dairy's collection service, on Postgres. It derives each farm's standing from what people have
 // entered, whenever it's asked. Any number of copies can share the database.
-// NOTES.md lists the rules that must always hold, and README.md says what checks each of them.
+// NOTES.md lists the rules that must always hold, and README.md says what's proved or only tested.
 
 import cores
 import keys
