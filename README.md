@@ -129,17 +129,19 @@ Each report takes the dates `from` and `to`, and may take a `farm_id`.
 - **Spoiled loads** are the `loads` with a pickup of held milk on those days, in the order of their first pickups, and their total `liters`. Each has its `load`, all of its `pickups` from any farm or day, their `liters`, and `held_farm_ids`.
 
 ## How large a dairy fits
-A request has 30 s, and then gets 504. slow/large_dairy.sh measured these times in two runs, on four cores that were shared with Postgres and whose speed varied. They're for 4,000 farms with a sample and a residue test every second day for five years.
+A request has 30 s, and then gets 504. slow/large_dairy.sh measured these times in several runs, on four cores that were shared with Postgres and whose speed varied. They're for 4,000 farms with a sample and a residue test every second day for five years.
 
 | Request | One farm has ever had a positive | Every farm has, and one record in 25 is corrected |
 |-|-|-|
-| The day's list | 12 to 24 s | 19 to 28 s |
+| The day's list | 12 to 24 s | 19 to 30 s, or 504 |
 | One route's list, of 25 farms | 0.1 to 0.3 s | 0.2 to 0.3 s |
 | A day's liters | 12 to 21 s | 12 to 16 s |
-| A day's stopped pickups | 14 to 21 s | 23 to 25 s |
-| A day's spoiled loads | 0.4 to 0.6 s | 9 to 10 s |
+| A day's stopped pickups | 14 to 21 s | 23 to 27 s |
+| A day's spoiled loads | 0.4 to 1.1 s | 9 to 10 s |
 
-The time grows with the number of results, and with the residue tests of farms that have ever had a positive. So on that machine, a dairy no longer fits at roughly 5,000 to 8,000 such farms, or at 4,000 after six to ten years. If every farm has had a positive, that's at 4,300 to 5,000 farms. Then ask for each route's list, and for each farm's report by its `farm_id`. Fewer days won't help, since a farm's whole history is read for any day. These times rely on Postgres having vacuumed the tables, so run `vacuum analyze` after loading old records.
+**The heavier dairy, where every farm has had a positive, is already at the limit.** In one run on four idle cores, its list took 27.6 s, and the script's last list got 504. The first dairy's list and reports took 22 s at most in that run.
+
+The time grows with the number of results, and with the residue tests of farms that have ever had a positive. So on that machine, the first dairy would no longer fit at roughly 5,000 to 8,000 farms, or at 4,000 after six to ten years. Once a dairy doesn't fit, ask for each route's list, and for each farm's report by its `farm_id`. Fewer days won't help, since a farm's whole history is read for any day. These times rely on Postgres having vacuumed the tables, so run `vacuum analyze` after loading old records.
 
 The report of stopped pickups also takes about a second for every 6,000 that it lists, with weekly samples, since it replays their farms' histories. It may fail if one farm takes over 3 s, as one with decades of daily samples can, so then ask for fewer days.
 

@@ -1,8 +1,9 @@
 #!/usr/bin/env python3
 """Asks for a day's list and reports, at a dairy that's been tested every second day for five years.
 
-slow/large_dairy.sh runs it with 4,000 farms, where each request has to beat the server's 30 s. At
-any size, it checks that Postgres doesn't visit the tables for each of a farm's records.
+slow/large_dairy.sh runs it with 4,000 farms, where each request has to beat the server's 30 s. The
+dairy that `make_untidy` leaves is already at that limit, and may get 504. At any size, it checks
+that Postgres doesn't visit the tables for each of a farm's records.
 """
 import os
 import subprocess
